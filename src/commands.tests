@@ -1,0 +1,25 @@
+test "a line that isn't a command is refused" {
+  line = each(
+    "",
+    "box",
+    "box 000000 1 0 0 10",
+    "box 000000 1 0 0 10 10 10",
+    "box red 1 0 0 10 10",
+    "box +fffff 1 0 0 10 10",
+    "box 000000 1 0 0 10 ten",
+    "box 000000 1 0 0 10 0.0001",
+  )
+  expect parse(line) fails :bad_command
+}
+
+test "a number outside its range is refused" {
+  line = each(
+    "box 000000 0 0 0 10 10",
+    "box 000000 1000.001 0 0 10 10",
+    "box 000000 1 0 0 1000000.001 10",
+    "box 000000 1 0 -1000000.001 10 10",
+  )
+  expect parse(line) fails :out_of_range
+}
+
+expect parse("box ffffff 1000 -1000000 -1000000 1000000 1000000") is :box(_, _)

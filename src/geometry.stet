@@ -1,0 +1,27 @@
+// Points and rectangles on the board. Every distance is a whole number of thousandths of a unit, so
+// that rounding doesn't visibly distort things that are resized or cut many times.
+
+// A distance as the protocol writes it.
+pub type Units = Decimal(3)
+
+pub const unit = 1000
+const board_radius = 1_000_000 * unit
+
+pub type Coordinate = Int where -board_radius <= it <= board_radius
+
+// The width of a line, or the radius of an eraser.
+pub type Thickness = Int where 1 <= it <= 1000 * unit
+
+pub data Point { x: Coordinate, y: Coordinate }
+
+// It includes its outline, and may have no width or no height.
+pub data Rect { left: Coordinate, top: Coordinate, right: Coordinate, bottom: Coordinate }
+  where left <= right and top <= bottom
+
+pub fn Rect.between(a: Point, b: Point) -> Rect {
+  Rect { left: min(a.x, b.x), top: min(a.y, b.y), right: max(a.x, b.x), bottom: max(a.y, b.y) }
+}
+
+pub fn Rect.width(self) -> Int { @right - @left }
+
+pub fn Rect.height(self) -> Int { @bottom - @top }

@@ -1,0 +1,25 @@
+// The lines that clients are sent. README.md lists them.
+import ./geometry { Rect, Units }
+import ./objects { Id, Object }
+import ./refusal { Refusal }
+
+// Tells a client to empty its copy, since the whole board follows.
+pub const board_line = "board\n"
+
+pub fn ok_line(ids: [Id]) -> Text { "ok{ids.map(id => " {id}").join("")}\n" }
+
+pub fn error_line(refusal: Refusal) -> Text { "error {refusal.name}\n" }
+
+pub fn object_line(object: Object) -> Text {
+  style = "{object.style.color.hex(6)} {distance(object.style.width)}"
+  header = "{object.id} {object.layer} {style}"
+  match object.figure {
+    :box(frame) => "box {header} {rect(frame)}\n"
+  }
+}
+
+fn rect(frame: Rect) -> Text {
+  "{distance(frame.left)} {distance(frame.top)} {distance(frame.right)} {distance(frame.bottom)}"
+}
+
+fn distance(thousandths: Int) -> Text { Units.units(thousandths).text().without_trailing_zeros() }

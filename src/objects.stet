@@ -1,0 +1,15 @@
+// The things that are on the board.
+import ./geometry { Rect, Thickness }
+
+pub type Id = Int where it >= 1
+pub type Color = Int where 0 <= it <= 0xffffff
+
+pub data Style { color: Color, width: Thickness }
+
+pub type Figure = box(Rect)
+
+pub data Object { id: Id, layer: Int, style: Style, figure: Figure }
+
+// Sorts from the back to the front. Clients are sent both parts of the key, so that they can't come
+// to different orders.
+pub fn stack(edit objects: List<Object>) { objects.sort_by(object => (object.layer, object.id)) }

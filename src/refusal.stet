@@ -1,0 +1,6 @@
+// Why a command was refused. The client is sent the case's name.
+pub type Refusal =
+  | bad_command   // The line isn't a command. The connection is then closed.
+  | out_of_range  // A number is outside its range, or something would leave the board.
+  | too_small     // A box would be less than one unit wide or high.
+  | board_full
