@@ -1,5 +1,6 @@
 // These tests run the real main on a simulated network and clock.
-import server/scenarios { checkpoint, send_sigterm, write_bytes }
+import tasks
+import server/scenarios { checkpoint, send_sigterm, wait, write_bytes }
 
 fn with_server(scenario: fn()) {
   scenarios.run(main, settings: ["--listen", "127.0.0.1:8090"], scenario)
@@ -18,9 +19,35 @@ fn join(connections: [Str]) {
 
 test "a latecomer receives the whole board" with scenarios {
   with_server(() => {
-    expect receive("ann") == "board\n"
-    expect send("ann", "box 00FF00 1.50 30 40 -10.25 20\n") == "ok 1\n"
-    expect receive("bob") == "board\nbox 1 1 00ff00 1.5 -10.25 20 30 40\n"
+    expect receive("ann") == "board\nrevision 0\n"
+    _ = send("ann", "box 00FF00 1.50 30 40 -10.25 20\n")
+    expect receive("bob") == "board\nbox 1 1 00ff00 1.5 -10.25 20 30 40\nrevision 1\n"
+  })
+}
+
+test "a change goes to everyone, however long they've only watched" with scenarios {
+  with_server(() => {
+    join(["ann", "bob"])
+    wait(5m)
+    change = "box 1 1 000000 1 0 0 10 10\nrevision 1\n"
+    expect send("ann", "box 000000 1 0 0 10 10\n") == "{change}ok 1\n"
+    expect receive("bob") == change
+  })
+}
+
+// `simulate` runs this many times, with the server's tasks in different orders.
+test "clients that draw at once are all sent the same changes" with scenarios {
+  with_server(() => {
+    names = ["ann", "bob", "cy"]
+    join(names)
+    received = simulate(only: [], () => tasks.map_index(3, i => {
+      send(names[i], "box 00000{i} 1 0 0 10 10\n") + receive(names[i])
+    }))
+
+    changes =
+      received.map(text => text.lines().filter(line => not line.starts_with("ok")).join(";"))
+    expect changes[0].ends_with("revision 3")
+    expect changes[1] == changes[0] and changes[2] == changes[0]
   })
 }
 

@@ -1,4 +1,5 @@
 // The lines that clients are sent. README.md lists them.
+import ./board { Event }
 import ./geometry { Rect, Units }
 import ./objects { Id, Object }
 import ./refusal { Refusal }
@@ -6,9 +7,18 @@ import ./refusal { Refusal }
 // Tells a client to empty its copy, since the whole board follows.
 pub const board_line = "board\n"
 
+// Ends a change, or the whole board.
+pub fn revision_line(revision: Int) -> Text { "revision {revision}\n" }
+
 pub fn ok_line(ids: [Id]) -> Text { "ok{ids.map(id => " {id}").join("")}\n" }
 
 pub fn error_line(refusal: Refusal) -> Text { "error {refusal.name}\n" }
+
+pub fn event_line(event: Event) -> Text {
+  match event {
+    :put(object) => object_line(object)
+  }
+}
 
 pub fn object_line(object: Object) -> Text {
   style = "{object.style.color.hex(6)} {distance(object.style.width)}"

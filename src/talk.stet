@@ -1,9 +1,10 @@
-// Handles one connection: it sends the board, and then answers each command.
+// Handles one connection: it sends the board, and then its changes and the replies to commands.
 import net
 import shared_state
 import tasks
 import server/listener
 import ./commands
+import ./history { Revision }
 import ./messages
 import ./objects { Id }
 import ./refusal { Refusal }
@@ -11,20 +12,27 @@ import ./room { Shared }
 
 const max_line_size = 16 << 10
 const chunk_size = 64 << 10
+const board_changed = tasks.Notify.new()
 
 // A latecomer holds a list of all the objects while it's being sent them.
 pub const options: listener.Options = listener.Options {
   shutdown_timeout: 4s,
+  read_timeout: 60s,
   files_per_connection: 0,
   memory_per_connection: 4 << 20,
   limits: tasks.Limits { cpu: :per_slice(10s), memory: 256 << 20 },
 }
 
 pub fn handle_connection(edit connection: listener.Connection) {
-  send_whole_board(edit connection)
+  // A client may only watch. TCP keepalive drops a dead one.
+  connection.idle_timeout = forever
+  var sent = send_update(edit connection, none)
   loop {
+    sent = catch_up(edit connection, sent)
     connection.mark_idle()
-    line = connection.read_line(max_line_size)
+    line = connection.read_line_or(max_line_size, board_changed, () => latest_revision() > sent)
+      else continue
+
     ids = run_line(line) catch refusal {
       connection.send(messages.error_line(refusal))
 
@@ -33,23 +41,49 @@ pub fn handle_connection(edit connection: listener.Connection) {
       continue
     }
 
+    // The reply comes after the change that it's about.
+    sent = catch_up(edit connection, sent)
     connection.send(messages.ok_line(ids))
   }
 }
 
 fn run_line(line: [u8]) -> List<Id> fails Refusal {
   command = commands.parse(line)
-  shared_state.change(Shared, (state, _) => state.run(command))
+  shared_state.change(Shared, (state, tx) => {
+    tx.wake_all(board_changed)
+    state.run(command)
+  })
 }
 
-fn send_whole_board(edit connection: listener.Connection) {
-  var chunk: Text = messages.board_line
-  for object in shared_state.read(Shared, state => state.whole_board()) {
-    chunk.add(messages.object_line(object))
-    if chunk.size >= chunk_size { connection.send(replace(edit chunk, "")) }
-  }
+fn latest_revision() -> Revision { shared_state.read(Shared, state => state.revision()) }
 
-  connection.send(chunk)
+// Sends the changes that have been made so far, and returns the client's new revision. It doesn't
+// chase later ones, or a slow client's own commands might never be read.
+fn catch_up(edit connection: listener.Connection, sent: Revision) -> Revision {
+  target = latest_revision()
+  var reached = sent
+  while reached < target { reached = send_update(edit connection, reached) }
+  reached
+}
+
+// Returns the client's new revision.
+fn send_update(edit connection: listener.Connection, sent: Revision?) -> Revision {
+  match shared_state.read(Shared, state => state.update_after(sent, chunk_size)) {
+    :changes(batch) => {
+      connection.send(batch.text.value)
+      batch.revision
+    }
+    :whole_board(objects, revision) => {
+      var chunk: Text = messages.board_line
+      for object in objects {
+        chunk.add(messages.object_line(object))
+        if chunk.size >= chunk_size { connection.send(replace(edit chunk, "")) }
+      }
+
+      connection.send(chunk + messages.revision_line(revision))
+      revision
+    }
+  }
 }
 
 pub fn send_goodbye(socket: net.Conn, reason: listener.EndReason) {
