@@ -3,11 +3,17 @@ import ./geometry { Coordinate, Point, Rect, Thickness }
 import ./objects { Color, Style }
 import ./refusal { Refusal }
 
-pub type Command = box(Style, Rect)
+pub type Points = List<Point> where it.size > 0
+
+pub type Command = down(Style, Points) | draw(Points) | up | box(Style, Rect)
 
 pub fn parse(line: [u8]) -> Command fails Refusal {
   text = line.utf8() else fail Refusal.bad_command
-  match text.words().list() {
+  words = text.words().list()
+  match words {
+    ["down", color, width, ..] => :down(parse_style(color, width), parse_points(words[3..]))
+    ["draw", ..] => :draw(parse_points(words[1..]))
+    ["up"] => :up
     ["box", color, width, x1, y1, x2, y2] =>
       :box(parse_style(color, width), Rect.between(parse_point(x1, y1), parse_point(x2, y2)))
     else => fail Refusal.bad_command
@@ -22,6 +28,11 @@ fn parse_style(color: Str, width: Str) -> Style {
 
 fn parse_thickness(word: Str) -> Thickness {
   Thickness.of(parse_distance(word)) else fail Refusal.out_of_range
+}
+
+fn parse_points(words: [Str]) -> Points {
+  if words.is_empty() or words.size % 2 != 0 { fail Refusal.bad_command }
+  Points(List.filled_by(words.size / 2, i => parse_point(words[2 * i], words[2 * i + 1])))
 }
 
 fn parse_point(x: Str, y: Str) -> Point {

@@ -2,19 +2,40 @@
 import ./commands
 import ./history { History, Revision }
 import ./messages
-import ./room { Room }
+import ./room { Room, UserId }
+
+pub const ann: UserId = 1
+pub const bob: UserId = 2
 
 pub type Team { pub room: Room }
 
-pub fn Team.new(take history: History = History()) -> Team { Team { room: Room(history) } }
+pub fn Team.new(take history: History = History()) -> Team {
+  var room = Room(history)
+  expect room.join() == ann and room.join() == bob
+  Team { room }
+}
 
 // Runs a command on a draft of the room, as the server does, and returns the reply.
-pub fn Team.say(edit self, line: Str) -> Text {
+pub fn Team.say(edit self, user: UserId, line: Str) -> Text {
   var draft = @room
-  ids = draft.run(commands.parse(line)) catch refusal { return messages.error_line(refusal).trim() }
+  ids = draft.run(user, commands.parse(line)) catch refusal {
+    return messages.error_line(refusal).trim()
+  }
 
   @room = draft
   messages.ok_line(ids).trim()
+}
+
+// Runs commands that all have to succeed.
+pub fn Team.run(edit self, user: UserId, lines: [Str]) {
+  for line in lines { expect @say(user, line).starts_with("ok") }
+}
+
+// The line of each object that a latecomer would be sent.
+pub fn Team.board(self) -> List<Text> {
+  whole = @update_after(none)
+  lines = whole.lines()
+  lines[1..lines.size - 1].map(line => "{line}")
 }
 
 // What a client would be sent next if it had this revision, or had just connected.

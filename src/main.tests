@@ -1,6 +1,6 @@
 // These tests run the real main on a simulated network and clock.
 import tasks
-import server/scenarios { checkpoint, send_sigterm, wait, write_bytes }
+import server/scenarios { checkpoint, close, send_sigterm, wait, write_bytes }
 
 fn with_server(scenario: fn()) {
   scenarios.run(main, settings: ["--listen", "127.0.0.1:8090"], scenario)
@@ -32,6 +32,19 @@ test "a change goes to everyone, however long they've only watched" with scenari
     change = "box 1 1 000000 1 0 0 10 10\nrevision 1\n"
     expect send("ann", "box 000000 1 0 0 10 10\n") == "{change}ok 1\n"
     expect receive("bob") == change
+  })
+}
+
+test "a latecomer follows a stroke from the middle, until its pen disconnects" with scenarios {
+  with_server(() => {
+    _ = send("ann", "down 000000 2 0 0\ndraw 10 0\n")
+    expect receive("bob") == "board\nstroke 1 1 000000 2 open 0 0 10 0 0 0 10 0\nrevision 2\n"
+
+    _ = send("ann", "draw 20 0\n")
+    expect receive("bob") == "ink 1 20 0\nrevision 3\n"
+
+    close("ann")
+    expect receive("bob") == "done 1\nrevision 4\n"
   })
 }
 

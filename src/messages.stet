@@ -1,6 +1,7 @@
 // The lines that clients are sent. README.md lists them.
 import ./board { Event }
-import ./geometry { Rect, Units }
+import ./geometry { Point, Rect, Units }
+import ./ink { Mark }
 import ./objects { Id, Object }
 import ./refusal { Refusal }
 
@@ -17,6 +18,8 @@ pub fn error_line(refusal: Refusal) -> Text { "error {refusal.name}\n" }
 pub fn event_line(event: Event) -> Text {
   match event {
     :put(object) => object_line(object)
+    :ink(id, marks) => "ink {id} {points(marks)}\n"
+    :done(id) => "done {id}\n"
   }
 }
 
@@ -25,8 +28,16 @@ pub fn object_line(object: Object) -> Text {
   header = "{object.id} {object.layer} {style}"
   match object.figure {
     :box(frame) => "box {header} {rect(frame)}\n"
+    :ink(piece) => {
+      state = if piece.is_open { "open" } else { "done" }
+      "stroke {header} {state} {rect(piece.frame)} {points(piece.marks.value)}\n"
+    }
   }
 }
+
+fn points(marks: [Mark]) -> Text { marks.map(mark => point(mark.point)).join(" ") }
+
+fn point(at: Point) -> Text { "{distance(at.x)} {distance(at.y)}" }
 
 fn rect(frame: Rect) -> Text {
   "{distance(frame.left)} {distance(frame.top)} {distance(frame.right)} {distance(frame.bottom)}"

@@ -1,14 +1,19 @@
 // The things that are on the board.
 import ./geometry { Rect, Thickness }
+import ./ink { Piece }
 
 pub type Id = Int where it >= 1
 pub type Color = Int where 0 <= it <= 0xffffff
 
 pub data Style { color: Color, width: Thickness }
 
-pub type Figure = box(Rect)
+pub type Figure = box(Rect) | ink(Piece)
 
 pub data Object { id: Id, layer: Int, style: Style, figure: Figure }
+
+pub fn Object.point_count(self) -> Size {
+  if @figure is :ink(piece) { piece.marks.size } else { 0 }
+}
 
 // Sorts from the back to the front. Clients are sent both parts of the key, so that they can't come
 // to different orders.

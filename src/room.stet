@@ -1,16 +1,27 @@
 // The state that all connections share, and what each command does to it. A command edits a draft,
 // which is dropped if the command is refused or panics, so it never has to undo anything.
-import shared_state { SharedState, Visitor }
+import shared_state { SharedState, Table, Visitor }
 import ./board { Board }
 import ./commands { Command }
 import ./geometry { unit }
 import ./history { Batch, History, Revision }
 import ./objects { Id, Object }
+import ./pen { Pen }
 import ./refusal { Refusal }
 
 pub shared port Shared = SharedState<Room>
 
-pub type Room { board: Board = Board(), history: History }
+pub type UserId = Int
+
+// What one connection has in its hands.
+data User { pen: Pen? = none }
+
+pub type Room {
+  board: Board = Board(),
+  history: History,
+  users: Table<UserId, User> = Table(),
+  last_user: UserId = 0,
+}
 
 // What a client is sent to bring its copy closer to the board.
 pub type Update = changes(Batch) | whole_board(List<Object>, Revision)
@@ -20,6 +31,24 @@ pub fn Room.new(take history: History = History()) -> Room { Room { history } }
 pub fn Room.visit_tables(edit self, edit visitor: Visitor) {
   @board.visit_tables(edit visitor)
   @history.visit_tables(edit visitor)
+  @users.visit(edit visitor)
+}
+
+pub fn Room.join(edit self) -> UserId {
+  @last_user += 1
+  @users.put(@last_user, User {})
+  @last_user
+}
+
+// A stroke that the user was drawing stays on the board, finished. It's safe to call this twice.
+pub fn Room.leave(edit self, id: UserId) {
+  user = @users.get(id) else return
+  if user.pen is some(held) {
+    held.up(edit @board) catch _ { panic("lifting a pen adds nothing to the board") }
+  }
+
+  @users.remove(id)
+  @publish_change()
 }
 
 pub fn Room.revision(self) -> Revision { @history.revision }
@@ -34,22 +63,38 @@ pub fn Room.update_after(self, sent: Revision?, max_size: Size) -> Update {
 }
 
 // Returns the ids for the reply.
-pub fn Room.run(edit self, command: Command) -> List<Id> fails Refusal {
-  ids = @carry_out(command)
+pub fn Room.run(edit self, user: UserId, command: Command) -> List<Id> fails Refusal {
+  ids = carry_out(edit @board, edit @users.at_to_edit(user), command)
   @publish_change()
   ids
-}
-
-fn Room.carry_out(edit self, command: Command) -> List<Id> {
-  match command {
-    :box(style, frame) => {
-      if frame.width() < unit or frame.height() < unit { fail Refusal.too_small }
-      [@board.add(style, :box(frame))]
-    }
-  }
 }
 
 fn Room.publish_change(edit self) {
   events = @board.finish_change()
   if not events.is_empty() { @history.record(events) }
+}
+
+fn carry_out(edit board: Board, edit user: User, command: Command) -> List<Id> {
+  match command {
+    :down(style, points) => {
+      if user.pen is not none { fail Refusal.pen_is_down }
+      held = pen.down(edit board, style, points)
+      user.pen = held
+      return [held.stroke]
+    }
+    :draw(points) => {
+      edit held = user.pen else fail Refusal.pen_is_up
+      held.draw(edit board, points)
+    }
+    :up => {
+      held = user.pen.take() else fail Refusal.pen_is_up
+      held.up(edit board)
+    }
+    :box(style, frame) => {
+      if frame.width() < unit or frame.height() < unit { fail Refusal.too_small }
+      return [board.add(style, :box(frame))]
+    }
+  }
+
+  []
 }

@@ -8,7 +8,7 @@ import ./history { Revision }
 import ./messages
 import ./objects { Id }
 import ./refusal { Refusal }
-import ./room { Shared }
+import ./room { Shared, UserId }
 
 const max_line_size = 16 << 10
 const chunk_size = 64 << 10
@@ -23,7 +23,19 @@ pub const options: listener.Options = listener.Options {
   limits: tasks.Limits { cpu: :per_slice(10s), memory: 256 << 20 },
 }
 
+// However the connection ends, its Member is dropped, and that runs the cleanup.
+unique type Member { user: UserId } cleanup leave(user)
+
+fn leave(user: UserId) {
+  shared_state.change(Shared, (state, tx) => {
+    tx.wake_all(board_changed)
+    state.leave(user)
+  })
+}
+
 pub fn handle_connection(edit connection: listener.Connection) {
+  member = Member { user: shared_state.change(Shared, (state, _) => state.join()) }
+
   // A client may only watch. TCP keepalive drops a dead one.
   connection.idle_timeout = forever
   var sent = send_update(edit connection, none)
@@ -33,7 +45,7 @@ pub fn handle_connection(edit connection: listener.Connection) {
     line = connection.read_line_or(max_line_size, board_changed, () => latest_revision() > sent)
       else continue
 
-    ids = run_line(line) catch refusal {
+    ids = run_line(member.user, line) catch refusal {
       connection.send(messages.error_line(refusal))
 
       // The client may be speaking some other protocol.
@@ -47,11 +59,11 @@ pub fn handle_connection(edit connection: listener.Connection) {
   }
 }
 
-fn run_line(line: [u8]) -> List<Id> fails Refusal {
+fn run_line(user: UserId, line: [u8]) -> List<Id> fails Refusal {
   command = commands.parse(line)
   shared_state.change(Shared, (state, tx) => {
     tx.wake_all(board_changed)
-    state.run(command)
+    state.run(user, command)
   })
 }
 

@@ -1,0 +1,40 @@
+// The ink of pen strokes.
+import ./geometry { Point, Rect }
+
+// Says which bit of a stroke's ink is meant, wherever that has been moved to. The pen's first point
+// is at 0, and each later one is `segment_length` further on.
+pub type Position = Int
+
+// Even the longest segment has more than one position for each thousandth of a unit.
+pub const segment_length = 1 << 32
+
+pub data Mark { at: Position, point: Point }
+
+// An unbroken part of a stroke, which runs straight from each mark to the next.
+pub type Piece {
+  pub readonly marks: Frozen<List<Mark>>,
+  pub readonly frame: Rect,    // its bounds on the board
+  pub readonly is_open: Bool,  // whether the pen is still adding to it
+} where marks.size > 0
+
+pub fn Piece.new(take marks: List<Mark>, is_open: Bool) -> Piece {
+  require marks.size > 0
+
+  frame = bounds(marks)
+  Piece { marks: Frozen.of(marks), frame, is_open }
+}
+
+fn bounds(marks: [Mark]) -> Rect {
+  var rect = Rect.around(marks[0].point)
+  for mark in marks { rect = rect.union(Rect.around(mark.point)) }
+  rect
+}
+
+pub fn Piece.extend(edit self, marks: [Mark]) {
+  require @is_open and marks.size > 0
+
+  @marks.edit_value(earlier => earlier.extend(marks))
+  @frame = @frame.union(bounds(marks))
+}
+
+pub fn Piece.finish(edit self) { @is_open = false }
