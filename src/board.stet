@@ -1,7 +1,7 @@
 // The board as it is now. Every edit is an Event that goes through `apply`, which also keeps it to
 // be sent, so the board can't change without its clients being told.
 import shared_state { Table, Visitor }
-import ./ink { Mark, Piece }
+import ./ink { Mark }
 import ./objects { Figure, Id, Object, Style }
 import ./refusal { Refusal }
 
@@ -12,25 +12,36 @@ pub type Event =
   | put(Object)
   | ink(Id, List<Mark>)  // The pen has added to an open piece.
   | done(Id)             // The pen has been lifted from it.
+  | remove(Id)
 
 pub fn Event.id(self) -> Id {
   match self {
     :put(object) => object.id
-    :ink(id, _) | :done(id) => id
+    :ink(id, _) | :done(id) | :remove(id) => id
   }
 }
+
+// How to get back the version of an object that an event replaced. A pen's events don't keep that
+// version, since each would hold another copy of the stroke.
+pub type Undo = restore(Object?) | shorten(Size)
+
+pub data Edit { event: Event, undo: Undo }
 
 pub type Board {
   objects: Table<Id, Object> = Table(),
   point_count: Size = 0,
   next_id: Id = 1,
   front_layer: Int = 0,
-  events: List<Event> = [],  // those of the change that's being made
+  edits: List<Edit> = [],  // those of the change that's being made
 }
 
 pub fn Board.new() -> Board { Board {} }
 
 pub fn Board.visit_tables(edit self, edit visitor: Visitor) { @objects.visit(edit visitor) }
+
+pub fn Board.has(self, id: Id) -> Bool { @objects.has(id) }
+
+pub fn Board.at(self, id: Id) -> read Object { @objects.at(id) }
 
 // Returns the objects that match, from the back to the front.
 pub fn Board.objects_where(self, matches: fn(Object) -> Bool) -> List<Object> {
@@ -50,26 +61,26 @@ pub fn Board.add(edit self, style: Style, take figure: Figure) -> Id {
 }
 
 pub fn Board.apply(edit self, take event: Event) {
+  undo: Undo = if event is :ink(id, _) {
+    :shorten(@points_in(id))
+  } else {
+    :restore(@objects.get(event.id()))
+  }
+
   @point_count -= @points_in(event.id())
   match event {
     :put(object) => @objects.put(object.id, object)
-    :ink(id, marks) => @piece_to_edit(id).extend(marks)
-    :done(id) => @piece_to_edit(id).finish()
+    :ink(id, marks) => @objects.at_to_edit(id).piece().extend(marks)
+    :done(id) => @objects.at_to_edit(id).piece().finish()
+    :remove(id) => @objects.remove(id)
   }
 
   @point_count += @points_in(event.id())
-  @events.push(event)
+  @edits.push(Edit { event, undo })
   if @objects.size() > max_objects or @point_count > max_points { fail Refusal.board_full }
 }
 
 fn Board.points_in(self, id: Id) -> Size { @objects.get(id)?.point_count() else 0 }
 
-fn Board.piece_to_edit(edit self, id: Id) -> edit Piece {
-  match edit @objects.at_to_edit(id).figure {
-    :ink(piece) => piece
-    else => panic("a pen's id is that of a piece")
-  }
-}
-
-// Ends the change that's being made, and returns its events.
-pub fn Board.finish_change(edit self) -> List<Event> { replace(edit @events, []) }
+// Ends the change that's being made, and returns its edits.
+pub fn Board.finish_change(edit self) -> List<Edit> { replace(edit @edits, []) }

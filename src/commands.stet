@@ -1,11 +1,26 @@
 // What clients send. A command is one line of words, and README.md lists them.
 import ./geometry { Coordinate, Point, Rect, Thickness }
+import ./history { Revision }
 import ./objects { Color, Style }
 import ./refusal { Refusal }
 
 pub type Points = List<Point> where it.size > 0
 
-pub type Command = down(Style, Points) | draw(Points) | up | box(Style, Rect)
+pub type Command =
+  | down(Style, Points)
+  | draw(Points)
+  | up
+  | box(Style, Rect)
+  | select(Revision, Rect)
+  | delete
+
+// The revision that a gesture was made on, if it depends on one.
+pub fn Command.seen(self) -> Revision? {
+  match self {
+    :select(seen, _) => seen
+    :down(_, _) | :draw(_) | :up | :box(_, _) | :delete => none
+  }
+}
 
 pub fn parse(line: [u8]) -> Command fails Refusal {
   text = line.utf8() else fail Refusal.bad_command
@@ -15,9 +30,15 @@ pub fn parse(line: [u8]) -> Command fails Refusal {
     ["draw", ..] => :draw(parse_points(words[1..]))
     ["up"] => :up
     ["box", color, width, x1, y1, x2, y2] =>
-      :box(parse_style(color, width), Rect.between(parse_point(x1, y1), parse_point(x2, y2)))
+      :box(parse_style(color, width), parse_rect(x1, y1, x2, y2))
+    ["select", seen, x1, y1, x2, y2] => :select(parse_revision(seen), parse_rect(x1, y1, x2, y2))
+    ["delete"] => :delete
     else => fail Refusal.bad_command
   }
+}
+
+fn parse_revision(word: Str) -> Revision {
+  Revision.of(word.to_int() else fail Refusal.bad_command) else fail Refusal.out_of_range
 }
 
 fn parse_style(color: Str, width: Str) -> Style {
@@ -28,6 +49,10 @@ fn parse_style(color: Str, width: Str) -> Style {
 
 fn parse_thickness(word: Str) -> Thickness {
   Thickness.of(parse_distance(word)) else fail Refusal.out_of_range
+}
+
+fn parse_rect(x1: Str, y1: Str, x2: Str, y2: Str) -> Rect {
+  Rect.between(parse_point(x1, y1), parse_point(x2, y2))
 }
 
 fn parse_points(words: [Str]) -> Points {

@@ -38,6 +38,13 @@ pub fn Team.board(self) -> List<Text> {
   lines[1..lines.size - 1].map(line => "{line}")
 }
 
+// The same, for the board as the server thinks that it was.
+pub fn Team.board_at(self, revision: Revision) -> List<Text> {
+  @room.view(revision)
+    .objects_where(_ => true)
+    .map(object => "{messages.object_line(object).trim()}")
+}
+
 // What a client would be sent next if it had this revision, or had just connected.
 pub fn Team.update_after(self, sent: Revision?, max_size: Size = 1 << 20) -> Text {
   match @room.update_after(sent, max_size) {

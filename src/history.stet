@@ -1,16 +1,24 @@
 // The board's recent changes. Every client reads them from here at its own pace, so all get the
-// same lines in the same order, and a slow one holds up nobody.
+// same lines in the same order, and a slow one holds up nobody. Undoing them gives the board as a
+// client saw it.
 import shared_state { Queue, Visitor }
-import ./board { Event }
+import ./board { Board, Edit, Undo }
 import ./messages
+import ./objects { Id }
+import ./refusal { Refusal }
+import ./view { View }
 
 const default_capacity = 64 << 20
-const change_overhead = 128  // about what a change takes in memory besides its text
+
+// About how many bytes of memory these take.
+const change_overhead = 128
+const undo_size = 160
+const mark_size = 24
 
 // The number of changes that have been made to the board.
 pub type Revision = Size
 
-data Change { text: Frozen<Text>, size: Size }
+data Change { text: Frozen<Text>, undos: Frozen<List<(Id, Undo)>>, size: Size }
 
 // The lines of one or more whole changes, and the revision that they lead to.
 pub data Batch { text: Frozen<Text>, revision: Revision }
@@ -28,16 +36,26 @@ pub fn History.new(capacity: Size = default_capacity) -> History { History { cap
 pub fn History.visit_tables(edit self, edit visitor: Visitor) { @changes.visit(edit visitor) }
 
 // Adds a change. Its events make one revision, which a client shows all at once.
-pub fn History.record(edit self, events: [Event]) {
+pub fn History.record(edit self, edits: [Edit]) {
   @revision += 1
   var text = ""
-  for event in events { text.add(messages.event_line(event)) }
+  for each in edits { text.add(messages.event_line(each.event)) }
   text.add(messages.revision_line(@revision))
 
-  size = change_overhead + text.size
+  undos = edits.map(each => (each.event.id(), each.undo))
+  size = change_overhead + text.size + edits.sum(memory_to_undo)
   while @size + size > @capacity and @changes.pop_front() is some(oldest) { @size -= oldest.size }
-  @changes.push_back(Change { text: Frozen.of(text), size })
+  @changes.push_back(Change { text: Frozen.of(text), undos: Frozen.of(undos), size })
   @size += size
+}
+
+// After most events, the earlier version shares its marks with the one on the board.
+fn memory_to_undo(made: Edit) -> Size {
+  if made.event is :put(_) | :remove(_) and made.undo is :restore(some(version)) {
+    return undo_size + mark_size * version.point_count()
+  }
+
+  undo_size
 }
 
 // Whether all the changes after this revision are still here.
@@ -47,6 +65,16 @@ pub fn History.reaches_back_to(self, revision: Revision) -> Bool {
 
 fn History.change_after(self, revision: Revision) -> read Change {
   @changes.get(@changes.size() - (@revision - revision)) else panic("that change isn't kept")
+}
+
+pub fn History.view(self, present: Board, seen: Revision) -> View {
+  if not @reaches_back_to(seen) { fail Refusal.too_far_behind }
+  var view = View(present)
+  for revision in seen..@revision {
+    for (id, undo) in @change_after(revision).undos.value { view.undo(id, undo) }
+  }
+
+  view
 }
 
 // Returns as many of the changes after `sent` as fit in `max_size` bytes. A change that's larger

@@ -38,3 +38,10 @@ pub fn Piece.extend(edit self, marks: [Mark]) {
 }
 
 pub fn Piece.finish(edit self) { @is_open = false }
+
+// Takes an open piece back to when it had this many marks.
+pub fn Piece.shorten(edit self, count: Size) {
+  require @is_open and 0 < count <= @marks.size
+
+  self = Piece(copy @marks.value[..count], is_open: true)
+}

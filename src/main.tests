@@ -74,6 +74,14 @@ test "a refusal keeps the connection, and a line that isn't a command closes it"
   })
 }
 
+test "a client can't say that it saw more than it has been sent" with scenarios {
+  with_server(() => {
+    join(["ann"])
+    expect send("ann", "select 1 0 0 10 10\n") == "error not_sent\n"
+    expect send("ann", "select 0 0 0 10 10\n") == "ok\n"
+  })
+}
+
 test "a line that's too long closes the connection" with scenarios {
   with_server(() => {
     join(["ann"])

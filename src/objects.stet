@@ -11,6 +11,21 @@ pub type Figure = box(Rect) | ink(Piece)
 
 pub data Object { id: Id, layer: Int, style: Style, figure: Figure }
 
+// The width of its line isn't counted.
+pub fn Object.bounds(self) -> Rect {
+  match @figure {
+    :box(frame) => frame
+    :ink(piece) => piece.frame
+  }
+}
+
+pub fn Object.piece(self) -> edit Piece {
+  match edit @figure {
+    :ink(piece) => piece
+    else => panic("only a piece is drawn on")
+  }
+}
+
 pub fn Object.point_count(self) -> Size {
   if @figure is :ink(piece) { piece.marks.size } else { 0 }
 }

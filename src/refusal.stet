@@ -7,3 +7,6 @@ pub type Refusal =
   | pen_is_down
   | stroke_too_long
   | board_full
+  | nothing_selected  // Nothing was selected, or all of it has been removed.
+  | not_sent          // The client says that it saw a revision that it hasn't been sent.
+  | too_far_behind    // The revision that it saw is no longer in the history.

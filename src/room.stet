@@ -8,13 +8,15 @@ import ./history { Batch, History, Revision }
 import ./objects { Id, Object }
 import ./pen { Pen }
 import ./refusal { Refusal }
+import ./selection { Selection }
+import ./view { View }
 
 pub shared port Shared = SharedState<Room>
 
 pub type UserId = Int
 
 // What one connection has in its hands.
-data User { pen: Pen? = none }
+data User { pen: Pen? = none, selection: Selection = Selection.empty() }
 
 pub type Room {
   board: Board = Board(),
@@ -53,6 +55,8 @@ pub fn Room.leave(edit self, id: UserId) {
 
 pub fn Room.revision(self) -> Revision { @history.revision }
 
+pub fn Room.view(self, seen: Revision) -> View { @history.view(@board, seen) }
+
 // `sent` is none for a client that has just connected.
 pub fn Room.update_after(self, sent: Revision?, max_size: Size) -> Update {
   if sent is some(revision) and @history.reaches_back_to(revision) {
@@ -64,17 +68,17 @@ pub fn Room.update_after(self, sent: Revision?, max_size: Size) -> Update {
 
 // Returns the ids for the reply.
 pub fn Room.run(edit self, user: UserId, command: Command) -> List<Id> fails Refusal {
-  ids = carry_out(edit @board, edit @users.at_to_edit(user), command)
+  ids = carry_out(edit @board, @history, edit @users.at_to_edit(user), command)
   @publish_change()
   ids
 }
 
 fn Room.publish_change(edit self) {
-  events = @board.finish_change()
-  if not events.is_empty() { @history.record(events) }
+  edits = @board.finish_change()
+  if not edits.is_empty() { @history.record(edits) }
 }
 
-fn carry_out(edit board: Board, edit user: User, command: Command) -> List<Id> {
+fn carry_out(edit board: Board, history: History, edit user: User, command: Command) -> List<Id> {
   match command {
     :down(style, points) => {
       if user.pen is not none { fail Refusal.pen_is_down }
@@ -94,6 +98,11 @@ fn carry_out(edit board: Board, edit user: User, command: Command) -> List<Id> {
       if frame.width() < unit or frame.height() < unit { fail Refusal.too_small }
       return [board.add(style, :box(frame))]
     }
+    :select(seen, area) => {
+      user.selection = selection.inside(history.view(board, seen), area)
+      return user.selection.ids.value
+    }
+    :delete => user.selection.delete(edit board)
   }
 
   []

@@ -45,7 +45,7 @@ pub fn handle_connection(edit connection: listener.Connection) {
     line = connection.read_line_or(max_line_size, board_changed, () => latest_revision() > sent)
       else continue
 
-    ids = run_line(member.user, line) catch refusal {
+    ids = run_line(member.user, line, sent) catch refusal {
       connection.send(messages.error_line(refusal))
 
       // The client may be speaking some other protocol.
@@ -59,8 +59,9 @@ pub fn handle_connection(edit connection: listener.Connection) {
   }
 }
 
-fn run_line(user: UserId, line: [u8]) -> List<Id> fails Refusal {
+fn run_line(user: UserId, line: [u8], sent: Revision) -> List<Id> fails Refusal {
   command = commands.parse(line)
+  if command.seen() is some(seen) and seen > sent { fail Refusal.not_sent }
   shared_state.change(Shared, (state, tx) => {
     tx.wake_all(board_changed)
     state.run(user, command)
