@@ -11,13 +11,14 @@ pub type Command =
   | draw(Points)
   | up
   | box(Style, Rect)
+  | pick(Revision, Point)
   | select(Revision, Rect)
   | delete
 
 // The revision that a gesture was made on, if it depends on one.
 pub fn Command.seen(self) -> Revision? {
   match self {
-    :select(seen, _) => seen
+    :pick(seen, _) | :select(seen, _) => seen
     :down(_, _) | :draw(_) | :up | :box(_, _) | :delete => none
   }
 }
@@ -31,6 +32,7 @@ pub fn parse(line: [u8]) -> Command fails Refusal {
     ["up"] => :up
     ["box", color, width, x1, y1, x2, y2] =>
       :box(parse_style(color, width), parse_rect(x1, y1, x2, y2))
+    ["pick", seen, x, y] => :pick(parse_revision(seen), parse_point(x, y))
     ["select", seen, x1, y1, x2, y2] => :select(parse_revision(seen), parse_rect(x1, y1, x2, y2))
     ["delete"] => :delete
     else => fail Refusal.bad_command

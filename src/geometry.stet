@@ -37,6 +37,12 @@ pub fn Rect.contains(self, other: Rect) -> Bool {
   @left <= other.left and other.right <= @right and @top <= other.top and other.bottom <= @bottom
 }
 
+// Whether the gap between them is at most `margin` both across and down.
+pub fn Rect.is_near(self, other: Rect, margin: Int) -> Bool {
+  max(@left - other.right, other.left - @right) <= margin
+    and max(@top - other.bottom, other.top - @bottom) <= margin
+}
+
 pub fn Rect.width(self) -> Int { @right - @left }
 
 pub fn Rect.height(self) -> Int { @bottom - @top }

@@ -1,5 +1,6 @@
 // The ink of pen strokes.
 import ./geometry { Point, Rect }
+import ./sweep { Segment }
 
 // Says which bit of a stroke's ink is meant, wherever that has been moved to. The pen's first point
 // is at 0, and each later one is `segment_length` further on.
@@ -28,6 +29,21 @@ fn bounds(marks: [Mark]) -> Rect {
   var rect = Rect.around(marks[0].point)
   for mark in marks { rect = rect.union(Rect.around(mark.point)) }
   rect
+}
+
+// Calls `visit` with the two ends of each segment. A dot is one segment with no length.
+pub fn Piece.each_segment(self, visit: fn(Mark, Mark)) {
+  if @marks.size == 1 { visit(@marks.value[0], @marks.value[0]) }
+  for i in 1..@marks.size { visit(@marks.value[i - 1], @marks.value[i]) }
+}
+
+pub fn Piece.is_near(self, point: Point, reach: Int) -> Bool {
+  var is_near = false
+  @each_segment((from, to) => {
+    if (Segment { from: from.point, to: to.point }).is_near(point, reach) { is_near = true }
+  })
+
+  is_near
 }
 
 pub fn Piece.extend(edit self, marks: [Mark]) {

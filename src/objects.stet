@@ -1,5 +1,5 @@
 // The things that are on the board.
-import ./geometry { Rect, Thickness }
+import ./geometry { Point, Rect, Thickness }
 import ./ink { Piece }
 
 pub type Id = Int where it >= 1
@@ -16,6 +16,16 @@ pub fn Object.bounds(self) -> Rect {
   match @figure {
     :box(frame) => frame
     :ink(piece) => piece.frame
+  }
+}
+
+// Whether it's drawn within `margin` of a point. A box is solid, and hides what's behind it.
+pub fn Object.is_near(self, point: Point, margin: Int) -> Bool {
+  reach = margin + @style.width / 2
+  if not @bounds().is_near(Rect.around(point), reach) { return false }
+  match @figure {
+    :box(_) => true
+    :ink(piece) => piece.is_near(point, reach)
   }
 }
 

@@ -1,10 +1,13 @@
 // What a user has taken hold of. It's chosen on the board as they saw it, and the commands that
 // follow act on whatever is left of it.
 import ./board { Board }
-import ./geometry { Rect }
+import ./geometry { Point, Rect, unit }
 import ./objects { Id, Object }
 import ./refusal { Refusal }
 import ./view { View }
+
+// How far a click may miss, since a thin line is hard to hit.
+const pick_margin = 3 * unit
 
 pub type Selection { pub readonly ids: Frozen<List<Id>> }
 
@@ -12,7 +15,16 @@ pub fn Selection.empty() -> Selection { Selection { ids: Frozen.of([]) } }
 
 // Selects what's wholly inside an area.
 pub fn inside(seen: View, area: Rect) -> Selection {
-  chosen = seen.objects_where(object => can_select(object) and area.contains(object.bounds()))
+  select(seen.objects_where(object => can_select(object) and area.contains(object.bounds())))
+}
+
+// Selects the frontmost object at a point.
+pub fn at_point(seen: View, point: Point) -> Selection {
+  hits = seen.objects_where(object => can_select(object) and object.is_near(point, pick_margin))
+  select(hits.last_items(1))
+}
+
+fn select(chosen: [Object]) -> Selection {
   Selection { ids: Frozen.of(chosen.map(object => object.id)) }
 }
 

@@ -14,6 +14,23 @@ test "a selection has what's wholly inside its area" {
   expect team.update_after(4) == "remove 1\nremove 3\nrevision 5\n"
 }
 
+test "a click picks the frontmost object that's drawn there" {
+  var team = Team()
+  team.run(ann, ["box 000000 2 0 0 100 100", "down 000000 4 0 0 100 100", "up"])
+  expect team.say(bob, "pick 3 50 57") == "ok 2"
+  expect team.say(bob, "pick 3 50 58") == "ok 1"
+  expect team.say(bob, "pick 3 104 50") == "ok 1"
+  expect team.say(bob, "pick 3 104.001 50") == "ok"
+  expect team.say(bob, "delete") == "error nothing_selected"
+}
+
+test "a click picks what the user saw, and not what has since covered it" {
+  var team = Team()
+  team.run(ann, ["down 000000 1 5 5", "up", "box 000000 1 0 0 10 10"])
+  expect team.say(bob, "pick 2 5 5") == "ok 1"
+  expect team.say(bob, "pick 3 5 5") == "ok 2"
+}
+
 test "what arrived after the user looked isn't selected" {
   var team = Team()
   team.run(ann, ["box 000000 1 0 0 10 10", "box 000000 1 0 0 10 10"])
