@@ -2,8 +2,9 @@
 // be sent, so the board can't change without its clients being told.
 import shared_state { Table, Visitor }
 import ./ink { Mark }
-import ./objects { Figure, Id, Object, Style }
+import ./objects { Figure, Id, Object, Style, Trace }
 import ./refusal { Refusal }
+import ./spans { Position }
 
 const max_objects = 20_000
 const max_points = 1_000_000
@@ -51,12 +52,31 @@ pub fn Board.objects_where(self, matches: fn(Object) -> Bool) -> List<Object> {
   found
 }
 
+// Returns the objects that are left of each trace.
+pub fn Board.remains_of(self, traces: [Trace]) -> List<List<Object>> {
+  origins = Set.of(traces.map(trace => trace.origin))
+  var relatives = @objects_where(object => origins.has(object.origin))
+
+  // The pieces of a stroke never overlap, so this sorts them by their ends too.
+  relatives.sort_by(object => start_of(object.trace()))
+  traces.map(trace => {
+    from = relatives.partition_point(object => end_of(object.trace()) < start_of(trace))
+    to = relatives.partition_point(object => start_of(object.trace()) <= end_of(trace))
+    copy relatives[from..to]
+  })
+}
+
+fn start_of(trace: Trace) -> (Id, Position) { (trace.origin, trace.span.first) }
+
+fn end_of(trace: Trace) -> (Id, Position) { (trace.origin, trace.span.last) }
+
+pub fn Board.new_id(edit self) -> Id { replace(edit @next_id, @next_id + 1) }
+
 // Adds an object in front of all the others.
 pub fn Board.add(edit self, style: Style, take figure: Figure) -> Id {
-  id = @next_id
-  @next_id += 1
+  id = @new_id()
   @front_layer += 1
-  @apply(:put(Object { id, layer: @front_layer, style, figure }))
+  @apply(:put(Object { id, origin: id, layer: @front_layer, style, figure }))
   id
 }
 

@@ -1,4 +1,5 @@
 // What clients send. A command is one line of words, and README.md lists them.
+import ./eraser { Eraser, max_path_points }
 import ./geometry { Coordinate, Point, Rect, Thickness }
 import ./history { Revision }
 import ./objects { Color, Style }
@@ -11,6 +12,7 @@ pub type Command =
   | draw(Points)
   | up
   | box(Style, Rect)
+  | erase(Revision, Eraser)
   | pick(Revision, Point)
   | select(Revision, Rect)
   | delete
@@ -18,7 +20,7 @@ pub type Command =
 // The revision that a gesture was made on, if it depends on one.
 pub fn Command.seen(self) -> Revision? {
   match self {
-    :pick(seen, _) | :select(seen, _) => seen
+    :erase(seen, _) | :pick(seen, _) | :select(seen, _) => seen
     :down(_, _) | :draw(_) | :up | :box(_, _) | :delete => none
   }
 }
@@ -32,6 +34,7 @@ pub fn parse(line: [u8]) -> Command fails Refusal {
     ["up"] => :up
     ["box", color, width, x1, y1, x2, y2] =>
       :box(parse_style(color, width), parse_rect(x1, y1, x2, y2))
+    ["erase", seen, radius, ..] => :erase(parse_revision(seen), parse_eraser(radius, words[3..]))
     ["pick", seen, x, y] => :pick(parse_revision(seen), parse_point(x, y))
     ["select", seen, x1, y1, x2, y2] => :select(parse_revision(seen), parse_rect(x1, y1, x2, y2))
     ["delete"] => :delete
@@ -47,6 +50,12 @@ fn parse_style(color: Str, width: Str) -> Style {
   if color.size != 6 { fail Refusal.bad_command }
   rgb = color.parse_digits(16) else fail Refusal.bad_command
   Style { color: Color(rgb), width: parse_thickness(width) }
+}
+
+fn parse_eraser(radius: Str, path: [Str]) -> Eraser {
+  points = parse_points(path)
+  if points.size > max_path_points { fail Refusal.path_too_long }
+  Eraser(parse_thickness(radius), points)
 }
 
 fn parse_thickness(word: Str) -> Thickness {

@@ -14,6 +14,17 @@ pub type Thickness = Int where 1 <= it <= 1000 * unit
 
 pub data Point { x: Coordinate, y: Coordinate }
 
+// Returns the point that's `part / whole` of the way to another.
+pub fn Point.toward(self, to: Point, part: Int, whole: Int) -> Point {
+  Point { x: interpolate(@x, to.x, part, whole), y: interpolate(@y, to.y, part, whole) }
+}
+
+fn interpolate(from: Coordinate, to: Coordinate, part: Int, whole: Int) -> Coordinate {
+  require 0 <= part <= whole and 0 < whole <= 1 << 32
+
+  from + ((to - from) * part + whole / 2).floor_div(whole)
+}
+
 // It includes its outline, and may have no width or no height.
 pub data Rect { left: Coordinate, top: Coordinate, right: Coordinate, bottom: Coordinate }
   where left <= right and top <= bottom

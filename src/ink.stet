@@ -1,13 +1,7 @@
 // The ink of pen strokes.
 import ./geometry { Point, Rect }
+import ./spans { Position, Span }
 import ./sweep { Segment }
-
-// Says which bit of a stroke's ink is meant, wherever that has been moved to. The pen's first point
-// is at 0, and each later one is `segment_length` further on.
-pub type Position = Int
-
-// Even the longest segment has more than one position for each thousandth of a unit.
-pub const segment_length = 1 << 32
 
 pub data Mark { at: Position, point: Point }
 
@@ -29,6 +23,34 @@ fn bounds(marks: [Mark]) -> Rect {
   var rect = Rect.around(marks[0].point)
   for mark in marks { rect = rect.union(Rect.around(mark.point)) }
   rect
+}
+
+pub fn Piece.span(self) -> Span {
+  Span { first: @marks.value[0].at, last: @marks.value[@marks.size - 1].at }
+}
+
+// Returns a part of this piece, which is open only if it reaches the pen.
+pub fn Piece.slice(self, span: Span) -> Piece {
+  require @span().first <= span.first <= span.last <= @span().last
+
+  var marks: List<Mark> = [@mark_at(span.first)]
+  if span.last > span.first {
+    marks.extend(@marks.value[@count_before(span.first + 1)..@count_before(span.last)])
+    marks.push(@mark_at(span.last))
+  }
+
+  Piece(marks, is_open: @is_open and span.last == @span().last)
+}
+
+fn Piece.count_before(self, at: Position) -> Size { @marks.partition_point(mark => mark.at < at) }
+
+fn Piece.mark_at(self, at: Position) -> Mark {
+  index = @count_before(at)
+  next = @marks.value[index]
+  if next.at == at { return next }
+
+  previous = @marks.value[index - 1]
+  Mark { at, point: previous.point.toward(next.point, at - previous.at, next.at - previous.at) }
 }
 
 // Calls `visit` with the two ends of each segment. A dot is one segment with no length.

@@ -1,6 +1,7 @@
 // The things that are on the board.
 import ./geometry { Point, Rect, Thickness }
 import ./ink { Piece }
+import ./spans { Span }
 
 pub type Id = Int where it >= 1
 pub type Color = Int where 0 <= it <= 0xffffff
@@ -9,7 +10,21 @@ pub data Style { color: Color, width: Thickness }
 
 pub type Figure = box(Rect) | ink(Piece)
 
-pub data Object { id: Id, layer: Int, style: Style, figure: Figure }
+pub data Object {
+  id: Id,
+  origin: Id,  // the stroke that it was cut from, or else its own id
+  layer: Int,
+  style: Style,
+  figure: Figure,
+}
+
+// Stands for an object in a way that outlasts its being cut into pieces.
+pub data Trace { origin: Id, span: Span }
+
+pub fn Object.trace(self) -> Trace {
+  span = if @figure is :ink(piece) { piece.span() } else { Span { first: 0, last: 0 } }
+  Trace { origin: @origin, span }
+}
 
 // The width of its line isn't counted.
 pub fn Object.bounds(self) -> Rect {
@@ -32,7 +47,7 @@ pub fn Object.is_near(self, point: Point, margin: Int) -> Bool {
 pub fn Object.piece(self) -> edit Piece {
   match edit @figure {
     :ink(piece) => piece
-    else => panic("only a piece is drawn on")
+    else => panic("the object is a stroke")
   }
 }
 

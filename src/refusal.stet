@@ -6,6 +6,7 @@ pub type Refusal =
   | pen_is_up
   | pen_is_down
   | stroke_too_long
+  | path_too_long
   | board_full
   | nothing_selected  // Nothing was selected, or all of it has been removed.
   | not_sent          // The client says that it saw a revision that it hasn't been sent.

@@ -98,6 +98,10 @@ fn carry_out(edit board: Board, history: History, edit user: User, command: Comm
       if frame.width() < unit or frame.height() < unit { fail Refusal.too_small }
       return [board.add(style, :box(frame))]
     }
+    :erase(seen, eraser) => {
+      strokes = eraser.strokes_nearby(history.view(board, seen))
+      eraser.erase(edit board, strokes)
+    }
     :pick(seen, point) => {
       user.selection = selection.at_point(history.view(board, seen), point)
       return user.selection.ids.value

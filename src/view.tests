@@ -8,6 +8,11 @@ test "each past revision is seen exactly as it was" {
     (ann, "draw 5 5"),
     (ann, "draw 50 5 60 5"),
     (bob, "down 000000 1 7 7"),
+    (bob, "erase 3 1 2 2"),
+    (ann, "draw 70 5"),
+    (bob, "erase 7 5 70 5"),
+    (ann, "draw 80 5"),
+    (ann, "draw 90 5"),
     (ann, "up"),
     (bob, "draw 8 8"),
     (ann, "delete"),
