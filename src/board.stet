@@ -1,6 +1,7 @@
 // The board as it is now. Every edit is an Event that goes through `apply`, which also keeps it to
 // be sent, so the board can't change without its clients being told.
 import shared_state { Table, Visitor }
+import ./geometry { Rect }
 import ./ink { Mark }
 import ./objects { Figure, Id, Object, Style, Trace }
 import ./refusal { Refusal }
@@ -13,12 +14,13 @@ pub type Event =
   | put(Object)
   | ink(Id, List<Mark>)  // The pen has added to an open piece.
   | done(Id)             // The pen has been lifted from it.
+  | frame(Id, Rect)      // A box or a piece has been moved or resized.
   | remove(Id)
 
 pub fn Event.id(self) -> Id {
   match self {
     :put(object) => object.id
-    :ink(id, _) | :done(id) | :remove(id) => id
+    :ink(id, _) | :done(id) | :frame(id, _) | :remove(id) => id
   }
 }
 
@@ -92,6 +94,7 @@ pub fn Board.apply(edit self, take event: Event) {
     :put(object) => @objects.put(object.id, object)
     :ink(id, marks) => @objects.at_to_edit(id).piece().extend(marks)
     :done(id) => @objects.at_to_edit(id).piece().finish()
+    :frame(id, frame) => @objects.at_to_edit(id).set_frame(frame)
     :remove(id) => @objects.remove(id)
   }
 

@@ -1,6 +1,6 @@
 // What clients send. A command is one line of words, and README.md lists them.
 import ./eraser { Eraser, max_path_points }
-import ./geometry { Coordinate, Point, Rect, Thickness }
+import ./geometry { Coordinate, Drag, Offset, Point, Rect, Thickness }
 import ./history { Revision }
 import ./objects { Color, Style }
 import ./refusal { Refusal }
@@ -15,13 +15,14 @@ pub type Command =
   | erase(Revision, Eraser)
   | pick(Revision, Point)
   | select(Revision, Rect)
+  | drag(Drag)
   | delete
 
 // The revision that a gesture was made on, if it depends on one.
 pub fn Command.seen(self) -> Revision? {
   match self {
     :erase(seen, _) | :pick(seen, _) | :select(seen, _) => seen
-    :down(_, _) | :draw(_) | :up | :box(_, _) | :delete => none
+    :down(_, _) | :draw(_) | :up | :box(_, _) | :drag(_) | :delete => none
   }
 }
 
@@ -37,6 +38,8 @@ pub fn parse(line: [u8]) -> Command fails Refusal {
     ["erase", seen, radius, ..] => :erase(parse_revision(seen), parse_eraser(radius, words[3..]))
     ["pick", seen, x, y] => :pick(parse_revision(seen), parse_point(x, y))
     ["select", seen, x1, y1, x2, y2] => :select(parse_revision(seen), parse_rect(x1, y1, x2, y2))
+    ["move", dx, dy] => :drag(parse_drag(dx, dy, dx, dy))
+    ["resize", left, top, right, bottom] => :drag(parse_drag(left, top, right, bottom))
     ["delete"] => :delete
     else => fail Refusal.bad_command
   }
@@ -56,6 +59,19 @@ fn parse_eraser(radius: Str, path: [Str]) -> Eraser {
   points = parse_points(path)
   if points.size > max_path_points { fail Refusal.path_too_long }
   Eraser(parse_thickness(radius), points)
+}
+
+fn parse_drag(left: Str, top: Str, right: Str, bottom: Str) -> Drag {
+  Drag {
+    left: parse_offset(left),
+    top: parse_offset(top),
+    right: parse_offset(right),
+    bottom: parse_offset(bottom),
+  }
+}
+
+fn parse_offset(word: Str) -> Offset {
+  Offset.of(parse_distance(word)) else fail Refusal.out_of_range
 }
 
 fn parse_thickness(word: Str) -> Thickness {

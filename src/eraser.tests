@@ -64,6 +64,25 @@ test "two users erase the same stroke at once, and both cuts are made" {
   ]
 }
 
+test "an eraser removes the ink that it covered, wherever that has since been moved" {
+  var team = Team()
+  team.run(ann, ["down 000000 2 0 0 100 0", "up", "pick 2 0 0", "resize 0 50 100 50"])
+  team.run(bob, ["erase 2 4 20 0"])
+  expect team.board() == [
+    "stroke 1 1 000000 2 done 50 50 200 50 50 50 200 50",
+    "stroke 2 1 000000 2 done 0 50 30 50 0 50 30 50",
+  ]
+}
+
+test "ink that was moved under an eraser after its user looked is left alone" {
+  var team = Team()
+  team.run(ann, ["down 000000 2 0 0 100 0", "up", "pick 2 0 0", "move 0 50"])
+  team.run(bob, ["erase 2 4 20 50"])
+  expect team.room.revision() == 3
+  team.run(bob, ["erase 3 4 20 50"])
+  expect team.board().size == 2
+}
+
 test "rubbing along a line leaves no crumbs, and doesn't bend the rest" {
   var team = Team()
   team.run(ann, ["down 000000 2 0 0 1000 10", "up"])

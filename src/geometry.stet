@@ -1,5 +1,6 @@
 // Points and rectangles on the board. Every distance is a whole number of thousandths of a unit, so
 // that rounding doesn't visibly distort things that are resized or cut many times.
+import ./refusal { Refusal }
 
 // A distance as the protocol writes it.
 pub type Units = Decimal(3)
@@ -8,6 +9,9 @@ pub const unit = 1000
 const board_radius = 1_000_000 * unit
 
 pub type Coordinate = Int where -board_radius <= it <= board_radius
+
+// How far something is moved. It can cross the whole board.
+pub type Offset = Int where -2 * board_radius <= it <= 2 * board_radius
 
 // The width of a line, or the radius of an eraser.
 pub type Thickness = Int where 1 <= it <= 1000 * unit
@@ -57,3 +61,38 @@ pub fn Rect.is_near(self, other: Rect, margin: Int) -> Bool {
 pub fn Rect.width(self) -> Int { @right - @left }
 
 pub fn Rect.height(self) -> Int { @bottom - @top }
+
+// How far each edge of a rectangle is dragged. For a move, opposite edges go equally far.
+pub data Drag { left: Offset, top: Offset, right: Offset, bottom: Offset }
+
+// A side can't be shrunk to less than one unit, since what's flat can't be stretched again.
+pub fn Rect.dragged(self, drag: Drag) -> Rect fails Refusal {
+  left = Coordinate.of(@left + drag.left) else fail Refusal.out_of_range
+  top = Coordinate.of(@top + drag.top) else fail Refusal.out_of_range
+  right = Coordinate.of(@right + drag.right) else fail Refusal.out_of_range
+  bottom = Coordinate.of(@bottom + drag.bottom) else fail Refusal.out_of_range
+  if right - left < min(@width(), unit) or bottom - top < min(@height(), unit) {
+    fail Refusal.too_small
+  }
+
+  Rect { left, top, right, bottom }
+}
+
+// Moves and scales what's in one rectangle so that it fills another.
+pub data Transform { from: Rect, to: Rect }
+
+pub fn Transform.point(self, point: Point) -> Point {
+  require @from.contains(Rect.around(point))
+
+  Point {
+    x: interpolate(@to.left, @to.right, point.x - @from.left, max(@from.width(), 1)),
+    y: interpolate(@to.top, @to.bottom, point.y - @from.top, max(@from.height(), 1)),
+  }
+}
+
+pub fn Transform.rect(self, rect: Rect) -> Rect {
+  Rect.between(
+    @point(Point { x: rect.left, y: rect.top }),
+    @point(Point { x: rect.right, y: rect.bottom }),
+  )
+}

@@ -1,13 +1,15 @@
 // The ink of pen strokes.
-import ./geometry { Point, Rect }
+import ./geometry { Point, Rect, Transform }
 import ./spans { Position, Span }
 import ./sweep { Segment }
 
 pub data Mark { at: Position, point: Point }
 
-// An unbroken part of a stroke, which runs straight from each mark to the next.
+// An unbroken part of a stroke, which runs straight from each mark to the next. Moving or
+// resizing it changes only its frame, so that costs the same for any length and loses no detail.
 pub type Piece {
   pub readonly marks: Frozen<List<Mark>>,
+  drawn: Rect,                 // the bounds of its marks
   pub readonly frame: Rect,    // its bounds on the board
   pub readonly is_open: Bool,  // whether the pen is still adding to it
 } where marks.size > 0
@@ -16,7 +18,7 @@ pub fn Piece.new(take marks: List<Mark>, is_open: Bool) -> Piece {
   require marks.size > 0
 
   frame = bounds(marks)
-  Piece { marks: Frozen.of(marks), frame, is_open }
+  Piece { marks: Frozen.of(marks), drawn: frame, frame, is_open }
 }
 
 fn bounds(marks: [Mark]) -> Rect {
@@ -35,28 +37,34 @@ pub fn Piece.slice(self, span: Span) -> Piece {
 
   var marks: List<Mark> = [@mark_at(span.first)]
   if span.last > span.first {
-    marks.extend(@marks.value[@count_before(span.first + 1)..@count_before(span.last)])
+    for i in @count_before(span.first + 1)..@count_before(span.last) { marks.push(@placed_mark(i)) }
     marks.push(@mark_at(span.last))
   }
 
   Piece(marks, is_open: @is_open and span.last == @span().last)
 }
 
+// Returns a mark, with its point where it now is on the board.
+fn Piece.placed_mark(self, index: Size) -> Mark {
+  mark = @marks.value[index]
+  Mark { ..mark, point: Transform { from: @drawn, to: @frame }.point(mark.point) }
+}
+
 fn Piece.count_before(self, at: Position) -> Size { @marks.partition_point(mark => mark.at < at) }
 
 fn Piece.mark_at(self, at: Position) -> Mark {
   index = @count_before(at)
-  next = @marks.value[index]
+  next = @placed_mark(index)
   if next.at == at { return next }
 
-  previous = @marks.value[index - 1]
+  previous = @placed_mark(index - 1)
   Mark { at, point: previous.point.toward(next.point, at - previous.at, next.at - previous.at) }
 }
 
 // Calls `visit` with the two ends of each segment. A dot is one segment with no length.
 pub fn Piece.each_segment(self, visit: fn(Mark, Mark)) {
-  if @marks.size == 1 { visit(@marks.value[0], @marks.value[0]) }
-  for i in 1..@marks.size { visit(@marks.value[i - 1], @marks.value[i]) }
+  if @marks.size == 1 { visit(@placed_mark(0), @placed_mark(0)) }
+  for i in 1..@marks.size { visit(@placed_mark(i - 1), @placed_mark(i)) }
 }
 
 pub fn Piece.is_near(self, point: Point, reach: Int) -> Bool {
@@ -72,7 +80,14 @@ pub fn Piece.extend(edit self, marks: [Mark]) {
   require @is_open and marks.size > 0
 
   @marks.edit_value(earlier => earlier.extend(marks))
-  @frame = @frame.union(bounds(marks))
+  @drawn = @drawn.union(bounds(marks))
+  @frame = @drawn
+}
+
+pub fn Piece.set_frame(edit self, frame: Rect) {
+  require not @is_open
+
+  @frame = frame
 }
 
 pub fn Piece.finish(edit self) { @is_open = false }

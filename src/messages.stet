@@ -20,6 +20,7 @@ pub fn event_line(event: Event) -> Text {
     :put(object) => object_line(object)
     :ink(id, marks) => "ink {id} {points(marks)}\n"
     :done(id) => "done {id}\n"
+    :frame(id, frame) => "frame {id} {rect(frame)}\n"
     :remove(id) => "remove {id}\n"
   }
 }

@@ -44,6 +44,13 @@ pub fn Object.is_near(self, point: Point, margin: Int) -> Bool {
   }
 }
 
+pub fn Object.set_frame(edit self, frame: Rect) {
+  match edit @figure {
+    :box(bounds) => bounds = frame
+    :ink(piece) => piece.set_frame(frame)
+  }
+}
+
 pub fn Object.piece(self) -> edit Piece {
   match edit @figure {
     :ink(piece) => piece

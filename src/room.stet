@@ -18,6 +18,12 @@ pub type UserId = Int
 // What one connection has in its hands.
 data User { pen: Pen? = none, selection: Selection = Selection.empty() }
 
+// Returns the ids that the objects had when the user saw them.
+fn User.select(edit self, chosen: [Object]) -> List<Id> {
+  @selection = Selection.of(chosen)
+  chosen.map(object => object.id)
+}
+
 pub type Room {
   board: Board = Board(),
   history: History,
@@ -102,14 +108,9 @@ fn carry_out(edit board: Board, history: History, edit user: User, command: Comm
       strokes = eraser.strokes_nearby(history.view(board, seen))
       eraser.erase(edit board, strokes)
     }
-    :pick(seen, point) => {
-      user.selection = selection.at_point(history.view(board, seen), point)
-      return user.selection.ids.value
-    }
-    :select(seen, area) => {
-      user.selection = selection.inside(history.view(board, seen), area)
-      return user.selection.ids.value
-    }
+    :pick(seen, point) => return user.select(selection.at_point(history.view(board, seen), point))
+    :select(seen, area) => return user.select(selection.inside(history.view(board, seen), area))
+    :drag(drag) => user.selection.drag(edit board, drag)
     :delete => user.selection.delete(edit board)
   }
 

@@ -1,31 +1,31 @@
 // What a user has taken hold of. It's chosen on the board as they saw it, and the commands that
 // follow act on whatever is left of it.
 import ./board { Board }
-import ./geometry { Point, Rect, unit }
-import ./objects { Id, Object }
+import ./geometry { Drag, Point, Rect, Transform, unit }
+import ./objects { Object, Trace }
 import ./refusal { Refusal }
 import ./view { View }
 
 // How far a click may miss, since a thin line is hard to hit.
 const pick_margin = 3 * unit
 
-pub type Selection { pub readonly ids: Frozen<List<Id>> }
+pub type Selection { traces: Frozen<List<Trace>> }
 
-pub fn Selection.empty() -> Selection { Selection { ids: Frozen.of([]) } }
+pub fn Selection.empty() -> Selection { Selection.of([]) }
 
-// Selects what's wholly inside an area.
-pub fn inside(seen: View, area: Rect) -> Selection {
-  select(seen.objects_where(object => can_select(object) and area.contains(object.bounds())))
+pub fn Selection.of(chosen: [Object]) -> Selection {
+  Selection { traces: Frozen.of(chosen.map(Object.trace)) }
 }
 
-// Selects the frontmost object at a point.
-pub fn at_point(seen: View, point: Point) -> Selection {
+// Returns what's wholly inside an area.
+pub fn inside(seen: View, area: Rect) -> List<Object> {
+  seen.objects_where(object => can_select(object) and area.contains(object.bounds()))
+}
+
+// Returns the frontmost object at a point.
+pub fn at_point(seen: View, point: Point) -> List<Object> {
   hits = seen.objects_where(object => can_select(object) and object.is_near(point, pick_margin))
-  select(hits.last_items(1))
-}
-
-fn select(chosen: [Object]) -> Selection {
-  Selection { ids: Frozen.of(chosen.map(object => object.id)) }
+  copy hits.last_items(1)
 }
 
 // A stroke that's still being drawn may have ink that the user hasn't received.
@@ -33,7 +33,7 @@ fn can_select(object: Object) -> Bool { not (object.figure is :ink(piece) and pi
 
 // Returns the selected objects as they are now, from the back to the front.
 fn Selection.objects(self, board: Board) -> List<Object> {
-  var remaining: List<Object> = @ids.filter(id => board.has(id)).map(id => board.at(id))
+  var remaining = board.remains_of(@traces.value).flat_map(pieces => pieces)
   if remaining.is_empty() { fail Refusal.nothing_selected }
   objects.stack(edit remaining)
   remaining
@@ -41,4 +41,17 @@ fn Selection.objects(self, board: Board) -> List<Object> {
 
 pub fn Selection.delete(self, edit board: Board) {
   for object in @objects(board) { board.apply(:remove(object.id)) }
+}
+
+// Drags the edges of the selection's bounds. A drag is relative, so it adds to what others have
+// done meanwhile.
+pub fn Selection.drag(self, edit board: Board, drag: Drag) {
+  selected = @objects(board)
+  var bounds = selected[0].bounds()
+  for object in selected { bounds = bounds.union(object.bounds()) }
+
+  transform = Transform { from: bounds, to: bounds.dragged(drag) }
+  for object in selected {
+    board.apply(:frame(object.id, transform.rect(object.bounds())))
+  }
 }

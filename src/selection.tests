@@ -64,3 +64,41 @@ test "a gesture on a board that the server has forgotten is refused" {
   expect team.say(bob, "select 0 0 0 10 10") == "error too_far_behind"
   expect team.say(bob, "select 1 0 0 10 10") == "ok 1"
 }
+
+test "two users move a box at once, and both moves count" {
+  var team = Team()
+  team.run(ann, ["box 000000 1 0 0 10 10", "pick 1 5 5", "move 100 0"])
+  team.run(bob, ["pick 1 5 5", "move 0 -0.5"])
+  expect team.update_after(2) == "frame 1 100 -0.5 110 9.5\nrevision 3\n"
+}
+
+test "a resize scales everything within the selection's bounds" {
+  var team = Team()
+  team.run(ann, ["box 000000 1 0 0 10 10", "down 000000 1 20 0 20 20", "up"])
+  team.run(ann, ["select 3 0 0 20 20", "resize -20 0 0 -10"])
+  expect team.board()
+    == ["box 1 1 000000 1 -20 0 0 5", "stroke 2 2 000000 1 done 20 0 20 10 20 0 20 20"]
+}
+
+test "a drag that would leave the board or flatten the selection is refused" {
+  var team = Team()
+  team.run(ann, ["box 000000 1 0 0 10 10", "box 000000 1 20 0 30 10", "select 2 0 0 30 10"])
+  before = team.board()
+  expect team.say(ann, "move 999971 0") == "error out_of_range"
+  expect team.say(ann, "resize 0 0 0 -9.001") == "error too_small"
+  expect team.say(ann, "resize 40 0 0 0") == "error too_small"
+  expect team.board() == before
+  team.run(ann, ["move 999970 0", "resize -1999970 -1000000 0 999990"])
+}
+
+test "a selected stroke that someone cuts is moved as all of its pieces, and no others" {
+  var team = Team()
+  team.run(ann, ["down 000000 2 0 0 100 0", "up", "erase 2 4 80 0", "pick 3 10 0"])
+  team.run(bob, ["erase 3 4 40 0"])
+  team.run(ann, ["move 0 50"])
+  expect team.board() == [
+    "stroke 1 1 000000 2 done 85 0 100 0 85 0 100 0",
+    "stroke 2 1 000000 2 done 45 50 75 50 45 0 75 0",
+    "stroke 3 1 000000 2 done 0 50 35 50 0 0 35 0",
+  ]
+}
