@@ -1,6 +1,7 @@
-// The board as it is now. Every edit is an Event that goes through `apply`, which also keeps it to
-// be sent, so the board can't change without its clients being told.
+// The board as it is now. Every edit is an Event that goes through `perform`, which also keeps it
+// to be sent, so the board can't change without its clients being told.
 import shared_state { Table, Visitor }
+import ./arrows { Arrow, End }
 import ./geometry { Rect }
 import ./ink { Mark }
 import ./objects { Figure, Id, Object, Style, Trace }
@@ -83,6 +84,11 @@ pub fn Board.add(edit self, style: Style, take figure: Figure) -> Id {
 }
 
 pub fn Board.apply(edit self, take event: Event) {
+  @perform(event)
+  if @objects.size() > max_objects or @point_count > max_points { fail Refusal.board_full }
+}
+
+fn Board.perform(edit self, take event: Event) {
   undo: Undo = if event is :ink(id, _) {
     :shorten(@points_in(id))
   } else {
@@ -100,10 +106,31 @@ pub fn Board.apply(edit self, take event: Event) {
 
   @point_count += @points_in(event.id())
   @edits.push(Edit { event, undo })
-  if @objects.size() > max_objects or @point_count > max_points { fail Refusal.board_full }
 }
 
 fn Board.points_in(self, id: Id) -> Size { @objects.get(id)?.point_count() else 0 }
 
-// Ends the change that's being made, and returns its edits.
-pub fn Board.finish_change(edit self) -> List<Edit> { replace(edit @edits, []) }
+// Returns an arrow with its ends on their boxes as those are now.
+pub fn Board.routed(self, arrow: Arrow) -> Arrow {
+  arrow.routed(@frame_for(arrow.tail), @frame_for(arrow.head))
+}
+
+fn Board.frame_for(self, end: End) -> Rect? { @objects.get(try end.box)?.bounds() }
+
+// Ends the change that's being made, and returns its edits. Arrows follow their boxes here, so that
+// no command can forget to do that.
+pub fn Board.finish_change(edit self) -> List<Edit> {
+  if @edits.any(made => made.undo is :restore(some(Object { figure: :box(_), .. }))) {
+    for object in @objects_where(object => object.figure is :arrow(_)) {
+      if object.figure is :arrow(arrow) { @set_arrow(object, arrow) }
+    }
+  }
+
+  replace(edit @edits, [])
+}
+
+// Routes an arrow, and makes it the object's figure if that's a change.
+pub fn Board.set_arrow(edit self, object: Object, arrow: Arrow) {
+  figure: Figure = :arrow(@routed(arrow))
+  if figure != object.figure { @perform(:put(Object { ..object, figure })) }
+}

@@ -4,6 +4,7 @@ import ./geometry { Coordinate, Drag, Offset, Point, Rect, Thickness }
 import ./history { Revision }
 import ./objects { Color, Style }
 import ./refusal { Refusal }
+import ./sweep { Segment }
 
 pub type Points = List<Point> where it.size > 0
 
@@ -12,6 +13,7 @@ pub type Command =
   | draw(Points)
   | up
   | box(Style, Rect)
+  | arrow(Revision, Style, Segment)
   | erase(Revision, Eraser)
   | pick(Revision, Point)
   | select(Revision, Rect)
@@ -21,7 +23,7 @@ pub type Command =
 // The revision that a gesture was made on, if it depends on one.
 pub fn Command.seen(self) -> Revision? {
   match self {
-    :erase(seen, _) | :pick(seen, _) | :select(seen, _) => seen
+    :arrow(seen, _, _) | :erase(seen, _) | :pick(seen, _) | :select(seen, _) => seen
     :down(_, _) | :draw(_) | :up | :box(_, _) | :drag(_) | :delete => none
   }
 }
@@ -35,6 +37,10 @@ pub fn parse(line: [u8]) -> Command fails Refusal {
     ["up"] => :up
     ["box", color, width, x1, y1, x2, y2] =>
       :box(parse_style(color, width), parse_rect(x1, y1, x2, y2))
+    ["arrow", seen, color, width, x1, y1, x2, y2] => {
+      drawn = Segment { from: parse_point(x1, y1), to: parse_point(x2, y2) }
+      :arrow(parse_revision(seen), parse_style(color, width), drawn)
+    }
     ["erase", seen, radius, ..] => :erase(parse_revision(seen), parse_eraser(radius, words[3..]))
     ["pick", seen, x, y] => :pick(parse_revision(seen), parse_point(x, y))
     ["select", seen, x1, y1, x2, y2] => :select(parse_revision(seen), parse_rect(x1, y1, x2, y2))

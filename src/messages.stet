@@ -1,4 +1,5 @@
 // The lines that clients are sent. README.md lists them.
+import ./arrows { End }
 import ./board { Event }
 import ./geometry { Point, Rect, Units }
 import ./ink { Mark }
@@ -30,11 +31,18 @@ pub fn object_line(object: Object) -> Text {
   header = "{object.id} {object.layer} {style}"
   match object.figure {
     :box(frame) => "box {header} {rect(frame)}\n"
+    :arrow(arrow) => "arrow {header} {end(arrow.tail)} {end(arrow.head)}\n"
     :ink(piece) => {
       state = if piece.is_open { "open" } else { "done" }
       "stroke {header} {state} {rect(piece.frame)} {points(piece.marks.value)}\n"
     }
   }
+}
+
+fn end(of: End) -> Text { "{point(of.point)} {optional_id(of.box)}" }
+
+fn optional_id(id: Id?) -> Text {
+  if id is some(number) { "{number}" } else { "-" }
 }
 
 fn points(marks: [Mark]) -> Text { marks.map(mark => point(mark.point)).join(" ") }

@@ -1,14 +1,18 @@
 // The things that are on the board.
-import ./geometry { Point, Rect, Thickness }
+import ./arrows { Arrow }
+import ./geometry { Point, Rect, Thickness, unit }
 import ./ink { Piece }
 import ./spans { Span }
+
+// How far a pointer may miss, since a thin line is hard to hit.
+const pointer_margin = 3 * unit
 
 pub type Id = Int where it >= 1
 pub type Color = Int where 0 <= it <= 0xffffff
 
 pub data Style { color: Color, width: Thickness }
 
-pub type Figure = box(Rect) | ink(Piece)
+pub type Figure = box(Rect) | ink(Piece) | arrow(Arrow)
 
 pub data Object {
   id: Id,
@@ -31,16 +35,18 @@ pub fn Object.bounds(self) -> Rect {
   match @figure {
     :box(frame) => frame
     :ink(piece) => piece.frame
+    :arrow(arrow) => arrow.segment().bounds()
   }
 }
 
-// Whether it's drawn within `margin` of a point. A box is solid, and hides what's behind it.
-pub fn Object.is_near(self, point: Point, margin: Int) -> Bool {
-  reach = margin + @style.width / 2
+// Whether a pointer there is on it. A box is solid, and hides what's behind it.
+pub fn Object.is_under(self, point: Point) -> Bool {
+  reach = pointer_margin + @style.width / 2
   if not @bounds().is_near(Rect.around(point), reach) { return false }
   match @figure {
     :box(_) => true
     :ink(piece) => piece.is_near(point, reach)
+    :arrow(arrow) => arrow.segment().is_near(point, reach)
   }
 }
 
@@ -48,6 +54,7 @@ pub fn Object.set_frame(edit self, frame: Rect) {
   match edit @figure {
     :box(bounds) => bounds = frame
     :ink(piece) => piece.set_frame(frame)
+    :arrow(_) => panic("an arrow is moved by its ends")
   }
 }
 

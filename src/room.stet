@@ -1,6 +1,7 @@
 // The state that all connections share, and what each command does to it. A command edits a draft,
 // which is dropped if the command is refused or panics, so it never has to undo anything.
 import shared_state { SharedState, Table, Visitor }
+import ./arrows { Arrow }
 import ./board { Board }
 import ./commands { Command }
 import ./geometry { unit }
@@ -103,6 +104,10 @@ fn carry_out(edit board: Board, history: History, edit user: User, command: Comm
     :box(style, frame) => {
       if frame.width() < unit or frame.height() < unit { fail Refusal.too_small }
       return [board.add(style, :box(frame))]
+    }
+    :arrow(seen, style, line) => {
+      arrow = board.routed(Arrow.drawn_on(history.view(board, seen), line))
+      return [board.add(style, :arrow(arrow))]
     }
     :erase(seen, eraser) => {
       strokes = eraser.strokes_nearby(history.view(board, seen))

@@ -1,13 +1,10 @@
 // What a user has taken hold of. It's chosen on the board as they saw it, and the commands that
 // follow act on whatever is left of it.
 import ./board { Board }
-import ./geometry { Drag, Point, Rect, Transform, unit }
+import ./geometry { Drag, Point, Rect, Transform }
 import ./objects { Object, Trace }
 import ./refusal { Refusal }
 import ./view { View }
-
-// How far a click may miss, since a thin line is hard to hit.
-const pick_margin = 3 * unit
 
 pub type Selection { traces: Frozen<List<Trace>> }
 
@@ -24,7 +21,7 @@ pub fn inside(seen: View, area: Rect) -> List<Object> {
 
 // Returns the frontmost object at a point.
 pub fn at_point(seen: View, point: Point) -> List<Object> {
-  hits = seen.objects_where(object => can_select(object) and object.is_near(point, pick_margin))
+  hits = seen.objects_where(object => can_select(object) and object.is_under(point))
   copy hits.last_items(1)
 }
 
@@ -52,6 +49,13 @@ pub fn Selection.drag(self, edit board: Board, drag: Drag) {
 
   transform = Transform { from: bounds, to: bounds.dragged(drag) }
   for object in selected {
-    board.apply(:frame(object.id, transform.rect(object.bounds())))
+    if object.figure is not :arrow(_) {
+      board.apply(:frame(object.id, transform.rect(object.bounds())))
+    }
+  }
+
+  // Arrows come last, since they depend on where their boxes are.
+  for object in selected {
+    if object.figure is :arrow(arrow) { board.set_arrow(object, arrow.transformed(transform)) }
   }
 }

@@ -1,0 +1,76 @@
+// Arrows, and where they meet the boxes that they're attached to.
+import ./geometry { Coordinate, Point, Rect, Transform }
+import ./objects { Id }
+import ./sweep { Segment }
+import ./view { View }
+
+// `box` is none for an end that isn't attached.
+pub data End { point: Point, box: Id? }
+
+pub data Arrow { tail: End, head: End }
+
+// Attaches each end of a line to the box that its user saw there. The result has to be routed.
+pub fn Arrow.drawn_on(seen: View, line: Segment) -> Arrow {
+  (tail_box, head_box) = (box_under(seen, line.from), box_under(seen, line.to))
+
+  // An arrow within one box points at something that's drawn on it.
+  is_attached = tail_box != head_box
+  Arrow {
+    tail: End { point: line.from, box: if is_attached { tail_box } else { none } },
+    head: End { point: line.to, box: if is_attached { head_box } else { none } },
+  }
+}
+
+fn box_under(seen: View, point: Point) -> Id? {
+  seen.objects_where(object => object.figure is :box(_) and object.is_under(point)).last()?.id
+}
+
+pub fn Arrow.segment(self) -> Segment { Segment { from: @tail.point, to: @head.point } }
+
+// The result has to be routed, to put its attached ends back on their boxes.
+pub fn Arrow.transformed(self, transform: Transform) -> Arrow {
+  Arrow {
+    tail: End { ..@tail, point: transform.point(@tail.point) },
+    head: End { ..@head, point: transform.point(@head.point) },
+  }
+}
+
+// Puts each attached end on its box, as near as it can be to the other end. A frame is none if that
+// end has no box, or its box has been deleted.
+pub fn Arrow.routed(self, tail_frame: Rect?, head_frame: Rect?) -> Arrow {
+  // With a box at both ends, the head first gets a place that faces the tail's box.
+  aim = if tail_frame is some(from) and head_frame is some(to) {
+    nearest_on_outline(to, midway(from, to))
+  } else {
+    @head.point
+  }
+
+  tail = @tail.facing(aim, tail_frame)
+  Arrow { tail, head: @head.facing(tail.point, head_frame) }
+}
+
+fn End.facing(self, target: Point, frame: Rect?) -> End {
+  outline = frame else return End { point: @point, box: none }
+  End { point: nearest_on_outline(outline, target), box: @box }
+}
+
+// In each direction, this is the middle of the gap between two boxes, or of what they have in
+// common.
+fn midway(a: Rect, b: Rect) -> Point {
+  Point {
+    x: (max(a.left, b.left) + min(a.right, b.right)) / 2,
+    y: (max(a.top, b.top) + min(a.bottom, b.bottom)) / 2,
+  }
+}
+
+fn nearest_on_outline(frame: Rect, target: Point) -> Point {
+  x: Coordinate = target.x.clamp(frame.left, frame.right)
+  y: Coordinate = target.y.clamp(frame.top, frame.bottom)
+
+  // A target that's outside is now on an edge, so its gap is 0.
+  gap = min(min(x - frame.left, frame.right - x), min(y - frame.top, frame.bottom - y))
+  if gap == x - frame.left { return Point { x: frame.left, y } }
+  if gap == frame.right - x { return Point { x: frame.right, y } }
+  if gap == y - frame.top { return Point { x, y: frame.top } }
+  Point { x, y: frame.bottom }
+}
