@@ -12,7 +12,7 @@ fn team_with_linked_boxes() -> Team {
 }
 
 test "an arrow between two boxes joins the edges that face each other" {
-  expect team_with_linked_boxes().board()[2] == "arrow 3 3 000000 1 20 10 1 100 10 2"
+  expect team_with_linked_boxes().board()[2] == "arrow 3 3 - 000000 1 20 10 1 100 10 2"
 }
 
 test "an arrow goes to the nearest edge in the same change that moves or resizes its box" {
@@ -20,13 +20,13 @@ test "an arrow goes to the nearest edge in the same change that moves or resizes
   team.run(bob, ["pick 3 110 10", "move -100 100", "resize 10 -50 0 0", "move -100 -100"])
   expect team.update_after(3).lines() == [
     "frame 2 0 100 20 120",
-    "arrow 3 3 000000 1 10 20 1 10 100 2",
+    "arrow 3 3 - 000000 1 10 20 1 10 100 2",
     "revision 4",
     "frame 2 10 50 20 120",
-    "arrow 3 3 000000 1 15 20 1 15 50 2",
+    "arrow 3 3 - 000000 1 15 20 1 15 50 2",
     "revision 5",
     "frame 2 -90 -50 -80 20",
-    "arrow 3 3 000000 1 0 10 1 -80 10 2",
+    "arrow 3 3 - 000000 1 0 10 1 -80 10 2",
     "revision 6",
   ]
 }
@@ -34,10 +34,10 @@ test "an arrow goes to the nearest edge in the same change that moves or resizes
 test "deleting a box leaves that end where it was, and the other end still follows its box" {
   var team = team_with_linked_boxes()
   team.run(bob, ["pick 3 110 10", "delete"])
-  expect team.update_after(3) == "remove 2\narrow 3 3 000000 1 20 10 1 100 10 -\nrevision 4\n"
+  expect team.update_after(3) == "remove 2\narrow 3 3 - 000000 1 20 10 1 100 10 -\nrevision 4\n"
 
   team.run(bob, ["pick 4 10 10", "move 200 0"])
-  expect team.board()[1] == "arrow 3 3 000000 1 200 10 1 100 10 -"
+  expect team.board()[1] == "arrow 3 3 - 000000 1 200 10 1 100 10 -"
 }
 
 test "an arrow attaches to the box that its user saw, which may have moved or gone" {
@@ -45,7 +45,7 @@ test "an arrow attaches to the box that its user saw, which may have moved or go
   team.run(ann, ["box 000000 1 0 0 20 20", "box 000000 1 100 0 120 20"])
   team.run(ann, ["pick 2 10 10", "move 0 50", "pick 2 110 10", "delete", "box 000000 1 0 0 200 20"])
   team.run(bob, ["arrow 2 000000 1 5 5 105 5"])
-  expect team.board()[2] == "arrow 4 4 000000 1 20 50 1 105 5 -"
+  expect team.board()[2] == "arrow 4 4 - 000000 1 20 50 1 105 5 -"
 }
 
 test "moving an arrow moves only an end that isn't attached" {
@@ -53,7 +53,7 @@ test "moving an arrow moves only an end that isn't attached" {
   team.run(ann, ["box 000000 1 0 0 20 20", "arrow 1 000000 1 100 10 10 10"])
   expect team.say(ann, "pick 2 60 12") == "ok 2"
   team.run(ann, ["move -90 90"])
-  expect team.update_after(2) == "arrow 2 2 000000 1 10 100 - 10 20 1\nrevision 3\n"
+  expect team.update_after(2) == "arrow 2 2 - 000000 1 10 100 - 10 20 1\nrevision 3\n"
 }
 
 test "an arrow that's moved with its boxes is sent once" {
@@ -62,7 +62,7 @@ test "an arrow that's moved with its boxes is sent once" {
   expect team.update_after(3).lines() == [
     "frame 1 0 5 20 25",
     "frame 2 100 5 120 25",
-    "arrow 3 3 000000 1 20 15 1 100 15 2",
+    "arrow 3 3 - 000000 1 20 15 1 100 15 2",
     "revision 4",
   ]
 }
@@ -70,7 +70,7 @@ test "an arrow that's moved with its boxes is sent once" {
 test "an arrow that's drawn within one box isn't attached to it" {
   var team = Team()
   team.run(ann, ["box 000000 1 0 0 100 100", "arrow 1 000000 1 10 10 50 50"])
-  expect team.board()[1] == "arrow 2 2 000000 1 10 10 - 50 50 -"
+  expect team.board()[1] == "arrow 2 2 - 000000 1 10 10 - 50 50 -"
 }
 
 test "an arrow from a box to the box around it doesn't cross either" {
@@ -80,5 +80,5 @@ test "an arrow from a box to the box around it doesn't cross either" {
     "box 000000 1 70 40 90 60",
     "arrow 2 000000 1 80 50 10 10",
   ])
-  expect team.board()[2] == "arrow 3 3 000000 1 90 50 2 100 50 1"
+  expect team.board()[2] == "arrow 3 3 - 000000 1 90 50 2 100 50 1"
 }

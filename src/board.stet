@@ -16,12 +16,13 @@ pub type Event =
   | ink(Id, List<Mark>)  // The pen has added to an open piece.
   | done(Id)             // The pen has been lifted from it.
   | frame(Id, Rect)      // A box or a piece has been moved or resized.
+  | group(Id, Id?)
   | remove(Id)
 
 pub fn Event.id(self) -> Id {
   match self {
     :put(object) => object.id
-    :ink(id, _) | :done(id) | :frame(id, _) | :remove(id) => id
+    :ink(id, _) | :done(id) | :frame(id, _) | :group(id, _) | :remove(id) => id
   }
 }
 
@@ -101,6 +102,7 @@ fn Board.perform(edit self, take event: Event) {
     :ink(id, marks) => @objects.at_to_edit(id).piece().extend(marks)
     :done(id) => @objects.at_to_edit(id).piece().finish()
     :frame(id, frame) => @objects.at_to_edit(id).set_frame(frame)
+    :group(id, group) => @objects.at_to_edit(id).group = group
     :remove(id) => @objects.remove(id)
   }
 

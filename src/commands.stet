@@ -18,13 +18,15 @@ pub type Command =
   | pick(Revision, Point)
   | select(Revision, Rect)
   | drag(Drag)
+  | group
+  | ungroup
   | delete
 
 // The revision that a gesture was made on, if it depends on one.
 pub fn Command.seen(self) -> Revision? {
   match self {
     :arrow(seen, _, _) | :erase(seen, _) | :pick(seen, _) | :select(seen, _) => seen
-    :down(_, _) | :draw(_) | :up | :box(_, _) | :drag(_) | :delete => none
+    :down(_, _) | :draw(_) | :up | :box(_, _) | :drag(_) | :group | :ungroup | :delete => none
   }
 }
 
@@ -46,6 +48,8 @@ pub fn parse(line: [u8]) -> Command fails Refusal {
     ["select", seen, x1, y1, x2, y2] => :select(parse_revision(seen), parse_rect(x1, y1, x2, y2))
     ["move", dx, dy] => :drag(parse_drag(dx, dy, dx, dy))
     ["resize", left, top, right, bottom] => :drag(parse_drag(left, top, right, bottom))
+    ["group"] => :group
+    ["ungroup"] => :ungroup
     ["delete"] => :delete
     else => fail Refusal.bad_command
   }

@@ -1,8 +1,8 @@
 import ./helpers { Team, ann }
 
-const first_change = "box 1 1 000000 1 0 0 10 10\nrevision 1\n"
-const second_change = "box 2 2 000000 1 0 0 10 10\nrevision 2\n"
-const third_change = "box 3 3 000000 1 0 0 10 10\nrevision 3\n"
+const first_change = "box 1 1 - 000000 1 0 0 10 10\nrevision 1\n"
+const second_change = "box 2 2 - 000000 1 0 0 10 10\nrevision 2\n"
+const third_change = "box 3 3 - 000000 1 0 0 10 10\nrevision 3\n"
 
 fn team_with_three_boxes(take history: History) -> Team {
   var team = Team(history)

@@ -21,7 +21,7 @@ test "a latecomer receives the whole board" with scenarios {
   with_server(() => {
     expect receive("ann") == "board\nrevision 0\n"
     _ = send("ann", "box 00FF00 1.50 30 40 -10.25 20\n")
-    expect receive("bob") == "board\nbox 1 1 00ff00 1.5 -10.25 20 30 40\nrevision 1\n"
+    expect receive("bob") == "board\nbox 1 1 - 00ff00 1.5 -10.25 20 30 40\nrevision 1\n"
   })
 }
 
@@ -29,7 +29,7 @@ test "a change goes to everyone, however long they've only watched" with scenari
   with_server(() => {
     join(["ann", "bob"])
     wait(5m)
-    change = "box 1 1 000000 1 0 0 10 10\nrevision 1\n"
+    change = "box 1 1 - 000000 1 0 0 10 10\nrevision 1\n"
     expect send("ann", "box 000000 1 0 0 10 10\n") == "{change}ok 1\n"
     expect receive("bob") == change
   })
@@ -38,7 +38,7 @@ test "a change goes to everyone, however long they've only watched" with scenari
 test "a latecomer follows a stroke from the middle, until its pen disconnects" with scenarios {
   with_server(() => {
     _ = send("ann", "down 000000 2 0 0\ndraw 10 0\n")
-    expect receive("bob") == "board\nstroke 1 1 000000 2 open 0 0 10 0 0 0 10 0\nrevision 2\n"
+    expect receive("bob") == "board\nstroke 1 1 - 000000 2 open 0 0 10 0 0 0 10 0\nrevision 2\n"
 
     _ = send("ann", "draw 20 0\n")
     expect receive("bob") == "ink 1 20 0\nrevision 3\n"

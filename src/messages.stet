@@ -22,13 +22,14 @@ pub fn event_line(event: Event) -> Text {
     :ink(id, marks) => "ink {id} {points(marks)}\n"
     :done(id) => "done {id}\n"
     :frame(id, frame) => "frame {id} {rect(frame)}\n"
+    :group(id, group) => "group {id} {optional_id(group)}\n"
     :remove(id) => "remove {id}\n"
   }
 }
 
 pub fn object_line(object: Object) -> Text {
   style = "{object.style.color.hex(6)} {distance(object.style.width)}"
-  header = "{object.id} {object.layer} {style}"
+  header = "{object.id} {object.layer} {optional_id(object.group)} {style}"
   match object.figure {
     :box(frame) => "box {header} {rect(frame)}\n"
     :arrow(arrow) => "arrow {header} {end(arrow.tail)} {end(arrow.head)}\n"

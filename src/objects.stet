@@ -18,6 +18,7 @@ pub data Object {
   id: Id,
   origin: Id,  // the stroke that it was cut from, or else its own id
   layer: Int,
+  group: Id? = none,
   style: Style,
   figure: Figure,
 }

@@ -6,7 +6,7 @@ test "a stroke is sent a few points at a time" {
   expect team.say(ann, "draw 10 5 20 -5") == "ok"
   expect team.say(ann, "up") == "ok"
   expect team.update_after(0).lines() == [
-    "stroke 1 1 000000 2 open 0 0 0 0 0 0",
+    "stroke 1 1 - 000000 2 open 0 0 0 0 0 0",
     "revision 1",
     "ink 1 10 5 20 -5",
     "revision 2",
@@ -21,8 +21,8 @@ test "each user has a pen, and a latecomer gets the strokes that are still being
   team.run(bob, ["down ff0000 2 50 50", "draw 60 60", "up"])
   team.run(ann, ["draw 10 5"])
   expect team.board() == [
-    "stroke 1 1 000000 2 open 0 0 10 5 0 0 10 5",
-    "stroke 2 2 ff0000 2 done 50 50 60 60 50 50 60 60",
+    "stroke 1 1 - 000000 2 open 0 0 10 5 0 0 10 5",
+    "stroke 2 2 - ff0000 2 done 50 50 60 60 50 50 60 60",
   ]
 }
 

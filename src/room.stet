@@ -116,6 +116,12 @@ fn carry_out(edit board: Board, history: History, edit user: User, command: Comm
     :pick(seen, point) => return user.select(selection.at_point(history.view(board, seen), point))
     :select(seen, area) => return user.select(selection.inside(history.view(board, seen), area))
     :drag(drag) => user.selection.drag(edit board, drag)
+    :group => {
+      group = board.new_id()
+      user.selection.set_group(edit board, group)
+      return [group]
+    }
+    :ungroup => user.selection.set_group(edit board, none)
     :delete => user.selection.delete(edit board)
   }
 

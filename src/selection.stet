@@ -2,7 +2,7 @@
 // follow act on whatever is left of it.
 import ./board { Board }
 import ./geometry { Drag, Point, Rect, Transform }
-import ./objects { Object, Trace }
+import ./objects { Id, Object, Trace }
 import ./refusal { Refusal }
 import ./view { View }
 
@@ -16,13 +16,21 @@ pub fn Selection.of(chosen: [Object]) -> Selection {
 
 // Returns what's wholly inside an area.
 pub fn inside(seen: View, area: Rect) -> List<Object> {
-  seen.objects_where(object => can_select(object) and area.contains(object.bounds()))
+  hits = seen.objects_where(object => can_select(object) and area.contains(object.bounds()))
+  with_groups(seen, hits)
 }
 
 // Returns the frontmost object at a point.
 pub fn at_point(seen: View, point: Point) -> List<Object> {
   hits = seen.objects_where(object => can_select(object) and object.is_under(point))
-  copy hits.last_items(1)
+  with_groups(seen, hits.last_items(1))
+}
+
+// Adds the other members of their groups, as the user saw those.
+fn with_groups(seen: View, hits: [Object]) -> List<Object> {
+  ids = Set.of(hits.map(object => object.id))
+  groups = Set.of(hits.filter_map(object => object.group))
+  seen.objects_where(object => ids.has(object.id) or (object.group is some(id) and groups.has(id)))
 }
 
 // A stroke that's still being drawn may have ink that the user hasn't received.
@@ -34,6 +42,12 @@ fn Selection.objects(self, board: Board) -> List<Object> {
   if remaining.is_empty() { fail Refusal.nothing_selected }
   objects.stack(edit remaining)
   remaining
+}
+
+pub fn Selection.set_group(self, edit board: Board, group: Id?) {
+  for object in @objects(board) {
+    if object.group != group { board.apply(:group(object.id, group)) }
+  }
 }
 
 pub fn Selection.delete(self, edit board: Board) {

@@ -77,7 +77,7 @@ test "a resize scales everything within the selection's bounds" {
   team.run(ann, ["box 000000 1 0 0 10 10", "down 000000 1 20 0 20 20", "up"])
   team.run(ann, ["select 3 0 0 20 20", "resize -20 0 0 -10"])
   expect team.board()
-    == ["box 1 1 000000 1 -20 0 0 5", "stroke 2 2 000000 1 done 20 0 20 10 20 0 20 20"]
+    == ["box 1 1 - 000000 1 -20 0 0 5", "stroke 2 2 - 000000 1 done 20 0 20 10 20 0 20 20"]
 }
 
 test "a drag that would leave the board or flatten the selection is refused" {
@@ -97,8 +97,42 @@ test "a selected stroke that someone cuts is moved as all of its pieces, and no 
   team.run(bob, ["erase 3 4 40 0"])
   team.run(ann, ["move 0 50"])
   expect team.board() == [
-    "stroke 1 1 000000 2 done 85 0 100 0 85 0 100 0",
-    "stroke 2 1 000000 2 done 45 50 75 50 45 0 75 0",
-    "stroke 3 1 000000 2 done 0 50 35 50 0 0 35 0",
+    "stroke 1 1 - 000000 2 done 85 0 100 0 85 0 100 0",
+    "stroke 2 1 - 000000 2 done 45 50 75 50 45 0 75 0",
+    "stroke 3 1 - 000000 2 done 0 50 35 50 0 0 35 0",
   ]
+}
+
+// Boxes 1 and 2 are in group 4, and box 3 is by itself. The revision is 4.
+fn team_with_a_group() -> Team {
+  var team = Team()
+  for x in [0, 20, 40] { team.run(ann, ["box 000000 1 {x} 0 {x + 10} 10"]) }
+  team.run(ann, ["select 3 0 0 30 10"])
+  expect team.say(ann, "group") == "ok 4"
+  team
+}
+
+test "touching one member of a group selects all of it, until it's ungrouped" {
+  var team = team_with_a_group()
+  expect team.update_after(3) == "group 1 4\ngroup 2 4\nrevision 4\n"
+  expect team.say(bob, each("pick 4 5 5", "select 4 20 0 30 10")) == "ok 1 2"
+
+  team.run(bob, ["ungroup"])
+  expect team.update_after(4) == "group 1 -\ngroup 2 -\nrevision 5\n"
+  expect team.say(bob, "pick 5 5 5") == "ok 1"
+}
+
+test "deleting a group spares what joined it after the user looked" {
+  var team = team_with_a_group()
+  team.run(ann, ["select 4 20 0 50 10", "group"])
+  expect team.say(ann, "pick 5 5 5") == "ok 1 2 3"
+
+  team.run(bob, ["pick 4 5 5", "delete"])
+  expect team.board() == ["box 3 3 5 000000 1 40 0 50 10"]
+}
+
+test "the pieces of a stroke stay in its group" {
+  var team = Team()
+  team.run(ann, ["down 000000 2 0 0 100 0", "up", "pick 2 0 0", "group", "erase 3 4 50 0"])
+  expect team.say(bob, "pick 4 0 0") == "ok 1 3"
 }
