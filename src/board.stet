@@ -17,12 +17,13 @@ pub type Event =
   | done(Id)             // The pen has been lifted from it.
   | frame(Id, Rect)      // A box or a piece has been moved or resized.
   | group(Id, Id?)
+  | layer(Id, Int)
   | remove(Id)
 
 pub fn Event.id(self) -> Id {
   match self {
     :put(object) => object.id
-    :ink(id, _) | :done(id) | :frame(id, _) | :group(id, _) | :remove(id) => id
+    :ink(id, _) | :done(id) | :frame(id, _) | :group(id, _) | :layer(id, _) | :remove(id) => id
   }
 }
 
@@ -37,6 +38,7 @@ pub type Board {
   point_count: Size = 0,
   next_id: Id = 1,
   front_layer: Int = 0,
+  back_layer: Int = 0,
   edits: List<Edit> = [],  // those of the change that's being made
 }
 
@@ -76,11 +78,21 @@ fn end_of(trace: Trace) -> (Id, Position) { (trace.origin, trace.span.last) }
 
 pub fn Board.new_id(edit self) -> Id { replace(edit @next_id, @next_id + 1) }
 
+pub fn Board.new_front_layer(edit self) -> Int {
+  @front_layer += 1
+  @front_layer
+}
+
+pub fn Board.new_back_layer(edit self) -> Int {
+  @back_layer -= 1
+  @back_layer
+}
+
 // Adds an object in front of all the others.
 pub fn Board.add(edit self, style: Style, take figure: Figure) -> Id {
   id = @new_id()
-  @front_layer += 1
-  @apply(:put(Object { id, origin: id, layer: @front_layer, style, figure }))
+  layer = @new_front_layer()
+  @apply(:put(Object { id, origin: id, layer, style, figure }))
   id
 }
 
@@ -103,6 +115,7 @@ fn Board.perform(edit self, take event: Event) {
     :done(id) => @objects.at_to_edit(id).piece().finish()
     :frame(id, frame) => @objects.at_to_edit(id).set_frame(frame)
     :group(id, group) => @objects.at_to_edit(id).group = group
+    :layer(id, layer) => @objects.at_to_edit(id).layer = layer
     :remove(id) => @objects.remove(id)
   }
 

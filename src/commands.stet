@@ -20,13 +20,24 @@ pub type Command =
   | drag(Drag)
   | group
   | ungroup
+  | front
+  | back
   | delete
 
 // The revision that a gesture was made on, if it depends on one.
 pub fn Command.seen(self) -> Revision? {
   match self {
     :arrow(seen, _, _) | :erase(seen, _) | :pick(seen, _) | :select(seen, _) => seen
-    :down(_, _) | :draw(_) | :up | :box(_, _) | :drag(_) | :group | :ungroup | :delete => none
+    :down(_, _)
+      | :draw(_)
+      | :up
+      | :box(_, _)
+      | :drag(_)
+      | :group
+      | :ungroup
+      | :front
+      | :back
+      | :delete => none
   }
 }
 
@@ -50,6 +61,8 @@ pub fn parse(line: [u8]) -> Command fails Refusal {
     ["resize", left, top, right, bottom] => :drag(parse_drag(left, top, right, bottom))
     ["group"] => :group
     ["ungroup"] => :ungroup
+    ["front"] => :front
+    ["back"] => :back
     ["delete"] => :delete
     else => fail Refusal.bad_command
   }

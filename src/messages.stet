@@ -23,6 +23,7 @@ pub fn event_line(event: Event) -> Text {
     :done(id) => "done {id}\n"
     :frame(id, frame) => "frame {id} {rect(frame)}\n"
     :group(id, group) => "group {id} {optional_id(group)}\n"
+    :layer(id, layer) => "layer {id} {layer}\n"
     :remove(id) => "remove {id}\n"
   }
 }

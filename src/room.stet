@@ -122,6 +122,8 @@ fn carry_out(edit board: Board, history: History, edit user: User, command: Comm
       return [group]
     }
     :ungroup => user.selection.set_group(edit board, none)
+    :front => user.selection.bring_to_front(edit board)
+    :back => user.selection.send_to_back(edit board)
     :delete => user.selection.delete(edit board)
   }
 

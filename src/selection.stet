@@ -50,6 +50,16 @@ pub fn Selection.set_group(self, edit board: Board, group: Id?) {
   }
 }
 
+pub fn Selection.bring_to_front(self, edit board: Board) {
+  for object in @objects(board) { board.apply(:layer(object.id, board.new_front_layer())) }
+}
+
+pub fn Selection.send_to_back(self, edit board: Board) {
+  for object in @objects(board).reversed() {
+    board.apply(:layer(object.id, board.new_back_layer()))
+  }
+}
+
 pub fn Selection.delete(self, edit board: Board) {
   for object in @objects(board) { board.apply(:remove(object.id)) }
 }

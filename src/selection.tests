@@ -136,3 +136,24 @@ test "the pieces of a stroke stay in its group" {
   team.run(ann, ["down 000000 2 0 0 100 0", "up", "pick 2 0 0", "group", "erase 3 4 50 0"])
   expect team.say(bob, "pick 4 0 0") == "ok 1 3"
 }
+
+fn Team.stacking_order(self) -> Text { @board().map(line => "{line.words().list()[1]}").join(" ") }
+
+test "a selection keeps its own order when it goes to the front or the back" {
+  var team = team_with_a_group()
+  team.run(bob, ["pick 4 5 5", "front"])
+  expect team.stacking_order() == "3 1 2"
+
+  team.run(ann, ["box 000000 1 0 0 10 10"])
+  expect team.stacking_order() == "3 1 2 5"
+
+  team.run(bob, ["back"])
+  expect team.stacking_order() == "1 2 3 5"
+}
+
+test "a click goes by the order that the user saw" {
+  var team = Team()
+  team.run(ann, ["box 000000 1 0 0 10 10", "box 000000 1 0 0 10 10", "pick 2 5 5", "back"])
+  expect team.say(bob, "pick 2 5 5") == "ok 2"
+  expect team.say(bob, "pick 3 5 5") == "ok 1"
+}
