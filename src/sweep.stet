@@ -14,6 +14,8 @@ pub fn Segment.bounds(self) -> Rect { Rect.between(@from, @to) }
 
 // Returns the part of this segment that's within `reach` of `path`.
 pub fn Segment.part_near(self, path: Segment, reach: Int) -> Stretch? {
+  if not @bounds().is_near(path.bounds(), reach) { return none }
+
   // The swept area is a band with a disc at each end. It's convex, so what the three cover is
   // unbroken.
   direction = vector(@from, @to)

@@ -1,0 +1,160 @@
+#!/usr/bin/env python3
+"""Runs the built server with a full board, and with many clients on real sockets.
+
+The program's path is in PROGRAM, and a free port is in PORT.
+"""
+import contextlib
+import hashlib
+import os
+import socket
+import subprocess
+import time
+from concurrent.futures import ThreadPoolExecutor
+
+PORT = int(os.environ["PORT"])
+
+
+@contextlib.contextmanager
+def server():
+    command = [os.environ["PROGRAM"], "--listen", f"127.0.0.1:{PORT}"]
+    process = subprocess.Popen(command, stdout=subprocess.PIPE)
+    try:
+        assert process.stdout.readline().startswith(b"listening")
+        yield
+        process.terminate()
+        assert process.wait(10) == 0
+    finally:
+        process.kill()
+
+
+class Client:
+    """Keeps a digest of what it has received since the last `board` line."""
+
+    def __init__(self):
+        self.socket = socket.create_connection(("127.0.0.1", PORT), timeout=60)
+        self.lines = self.socket.makefile("rb")
+        self.revision = -1
+        self.boards = 0
+        self.read_until(0)
+
+    def read(self):
+        line = self.lines.readline()
+        assert line, "the server closed the connection"
+        if line.startswith((b"ok", b"error")):
+            return line.decode().strip()
+        if line == b"board\n":
+            self.boards += 1
+            self.objects = 0
+            self.digest = hashlib.sha256()
+        elif line.startswith(b"revision"):
+            self.revision = int(line.split()[1])
+        elif line.startswith((b"box", b"arrow", b"stroke")):
+            self.objects += 1
+        self.digest.update(line)
+
+    def read_until(self, revision):
+        while self.revision < revision:
+            self.read()
+
+    def ask(self, command):
+        self.socket.sendall(command.encode() + b"\n")
+        while (reply := self.read()) is None:
+            pass
+        return reply
+
+    def run(self, command, expected="ok"):
+        reply = self.ask(command)
+        assert reply.startswith(expected), (command[:60], reply[:60])
+        return reply
+
+    def timed(self, command, expected="ok"):
+        start = time.monotonic()
+        reply = self.run(command, expected)
+        print(f"{time.monotonic() - start:6.3f} s  {command[:50]}")
+        return reply
+
+    def draw(self, points):
+        words = [f"{x} {y}" for x, y in points]
+        self.run(f"down 000000 0.01 {words[0]}")
+        for start in range(1, len(words), 600):
+            self.run("draw " + " ".join(words[start : start + 600]))
+        self.run("up")
+
+
+def full_board():
+    ann = Client()
+    for _ in range(100):
+        ann.draw((-499999.999 if i % 2 else 499999.999, i - 500000.125) for i in range(10_000))
+    ann.run("down 000000 1 0 0", "error board_full")
+    for i in range(9_950):
+        ann.run(f"box 000000 1 {i * 20} 0 {i * 20 + 10} 10")
+    for i in range(9_950):
+        ann.run(f"arrow {ann.revision} 000000 1 5 5 {i * 20 + 25} 5")
+    ann.run("box 000000 1 0 0 10 10", "error board_full")
+
+    with ThreadPoolExecutor(8) as pool:
+        latecomers = list(pool.map(lambda _: Client(), range(8)))
+    assert all(client.objects == 20_000 for client in latecomers)
+    assert len({client.digest.digest() for client in latecomers}) == 1
+
+    ann.timed(f"pick {ann.revision} 0 -495000")
+    ann.timed(f"pick {ann.revision} 5 5")
+    ann.timed("move 0 50")
+    everything = "-1000000 -1000000 1000000 1000000"
+    assert len(ann.timed(f"select {ann.revision} {everything}").split()) == 20_001
+    for command in ["resize -7 -7 7 7", "resize 7 7 -7 -7", "group", "ungroup", "front", "back"]:
+        ann.timed(command)
+
+    # The latecomers have stopped reading. That holds up nobody, and they get the board again.
+    for _ in range(15):
+        ann.run("move 1 0")
+        ann.run("move -1 0")
+    latecomers[0].read_until(ann.revision)
+    assert latecomers[0].boards == 2 and latecomers[0].objects == 20_000
+
+    # Each leg of the first path crosses every segment, and the second just misses them all.
+    comb = " ".join(f"{i * 15000 - 480000} {1000000 if i % 2 else -1000000}" for i in range(64))
+    ann.timed(f"erase {ann.revision} 1 {comb}", "error board_full")
+    corner = ["-600000 -600000", "600000 -600000", "600000 0", "600000 -600000"]
+    revision = ann.revision
+    ann.timed(f"erase {ann.revision} 1 {' '.join(corner * 16)}")
+    assert ann.revision == revision
+    rows = " ".join(f"{-600000 if i % 2 else 600000} {i * 200 - 501000}" for i in range(64))
+    ann.timed(f"erase {ann.revision} 1000 {rows}")
+    ann.timed("delete")
+    assert Client().objects == 0
+
+
+def shredded_stroke():
+    ann = Client()
+    ann.draw((1000 * (i % 2), i) for i in range(10_000))
+    whole = ann.revision
+    ann.timed(f"erase {whole} 1 500 -10 500 10010")
+    assert Client().objects == 10_000
+    ann.timed(f"erase {ann.revision} 1 250 -10 250 10010")
+    ann.timed(f"erase {whole} 300 500 -10 500 10010")
+    ann.timed(f"pick {whole} 0 0")
+    ann.timed("move 5 5")
+
+
+def many_pens():
+    count, points = 100, 100
+    clients = [Client() for _ in range(count)]
+
+    def draw(client):
+        client.run("down 000000 1 0 0")
+        for i in range(points):
+            client.run(f"draw {i} {i}")
+        client.run("up")
+        client.read_until(count * (points + 2))
+
+    with ThreadPoolExecutor(count) as pool:
+        list(pool.map(draw, clients))
+    assert len({client.digest.digest() for client in clients}) == 1
+
+
+for scenario in [full_board, shredded_stroke, many_pens]:
+    with server():
+        began = time.monotonic()
+        scenario()
+        print(f"{time.monotonic() - began:6.3f} s  all of {scenario.__name__}")
