@@ -38,6 +38,14 @@ pub fn Arrow.transformed(self, transform: Transform) -> Arrow {
 // Puts each attached end on its box, as near as it can be to the other end. A frame is none if that
 // end has no box, or its box has been deleted.
 pub fn Arrow.routed(self, tail_frame: Rect?, head_frame: Rect?) -> Arrow {
+  claim follows(@tail, tail_frame, result.tail) and follows(@head, head_frame, result.head)
+
+  // No part of the head's box is nearer to the tail. The same goes for a tail whose head is free.
+  claim if head_frame is some(frame) { is_nearest(frame, result.head.point, result.tail.point) }
+  claim if tail_frame is some(frame) and head_frame is none {
+    is_nearest(frame, result.tail.point, result.head.point)
+  }
+
   // With a box at both ends, the head first gets a place that faces the tail's box.
   aim = if tail_frame is some(from) and head_frame is some(to) {
     nearest_on_outline(to, midway(from, to))
@@ -47,6 +55,41 @@ pub fn Arrow.routed(self, tail_frame: Rect?, head_frame: Rect?) -> Arrow {
 
   tail = @tail.facing(aim, tail_frame)
   Arrow { tail, head: @head.facing(tail.point, head_frame) }
+}
+
+// An end stays attached and ends on its box. If the box has gone, the end is left where it was.
+spec fn follows(before: End, frame: Rect?, after: End) -> Bool {
+  if frame is some(outline) {
+    after.box == before.box and is_on_outline(outline, after.point.x, after.point.y)
+  } else {
+    after.box is none and after.point == before.point
+  }
+}
+
+spec fn is_on_outline(frame: Rect, x: Int, y: Int) -> Bool {
+  (frame.left <= x <= frame.right and (y == frame.top or y == frame.bottom))
+    or (frame.top <= y <= frame.bottom and (x == frame.left or x == frame.right))
+}
+
+spec fn is_nearest(frame: Rect, end: Point, target: Point) -> Bool {
+  every x: Int, y: Int {
+    if is_on_outline(frame, x, y) {
+      squared_distance(end.x, end.y, target) <= squared_distance(x, y, target)
+    }
+  }
+}
+
+spec fn squared_distance(x: Int, y: Int, target: Point) -> Int {
+  (x - target.x) * (x - target.x) + (y - target.y) * (y - target.y)
+}
+
+// One vector is no longer than another if each of its parts is no longer than a different one of
+// the other's.
+proof fn compare_lengths(x1: Int, y1: Int, x2: Int, y2: Int) {
+  claim if (x1.abs() <= x2.abs() and y1.abs() <= y2.abs())
+      or (x1.abs() <= y2.abs() and y1.abs() <= x2.abs()) {
+    x1 * x1 + y1 * y1 <= x2 * x2 + y2 * y2
+  }
 }
 
 fn End.facing(self, target: Point, frame: Rect?) -> End {
@@ -64,6 +107,17 @@ fn midway(a: Rect, b: Rect) -> Point {
 }
 
 fn nearest_on_outline(frame: Rect, target: Point) -> Point {
+  claim is_on_outline(frame, result.x, result.y)
+  claim is_nearest(frame, result, target) by {
+    prove every x: Int, y: Int {
+      if is_on_outline(frame, x, y) {
+        squared_distance(result.x, result.y, target) <= squared_distance(x, y, target)
+      }
+    } by {
+      compare_lengths(result.x - target.x, result.y - target.y, x - target.x, y - target.y)
+    }
+  }
+
   x: Coordinate = target.x.clamp(frame.left, frame.right)
   y: Coordinate = target.y.clamp(frame.top, frame.bottom)
 

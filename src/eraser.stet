@@ -14,6 +14,31 @@ pub const max_path_points = 64
 
 pub type Eraser { radius: Thickness, path: List<Segment>, bounds: Rect }
 
+// What an eraser covered of one piece. `received` is all of that piece that its user had.
+type Cuts { received: Span, covered: List<Span> }
+  claim every span in @covered {
+    @received.first <= span.first and span.last <= @received.last
+  }
+  claim spans.is_in_order(@covered)
+
+// Returns what's left of a piece of the same stroke, as that is now.
+fn Cuts.leave_of(self, present: Span) -> List<Span> {
+  // Ink that the user hadn't received always stays.
+  claim every at: Int {
+    if present.first <= at <= present.last and not @received.first <= at <= @received.last {
+      spans.covers(result, at)
+    }
+  }
+
+  // Exactly the ink that was covered goes.
+  claim every at: Int {
+    spans.covers(result, at)
+      == (present.first <= at <= present.last and not spans.covers(@covered, at))
+  }
+
+  present.without(@covered)
+}
+
 pub fn Eraser.new(radius: Thickness, points: [Point]) -> Eraser {
   require points.size > 0
 
@@ -44,10 +69,15 @@ pub fn Eraser.erase(self, edit board: Board, seen_strokes: [Object]) {
 // Half of a line's width is added, so that the round end of what's left stays clear of the eraser.
 fn Eraser.reach(self, stroke: Object) -> Int { @radius + stroke.style.width / 2 }
 
-// The spans are in the order of their starts.
-fn Eraser.covered_ink(self, piece: Piece, reach: Int) -> List<Span> {
+fn Eraser.covered_ink(self, piece: Piece, reach: Int) -> Cuts {
+  claim result.received == piece.span()
+
   var covered = List<Span>()
   piece.each_segment((from, to) => {
+    invariant every span in covered {
+      piece.span().first <= span.first and span.last <= piece.span().last
+    }
+
     line = Segment { from: from.point, to: to.point }
     if not line.bounds().is_near(@bounds, reach) { return }
     for leg in @path {
@@ -58,18 +88,18 @@ fn Eraser.covered_ink(self, piece: Piece, reach: Int) -> List<Span> {
   })
 
   covered.sort_by(span => span.first)
-  covered
+  Cuts { received: piece.span(), covered }
 }
 
 // Joins a span to the last one if they touch, which keeps the list short where the eraser runs
 // along a stroke.
-fn add_span(edit spans: List<Span>, span: Span) {
-  if edit spans.get(spans.size - 1) is some(previous)
+fn add_span(edit covered: List<Span>, span: Span) {
+  if edit covered.get(covered.size - 1) is some(previous)
       and span.first <= previous.last + 1
       and previous.first <= span.last + 1 {
     previous = Span { first: min(previous.first, span.first), last: max(previous.last, span.last) }
   } else {
-    spans.push(span)
+    covered.push(span)
   }
 }
 
@@ -82,9 +112,9 @@ fn positions(from: Mark, to: Mark, part: Stretch) -> Span {
 }
 
 // The piece that has the stroke's last point keeps its id, so that a pen can go on adding to it.
-fn cut(edit board: Board, stroke: Object, cuts: [Span]) {
+fn cut(edit board: Board, stroke: Object, cuts: Cuts) {
   piece = stroke.piece()
-  var kept = piece.span().without(cuts)
+  var kept = cuts.leave_of(piece.span())
   if kept == [piece.span()] { return }
 
   if kept.last() is some(end) and end.last == piece.span().last {

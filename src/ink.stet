@@ -13,9 +13,13 @@ pub type Piece {
   pub readonly frame: Rect,    // its bounds on the board
   pub readonly is_open: Bool,  // whether the pen is still adding to it
 } where marks.size > 0
+  claim every mark in @marks.value {
+    @marks.value[0].at <= mark.at <= @marks.value[@marks.size - 1].at
+  }
 
 pub fn Piece.new(take marks: List<Mark>, is_open: Bool) -> Piece {
   require marks.size > 0
+  require every mark in marks { marks[0].at <= mark.at <= marks[marks.size - 1].at }
 
   frame = bounds(marks)
   Piece { marks: Frozen.of(marks), drawn: frame, frame, is_open }
@@ -34,6 +38,7 @@ pub fn Piece.span(self) -> Span {
 // Returns a part of this piece, which is open only if it reaches the pen.
 pub fn Piece.slice(self, span: Span) -> Piece {
   require @span().first <= span.first <= span.last <= @span().last
+  claim result.span() == span
 
   var marks: List<Mark> = [@mark_at(span.first)]
   if span.last > span.first {
@@ -78,6 +83,7 @@ pub fn Piece.is_near(self, point: Point, reach: Int) -> Bool {
 
 pub fn Piece.extend(edit self, marks: [Mark]) {
   require @is_open and marks.size > 0
+  require every mark in marks { @span().last < mark.at <= marks[marks.size - 1].at }
 
   @marks.edit_value(earlier => earlier.extend(marks))
   @drawn = @drawn.union(bounds(marks))

@@ -10,11 +10,47 @@ pub const segment_length = 1 << 32
 // It includes both of its ends.
 pub data Span { first: Position, last: Position }
 
+pub spec fn covers(spans: [Span], at: Int) -> Bool {
+  any span in spans { span.first <= at <= span.last }
+}
+
+pub spec fn is_in_order(spans: [Span]) -> Bool {
+  every i in 0..spans.size {
+    every j in i..spans.size { spans[i].first <= spans[j].first }
+  }
+}
+
 // Returns what's left of this span, in order. The cuts have to be in the order of their starts, and
 // may overlap.
 pub fn Span.without(self, cuts: [Span]) -> List<Span> {
+  // No ink is lost unless it was cut.
+  claim every at: Int {
+    if @first <= at <= @last and not covers(cuts, at) { covers(result, at) }
+  }
+
+  // No ink appears, and none that was cut is left.
+  claim every span in result { @first <= span.first <= span.last <= @last }
+  claim if is_in_order(cuts) {
+    every span in result {
+      every cut in cuts { span.last < cut.first or cut.last < span.first }
+    }
+  }
+
   var kept = List<Span>(), next = @first
-  for cut in cuts {
+  for i, cut in cuts {
+    invariant @first <= next
+    invariant every at: Int {
+      if @first <= at <= @last and at < next and not covers(cuts, at) { covers(kept, at) }
+    }
+
+    invariant every span in kept { @first <= span.first <= span.last <= @last }
+    invariant every done in cuts[..i] { done.last < next }
+    invariant if is_in_order(cuts) {
+      every span in kept {
+        every other in cuts { span.last < other.first or other.last < span.first }
+      }
+    }
+
     gap = Span { first: next, last: min(cut.first - 1, @last) }
     if gap.first <= gap.last { kept.push(gap) }
     next = max(next, cut.last + 1)
