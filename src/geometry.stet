@@ -83,6 +83,12 @@ pub data Transform { from: Rect, to: Rect }
 
 pub fn Transform.point(self, point: Point) -> Point {
   require @from.contains(Rect.around(point))
+  claim @to.left <= result.x <= @to.right and @to.top <= result.y <= @to.bottom
+
+  // A move distorts nothing.
+  claim if @from.width() == @to.width() and @from.height() == @to.height() {
+    result.x - point.x == @to.left - @from.left and result.y - point.y == @to.top - @from.top
+  }
 
   Point {
     x: interpolate(@to.left, @to.right, point.x - @from.left, max(@from.width(), 1)),
