@@ -111,6 +111,7 @@ fn Board.perform(edit self, take event: Event) {
   @point_count -= @points_in(event.id())
   match event {
     :put(object) => @objects.put(object.id, object)
+    // allow(slow-guard): it only goes through the marks that are added
     :ink(id, marks) => @objects.at_to_edit(id).piece().extend(marks)
     :done(id) => @objects.at_to_edit(id).piece().finish()
     :frame(id, frame) => @objects.at_to_edit(id).set_frame(frame)

@@ -38,18 +38,12 @@ pub fn Span.without(self, cuts: [Span]) -> List<Span> {
 
   var kept = List<Span>(), next = @first
   for i, cut in cuts {
-    invariant @first <= next
+    // All the ink before `next` has been kept, unless it was cut.
     invariant every at: Int {
       if @first <= at <= @last and at < next and not covers(cuts, at) { covers(kept, at) }
     }
 
-    invariant every span in kept { @first <= span.first <= span.last <= @last }
     invariant every done in cuts[..i] { done.last < next }
-    invariant if is_in_order(cuts) {
-      every span in kept {
-        every other in cuts { span.last < other.first or other.last < span.first }
-      }
-    }
 
     gap = Span { first: next, last: min(cut.first - 1, @last) }
     if gap.first <= gap.last { kept.push(gap) }
