@@ -1,6 +1,7 @@
 // These tests run the real main on a simulated network and clock.
 import tasks
 import server/scenarios { checkpoint, close, send_sigterm, wait, write_bytes }
+import ./client { BoardCopy }
 
 fn with_server(scenario: fn()) {
   scenarios.run(main, settings: ["--listen", "127.0.0.1:8090"], scenario)
@@ -61,6 +62,34 @@ test "clients that draw at once are all sent the same changes" with scenarios {
       received.map(text => text.lines().filter(line => not line.starts_with("ok")).join(";"))
     expect changes[0].ends_with("revision 3")
     expect changes[1] == changes[0] and changes[2] == changes[0]
+  })
+}
+
+test "a pen, an eraser, a move and a latecomer race, and all end with the same board"
+    with scenarios {
+  with_server(() => {
+    _ = send("ann", "box 000000 1 0 0 10 10\narrow 1 000000 1 5 5 50 5\ndown ff0000 2 0 20 10 20\n")
+    gestures = [
+      ("ann", "draw 20 20\ndraw 30 20\nup\n"),
+      ("bob", "erase 3 1000 0 0\n"),
+      ("cy", "pick 3 2 2\nmove 100 0\n"),
+      ("dee", ""),
+    ]
+    received = simulate(
+      only: [],
+      () => tasks.map(gestures, ((name, lines)) => send(name, lines) + receive(name)),
+    )
+
+    // Ann's first lines were read above, so her copy isn't rebuilt.
+    for text in received[1..] {
+      var screen = BoardCopy()
+      screen.receive(text)
+      expect screen.lines() == [
+        "box 1 1 - 000000 1 100 0 110 10",
+        "arrow 2 2 - 000000 1 100 5 1 50 5 -",
+        "stroke 3 3 - ff0000 2 done 10 20 30 20 10 20 20 20 30 20",
+      ]
+    }
   })
 }
 

@@ -153,7 +153,29 @@ def many_pens():
     assert len({client.digest.digest() for client in clients}) == 1
 
 
-for scenario in [full_board, shredded_stroke, many_pens]:
+def slow_reader():
+    """A client that never catches up with a busy board still has its commands carried out."""
+    ann, bob = Client(), Client()
+    for i in range(2_000):
+        ann.run(f"box 000000 1 {i} 0 {i + 10} 10")
+    ann.run(f"select {ann.revision} 0 0 5000 10")
+
+    def move_while_bob_reads_half():
+        ann.run("move 1 0")
+        for _ in range(1_000):
+            bob.read()
+
+    for _ in range(300):
+        move_while_bob_reads_half()
+    bob.socket.sendall(b"box 000000 1 0 0 10 10\n")
+    for _ in range(1_000):
+        move_while_bob_reads_half()
+        if ann.objects == 2_001:
+            return
+    raise AssertionError("the slow client's box never appeared")
+
+
+for scenario in [full_board, shredded_stroke, many_pens, slow_reader]:
     with server():
         began = time.monotonic()
         scenario()
