@@ -14,3 +14,22 @@ SPEC.md is a short brief, so these were decided here. Each is the owner's to ove
 4. Deleting a box leaves the ends of its arrows where they were.
 5. We all see the same board, stacked in the same order, however late we joined and whoever is still drawing.
 6. A command that's refused changes nothing.
+
+## Other rules
+- "Received" means covered by the SEEN that the client gives. That goes for a user's own ink and moves too, which count once the server has sent them back.
+- An eraser removes only ink, and reaches it under boxes. It never removes a box or an arrow.
+- An eraser takes ink whose middle is within its radius plus half the line's width.
+- The pieces of a cut stroke are separate objects, which keep its style, layer and group. The piece that has its last point keeps its id.
+- Erasing the tip of a stroke doesn't stop its pen, which goes on from where it is.
+- A cut that would take the board past its limits is refused. Deleting always works.
+- A stroke whose pen disconnects stays on the board, finished.
+- A stroke that the user saw still being drawn can be erased, but not selected.
+- Boxes are solid, so a click anywhere in one picks it. A click or an arrow's end may miss a line or a box by 3 units, plus half the line's width.
+- A selection belongs to one connection and locks nothing. Two users' moves of one object add up.
+- A selection follows its strokes when they're cut, and doesn't gain what's grouped with it later.
+- Groups don't nest. Grouping members of several groups merges them.
+- A resize can't flip a selection, doesn't change line widths, and can't give width to a selection that has none.
+- An arrow attaches to the frontmost box under each end, unless that's the same box for both. If that box has since been deleted, the end stays free where it was drawn.
+- Moving an arrow moves only its free ends. An end is detached only by deleting its box.
+- An arrow between two boxes that don't overlap takes the shortest way, from the middle of the part where they face each other.
+- New objects go in front. A stroke takes its place when the pen goes down.
