@@ -40,7 +40,7 @@ pub fn Object.bounds(self) -> Rect {
   }
 }
 
-// Whether a pointer there is on it. A box is solid, and hides what's behind it.
+// Whether a pointer there is on it. The inside of a box counts.
 pub fn Object.is_under(self, point: Point) -> Bool {
   reach = pointer_margin + @style.width / 2
   if not @bounds().is_near(Rect.around(point), reach) { return false }
