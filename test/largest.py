@@ -28,14 +28,21 @@ def server():
 
 
 class Client:
-    """Keeps a digest of what it has received since the last `board` line."""
+    """Keeps a copy of the board, and a digest of the lines since the last `board` line."""
 
-    def __init__(self):
-        self.socket = socket.create_connection(("127.0.0.1", PORT), timeout=60)
+    def __init__(self, stalls=False):
+        """One that stalls has a small receive buffer, and stops at the first line of the board."""
+        self.socket = socket.socket()
+        self.socket.settimeout(60)
+        if stalls:
+            self.socket.setsockopt(socket.SOL_SOCKET, socket.SO_RCVBUF, 128 << 10)
+        self.socket.connect(("127.0.0.1", PORT))
         self.lines = self.socket.makefile("rb")
         self.revision = -1
         self.boards = 0
-        self.read_until(0)
+        self.read()
+        if not stalls:
+            self.read_until(0)
 
     def read(self):
         line = self.lines.readline()
@@ -44,13 +51,29 @@ class Client:
             return line.decode().strip()
         if line == b"board\n":
             self.boards += 1
-            self.objects = 0
+            self.objects = {}
             self.digest = hashlib.sha256()
-        elif line.startswith(b"revision"):
-            self.revision = int(line.split()[1])
-        elif line.startswith((b"box", b"arrow", b"stroke")):
-            self.objects += 1
+        else:
+            self.apply(line.rstrip().split(b" ", 11))
         self.digest.update(line)
+
+    def apply(self, words):
+        """Leaves out `ink` and `done`, so it's exact only for strokes that arrived finished."""
+        kind, number = words[0], int(words[1])
+        if kind == b"revision":
+            self.revision = number
+        elif kind in (b"box", b"arrow", b"stroke"):
+            self.objects[number] = words
+        elif kind == b"remove":
+            del self.objects[number]
+        elif kind == b"layer":
+            self.objects[number][2] = words[2]
+        elif kind == b"group":
+            self.objects[number][3] = words[2]
+        elif kind == b"frame":
+            target = self.objects[number]
+            start = 7 if target[0] == b"stroke" else 6
+            target[start : start + 4] = words[2:]
 
     def read_until(self, revision):
         while self.revision < revision:
@@ -94,8 +117,9 @@ def full_board():
 
     with ThreadPoolExecutor(8) as pool:
         latecomers = list(pool.map(lambda _: Client(), range(8)))
-    assert all(client.objects == 20_000 for client in latecomers)
+    assert all(len(client.objects) == 20_000 for client in latecomers)
     assert len({client.digest.digest() for client in latecomers}) == 1
+    stalled = Client(stalls=True)
 
     ann.timed(f"pick {ann.revision} 0 -495000")
     ann.timed(f"pick {ann.revision} 5 5")
@@ -105,12 +129,22 @@ def full_board():
     for command in ["resize -7 -7 7 7", "resize 7 7 -7 -7", "group", "ungroup", "front", "back"]:
         ann.timed(command)
 
-    # The latecomers have stopped reading. That holds up nobody, and they get the board again.
+    # The latecomers have stopped reading. That holds up nobody.
     for _ in range(15):
         ann.run("move 1 0")
         ann.run("move -1 0")
+    fresh = Client()
+    assert len(fresh.objects) == 20_000
+
+    # Whether and when this one falls behind the history depends on how much the kernel buffers.
     latecomers[0].read_until(ann.revision)
-    assert latecomers[0].boards == 2 and latecomers[0].objects == 20_000
+    assert latecomers[0].objects == fresh.objects
+
+    # The server is still sending this one its first board, which is far larger than its buffers.
+    # So it has missed every change, and gets the board exactly once more.
+    stalled.read_until(ann.revision)
+    assert stalled.boards == 2
+    assert stalled.digest.digest() == fresh.digest.digest()
 
     # Each leg of the first path crosses every segment, and the second just misses them all.
     comb = " ".join(f"{i * 15000 - 480000} {1000000 if i % 2 else -1000000}" for i in range(64))
@@ -122,7 +156,7 @@ def full_board():
     rows = " ".join(f"{-600000 if i % 2 else 600000} {i * 200 - 501000}" for i in range(64))
     ann.timed(f"erase {ann.revision} 1000 {rows}")
     ann.timed("delete")
-    assert Client().objects == 0
+    assert Client().objects == {}
 
 
 def shredded_stroke():
@@ -130,7 +164,7 @@ def shredded_stroke():
     ann.draw((1000 * (i % 2), i) for i in range(10_000))
     whole = ann.revision
     ann.timed(f"erase {whole} 1 500 -10 500 10010")
-    assert Client().objects == 10_000
+    assert len(Client().objects) == 10_000
     ann.timed(f"erase {ann.revision} 1 250 -10 250 10010")
     ann.timed(f"erase {whole} 300 500 -10 500 10010")
     ann.timed(f"pick {whole} 0 0")
@@ -170,7 +204,7 @@ def slow_reader():
     bob.socket.sendall(b"box 000000 1 0 0 10 10\n")
     for _ in range(1_000):
         move_while_bob_reads_half()
-        if ann.objects == 2_001:
+        if len(ann.objects) == 2_001:
             return
     raise AssertionError("the slow client's box never appeared")
 
