@@ -23,6 +23,7 @@ SPEC.md is a short brief, so these were decided here. Each is the owner's to ove
 - Erasing the tip of a stroke doesn't stop its pen, which goes on from where it is.
 - A cut that would take the board past its limits is refused. Deleting always works.
 - A stroke whose pen disconnects stays on the board, finished.
+- A client that reads nothing for 60 seconds, while the server is waiting to send to it, is disconnected.
 - A stroke that the user saw still being drawn can be erased, but not selected.
 - Boxes are solid, so a click anywhere in one picks it. A click or an arrow's end may miss a line or a box by 3 units, plus half the line's width.
 - A selection belongs to one connection and locks nothing. Two users' moves of one object add up.
