@@ -1,11 +1,7 @@
 # Notes
 
 ## Open questions
-SPEC.md is a short brief, so these were decided here. Each is the owner's to overrule.
-- **Should the board survive a restart?** The spec doesn't ask for that, so it's kept in memory only.
-- **Who may draw?** The spec has no accounts and no rooms. A server has one board, and anyone who can connect may change all of it.
-- **What is an arrow's "nearest edge" nearest to?** It's taken as the point of the box's outline that's nearest to the arrow's other end.
-- **What does an eraser do to ink that someone has moved meanwhile?** It removes the ink that it covered on its user's screen, wherever that ink is now.
+None.
 
 ## Rules that must always hold
 1. My eraser never removes ink that I hadn't yet received.
@@ -19,6 +15,7 @@ SPEC.md is a short brief, so these were decided here. Each is the owner's to ove
 - "Received" means covered by the SEEN that the client gives. That goes for a user's own ink and moves too, which count once the server has sent them back.
 - An eraser removes only ink, and reaches it under boxes. It never removes a box or an arrow.
 - An eraser takes ink whose middle is within its radius plus half the line's width.
+- An eraser takes the ink that it covered on its user's screen, wherever that has since been moved.
 - The pieces of a cut stroke are separate objects, which keep its style, layer and group. The piece that has its last point keeps its id.
 - Erasing the tip of a stroke doesn't stop its pen, which goes on from where it is.
 - A cut that would take the board past its limits is refused. Deleting always works.
@@ -31,6 +28,7 @@ SPEC.md is a short brief, so these were decided here. Each is the owner's to ove
 - Groups don't nest. Grouping members of several groups merges them.
 - A resize can't flip a selection, doesn't change line widths, and can't give width to a selection that has none.
 - An arrow attaches to the frontmost box under each end, unless that's the same box for both. If that box has since been deleted, the end stays free where it was drawn.
+- An arrow's "nearest edge" is the point of the box's outline that's nearest to the arrow's other end.
 - Moving an arrow moves only its free ends. An end is detached only by deleting its box.
 - An arrow between two boxes that don't overlap takes the shortest way, from the middle of the part where they face each other.
 - New objects go in front. A stroke takes its place when the pen goes down.
