@@ -82,3 +82,32 @@ test "an arrow from a box to the box around it doesn't cross either" {
   ])
   expect team.board()[2] == "arrow 3 3 - 000000 1 90 50 2 100 50 1"
 }
+
+// Box 1 marks off an area, and box 2 is inside it.
+fn team_with_nested_boxes() -> Team {
+  var team = Team()
+  team.run(ann, ["box 000000 1 0 0 1000 1000", "box 000000 1 100 400 200 500"])
+  team
+}
+
+test "an arrow to open space in the box around its own ends where it was drawn" {
+  var team = team_with_nested_boxes()
+  team.run(ann, ["arrow 2 000000 1 200 450 600 450"])
+  expect team.board()[2] == "arrow 3 3 - 000000 1 200 450 2 600 450 -"
+
+  team.run(ann, ["pick 3 150 450", "move 0 100"])
+  expect team.board()[2] == "arrow 3 3 - 000000 1 200 500 2 600 450 -"
+}
+
+test "an arrow from open space in the box around its own starts where it was drawn" {
+  var team = team_with_nested_boxes()
+  team.run(ann, ["arrow 2 000000 1 600 450 150 450"])
+  expect team.board()[2] == "arrow 3 3 - 000000 1 600 450 - 200 450 2"
+}
+
+test "an end attaches to the outer box only within reach of its outline" {
+  var team = team_with_nested_boxes()
+  team.run(ann, ["arrow 2 000000 1 150 450 3.5 450", "arrow 3 000000 1 150 450 3.501 450"])
+  expect team.board()[2] == "arrow 3 3 - 000000 1 100 450 2 0 450 1"
+  expect team.board()[3] == "arrow 4 4 - 000000 1 100 450 2 3.501 450 -"
+}
