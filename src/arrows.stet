@@ -1,6 +1,6 @@
 // Arrows, and where they meet the boxes that they're attached to.
 import ./geometry { Coordinate, Point, Rect, Transform }
-import ./objects { Id }
+import ./objects { Id, Object }
 import ./sweep { Segment }
 import ./view { View }
 
@@ -11,18 +11,43 @@ pub data Arrow { tail: End, head: End }
 
 // Attaches each end of a line to the box that its user saw there. The result has to be routed.
 pub fn Arrow.drawn_on(seen: View, line: Segment) -> Arrow {
-  (tail_box, head_box) = (box_under(seen, line.from), box_under(seen, line.to))
+  Arrow.drawn(line, box_under(seen, line.from), box_under(seen, line.to))
+}
+
+fn box_under(seen: View, point: Point) -> Object? {
+  seen.objects_where(object => object.figure is :box(_) and object.is_under(point)).last()
+}
+
+// Each box is the one that was under that end, as its user saw it.
+fn Arrow.drawn(line: Segment, tail_box: Object?, head_box: Object?) -> Arrow {
+  claim result.segment() == line
+  claim holds_what_was_meant(result.tail, tail_box, head_box)
+  claim holds_what_was_meant(result.head, head_box, tail_box)
 
   // An arrow within one box points at something that's drawn on it.
-  is_attached = tail_box != head_box
+  is_attached = tail_box?.id != head_box?.id
   Arrow {
-    tail: End { point: line.from, box: if is_attached { tail_box } else { none } },
-    head: End { point: line.to, box: if is_attached { head_box } else { none } },
+    tail: End { point: line.from, box: if is_attached { tail_box?.id } else { none } },
+    head: End { point: line.to, box: if is_attached { head_box?.id } else { none } },
   }
 }
 
-fn box_under(seen: View, point: Point) -> Id? {
-  seen.objects_where(object => object.figure is :box(_) and object.is_under(point)).last()?.id
+// An end is attached to the box under it, unless that box is only the arrow's background.
+spec fn holds_what_was_meant(end: End, under: Object?, under_other_end: Object?) -> Bool {
+  box = under else return end.box is none
+  is_background = under_other_end is some(other)
+    and (other.id == box.id
+      or (box.bounds().contains(other.bounds()) and misses_outline(box, end.point)))
+  if is_background { end.box is none } else { end.box == box.id }
+}
+
+// All of the outline is further off, across or down, than 3 units plus half the line's width.
+spec fn misses_outline(box: Object, point: Point) -> Bool {
+  every x: Int, y: Int {
+    if is_on_outline(box.bounds(), x, y) {
+      max((x - point.x).abs(), (y - point.y).abs()) > 3000 + box.style.width / 2
+    }
+  }
 }
 
 pub fn Arrow.segment(self) -> Segment { Segment { from: @tail.point, to: @head.point } }

@@ -1,3 +1,5 @@
+import random
+import ./geometry
 import ./helpers { Team, ann, bob }
 
 // Box 1 is at the left, box 2 is at the right, and arrow 3 goes from one to the other.
@@ -110,4 +112,64 @@ test "an end attaches to the outer box only within reach of its outline" {
   team.run(ann, ["arrow 2 000000 1 150 450 3.5 450", "arrow 3 000000 1 150 450 3.501 450"])
   expect team.board()[2] == "arrow 3 3 - 000000 1 100 450 2 0 450 1"
   expect team.board()[3] == "arrow 4 4 - 000000 1 100 450 2 3.501 450 -"
+}
+
+// Writes thousandths as the words of a command.
+fn in_units(distances: [Int]) -> Text {
+  distances.map(distance => "{geometry.Units.units(distance)}").join(" ")
+}
+
+fn Team.draw_box(edit self, frame: Rect, width: Int = 1000) {
+  @run(ann, ["box 000000 {in_units([width, frame.left, frame.top, frame.right, frame.bottom])}"])
+}
+
+fn Team.draw_arrow(edit self, seen: Int, from: Point, to: Point) {
+  @run(ann, ["arrow {seen} 000000 1 {in_units([from.x, from.y, to.x, to.y])}"])
+}
+
+fn Team.arrow(self, id: Id) -> Arrow {
+  object = @room.view(@room.revision()).objects_where(each => each.id == id)[0]
+  :arrow(arrow) = object.figure else panic("the object is an arrow")
+  arrow
+}
+
+test "an end in the box around the other's attaches only on the outline that its user saw" (
+  seed: u32,
+) {
+  var rng = random.new(seed), team = Team()
+  width = rng.between(1, 20_000)
+  reach = 3000 + width / 2
+  team.draw_box(Rect { left: 0, top: 0, right: 900_000, bottom: 900_000 }, width)
+
+  // The small box is well inside, shares an edge, or just sticks out.
+  right = [400_000, 900_000, 900_001][rng.below(3)]
+  team.draw_box(Rect { left: 300_000, top: 300_000, right, bottom: 400_000 })
+
+  // Ann hasn't seen this, so it mustn't change what she attaches to.
+  meanwhile = ["move 0 0", "move 0 2000", "resize -50 -50 50 50", "front"][rng.below(4)]
+  team.run(bob, ["pick 2 100 100", meanwhile])
+
+  on_small_box = Point { x: 350_000, y: 350_000 }
+  var id: Id = 3
+  for depth in [-reach - 1, -reach, 0, reach, reach + 1, rng.between(reach + 1, 250_000)] {
+    is_attached = depth >= -reach and (depth <= reach or right > 900_000)
+    along = rng.between(500_000, 800_000)
+    for (x, y) in [
+      (depth, along),
+      (900_000 - depth, along),
+      (along, depth),
+      (along, 900_000 - depth),
+    ] {
+      point = Point { x, y }
+      team.draw_arrow(2, on_small_box, point)
+      team.draw_arrow(2, point, on_small_box)
+      (outward, inward) = (team.arrow(id), team.arrow(id + 1))
+      id += 2
+
+      expect outward.tail.box == 2 and inward.head.box == 2
+      for end in [outward.head, inward.tail] {
+        if is_attached { expect end.box == 1 } else { expect end == End { point, box: none } }
+      }
+    }
+  }
 }
