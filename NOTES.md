@@ -10,6 +10,7 @@ None.
 4. Deleting a box leaves the ends of its arrows where they were.
 5. We all see the same board, stacked in the same order, however late we joined and whoever is still drawing.
 6. A command that's refused changes nothing.
+7. An arrow that I draw from a box to open space in the box around it ends where I drew it.
 
 ## Other rules
 - "Received" means covered by the SEEN that the client gives. That goes for a user's own ink and moves too, which count once the server has sent them back.
@@ -28,6 +29,7 @@ None.
 - Groups don't nest. Grouping members of several groups merges them.
 - A resize can't flip a selection, doesn't change line widths, and can't give width to a selection that has none.
 - An arrow attaches to the frontmost box under each end, unless that's the same box for both. If that box has since been deleted, the end stays free where it was drawn.
+- If the box under one end wholly contained the other end's box on the user's screen (shared edges count), that end attaches only if it was drawn on the outer box's outline, which it may miss on either side by the usual margin. Otherwise it's free, where it was drawn. Each of two boxes with the same frame counts as the outer one.
 - An arrow's "nearest edge" is the point of the box's outline that's nearest to the arrow's other end.
 - Moving an arrow moves only its free ends. An end is detached only by deleting its box.
 - An arrow between two boxes that don't overlap takes the shortest way, from the middle of the part where they face each other.

@@ -24,12 +24,25 @@ fn Arrow.drawn(line: Segment, tail_box: Object?, head_box: Object?) -> Arrow {
   claim holds_what_was_meant(result.tail, tail_box, head_box)
   claim holds_what_was_meant(result.head, head_box, tail_box)
 
-  // An arrow within one box points at something that's drawn on it.
-  is_attached = tail_box?.id != head_box?.id
   Arrow {
-    tail: End { point: line.from, box: if is_attached { tail_box?.id } else { none } },
-    head: End { point: line.to, box: if is_attached { head_box?.id } else { none } },
+    tail: End { point: line.from, box: box_to_attach(line.from, tail_box, head_box) },
+    head: End { point: line.to, box: box_to_attach(line.to, head_box, tail_box) },
   }
+}
+
+fn box_to_attach(point: Point, under: Object?, under_other_end: Object?) -> Id? {
+  box = try under
+  other = under_other_end else return box.id
+
+  // An arrow within one box points at something that's drawn on it. So does one between a box and
+  // open space in the box around it.
+  if other.id == box.id { return none }
+  if box.bounds().contains(other.bounds()) and not hits_outline(box, point) { return none }
+  box.id
+}
+
+fn hits_outline(box: Object, point: Point) -> Bool {
+  Rect.around(nearest_on_outline(box.bounds(), point)).is_near(Rect.around(point), box.reach())
 }
 
 // An end is attached to the box under it, unless that box is only the arrow's background.

@@ -75,12 +75,12 @@ test "an arrow that's drawn within one box isn't attached to it" {
   expect team.board()[1] == "arrow 2 2 - 000000 1 10 10 - 50 50 -"
 }
 
-test "an arrow from a box to the box around it doesn't cross either" {
+test "an arrow from a box to the outline of the box around it doesn't cross either" {
   var team = Team()
   team.run(ann, [
     "box 000000 1 0 0 100 100",
     "box 000000 1 70 40 90 60",
-    "arrow 2 000000 1 80 50 10 10",
+    "arrow 2 000000 1 80 50 0 10",
   ])
   expect team.board()[2] == "arrow 3 3 - 000000 1 90 50 2 100 50 1"
 }
@@ -112,6 +112,13 @@ test "an end attaches to the outer box only within reach of its outline" {
   team.run(ann, ["arrow 2 000000 1 150 450 3.5 450", "arrow 3 000000 1 150 450 3.501 450"])
   expect team.board()[2] == "arrow 3 3 - 000000 1 100 450 2 0 450 1"
   expect team.board()[3] == "arrow 4 4 - 000000 1 100 450 2 3.501 450 -"
+}
+
+test "each of two boxes with the same frame counts as the outer one" {
+  var team = Team()
+  team.run(ann, ["box 000000 20 0 0 100 100", "box 000000 1 0 0 100 100"])
+  team.run(ann, ["arrow 2 000000 1 70 50 110 50"])
+  expect team.board()[2] == "arrow 3 3 - 000000 1 70 50 - 100 50 1"
 }
 
 // Writes thousandths as the words of a command.

@@ -40,9 +40,12 @@ pub fn Object.bounds(self) -> Rect {
   }
 }
 
+// How far a pointer may be from the middle of its line, and still be on it.
+pub fn Object.reach(self) -> Int { pointer_margin + @style.width / 2 }
+
 // Whether a pointer there is on it. The inside of a box counts.
 pub fn Object.is_under(self, point: Point) -> Bool {
-  reach = pointer_margin + @style.width / 2
+  reach = @reach()
   if not @bounds().is_near(Rect.around(point), reach) { return false }
   match @figure {
     :box(_) => true
