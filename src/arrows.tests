@@ -121,6 +121,50 @@ test "each of two boxes with the same frame counts as the outer one" {
   expect team.board()[2] == "arrow 3 3 - 000000 1 70 50 - 100 50 1"
 }
 
+fn team_with_facing_boxes() -> Team {
+  var team = Team()
+  team.run(ann, ["box 000000 1 0 0 100 100", "box 000000 1 300 0 400 100"])
+  team
+}
+
+test "a request and its reply keep their own places, wherever their boxes go" {
+  var team = team_with_facing_boxes()
+  team.run(ann, ["arrow 2 000000 1 100 20 300 20", "arrow 3 000000 1 300 80 100 80"])
+  as_drawn = team.board()
+  expect as_drawn[2] == "arrow 3 3 - 000000 1 100 20 1 300 20 2"
+  expect as_drawn[3] == "arrow 4 4 - 000000 1 300 80 2 100 80 1"
+
+  team.run(ann, ["pick 4 350 50", "move 0 50"])
+  expect team.board()[2] == "arrow 3 3 - 000000 1 100 60 1 300 60 2"
+  expect team.board()[3] == "arrow 4 4 - 000000 1 300 90 2 100 90 1"
+
+  team.run(ann, ["move 0 100"])
+  expect team.board()[2] == "arrow 3 3 - 000000 1 100 100 1 300 150 2"
+  expect team.board()[3] == "arrow 4 4 - 000000 1 300 150 2 100 100 1"
+
+  team.run(ann, ["move 0 -150"])
+  expect team.board() == as_drawn
+
+  team.run(ann, ["move -300 300"])
+  expect team.board()[2] == "arrow 3 3 - 000000 1 20 100 1 20 300 2"
+  expect team.board()[3] == "arrow 4 4 - 000000 1 80 300 2 80 100 1"
+}
+
+test "an arrow's place is measured on the boxes as its user saw them" {
+  var team = team_with_facing_boxes()
+  team.run(bob, ["pick 2 350 50", "move 0 50"])
+  team.run(ann, ["arrow 2 000000 1 50 10 350 30"])
+  expect team.board()[2] == "arrow 3 3 - 000000 1 100 60 1 300 60 2"
+}
+
+test "an arrow that's drawn beyond the part where its boxes face takes the nearer end" {
+  var team = Team()
+  team.run(ann, ["box 000000 1 0 0 100 100", "box 000000 1 300 60 400 160"])
+  team.run(ann, ["arrow 2 000000 1 50 10 350 70", "arrow 2 000000 1 50 90 350 150"])
+  expect team.board()[2] == "arrow 3 3 - 000000 1 100 60 1 300 60 2"
+  expect team.board()[3] == "arrow 4 4 - 000000 1 100 100 1 300 100 2"
+}
+
 // Writes thousandths as the words of a command.
 fn in_units(distances: [Int]) -> Text {
   distances.map(distance => "{geometry.Units.units(distance)}").join(" ")
