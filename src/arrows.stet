@@ -84,6 +84,10 @@ pub fn Arrow.routed(self, tail_frame: Rect?, head_frame: Rect?) -> Arrow {
     is_nearest(frame, result.tail.point, result.head.point)
   }
 
+  claim if tail_frame is some(a) and head_frame is some(b) and are_apart(a, b) {
+    spans_only_the_gap(result, a, b)
+  }
+
   // With a box at both ends, the head first gets a place that faces the tail's box.
   aim = if tail_frame is some(from) and head_frame is some(to) {
     nearest_on_outline(to, midway(from, to))
@@ -107,6 +111,17 @@ spec fn follows(before: End, frame: Rect?, after: End) -> Bool {
 spec fn is_on_outline(frame: Rect, x: Int, y: Int) -> Bool {
   (frame.left <= x <= frame.right and (y == frame.top or y == frame.bottom))
     or (frame.top <= y <= frame.bottom and (x == frame.left or x == frame.right))
+}
+
+spec fn are_apart(a: Rect, b: Rect) -> Bool {
+  a.right <= b.left or b.right <= a.left or a.bottom <= b.top or b.bottom <= a.top
+}
+
+// No way between the boxes can be shorter than this, either across or down.
+spec fn spans_only_the_gap(arrow: Arrow, a: Rect, b: Rect) -> Bool {
+  (tail, head) = (arrow.tail.point, arrow.head.point)
+  (head.x - tail.x).abs() == max(max(b.left - a.right, a.left - b.right), 0)
+    and (head.y - tail.y).abs() == max(max(b.top - a.bottom, a.top - b.bottom), 0)
 }
 
 spec fn is_nearest(frame: Rect, end: Point, target: Point) -> Bool {
@@ -165,4 +180,54 @@ fn nearest_on_outline(frame: Rect, target: Point) -> Point {
   if gap == frame.right - x { return Point { x: frame.right, y } }
   if gap == y - frame.top { return Point { x, y: frame.top } }
   Point { x, y: frame.bottom }
+}
+
+// Wherever an arrow's boxes have gone, it crosses the part where they face each other as far along
+// as it was drawn.
+pub proof fn keeps_its_place(line: Segment, tail_box: Object, head_box: Object, a: Rect, b: Rect) {
+  require tail_box.id != head_box.id
+  claim crosses_at(
+    Arrow.drawn(line, tail_box, head_box).routed(a, b),
+    a,
+    b,
+    how_far_along(line, tail_box.bounds(), head_box.bounds()) else (1, 2),
+  )
+}
+
+// Both ends are within half a thousandth of a unit of that place, or of the nearer end of the part
+// if the place is beyond it.
+spec fn crosses_at(arrow: Arrow, a: Rect, b: Rect, place: (Int, Int)) -> Bool {
+  (part, whole) = place
+  every end in [arrow.tail.point, arrow.head.point] {
+    if how_far_along(Segment { from: end, to: end }, a, b) is some((offset, length)) {
+      (offset * whole - length * min(max(part, 0), whole)).abs() <= whole
+    }
+  }
+}
+
+// How far a line's midpoint is along the part where two boxes face each other, and the length of
+// that part. Both are doubled, so that they're whole numbers.
+spec fn how_far_along(line: Segment, a: Rect, b: Rect) -> (Int, Int)? {
+  (left, top) = (max(a.left, b.left), max(a.top, b.top))
+  (width, height) = (min(a.right, b.right) - left, min(a.bottom, b.bottom) - top)
+  if not are_apart(a, b) { return none }
+  if width > 0 { return (line.from.x + line.to.x - 2 * left, 2 * width) }
+  if height > 0 { return (line.from.y + line.to.y - 2 * top, 2 * height) }
+  none
+}
+
+// Where an arrow is between two boxes doesn't depend on where they've been, or on its having been
+// dragged. So putting them back puts it back.
+pub proof fn comes_back(
+  arrow: Arrow,
+  a: Rect,
+  b: Rect,
+  moved_a: Rect,
+  moved_b: Rect,
+  drag: Transform,
+) {
+  claim arrow.routed(moved_a, moved_b).routed(a, b) == arrow.routed(a, b)
+  claim if drag.from.contains(arrow.segment().bounds()) {
+    arrow.transformed(drag).routed(a, b) == arrow.routed(a, b)
+  }
 }

@@ -224,3 +224,75 @@ test "an end in the box around the other's attaches only on the outline that its
     }
   }
 }
+
+// Its edges are on a coarse grid, so that two boxes often touch or line up.
+fn random_frame(edit rng: random.Rng, step: Int) -> Rect {
+  (left, top) = (rng.between(-4, 3), rng.between(-4, 3))
+  (right, bottom) = (rng.between(left + 1, 4), rng.between(top + 1, 4))
+  Rect { left: left * step, top: top * step, right: right * step, bottom: bottom * step }
+}
+
+fn random_point(edit rng: random.Rng, frame: Rect) -> Point {
+  Point { x: rng.between(frame.left, frame.right), y: rng.between(frame.top, frame.bottom) }
+}
+
+// The part where two boxes face each other. It runs down if they're side by side.
+data Facing { runs_down: Bool, low: F64, high: F64 }
+
+fn Facing.of(a: Rect, b: Rect) -> Facing? {
+  (left, right) = (F64(max(a.left, b.left)), F64(min(a.right, b.right)))
+  (top, bottom) = (F64(max(a.top, b.top)), F64(min(a.bottom, b.bottom)))
+  if top < bottom and left >= right { return Facing { runs_down: true, low: top, high: bottom } }
+  if left < right and top >= bottom { return Facing { runs_down: false, low: left, high: right } }
+  none
+}
+
+fn Facing.fraction_at(self, point: Point) -> F64 {
+  (F64(if @runs_down { point.y } else { point.x }) - @low) / (@high - @low)
+}
+
+test "an arrow keeps the place where it was drawn, through any moves and resizes" (seed: u32) {
+  var rng = random.new(seed), team = Team()
+  step = [10_001, 777_777, 250_000_000][rng.below(3)]
+  as_drawn = [random_frame(edit rng, step), random_frame(edit rng, step)]
+  (from, to) = (random_point(edit rng, as_drawn[0]), random_point(edit rng, as_drawn[1]))
+
+  // Ann holds box 1, and Bob holds box 2.
+  team.draw_box(as_drawn[0])
+  team.draw_box(as_drawn[1])
+  team.run(ann, ["pick 1 {in_units([from.x, from.y])}"])
+  team.run(bob, ["pick 2 {in_units([to.x, to.y])}"])
+  team.draw_arrow(2, from, to)
+  first = team.arrow(3)
+
+  // If the boxes overlap, it may not be between them.
+  if first.tail.box is none or first.head.box is none { return }
+
+  fraction = if Facing.of(as_drawn[0], as_drawn[1]) is some(part) {
+    ((part.fraction_at(from) + part.fraction_at(to)) / 2.0).clamp(0.0, 1.0)
+  } else {
+    0.5
+  }
+
+  // The last two turns put the boxes back.
+  var frames = copy as_drawn
+  for turn in 0..12 {
+    was = frames[turn % 2]
+    next = if turn < 10 { random_frame(edit rng, step) } else { as_drawn[turn % 2] }
+    edges = [
+      next.left - was.left,
+      next.top - was.top,
+      next.right - was.right,
+      next.bottom - was.bottom,
+    ]
+    team.run([ann, bob][turn % 2], ["resize {in_units(edges)}"])
+    frames[turn % 2] = next
+
+    part = Facing.of(frames[0], frames[1]) else continue
+    arrow = team.arrow(3)
+    expect part.fraction_at(arrow.tail.point) == part.fraction_at(arrow.head.point)
+    expect (part.fraction_at(arrow.tail.point) - fraction).abs() * (part.high - part.low) < 0.501
+  }
+
+  expect team.arrow(3) == first
+}
