@@ -6,11 +6,12 @@ None.
 ## Rules that must always hold
 1. My eraser never removes ink that I hadn't yet received.
 2. My gesture touches what I saw under it, and nothing that has arrived there since.
-3. An attached arrow always ends on its box.
+3. An attached arrow always ends on its box, and takes a shortest way between boxes that don't overlap.
 4. Deleting a box leaves the ends of its arrows where they were.
 5. We all see the same board, stacked in the same order, however late we joined and whoever is still drawing.
 6. A command that's refused changes nothing.
 7. An arrow that I draw from a box to open space in the box around it ends where I drew it.
+8. When two boxes are put back where they were, the arrows between them are back exactly where they were.
 
 ## Other rules
 - "Received" means covered by the SEEN that the client gives. That goes for a user's own ink and moves too, which count once the server has sent them back.
@@ -32,5 +33,6 @@ None.
 - If the box under one end wholly contained the other end's box on the user's screen (shared edges count), that end attaches only if it was drawn on the outer box's outline, which it may miss on either side by the usual margin. Otherwise it's free, where it was drawn. Each of two boxes with the same frame counts as the outer one.
 - An arrow's "nearest edge" is the point of the box's outline that's nearest to the arrow's other end.
 - Moving an arrow moves only its free ends. An end is detached only by deleting its box.
-- An arrow between two boxes that don't overlap takes the shortest way, from the middle of the part where they face each other.
+- An arrow between two boxes goes straight across the part where they face each other, at its own fraction of that part, from the top or the left, to the nearest thousandth of a unit. Boxes that only touch along an edge face each other.
+- That fraction is where the midpoint of the drawn line lay along the part on its user's screen, or the nearer end if it lay beyond. It's a half if there was no such part, or it had no length. No move or resize changes it, whichever edges come to face each other.
 - New objects go in front. A stroke takes its place when the pen goes down.

@@ -1,13 +1,17 @@
 // Arrows, and where they meet the boxes that they're attached to.
-import ./geometry { Coordinate, Point, Rect, Transform }
+import ./geometry { Coordinate, Fraction, Point, Rect, Transform }
 import ./objects { Id, Object }
 import ./sweep { Segment }
 import ./view { View }
 
+const halfway = Fraction { part: 1, whole: 2 }
+
 // `box` is none for an end that isn't attached.
 pub data End { point: Point, box: Id? }
 
-pub data Arrow { tail: End, head: End }
+// `place` is where it crosses the part where its boxes face each other, whenever they do. It's set
+// when the arrow is drawn, and never changes.
+pub data Arrow { tail: End, head: End, place: Fraction }
 
 // Attaches each end of a line to the box that its user saw there. The result has to be routed.
 pub fn Arrow.drawn_on(seen: View, line: Segment) -> Arrow {
@@ -27,6 +31,7 @@ fn Arrow.drawn(line: Segment, tail_box: Object?, head_box: Object?) -> Arrow {
   Arrow {
     tail: End { point: line.from, box: box_to_attach(line.from, tail_box, head_box) },
     head: End { point: line.to, box: box_to_attach(line.to, head_box, tail_box) },
+    place: drawn_place(line, tail_box?.bounds(), head_box?.bounds()) else halfway,
   }
 }
 
@@ -43,6 +48,20 @@ fn box_to_attach(point: Point, under: Object?, under_other_end: Object?) -> Id? 
 
 fn hits_outline(box: Object, point: Point) -> Bool {
   Rect.around(nearest_on_outline(box.bounds(), point)).is_near(Rect.around(point), box.reach())
+}
+
+// Where a line's midpoint lies along the part where its boxes face each other, or the nearer end.
+fn drawn_place(line: Segment, tail_frame: Rect?, head_frame: Rect?) -> Fraction? {
+  Segment { from, to } = try facing_part(try tail_frame, try head_frame)
+
+  // These are doubled, since a midpoint may fall between two thousandths.
+  (offset, length) = if from.y == to.y {
+    (line.from.x + line.to.x - 2 * from.x, 2 * (to.x - from.x))
+  } else {
+    (line.from.y + line.to.y - 2 * from.y, 2 * (to.y - from.y))
+  }
+
+  Fraction { part: offset.clamp(0, length), whole: length }
 }
 
 // An end is attached to the box under it, unless that box is only the arrow's background.
@@ -68,6 +87,7 @@ pub fn Arrow.segment(self) -> Segment { Segment { from: @tail.point, to: @head.p
 // The result has to be routed, to put its attached ends back on their boxes.
 pub fn Arrow.transformed(self, transform: Transform) -> Arrow {
   Arrow {
+    ..self,
     tail: End { ..@tail, point: transform.point(@tail.point) },
     head: End { ..@head, point: transform.point(@head.point) },
   }
@@ -88,15 +108,15 @@ pub fn Arrow.routed(self, tail_frame: Rect?, head_frame: Rect?) -> Arrow {
     spans_only_the_gap(result, a, b)
   }
 
-  // With a box at both ends, the head first gets a place that faces the tail's box.
+  // With a box at both ends, the head first gets a point that faces the tail's box.
   aim = if tail_frame is some(from) and head_frame is some(to) {
-    nearest_on_outline(to, midway(from, to))
+    nearest_on_outline(to, crossing(from, to, @place))
   } else {
     @head.point
   }
 
   tail = @tail.facing(aim, tail_frame)
-  Arrow { tail, head: @head.facing(tail.point, head_frame) }
+  Arrow { ..self, tail, head: @head.facing(tail.point, head_frame) }
 }
 
 // An end stays attached and ends on its box. If the box has gone, the end is left where it was.
@@ -150,6 +170,31 @@ fn End.facing(self, target: Point, frame: Rect?) -> End {
   End { point: nearest_on_outline(outline, target), box: @box }
 }
 
+// A point that an arrow between two boxes is routed through.
+fn crossing(a: Rect, b: Rect, place: Fraction) -> Point {
+  claim is_at(result, a, b, place.part, place.whole)
+
+  facing = facing_part(a, b) else return midway(a, b)
+  facing.from.toward(facing.to, place.part, place.whole)
+}
+
+// The part where two boxes face each other, as a line midway between them that starts at its top or
+// its left. It's none if they overlap or lie diagonally apart, or if it would have no length.
+fn facing_part(a: Rect, b: Rect) -> Segment? {
+  Point { x, y } = midway(a, b)
+  (left, right) = (max(a.left, b.left), min(a.right, b.right))
+  (top, bottom) = (max(a.top, b.top), min(a.bottom, b.bottom))
+  if top < bottom and (a.right <= b.left or b.right <= a.left) {
+    return Segment { from: Point { x, y: top }, to: Point { x, y: bottom } }
+  }
+
+  if left < right and (a.bottom <= b.top or b.bottom <= a.top) {
+    return Segment { from: Point { x: left, y }, to: Point { x: right, y } }
+  }
+
+  none
+}
+
 // In each direction, this is the middle of the gap between two boxes, or of what they have in
 // common.
 fn midway(a: Rect, b: Rect) -> Point {
@@ -192,17 +237,38 @@ pub proof fn keeps_its_place(line: Segment, tail_box: Object, head_box: Object, 
     b,
     how_far_along(line, tail_box.bounds(), head_box.bounds()) else (1, 2),
   )
+
+  arrow = Arrow.drawn(line, tail_box, head_box)
+  (part, whole) = how_far_along(line, tail_box.bounds(), head_box.bounds()) else (1, 2)
+  prove arrow.place.part == min(max(part, 0), whole) and arrow.place.whole == whole
+  ends_are_level_with_crossing(arrow, a, b)
+  prove is_at(crossing(a, b, arrow.place), a, b, arrow.place.part, arrow.place.whole)
 }
 
-// Both ends are within half a thousandth of a unit of that place, or of the nearer end of the part
-// if the place is beyond it.
-spec fn crosses_at(arrow: Arrow, a: Rect, b: Rect, place: (Int, Int)) -> Bool {
-  (part, whole) = place
-  every end in [arrow.tail.point, arrow.head.point] {
-    if how_far_along(Segment { from: end, to: end }, a, b) is some((offset, length)) {
-      (offset * whole - length * min(max(part, 0), whole)).abs() <= whole
-    }
+proof fn ends_are_level_with_crossing(arrow: Arrow, a: Rect, b: Rect) {
+  spec routed = arrow.routed(a, b)
+  spec through = crossing(a, b, arrow.place)
+  claim if are_apart(a, b) and max(a.left, b.left) < min(a.right, b.right) {
+    routed.tail.point.x == through.x and routed.head.point.x == through.x
   }
+
+  claim if are_apart(a, b) and max(a.top, b.top) < min(a.bottom, b.bottom) {
+    routed.tail.point.y == through.y and routed.head.point.y == through.y
+  }
+}
+
+// Both ends are at that place, or at the nearer end of the part if the place is beyond it.
+spec fn crosses_at(arrow: Arrow, a: Rect, b: Rect, place: (Int, Int)) -> Bool {
+  (offset, length) = place
+  part = min(max(offset, 0), length)
+  is_at(arrow.tail.point, a, b, part, length) and is_at(arrow.head.point, a, b, part, length)
+}
+
+// If the boxes face each other, the point is `part / whole` of the way along where they do, to the
+// nearest thousandth of a unit.
+spec fn is_at(point: Point, a: Rect, b: Rect, part: Int, whole: Int) -> Bool {
+  (offset, length) = how_far_along(Segment { from: point, to: point }, a, b) else return true
+  (offset * whole - length * part).abs() <= whole
 }
 
 // How far a line's midpoint is along the part where two boxes face each other, and the length of

@@ -2,7 +2,8 @@ import random
 import ./geometry
 import ./helpers { Team, ann, bob }
 
-// Box 1 is at the left, box 2 is at the right, and arrow 3 goes from one to the other.
+// Box 1 is at the left, box 2 is at the right, and arrow 3 goes from one to the other, a quarter of
+// the way down.
 fn team_with_linked_boxes() -> Team {
   var team = Team()
   team.run(ann, [
@@ -14,7 +15,7 @@ fn team_with_linked_boxes() -> Team {
 }
 
 test "an arrow between two boxes joins the edges that face each other" {
-  expect team_with_linked_boxes().board()[2] == "arrow 3 3 - 000000 1 20 10 1 100 10 2"
+  expect team_with_linked_boxes().board()[2] == "arrow 3 3 - 000000 1 20 5 1 100 5 2"
 }
 
 test "an arrow goes to the nearest edge in the same change that moves or resizes its box" {
@@ -22,13 +23,13 @@ test "an arrow goes to the nearest edge in the same change that moves or resizes
   team.run(bob, ["pick 3 110 10", "move -100 100", "resize 10 -50 0 0", "move -100 -100"])
   expect team.update_after(3).lines() == [
     "frame 2 0 100 20 120",
-    "arrow 3 3 - 000000 1 10 20 1 10 100 2",
+    "arrow 3 3 - 000000 1 5 20 1 5 100 2",
     "revision 4",
     "frame 2 10 50 20 120",
-    "arrow 3 3 - 000000 1 15 20 1 15 50 2",
+    "arrow 3 3 - 000000 1 12.5 20 1 12.5 50 2",
     "revision 5",
     "frame 2 -90 -50 -80 20",
-    "arrow 3 3 - 000000 1 0 10 1 -80 10 2",
+    "arrow 3 3 - 000000 1 0 5 1 -80 5 2",
     "revision 6",
   ]
 }
@@ -36,10 +37,10 @@ test "an arrow goes to the nearest edge in the same change that moves or resizes
 test "deleting a box leaves that end where it was, and the other end still follows its box" {
   var team = team_with_linked_boxes()
   team.run(bob, ["pick 3 110 10", "delete"])
-  expect team.update_after(3) == "remove 2\narrow 3 3 - 000000 1 20 10 1 100 10 -\nrevision 4\n"
+  expect team.update_after(3) == "remove 2\narrow 3 3 - 000000 1 20 5 1 100 5 -\nrevision 4\n"
 
   team.run(bob, ["pick 4 10 10", "move 200 0"])
-  expect team.board()[1] == "arrow 3 3 - 000000 1 200 10 1 100 10 -"
+  expect team.board()[1] == "arrow 3 3 - 000000 1 200 5 1 100 5 -"
 }
 
 test "an arrow attaches to the box that its user saw, which may have moved or gone" {
@@ -64,7 +65,7 @@ test "an arrow that's moved with its boxes is sent once" {
   expect team.update_after(3).lines() == [
     "frame 1 0 5 20 25",
     "frame 2 100 5 120 25",
-    "arrow 3 3 - 000000 1 20 15 1 100 15 2",
+    "arrow 3 3 - 000000 1 20 10 1 100 10 2",
     "revision 4",
   ]
 }
@@ -163,6 +164,23 @@ test "an arrow that's drawn beyond the part where its boxes face takes the neare
   team.run(ann, ["arrow 2 000000 1 50 10 350 70", "arrow 2 000000 1 50 90 350 150"])
   expect team.board()[2] == "arrow 3 3 - 000000 1 100 60 1 300 60 2"
   expect team.board()[3] == "arrow 4 4 - 000000 1 100 100 1 300 100 2"
+}
+
+test "an arrow that's drawn between boxes that don't face each other takes the middle later" {
+  // Box 2 lies diagonally apart, faces box 1 at just one point, or overlaps it.
+  (left, top) = each((300, 200), (300, 100), (50, 30))
+  var team = Team()
+  team.run(ann, ["box 000000 1 0 0 100 100", "box 000000 1 {left} {top} {left + 100} {top + 100}"])
+  team.run(ann, ["arrow 2 000000 1 10 10 {left + 90} {top + 10}"])
+  team.run(ann, ["pick 2 {left + 90} {top + 10}", "move {300 - left} {-top}"])
+  expect team.board()[2] == "arrow 3 3 - 000000 1 100 50 1 300 50 2"
+}
+
+test "an arrow's place is still right when tiny boxes are stretched across the board" {
+  var team = Team()
+  team.run(ann, ["box 000000 1 0 0 1 3", "box 000000 1 10 0 11 3", "arrow 2 000000 1 1 1 10 1.001"])
+  team.run(ann, ["select 3 0 0 11 3", "resize 0 -1000000 0 999997"])
+  expect team.board()[2] == "arrow 3 3 - 000000 1 1 -333000 1 10 -333000 2"
 }
 
 // Writes thousandths as the words of a command.

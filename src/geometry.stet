@@ -26,8 +26,15 @@ pub fn Point.toward(self, to: Point, part: Int, whole: Int) -> Point {
 fn interpolate(from: Coordinate, to: Coordinate, part: Int, whole: Int) -> Coordinate {
   require 0 <= part <= whole and 0 < whole <= 1 << 32
 
+  // It's rounded to the nearest thousandth.
+  claim 2 * ((result - from) * whole - (to - from) * part).abs() <= whole
+  claim if from == to { result == from }
+
   from + ((to - from) * part + whole / 2).floor_div(whole)
 }
+
+// How far along something is. It's exact, so it loses nothing however far that's stretched.
+pub data Fraction { part: Int, whole: Int } where 0 <= part <= whole and 0 < whole <= 1 << 32
 
 // It includes its outline, and may have no width or no height.
 pub data Rect { left: Coordinate, top: Coordinate, right: Coordinate, bottom: Coordinate }
