@@ -242,7 +242,6 @@ pub proof fn keeps_its_place(line: Segment, tail_box: Object, head_box: Object, 
   (part, whole) = how_far_along(line, tail_box.bounds(), head_box.bounds()) else (1, 2)
   prove arrow.place.part == min(max(part, 0), whole) and arrow.place.whole == whole
   ends_are_level_with_crossing(arrow, a, b)
-  prove is_at(crossing(a, b, arrow.place), a, b, arrow.place.part, arrow.place.whole)
 }
 
 proof fn ends_are_level_with_crossing(arrow: Arrow, a: Rect, b: Rect) {

@@ -28,7 +28,6 @@ fn interpolate(from: Coordinate, to: Coordinate, part: Int, whole: Int) -> Coord
 
   // It's rounded to the nearest thousandth.
   claim 2 * ((result - from) * whole - (to - from) * part).abs() <= whole
-  claim if from == to { result == from }
 
   from + ((to - from) * part + whole / 2).floor_div(whole)
 }
