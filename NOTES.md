@@ -1,7 +1,9 @@
 # Notes
 
 ## Open questions
-None.
+These were decided here, and each is the owner's to overrule.
+- **Do boxes that only touch along an edge overlap?** They're taken to face each other, so an arrow between them keeps its own place on that edge.
+- **Which of two boxes with the same frame is the outer one?** Each contains the other, so each end of an arrow between them attaches only on its box's outline.
 
 ## Rules that must always hold
 1. My eraser never removes ink that I hadn't yet received.
@@ -30,9 +32,9 @@ None.
 - Groups don't nest. Grouping members of several groups merges them.
 - A resize can't flip a selection, doesn't change line widths, and can't give width to a selection that has none.
 - An arrow attaches to the frontmost box under each end, unless that's the same box for both. If that box has since been deleted, the end stays free where it was drawn.
-- If the box under one end wholly contained the other end's box on the user's screen (shared edges count), that end attaches only if it was drawn on the outer box's outline, which it may miss on either side by the usual margin. Otherwise it's free, where it was drawn. Each of two boxes with the same frame counts as the outer one.
+- If the box under one end wholly contained the other end's box on the user's screen (shared edges count), that end attaches only if it was drawn on the outer box's outline, which it may miss on either side by the usual margin. Otherwise it's free, where it was drawn.
 - An arrow's "nearest edge" is the point of the box's outline that's nearest to the arrow's other end.
 - Moving an arrow moves only its free ends. An end is detached only by deleting its box.
-- An arrow between two boxes goes straight across the part where they face each other, at its own fraction of that part, from the top or the left, to the nearest thousandth of a unit. Boxes that only touch along an edge face each other.
+- An arrow between two boxes goes straight across the part where they face each other, at its own fraction of that part, from the top or the left, to the nearest thousandth of a unit.
 - That fraction is where the midpoint of the drawn line lay along the part on its user's screen, or the nearer end if it lay beyond. It's a half if there was no such part, or it had no length. No move or resize changes it, whichever edges come to face each other.
 - New objects go in front. A stroke takes its place when the pen goes down.
