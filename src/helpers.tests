@@ -1,8 +1,9 @@
 // Lets a test speak the protocol to a Room, with no network.
-import ./commands
+import shared_state
 import ./history { History, Revision }
 import ./messages
-import ./room { Room, UserId }
+import ./room { Room, Shared, UserId }
+import ./talk
 
 pub const ann: UserId = 1
 pub const bob: UserId = 2
@@ -15,15 +16,18 @@ pub fn Team.new(take history: History = History()) -> Team {
   Team { room }
 }
 
-// Runs a command on a draft of the room, as the server does, and returns the reply.
+// Runs a command through the server's own code, and returns the reply. The room is whatever the
+// server was left with, even after a refusal.
 pub fn Team.say(edit self, user: UserId, line: Str) -> Text {
-  var draft = @room
-  ids = draft.run(user, commands.parse(line)) catch refusal {
-    return messages.error_line(refusal).trim()
-  }
+  sent = @room.revision()
+  with Shared = shared_state.new(replace(edit @room, Room()), Room.visit_tables) {
+    reply = messages.ok_line(talk.run_line(user, line, sent)) catch refusal {
+      messages.error_line(refusal)
+    }
 
-  @room = draft
-  messages.ok_line(ids).trim()
+    @room = shared_state.read(Shared, state => state)
+    reply.trim()
+  }
 }
 
 // Runs commands that all have to succeed.

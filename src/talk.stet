@@ -59,7 +59,8 @@ pub fn handle_connection(edit connection: listener.Connection) {
   }
 }
 
-fn run_line(user: UserId, line: [u8], sent: Revision) -> List<Id> fails Refusal {
+// Returns the ids for the reply. `sent` is the last revision that this user has been sent.
+pub fn run_line(user: UserId, line: [u8], sent: Revision) -> List<Id> fails Refusal {
   command = commands.parse(line)
   if command.seen() is some(seen) and seen > sent { fail Refusal.not_sent }
   shared_state.change(Shared, (state, tx) => {
