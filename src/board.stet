@@ -8,8 +8,8 @@ import ./objects { Figure, Id, Object, Style, Trace }
 import ./refusal { Refusal }
 import ./spans { Position }
 
-const max_objects = 20_000
-const max_points = 1_000_000
+// The most that a board may hold.
+pub data Limits { objects: Size = 20_000, points: Size = 1_000_000 }
 
 pub type Event =
   | put(Object)
@@ -34,6 +34,7 @@ pub type Undo = restore(Object?) | shorten(Size)
 pub data Edit { event: Event, undo: Undo }
 
 pub type Board {
+  limits: Limits,
   objects: Table<Id, Object> = Table(),
   point_count: Size = 0,
   next_id: Id = 1,
@@ -42,7 +43,7 @@ pub type Board {
   edits: List<Edit> = [],  // those of the change that's being made
 }
 
-pub fn Board.new() -> Board { Board {} }
+pub fn Board.new(limits: Limits) -> Board { Board { limits } }
 
 pub fn Board.visit_tables(edit self, edit visitor: Visitor) { @objects.visit(edit visitor) }
 
@@ -98,7 +99,7 @@ pub fn Board.add(edit self, style: Style, take figure: Figure) -> Id {
 
 pub fn Board.apply(edit self, take event: Event) {
   @perform(event)
-  if @objects.size() > max_objects or @point_count > max_points { fail Refusal.board_full }
+  if @objects.size() > @limits.objects or @point_count > @limits.points { fail Refusal.board_full }
 }
 
 fn Board.perform(edit self, take event: Event) {

@@ -1,5 +1,6 @@
 // Lets a test speak the protocol to a Room, with no network.
 import shared_state
+import ./board { Limits }
 import ./history { History, Revision }
 import ./messages
 import ./room { Room, Shared, UserId }
@@ -10,8 +11,8 @@ pub const bob: UserId = 2
 
 pub type Team { pub room: Room }
 
-pub fn Team.new(take history: History = History()) -> Team {
-  var room = Room(history)
+pub fn Team.new(take history: History = History(), limits: Limits = Limits {}) -> Team {
+  var room = Room(history, limits)
   expect room.join() == ann and room.join() == bob
   Team { room }
 }

@@ -103,6 +103,17 @@ test "a refusal keeps the connection, and a line that isn't a command closes it"
   })
 }
 
+test "a refused command is sent to nobody, and uses up no id" with scenarios {
+  with_server(() => {
+    join(["ann", "bob"])
+    expect send("ann", "group\n") == "error nothing_selected\n"
+    expect receive("bob") == ""
+
+    _ = send("ann", "box 000000 1 0 0 10 10\n")
+    expect receive("bob") == "box 1 1 - 000000 1 0 0 10 10\nrevision 1\n"
+  })
+}
+
 test "a client can't say that it saw more than it has been sent" with scenarios {
   with_server(() => {
     join(["ann"])

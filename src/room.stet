@@ -2,7 +2,7 @@
 // which is dropped if the command is refused or panics, so it never has to undo anything.
 import shared_state { SharedState, Table, Visitor }
 import ./arrows { Arrow }
-import ./board { Board }
+import ./board { Board, Limits }
 import ./commands { Command }
 import ./geometry { unit }
 import ./history { Batch, History, Revision }
@@ -26,7 +26,7 @@ fn User.select(edit self, chosen: [Object]) -> List<Id> {
 }
 
 pub type Room {
-  board: Board = Board(),
+  board: Board,
   history: History,
   users: Table<UserId, User> = Table(),
   last_user: UserId = 0,
@@ -35,7 +35,9 @@ pub type Room {
 // What a client is sent to bring its copy closer to the board.
 pub type Update = changes(Batch) | whole_board(List<Object>, Revision)
 
-pub fn Room.new(take history: History = History()) -> Room { Room { history } }
+pub fn Room.new(take history: History = History(), limits: Limits = Limits {}) -> Room {
+  Room { board: Board(limits), history }
+}
 
 pub fn Room.visit_tables(edit self, edit visitor: Visitor) {
   @board.visit_tables(edit visitor)

@@ -149,6 +149,8 @@ def full_board():
     # Each leg of the first path crosses every segment, and the second just misses them all.
     comb = " ".join(f"{i * 15000 - 480000} {1000000 if i % 2 else -1000000}" for i in range(64))
     ann.timed(f"erase {ann.revision} 1 {comb}", "error board_full")
+    # That had cut a stroke by the time it was refused.
+    assert Client().digest.digest() == fresh.digest.digest()
     corner = ["-600000 -600000", "600000 -600000", "600000 0", "600000 -600000"]
     revision = ann.revision
     ann.timed(f"erase {ann.revision} 1 {' '.join(corner * 16)}")

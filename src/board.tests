@@ -1,0 +1,35 @@
+import ./helpers { Team, ann, bob }
+
+test "a board can be filled exactly, and deleting makes room again" {
+  var team = Team(limits: Limits { objects: 2, points: 3 })
+  team.run(ann, ["down 000000 1 0 0 1 1"])
+  expect team.say(ann, "draw 2 2 3 3") == "error board_full"
+  team.run(ann, ["draw 2 2", "up", "box 000000 1 0 0 10 10"])
+  expect team.say(ann, "box 000000 1 0 0 10 10") == "error board_full"
+
+  team.run(ann, ["select 4 0 0 10 10", "delete", "down 000000 1 0 0 1 1 2 2", "up"])
+  team.run(ann, ["box 000000 1 0 0 10 10"])
+}
+
+// Each of these is refused only after it has edited its draft.
+test "a command that's refused partway leaves no trace" {
+  var team = Team(limits: Limits { objects: 3, points: 7 })
+  team.run(ann, ["down 000000 2 0 0 100 0", "up", "down 000000 2 0 20 100 20"])
+  var untouched = copy team
+
+  (user, line, reply) = each(
+    (bob, "erase 3 4 50 -10 50 30", "error board_full"),
+    (bob, "down 000000 2 0 0 1 1 2 2 3 3", "error board_full"),
+    (ann, "draw 0 0 1 1 2 2 3 3", "error board_full"),
+    (bob, "group", "error nothing_selected"),
+  )
+  expect team.say(user, line) == reply
+  expect team.board() == untouched.board()
+
+  // These would show a used-up id or layer, a pen that had moved, or an edit that was left unsent.
+  for (who, next) in [(ann, "draw 100 40"), (bob, "down 000000 2 5 5"), (bob, "erase 5 4 100 40")] {
+    expect team.say(who, next) == untouched.say(who, next)
+  }
+
+  expect team.update_after(0) == untouched.update_after(0)
+}
