@@ -130,6 +130,39 @@ test "a line that's too long closes the connection" with scenarios {
   })
 }
 
+// Bob's pen is down, and Ann draws far more than his connection can hold unread.
+fn flood_bob() {
+  join(["ann"])
+  _ = send("bob", "down 000000 1 0 0\n")
+  stroke = "down 000000 1{" -999999.999 -999999.999".repeat(600)}\nup\n"
+  for _ in 0..12 { expect send("ann", stroke).ends_with("ok\n") }
+}
+
+test "a client that reads nothing for 60 seconds is disconnected, and its stroke is finished"
+    with scenarios {
+  with_server(() => {
+    flood_bob()
+    wait(57s)
+    expect receive("ann") == ""
+
+    wait(3s)
+    expect receive("ann") == "done 1\nrevision 26\n"
+    expect write_bytes("bob", "", 1s).is_closed()
+  })
+}
+
+test "a client that reads again within 60 seconds stays, and misses nothing" with scenarios {
+  with_server(() => {
+    flood_bob()
+    wait(57s)
+    missed = receive("bob")
+    expect missed.count("stroke") == 12 and missed.ends_with("revision 25\n")
+
+    wait(5m)
+    expect send("bob", "up\n") == "done 1\nrevision 26\nok\n"
+  })
+}
+
 test "a shutdown doesn't wait for an idle client" with scenarios {
   with_server(() => {
     join(["ann"])

@@ -18,6 +18,7 @@ const board_changed = tasks.Notify.new()
 pub const options: listener.Options = listener.Options {
   shutdown_timeout: 4s,
   read_timeout: 60s,
+  write_timeout: 60s,
   files_per_connection: 0,
   memory_per_connection: 4 << 20,
   limits: tasks.Limits { cpu: :per_slice(10s), memory: 256 << 20 },
