@@ -69,7 +69,7 @@ spec fn holds_what_was_meant(end: End, under: Object?, under_other_end: Object?)
   box = under else return end.box is none
   is_background = under_other_end is some(other)
     and (other.id == box.id
-      or (box.bounds().contains(other.bounds()) and misses_outline(box, end.point)))
+      or (geometry.encloses(box.bounds(), other.bounds()) and misses_outline(box, end.point)))
   if is_background { end.box is none } else { end.box == box.id }
 }
 

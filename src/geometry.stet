@@ -55,7 +55,23 @@ pub fn Rect.union(self, other: Rect) -> Rect {
 }
 
 pub fn Rect.contains(self, other: Rect) -> Bool {
+  claim result == encloses(self, other) by {
+    // These two corners settle it.
+    prove has_point(other, other.left, other.top) and has_point(other, other.right, other.bottom)
+  }
+
   @left <= other.left and other.right <= @right and @top <= other.top and other.bottom <= @bottom
+}
+
+// Every point of the inner one is a point of the outer one, so they may share edges.
+pub spec fn encloses(outer: Rect, inner: Rect) -> Bool {
+  every x: Int, y: Int {
+    if has_point(inner, x, y) { has_point(outer, x, y) }
+  }
+}
+
+spec fn has_point(rect: Rect, x: Int, y: Int) -> Bool {
+  rect.left <= x <= rect.right and rect.top <= y <= rect.bottom
 }
 
 // Whether the gap between them is at most `margin` both across and down.

@@ -33,6 +33,8 @@ pub fn Object.trace(self) -> Trace {
 
 // The width of its line isn't counted.
 pub fn Object.bounds(self) -> Rect {
+  claim if @figure is :box(frame) { result == frame }
+
   match @figure {
     :box(frame) => frame
     :ink(piece) => piece.frame
