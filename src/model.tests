@@ -2,8 +2,116 @@
 // the server's objects, and leaves the server's geometry alone. A board is a list of objects, from
 // the back to the front.
 import ./client { number }
+import ./geometry { Point }
 import ./ink { Piece }
 import ./objects { Id, Object }
+
+// The numbers that end a command, in thousandths.
+fn last_numbers(line: Str, count: Size) -> List<Int> {
+  line.words().list().last_items(count).map(word => {
+    (1000.0 * number(word)).round().to_int() else panic("not a distance")
+  })
+}
+
+fn last_points(line: Str, count: Size) -> List<Point> {
+  numbers = last_numbers(line, 2 * count)
+  List.filled_by(count, i => Point { x: numbers[2 * i], y: numbers[2 * i + 1] })
+}
+
+fn ok_with(chosen: [Object]) -> Text { "ok{chosen.map(object => " {object.id}").join("")}" }
+
+// Two opposite corners of an object.
+fn corners(object: Object) -> [Point; 2] {
+  frame = match object.figure {
+    :box(outline) => outline
+    :ink(piece) => piece.frame
+    :arrow(arrow) => return [arrow.tail.point, arrow.head.point]
+  }
+
+  [Point { x: frame.left, y: frame.top }, Point { x: frame.right, y: frame.bottom }]
+}
+
+fn is_between(point: Point, a: Point, b: Point, margin: Int = 0) -> Bool {
+  min(a.x, b.x) - margin <= point.x <= max(a.x, b.x) + margin
+    and min(a.y, b.y) - margin <= point.y <= max(a.y, b.y) + margin
+}
+
+fn margin_of(object: Object) -> Int { 3000 + object.style.width / 2 }
+
+fn is_finished(object: Object) -> Bool { not (object.figure is :ink(piece) and piece.is_open) }
+
+fn with_groups(seen: [Object], hits: [Object]) -> List<Object> {
+  seen.filter(object => {
+    hits.any(hit => hit.id == object.id or (hit.group is not none and hit.group == object.group))
+  })
+}
+
+// Returns what was selected.
+pub fn check_select(line: Str, reply: Str, seen: [Object]) -> List<Object> {
+  area = last_points(line, 2)
+  hits = seen.filter(object => {
+    is_finished(object) and corners(object).all(corner => is_between(corner, area[0], area[1]))
+  })
+
+  chosen = with_groups(seen, hits)
+  expect reply == ok_with(chosen)
+  chosen
+}
+
+// Returns what was selected.
+pub fn check_pick(line: Str, reply: Str, seen: [Object]) -> List<Object> {
+  point = last_points(line, 1)[0]
+  for object in reverse seen {
+    miss = miss_by(object, point)
+    if not is_finished(object) or miss > 0.002 { continue }
+
+    // Rounding decides a click that's right at the edge of a line's margin.
+    chosen = with_groups(seen, [object])
+    if miss > -0.002 and reply != ok_with(chosen) { continue }
+    expect reply == ok_with(chosen)
+    return chosen
+  }
+
+  expect reply == "ok"
+  []
+}
+
+// It's less than 0 if the pointer is on the object.
+fn miss_by(object: Object, point: Point) -> F64 {
+  path = match object.figure {
+    :box(_) => return if is_on_box(object, point) { -1.0 } else { 1.0 }
+    :ink(piece) => piece.marks.value.map(mark => place_of(piece, mark.at))
+    :arrow(_) => corners(object).map(spot_of)
+  }
+
+  distance(spot_of(point), path) - F64(margin_of(object)) / 1000.0
+}
+
+fn is_on_box(object: Object, point: Point) -> Bool {
+  [a, b] = corners(object)
+  object.figure is :box(_) and is_between(point, a, b, margin_of(object))
+}
+
+pub fn check_new_arrow(line: Str, seen: [Object], after: [Object]) {
+  :arrow(arrow) = after[after.size - 1].figure else panic("a new arrow is in front")
+  drawn = last_points(line, 2)
+  for i, end in [arrow.tail, arrow.head] {
+    if box_meant(seen, drawn[i], drawn[1 - i]) is some(id) and after.any(box => box.id == id) {
+      expect end.box == id
+    } else {
+      expect end.box is none and end.point == drawn[i]
+    }
+  }
+}
+
+fn box_meant(seen: [Object], end: Point, other_end: Point) -> Id? {
+  box = try seen.last_where(object => is_on_box(object, end))
+  other = seen.last_where(object => is_on_box(object, other_end)) else return box.id
+  [a, b] = corners(box)
+  is_around = corners(other).all(corner => is_between(corner, a, b))
+  is_in_open_space = is_between(end, a, b, margin: -margin_of(box) - 1)
+  if other.id == box.id or (is_around and is_in_open_space) { none } else { box.id }
+}
 
 pub fn check_arrows(before: [Object], after: [Object]) {
   for object in after {
@@ -55,6 +163,8 @@ pub fn check_eraser(line: Str, seen: [Object], before: [Object], after: [Object]
 }
 
 type Spot = (F64, F64)
+
+fn spot_of(point: Point) -> Spot { (F64(point.x) / 1000.0, F64(point.y) / 1000.0) }
 
 fn locate(board: [Object], stroke: Id, at: Int) -> Spot? {
   for object in board {

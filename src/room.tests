@@ -15,6 +15,7 @@ type Gesture =
   | erase
   | pick
   | select
+  | select_much
   | move
   | resize
   | group
@@ -56,9 +57,8 @@ fn Session.numbers(edit self, count: Int, low: Int, high: Int) -> Text {
 
 fn Session.points(edit self, count: Int) -> Text { @numbers(2 * count, 0, 60) }
 
-fn Session.random_line(edit self, seen: Int) -> Text {
+fn Session.random_line(edit self, gesture: Gesture, seen: Int) -> Text {
   count = 1 + @rng.below(3)
-  gesture: Gesture = Gesture.all[@rng.below(Gesture.all.size)]
   match gesture {
     :down => "down 000000 2 {@points(count)}"
     :draw => "draw {@points(count)}"
@@ -67,6 +67,7 @@ fn Session.random_line(edit self, seen: Int) -> Text {
     :erase => "erase {seen} {@numbers(1, 1, 15)} {@points(count)}"
     :pick => "pick {seen} {@points(1)}"
     :select => "select {seen} {@points(2)}"
+    :select_much => "select {seen} {@numbers(2, -20, 20)} {@numbers(2, 40, 80)}"
     :move => "move {@numbers(2, -15, 15)}"
     :resize => "resize {@numbers(4, -10, 10)}"
     :up | :group | :ungroup | :front | :back | :delete => gesture.name
@@ -82,14 +83,20 @@ fn Session.step(edit self) {
   }
 
   before = @objects()
-  line = @random_line(seen)
+  gesture: Gesture = Gesture.all[@rng.below(Gesture.all.size)]
+  line = @random_line(gesture, seen)
   reply = @team.say(@players[player].user, line)
   after = @objects()
   if @team.room.revision() == @boards.size { @boards.push(after) } else { expect after == before }
 
   model.check_arrows(before, after)
-  if line.starts_with("erase") and reply == "ok" {
-    model.check_eraser(line, @boards[seen], before, after)
+  if not reply.starts_with("ok") { return }
+  match gesture {
+    :arrow => model.check_new_arrow(line, @boards[seen], after)
+    :erase => model.check_eraser(line, @boards[seen], before, after)
+    :pick => _ = model.check_pick(line, reply, @boards[seen])
+    :select | :select_much => _ = model.check_select(line, reply, @boards[seen])
+    else => {}
   }
 }
 
