@@ -113,6 +113,121 @@ fn box_meant(seen: [Object], end: Point, other_end: Point) -> Id? {
   if other.id == box.id or (is_around and is_in_open_space) { none } else { box.id }
 }
 
+// The new object is in front, and nothing else has changed.
+pub fn check_added(reply: Str, before: [Object], after: [Object]) {
+  expect after[..after.size - 1] == before
+  expect reply == ok_with(after.last_items(1))
+  expect after[after.size - 1].group is none
+}
+
+// What's left of the objects that a user chose, including the pieces that they've been cut into.
+pub fn left_of(chosen: [Object], board: [Object]) -> List<Object> {
+  board.filter(object => chosen.any(whole => is_part_of(object, whole)))
+}
+
+fn is_part_of(object: Object, whole: Object) -> Bool {
+  :ink(piece) = object.figure else return object.id == whole.id
+  object.origin == whole.origin
+    and whole.figure is :ink(all)
+    and all.span().first <= piece.span().first
+    and piece.span().last <= all.span().last
+}
+
+fn ids(board: [Object]) -> List<Id> { board.map(object => object.id) }
+
+fn all_but(board: [Object], selected: [Object]) -> List<Object> {
+  board.filter(object => not ids(selected).has(object.id))
+}
+
+pub fn check_group(group: Id?, selected: [Object], before: [Object], after: [Object]) {
+  expect group is none or before.all(object => object.group != group)
+  expect after == before.map(object => {
+    if ids(selected).has(object.id) { Object { ..object, group } } else { object }
+  })
+}
+
+pub fn check_restack(is_to_front: Bool, selected: [Object], before: [Object], after: [Object]) {
+  rest = all_but(before, selected)
+  expect all_but(after, selected) == rest
+
+  order = if is_to_front { rest + selected } else { selected + rest }
+  expect ids(after) == ids(order)
+  for i, object in after {
+    expect Object { ..object, layer: order[i].layer } == order[i]
+  }
+}
+
+pub fn check_delete(selected: [Object], before: [Object], after: [Object]) {
+  rest = all_but(before, selected)
+  expect ids(after) == ids(rest)
+  for i, object in after { check_left_alone(rest[i], object, selected) }
+}
+
+// All that may happen to an object that wasn't selected is that it follows a box that was.
+fn check_left_alone(was: Object, object: Object, selected: [Object]) {
+  if was.figure is :arrow(earlier)
+      and selected.any(box => earlier.tail.box == box.id or earlier.head.box == box.id) {
+    :arrow(arrow) = object.figure else panic("an arrow stays an arrow")
+    expect Object { ..object, figure: was.figure } == was and arrow.place == earlier.place
+    expect earlier.tail.box is not none or arrow.tail == earlier.tail
+    expect earlier.head.box is not none or arrow.head == earlier.head
+  } else {
+    expect object == was
+  }
+}
+
+// Where a drag takes a selection's bounds, either across or down.
+data Stretch { low: Int, high: Int, new_low: Int, new_high: Int }
+
+fn Stretch.of(values: [Int], low_by: Int, high_by: Int) -> Stretch {
+  (low, high) = (values.min() else panic("no values"), values.max() else panic("no values"))
+  Stretch { low, high, new_low: low + low_by, new_high: high + high_by }
+}
+
+fn Stretch.is_too_small(self) -> Bool { @new_high - @new_low < min(@high - @low, 1000) }
+
+// It's to the nearest thousandth of a unit.
+fn Stretch.takes(self, from: Int, to: Int) -> Bool {
+  fraction = F64(from - @low) / F64(max(@high - @low, 1))
+  (mix(@new_low, @new_high, fraction) - F64(to)).abs() < 0.501
+}
+
+pub fn check_drag(line: Str, reply: Str, selected: [Object], before: [Object], after: [Object]) {
+  by = if line.starts_with("move") {
+    last_numbers(line, 2) + last_numbers(line, 2)
+  } else {
+    last_numbers(line, 4)
+  }
+
+  points = selected.flat_map(object => copy corners(object)[..])
+  across = Stretch.of(points.map(point => Int(point.x)), by[0], by[2])
+  down = Stretch.of(points.map(point => Int(point.y)), by[1], by[3])
+  if across.is_too_small() or down.is_too_small() {
+    expect reply == "error too_small"
+    return
+  }
+
+  expect reply == "ok" and ids(after) == ids(before)
+  for i, object in after {
+    was = before[i]
+    if not ids(selected).has(was.id) {
+      check_left_alone(was, object, selected)
+      continue
+    }
+
+    expect Object { ..object, figure: was.figure } == was
+    if was.figure is :ink(piece) {
+      expect object.figure is :ink(now) and now.marks == piece.marks
+    }
+
+    for end, from in corners(was) {
+      if was.figure is :arrow(arrow) and [arrow.tail, arrow.head][end].box is not none { continue }
+      to = corners(object)[end]
+      expect across.takes(from.x, to.x) and down.takes(from.y, to.y)
+    }
+  }
+}
+
 pub fn check_arrows(before: [Object], after: [Object]) {
   for object in after {
     :arrow(arrow) = object.figure else continue
@@ -140,6 +255,15 @@ pub fn check_arrows(before: [Object], after: [Object]) {
 // Samples all the ink. A bit of it has to go if the user had it and it was under the eraser on
 // their screen, and otherwise has to stay where it is.
 pub fn check_eraser(line: Str, seen: [Object], before: [Object], after: [Object]) {
+  // Boxes and arrows are spared, and a piece keeps its stroke's style, layer and group.
+  expect after.filter(object => object.figure is not :ink(_))
+    == before.filter(object => object.figure is not :ink(_))
+  for object in after {
+    expect before.any(whole => {
+      is_part_of(object, whole) and Object { ..object, id: whole.id, figure: whole.figure } == whole
+    })
+  }
+
   numbers = line.words().list()[2..].map(number)
   reach = numbers[0] + 1.0
   path = List.filled_by(numbers.size / 2, i => (numbers[1 + 2 * i], numbers[2 + 2 * i]))

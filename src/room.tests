@@ -24,7 +24,12 @@ type Gesture =
   | back
   | delete
 
-type Player { user: UserId, screen: BoardCopy = BoardCopy() }
+fn Gesture.needs_selection(self) -> Bool {
+  self is :move | :resize | :group | :ungroup | :front | :back | :delete
+}
+
+// `chosen` is what they last selected, as they saw it.
+type Player { user: UserId, screen: BoardCopy = BoardCopy(), chosen: List<Object> = [] }
 
 // `boards` has the objects that there were at each revision.
 type Session { team: Team, players: List<Player>, boards: List<List<Object>>, rng: random.Rng }
@@ -90,14 +95,41 @@ fn Session.step(edit self) {
   if @team.room.revision() == @boards.size { @boards.push(after) } else { expect after == before }
 
   model.check_arrows(before, after)
+  if reply.starts_with("error") { expect after == before }
+
+  screen = @boards[seen]
+  edit chosen = @players[player].chosen
+  selected = model.left_of(chosen, before)
+  if gesture.needs_selection() and selected.is_empty() {
+    expect reply == "error nothing_selected"
+    return
+  }
+
+  if gesture is :move | :resize {
+    return model.check_drag(line, reply, selected, before, after)
+  }
+
   if not reply.starts_with("ok") { return }
   match gesture {
-    :arrow => model.check_new_arrow(line, @boards[seen], after)
-    :erase => model.check_eraser(line, @boards[seen], before, after)
-    :pick => _ = model.check_pick(line, reply, @boards[seen])
-    :select | :select_much => _ = model.check_select(line, reply, @boards[seen])
-    else => {}
+    :down | :box => model.check_added(reply, before, after)
+    :arrow => {
+      model.check_added(reply, before, after)
+      model.check_new_arrow(line, screen, after)
+    }
+    :erase => model.check_eraser(line, screen, before, after)
+    :pick => chosen = model.check_pick(line, reply, screen)
+    :select | :select_much => chosen = model.check_select(line, reply, screen)
+    :group => {
+      group = reply.trim_prefix("ok ").to_int() else panic("the reply has the group")
+      model.check_group(group, selected, before, after)
+    }
+    :ungroup => model.check_group(none, selected, before, after)
+    :front | :back => model.check_restack(gesture is :front, selected, before, after)
+    :delete => model.check_delete(selected, before, after)
+    :draw | :up | :move | :resize => {}
   }
+
+  if gesture is :pick | :select | :select_much { expect after == before }
 }
 
 // With the small history, players often fall behind it and are sent the whole board.
