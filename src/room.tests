@@ -29,15 +29,31 @@ fn Gesture.needs_selection(self) -> Bool {
 }
 
 // `chosen` is what they last selected, as they saw it.
-type Player { user: UserId, screen: BoardCopy = BoardCopy(), chosen: List<Object> = [] }
+type Player {
+  user: UserId,
+  screen: BoardCopy = BoardCopy(),
+  chosen: List<Object> = [],
+  is_drawing: Bool = false,
+}
 
-// `boards` has the objects that there were at each revision.
-type Session { team: Team, players: List<Player>, boards: List<List<Object>>, rng: random.Rng }
+type Session {
+  team: Team,
+  twin: Team,  // It's given only the commands that were accepted, and has to answer them alike.
+  is_board_small: Bool,
+  players: List<Player> = [],
+  boards: List<List<Object>> = [[]],  // the objects that there were at each revision
+  rng: random.Rng,
+}
 
-fn Session.new(seed: u32, take history: History) -> Session {
-  var session = Session { team: Team(history), players: [], boards: [[]], rng: random.new(seed) }
+// With the small history, players often fall behind it and are sent the whole board. With the small
+// board, commands are often refused partway.
+fn Session.new(seed: u32, is_history_small: Bool, is_board_small: Bool) -> Session {
+  history = if is_history_small { History(capacity: 2000) } else { History() }
+  team = Team(history, if is_board_small { Limits { objects: 8, points: 20 } } else { Limits {} })
+  var session = Session { team, twin: team, is_board_small, rng: random.new(seed) }
   for i in 0..3 {
     session.players.push(Player { user: session.team.room.join() })
+    _ = session.twin.room.join()
     session.catch_up(i)
   }
 
@@ -94,31 +110,66 @@ fn Session.step(edit self) {
   after = @objects()
   if @team.room.revision() == @boards.size { @boards.push(after) } else { expect after == before }
 
-  model.check_arrows(before, after)
-  if reply.starts_with("error") { expect after == before }
+  if reply.starts_with("ok") {
+    expect @twin.say(@players[player].user, line) == reply
+  } else {
+    expect after == before
+  }
 
-  screen = @boards[seen]
-  edit chosen = @players[player].chosen
-  selected = model.left_of(chosen, before)
+  expect @twin.room.board.objects_where(_ => true) == after
+  expect @twin.room.revision() == @team.room.revision()
+  model.check_arrows(before, after)
+
+  selected = model.left_of(@players[player].chosen, before)
   if gesture.needs_selection() and selected.is_empty() {
     expect reply == "error nothing_selected"
-    return
+  } else if gesture is :move | :resize {
+    model.check_drag(line, reply, selected, before, after)
+  } else if reply.starts_with("error") {
+    expect @has_reason(reply, @players[player], gesture, line, seen)
+  } else {
+    @players[player].check_accepted(gesture, line, reply, @boards[seen], before, after)
   }
+}
 
-  if gesture is :move | :resize {
-    return model.check_drag(line, reply, selected, before, after)
+fn Session.has_reason(
+  self,
+  reply: Str,
+  player: Player,
+  gesture: Gesture,
+  line: Str,
+  seen: Int,
+) -> Bool {
+  match reply {
+    "error pen_is_down" => gesture is :down and player.is_drawing
+    "error pen_is_up" => gesture is :draw | :up and not player.is_drawing
+    "error too_small" =>
+      line.words().list() is ["box", _, _, x1, y1, x2, y2] and (x1 == x2 or y1 == y2)
+    "error board_full" => @is_board_small and gesture is :down | :draw | :box | :arrow | :erase
+    "error too_far_behind" => not @team.room.history.reaches_back_to(seen)
+    else => false
   }
+}
 
-  if not reply.starts_with("ok") { return }
+fn Player.check_accepted(
+  edit self,
+  gesture: Gesture,
+  line: Str,
+  reply: Str,
+  seen: [Object],
+  before: [Object],
+  after: [Object],
+) {
+  selected = model.left_of(@chosen, before)
   match gesture {
     :down | :box => model.check_added(reply, before, after)
     :arrow => {
       model.check_added(reply, before, after)
-      model.check_new_arrow(line, screen, after)
+      model.check_new_arrow(line, seen, after)
     }
-    :erase => model.check_eraser(line, screen, before, after)
-    :pick => chosen = model.check_pick(line, reply, screen)
-    :select | :select_much => chosen = model.check_select(line, reply, screen)
+    :erase => model.check_eraser(line, seen, before, after)
+    :pick => @chosen = model.check_pick(line, reply, seen)
+    :select | :select_much => @chosen = model.check_select(line, reply, seen)
     :group => {
       group = reply.trim_prefix("ok ").to_int() else panic("the reply has the group")
       model.check_group(group, selected, before, after)
@@ -130,11 +181,15 @@ fn Session.step(edit self) {
   }
 
   if gesture is :pick | :select | :select_much { expect after == before }
+  if gesture is :down | :up { @is_drawing = gesture is :down }
 }
 
-// With the small history, players often fall behind it and are sent the whole board.
-test "the rules hold whatever lagging users do" (seed: u32, is_history_small: Bool) {
+test "the rules hold whatever lagging users do" (
+  seed: u32,
+  is_history_small: Bool,
+  is_board_small: Bool,
+) {
   set_time_limit(120s)
-  var session = Session(seed, if is_history_small { History(capacity: 2000) } else { History() })
+  var session = Session(seed, is_history_small, is_board_small)
   for _ in 0..150 { session.step() }
 }
