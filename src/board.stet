@@ -33,15 +33,20 @@ pub type Undo = restore(Object?) | shorten(Size)
 
 pub data Edit { event: Event, undo: Undo }
 
+pub type Objects = Table<Id, Object>
+
 pub type Board {
   limits: Limits,
-  objects: Table<Id, Object> = Table(),
+  pub readonly objects: Objects = Table(),
   point_count: Size = 0,
   next_id: Id = 1,
   front_layer: Int = 0,
   back_layer: Int = 0,
   edits: List<Edit> = [],  // those of the change that's being made
 }
+  claim every id: Id {
+    if @objects.get(id) is some(object) { object.id == id }
+  }
 
 pub fn Board.new(limits: Limits) -> Board { Board { limits } }
 
@@ -53,8 +58,34 @@ pub fn Board.at(self, id: Id) -> read Object { @objects.at(id) }
 
 // Returns the objects that match, from the back to the front.
 pub fn Board.objects_where(self, matches: fn(Object) -> Bool) -> List<Object> {
-  var found = List<Object>()
-  @objects.each((_, object) => if matches(object) { found.push(object) })
+  claim every object in result { @objects.get(object.id) == object and matches(object) }
+  claim every id: Id {
+    if @objects.get(id) is some(object) and matches(object) { result.has(object) }
+  }
+
+  claim objects.is_stacked(result)
+
+  @stacked(@ids_where(matches))
+}
+
+fn Board.ids_where(self, matches: fn(Object) -> Bool) -> List<Id> {
+  claim every id in result { @objects.get(id) is some(object) and matches(object) }
+  claim every id: Id {
+    if @objects.get(id) is some(object) and matches(object) { result.has(id) }
+  }
+
+  @objects.keys_where((_, object) => matches(object))
+}
+
+fn Board.stacked(self, ids: [Id]) -> List<Object> {
+  proved require every id in ids { @objects.has(id) }
+  claim every object in result { @objects.get(object.id) == object and ids.has(object.id) }
+  claim every id in ids { result.has(@objects.at(id)) }
+  claim objects.is_stacked(result)
+
+  var found = ids.map(id => copy @objects.at(id))
+  prove every i in 0..ids.size { @objects.get(ids[i]) == found[i] and found[i].id == ids[i] }
+  prove every id in ids { found.has(@objects.at(id)) }
   objects.stack(edit found)
   found
 }

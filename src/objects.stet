@@ -77,4 +77,20 @@ pub fn Object.point_count(self) -> Size {
 
 // Sorts from the back to the front. Clients are sent both parts of the key, so that they can't come
 // to different orders.
-pub fn stack(edit objects: List<Object>) { objects.sort_by(object => (object.layer, object.id)) }
+pub fn stack(edit objects: List<Object>) {
+  claim every object in objects { (old objects).has(object) }
+  claim every object in old objects { objects.has(object) }
+  claim is_stacked(objects)
+
+  objects.sort_by(object => (object.layer, object.id))
+}
+
+// The order that README.md gives clients: by layer, and then by id.
+pub spec fn is_stacked(objects: [Object]) -> Bool {
+  every i in 0..objects.size {
+    every j in i + 1..objects.size {
+      objects[i].layer < objects[j].layer
+        or (objects[i].layer == objects[j].layer and objects[i].id <= objects[j].id)
+    }
+  }
+}
