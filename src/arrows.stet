@@ -108,6 +108,8 @@ pub fn Arrow.routed(self, tail_frame: Rect?, head_frame: Rect?) -> Arrow {
     spans_only_the_gap(result, a, b)
   }
 
+  claim is_in_place(result, tail_frame, head_frame)
+
   // With a box at both ends, the head first gets a point that faces the tail's box.
   aim = if tail_frame is some(from) and head_frame is some(to) {
     nearest_on_outline(to, crossing(from, to, @place))
@@ -119,8 +121,23 @@ pub fn Arrow.routed(self, tail_frame: Rect?, head_frame: Rect?) -> Arrow {
   Arrow { ..self, tail, head: @head.facing(tail.point, head_frame) }
 }
 
+// Each attached end has a box, and is on its outline. If there are two boxes and they don't
+// overlap, the arrow takes a shortest way between them.
+pub spec fn is_in_place(arrow: Arrow, tail_frame: Rect?, head_frame: Rect?) -> Bool {
+  ends_on(arrow.tail, tail_frame)
+    and ends_on(arrow.head, head_frame)
+    and if tail_frame is some(a) and head_frame is some(b) and are_apart(a, b) {
+      spans_only_the_gap(arrow, a, b)
+    }
+}
+
+spec fn ends_on(end: End, frame: Rect?) -> Bool {
+  outline = frame else return end.box is none
+  is_on_outline(outline, end.point.x, end.point.y)
+}
+
 // An end stays attached and ends on its box. If the box has gone, the end is left where it was.
-spec fn follows(before: End, frame: Rect?, after: End) -> Bool {
+pub spec fn follows(before: End, frame: Rect?, after: End) -> Bool {
   if frame is some(outline) {
     after.box == before.box and is_on_outline(outline, after.point.x, after.point.y)
   } else {

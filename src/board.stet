@@ -48,6 +48,41 @@ pub type Board {
     if @objects.get(id) is some(object) { object.id == id }
   }
 
+  // An arrow can be off its box only partway through a change to a box.
+  claim has_changed_a_box(@edits) or has_arrows_in_place(@objects)
+
+pub spec fn has_arrows_in_place(objects: Objects) -> Bool {
+  every id: Id {
+    if objects.get(id) is some(object) { is_in_place(objects, object.figure) }
+  }
+}
+
+pub spec fn is_in_place(objects: Objects, figure: Figure) -> Bool {
+  :arrow(arrow) = figure else return true
+  arrows.is_in_place(arrow, box_at(objects, arrow.tail), box_at(objects, arrow.head))
+}
+
+// The frame of the box that an end is attached to, if that's on the board.
+spec fn box_at(objects: Objects, end: End) -> Rect? {
+  if end.box is some(id) and objects.get(id) is some(Object { figure: :box(frame), .. }) {
+    frame
+  } else {
+    none
+  }
+}
+
+// An arrow's ends have followed their boxes, and one whose box has gone is free, where it was.
+// Nothing else about it has changed, and nothing about any other object.
+pub spec fn has_followed(before: Object?, after: Object?, objects: Objects) -> Bool {
+  was = before else return after is none
+  :arrow(earlier) = was.figure else return identical(after, before)
+  after is some(object)
+    and identical(object, Object { ..was, figure: object.figure })
+    and object.figure is :arrow(arrow)
+    and arrows.follows(earlier.tail, box_at(objects, earlier.tail), arrow.tail)
+    and arrows.follows(earlier.head, box_at(objects, earlier.head), arrow.head)
+}
+
 pub fn Board.new(limits: Limits) -> Board { Board { limits } }
 
 pub fn Board.visit_tables(edit self, edit visitor: Visitor) { @objects.visit(edit visitor) }
@@ -122,6 +157,8 @@ pub fn Board.new_back_layer(edit self) -> Int {
 
 // Adds an object in front of all the others.
 pub fn Board.add(edit self, style: Style, take figure: Figure) -> Id {
+  proved require is_in_place(@objects, figure)
+
   id = @new_id()
   layer = @new_front_layer()
   @apply(:put(Object { id, origin: id, layer, style, figure }))
@@ -129,18 +166,27 @@ pub fn Board.add(edit self, style: Style, take figure: Figure) -> Id {
 }
 
 pub fn Board.apply(edit self, take event: Event) {
+  proved require if event is :put(object) { is_in_place(@objects, object.figure) }
+
   @perform(event)
   if @objects.size() > @limits.objects or @point_count > @limits.points { fail Refusal.board_full }
 }
 
 fn Board.perform(edit self, take event: Event) {
+  proved require if event is :put(object) { is_in_place(@objects, object.figure) }
+  claim every id: Id {
+    id == event.id() or identical(@objects.get(id), (old @objects).get(id))
+  }
+
+  claim if event is :put(object) { identical(@objects.get(object.id), some(object)) }
+
   undo: Undo = if event is :ink(id, _) {
-    :shorten(@points_in(id))
+    :shorten(points_in(@objects, id))
   } else {
     :restore(@objects.get(event.id()))
   }
 
-  @point_count -= @points_in(event.id())
+  @point_count -= points_in(@objects, event.id())
   match event {
     :put(object) => @objects.put(object.id, object)
     // allow(slow-guard): it only goes through the marks that are added
@@ -152,29 +198,69 @@ fn Board.perform(edit self, take event: Event) {
     :remove(id) => @objects.remove(id)
   }
 
-  @point_count += @points_in(event.id())
+  @point_count += points_in(@objects, event.id())
   @edits.push(Edit { event, undo })
 }
 
-fn Board.points_in(self, id: Id) -> Size { @objects.get(id)?.point_count() else 0 }
+fn points_in(objects: Objects, id: Id) -> Size { objects.get(id)?.point_count() else 0 }
 
 // Returns an arrow with its ends on their boxes as those are now.
 pub fn Board.routed(self, arrow: Arrow) -> Arrow {
+  claim is_in_place(@objects, :arrow(result))
+  claim arrows.follows(arrow.tail, box_at(@objects, arrow.tail), result.tail)
+  claim arrows.follows(arrow.head, box_at(@objects, arrow.head), result.head)
+
   arrow.routed(@frame_for(arrow.tail), @frame_for(arrow.head))
 }
 
-fn Board.frame_for(self, end: End) -> Rect? { @objects.get(try end.box)?.bounds() }
+fn Board.frame_for(self, end: End) -> Rect? {
+  :box(frame) = (try @objects.get(try end.box)).figure else return none
+  frame
+}
 
 // Ends the change that's being made, and returns its edits. Arrows follow their boxes here, so that
 // no command can forget to do that.
 pub fn Board.finish_change(edit self) -> List<Edit> {
-  if @edits.any(made => made.undo is :restore(some(Object { figure: :box(_), .. }))) {
-    for object in @objects_where(object => object.figure is :arrow(_)) {
-      if object.figure is :arrow(arrow) { @set_arrow(object, arrow) }
-    }
+  claim has_arrows_in_place(@objects)
+  claim every id: Id {
+    has_followed((old @objects).get(id), @objects.get(id), old @objects)
   }
 
+  if has_changed_a_box(@edits) { @route_arrows() }
   replace(edit @edits, [])
+}
+
+fn has_changed_a_box(edits: [Edit]) -> Bool {
+  edits.any(made => made.undo is :restore(some(Object { figure: :box(_), .. })))
+}
+
+fn Board.route_arrows(edit self) {
+  claim has_arrows_in_place(@objects)
+  claim every id: Id {
+    has_followed((old @objects).get(id), @objects.get(id), old @objects)
+  }
+
+  spec before = @objects
+  all = @objects_where(object => object.figure is :arrow(_))
+  for i, object in all {
+    invariant every id: Id {
+      identical(@objects.get(id), before.get(id)) or is_rerouted(before, @objects, id)
+    }
+
+    invariant every done in all[..i] { is_rerouted(before, @objects, done.id) }
+
+    prove every end: End { box_at(@objects, end) == box_at(before, end) }
+    if object.figure is :arrow(arrow) { @set_arrow(object, arrow) }
+  }
+
+  prove every end: End { box_at(@objects, end) == box_at(before, end) }
+}
+
+spec fn is_rerouted(before: Objects, after: Objects, id: Id) -> Bool {
+  before.get(id) is some(Object { figure: :arrow(_), .. })
+    and has_followed(before.get(id), after.get(id), before)
+    and after.get(id) is some(object)
+    and is_in_place(before, object.figure)
 }
 
 // Routes an arrow, and makes it the object's figure if that's a change.

@@ -77,6 +77,8 @@ pub fn Room.update_after(self, sent: Revision?, max_size: Size) -> Update {
 
 // Returns the ids for the reply.
 pub fn Room.run(edit self, user: UserId, command: Command) -> List<Id> fails Refusal {
+  claim if succeeds { board.has_arrows_in_place(@board.objects) }
+
   ids = carry_out(edit @board, @history, edit @users.at_to_edit(user), command)
   @publish_change()
   ids
