@@ -223,7 +223,7 @@ fn Board.frame_for(self, end: End) -> Rect? {
 pub fn Board.finish_change(edit self) -> List<Edit> {
   claim has_arrows_in_place(@objects)
   claim every id: Id {
-    has_followed((old @objects).get(id), @objects.get(id), old @objects)
+    has_followed((old @objects).get(id), @objects.get(id), @objects)
   }
 
   if has_changed_a_box(@edits) { @route_arrows() }
@@ -237,7 +237,7 @@ fn has_changed_a_box(edits: [Edit]) -> Bool {
 fn Board.route_arrows(edit self) {
   claim has_arrows_in_place(@objects)
   claim every id: Id {
-    has_followed((old @objects).get(id), @objects.get(id), old @objects)
+    has_followed((old @objects).get(id), @objects.get(id), @objects)
   }
 
   spec before = @objects

@@ -79,6 +79,15 @@ pub fn Room.update_after(self, sent: Revision?, max_size: Size) -> Update {
 pub fn Room.run(edit self, user: UserId, command: Command) -> List<Id> fails Refusal {
   claim if succeeds { board.has_arrows_in_place(@board.objects) }
 
+  // An end whose box is deleted stays where it was.
+  claim if succeeds and command is :delete {
+    every id: Id {
+      if @board.has(id) {
+        board.has_followed((old @board).objects.get(id), @board.objects.get(id), @board.objects)
+      }
+    }
+  }
+
   ids = carry_out(edit @board, @history, edit @users.at_to_edit(user), command)
   @publish_change()
   ids

@@ -61,6 +61,10 @@ pub fn Selection.send_to_back(self, edit board: Board) {
 }
 
 pub fn Selection.delete(self, edit board: Board) {
+  claim every id: Id {
+    not board.has(id) or identical(board.objects.get(id), (old board).objects.get(id))
+  }
+
   for object in @objects(board) { board.apply(:remove(object.id)) }
 }
 
