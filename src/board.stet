@@ -7,6 +7,7 @@ import ./ink { Mark }
 import ./objects { Figure, Id, Object, Style, Trace }
 import ./refusal { Refusal }
 import ./spans { Position }
+import ./undo { Step, Undo, is_same, leads }
 
 // The most that a board may hold.
 pub data Limits { objects: Size = 20_000, points: Size = 1_000_000 }
@@ -27,11 +28,9 @@ pub fn Event.id(self) -> Id {
   }
 }
 
-// How to get back the version of an object that an event replaced. A pen's events don't keep that
-// version, since each would hold another copy of the stroke.
-pub type Undo = restore(Object?) | shorten(Size)
+pub data Edit { event: Event, step: Step }
 
-pub data Edit { event: Event, undo: Undo }
+pub spec fn steps_of(edits: [Edit]) -> [Step] { edits.map(made => made.step) }
 
 pub type Objects = Table<Id, Object>
 
@@ -43,10 +42,14 @@ pub type Board {
   front_layer: Int = 0,
   back_layer: Int = 0,
   edits: List<Edit> = [],  // those of the change that's being made
+  pub readonly published: ProofOnly<Objects> = proof_only(Table()),  // as the last change left them
 }
   claim every id: Id {
     if @objects.get(id) is some(object) { object.id == id }
   }
+
+  // The edits account for all that has changed since then.
+  claim leads(steps_of(@edits), @published, @objects)
 
   // An arrow can be off its box only partway through a change to a box.
   claim has_changed_a_box(@edits) or has_arrows_in_place(@objects)
@@ -180,6 +183,7 @@ fn Board.perform(edit self, take event: Event) {
 
   claim if event is :put(object) { identical(@objects.get(object.id), some(object)) }
 
+  spec before = @objects
   undo: Undo = if event is :ink(id, _) {
     :shorten(points_in(@objects, id))
   } else {
@@ -199,7 +203,10 @@ fn Board.perform(edit self, take event: Event) {
   }
 
   @point_count += points_in(@objects, event.id())
-  @edits.push(Edit { event, undo })
+  @edits.push(Edit {
+    event,
+    step: Step(event.id(), undo, proof_only(before), proof_only(@objects)),
+  })
 }
 
 fn points_in(objects: Objects, id: Id) -> Size { objects.get(id)?.point_count() else 0 }
@@ -226,12 +233,15 @@ pub fn Board.finish_change(edit self) -> List<Edit> {
     has_followed((old @objects).get(id), @objects.get(id), @objects)
   }
 
+  claim leads(steps_of(result), old @published, @objects) and is_same(@published, @objects)
+
   if has_changed_a_box(@edits) { @route_arrows() }
+  @published = proof_only(@objects)
   replace(edit @edits, [])
 }
 
 fn has_changed_a_box(edits: [Edit]) -> Bool {
-  edits.any(made => made.undo is :restore(some(Object { figure: :box(_), .. })))
+  edits.any(made => made.step.undo is :restore(some(Object { figure: :box(_), .. })))
 }
 
 fn Board.route_arrows(edit self) {

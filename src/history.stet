@@ -2,10 +2,10 @@
 // same lines in the same order, and a slow one holds up nobody. Undoing them gives the board as a
 // client saw it.
 import shared_state { Queue, Visitor }
-import ./board { Board, Edit, Undo }
+import ./board { Board, Edit }
 import ./messages
-import ./objects { Id }
 import ./refusal { Refusal }
+import ./undo { Step }
 import ./view { View }
 
 const default_capacity = 64 << 20
@@ -18,7 +18,7 @@ const mark_size = 24
 // The number of changes that have been made to the board.
 pub type Revision = Size
 
-data Change { text: Frozen<Text>, undos: Frozen<List<(Id, Undo)>>, size: Size }
+data Change { text: Frozen<Text>, steps: Frozen<List<Step>>, size: Size }
 
 // The lines of one or more whole changes, and the revision that they lead to.
 pub data Batch { text: Frozen<Text>, revision: Revision }
@@ -42,16 +42,16 @@ pub fn History.record(edit self, edits: [Edit]) {
   for each in edits { text.add(messages.event_line(each.event)) }
   text.add(messages.revision_line(@revision))
 
-  undos = edits.map(each => (each.event.id(), each.undo))
+  steps = edits.map(each => each.step)
   size = change_overhead + text.size + edits.sum(memory_to_undo)
   while @size + size > @capacity and @changes.pop_front() is some(oldest) { @size -= oldest.size }
-  @changes.push_back(Change { text: Frozen.of(text), undos: Frozen.of(undos), size })
+  @changes.push_back(Change { text: Frozen.of(text), steps: Frozen.of(steps), size })
   @size += size
 }
 
 // After most events, the earlier version shares its marks with the one on the board.
 fn memory_to_undo(made: Edit) -> Size {
-  if made.event is :put(_) | :remove(_) and made.undo is :restore(some(version)) {
+  if made.event is :put(_) | :remove(_) and made.step.undo is :restore(some(version)) {
     return undo_size + mark_size * version.point_count()
   }
 
@@ -71,7 +71,7 @@ pub fn History.view(self, present: Board, seen: Revision) -> View {
   if not @reaches_back_to(seen) { fail Refusal.too_far_behind }
   var view = View(present)
   for revision in seen..@revision {
-    for (id, undo) in @change_after(revision).undos.value { view.undo(id, undo) }
+    for step in @change_after(revision).steps.value { view.undo(step.id, step.undo) }
   }
 
   view

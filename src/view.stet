@@ -1,7 +1,8 @@
 // The board as it was at some revision, which is what a client had on its screen when it made a
 // gesture. It's the present board, seen through the versions that have since been replaced.
-import ./board { Board, Undo }
+import ./board { Board }
 import ./objects { Id, Object }
+import ./undo { Undo }
 
 pub type View {
   present: read Board,
