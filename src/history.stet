@@ -1,7 +1,7 @@
 // The board's recent changes. Every client reads them from here at its own pace, so all get the
 // same lines in the same order, and a slow one holds up nobody. Undoing them gives the board as a
 // client saw it.
-import shared_state { Queue, Visitor }
+import shared_state { Table, Visitor }
 import ./board { Board, Edit }
 import ./messages
 import ./refusal { Refusal }
@@ -25,7 +25,8 @@ pub data Batch { text: Frozen<Text>, revision: Revision }
 
 pub type History {
   pub readonly revision: Revision = 0,
-  changes: Queue<Change> = Queue(),
+  oldest: Revision = 0,                        // the earliest that it reaches back to
+  changes: Table<Revision, Change> = Table(),  // by the revision that each was made on
   size: Size = 0,
   capacity: Size,
 }
@@ -37,16 +38,22 @@ pub fn History.visit_tables(edit self, edit visitor: Visitor) { @changes.visit(e
 
 // Adds a change. Its events make one revision, which a client shows all at once.
 pub fn History.record(edit self, edits: [Edit]) {
-  @revision += 1
   var text = ""
   for each in edits { text.add(messages.event_line(each.event)) }
-  text.add(messages.revision_line(@revision))
+  text.add(messages.revision_line(@revision + 1))
 
   steps = edits.map(each => each.step)
   size = change_overhead + text.size + edits.sum(memory_to_undo)
-  while @size + size > @capacity and @changes.pop_front() is some(oldest) { @size -= oldest.size }
-  @changes.push_back(Change { text: Frozen.of(text), steps: Frozen.of(steps), size })
+  while @size + size > @capacity and @oldest < @revision { @forget_oldest() }
+  @changes.put(@revision, Change { text: Frozen.of(text), steps: Frozen.of(steps), size })
   @size += size
+  @revision += 1
+}
+
+fn History.forget_oldest(edit self) {
+  @size -= @changes.at(@oldest).size
+  @changes.remove(@oldest)
+  @oldest += 1
 }
 
 // After most events, the earlier version shares its marks with the one on the board.
@@ -60,18 +67,14 @@ fn memory_to_undo(made: Edit) -> Size {
 
 // Whether all the changes after this revision are still here.
 pub fn History.reaches_back_to(self, revision: Revision) -> Bool {
-  0 <= @revision - revision <= @changes.size()
-}
-
-fn History.change_after(self, revision: Revision) -> read Change {
-  @changes.get(@changes.size() - (@revision - revision)) else panic("that change isn't kept")
+  @oldest <= revision <= @revision
 }
 
 pub fn History.view(self, present: Board, seen: Revision) -> View {
   if not @reaches_back_to(seen) { fail Refusal.too_far_behind }
   var view = View(present)
   for revision in seen..@revision {
-    for step in @change_after(revision).steps.value { view.undo(step.id, step.undo) }
+    for step in @changes.at(revision).steps.value { view.undo(step.id, step.undo) }
   }
 
   view
@@ -84,7 +87,7 @@ pub fn History.batch_after(self, sent: Revision, max_size: Size) -> Batch {
 
   var text = "", revision = sent
   while revision < @revision {
-    next = @change_after(revision).text
+    next = @changes.at(revision).text
     if text.size + next.size > max_size {
       if revision == sent { return Batch { text: next, revision: sent + 1 } }
       break
