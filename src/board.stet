@@ -44,15 +44,19 @@ pub type Board {
   edits: List<Edit> = [],  // those of the change that's being made
   pub readonly published: ProofOnly<Objects> = proof_only(Table()),  // as the last change left them
 }
-  claim every id: Id {
-    if @objects.get(id) is some(object) { object.id == id }
-  }
+  claim has_right_ids(@objects)
 
   // The edits account for all that has changed since then.
   claim leads(steps_of(@edits), @published, @objects)
 
   // An arrow can be off its box only partway through a change to a box.
   claim has_changed_a_box(@edits) or has_arrows_in_place(@objects)
+
+pub spec fn has_right_ids(objects: Objects) -> Bool {
+  every id: Id {
+    if objects.get(id) is some(object) { object.id == id }
+  }
+}
 
 pub spec fn has_arrows_in_place(objects: Objects) -> Bool {
   every id: Id {
@@ -89,6 +93,13 @@ pub spec fn has_followed(before: Object?, after: Object?, objects: Objects) -> B
 pub fn Board.new(limits: Limits) -> Board { Board { limits } }
 
 pub fn Board.visit_tables(edit self, edit visitor: Visitor) { @objects.visit(edit visitor) }
+
+// Whether it's between two changes.
+pub fn Board.is_settled(self) -> Bool {
+  claim if result { is_same(@published, @objects) }
+
+  @edits.is_empty()
+}
 
 pub fn Board.has(self, id: Id) -> Bool { @objects.has(id) }
 

@@ -2,11 +2,12 @@
 // same lines in the same order, and a slow one holds up nobody. Undoing them gives the board as a
 // client saw it.
 import shared_state { Table, Visitor }
-import ./board { Board, Edit }
+import ./board { Board, Edit, Objects, steps_of }
 import ./messages
+import ./objects { Id }
 import ./refusal { Refusal }
-import ./undo { Step }
-import ./view { View }
+import ./undo { Step, is_same, leads, reached }
+import ./view { Rewind, View }
 
 const default_capacity = 64 << 20
 
@@ -29,7 +30,15 @@ pub type History {
   changes: Table<Revision, Change> = Table(),  // by the revision that each was made on
   size: Size = 0,
   capacity: Size,
+  pub readonly boards: ProofOnly<List<Objects>> = proof_only([Table()]),  // one for each revision
 }
+  claim @boards.size == @revision + 1
+  claim every objects in @boards { board.has_right_ids(objects) }
+  claim every revision in @oldest..@revision {
+    @changes.get(revision) is some(change)
+      and leads(change.steps.value, @boards[revision], @boards[revision + 1])
+  }
+  claim every id: Id { @boards[0].get(id) is none }
 
 // The oldest changes are forgotten once they all take about `capacity` bytes.
 pub fn History.new(capacity: Size = default_capacity) -> History { History { capacity } }
@@ -37,7 +46,10 @@ pub fn History.new(capacity: Size = default_capacity) -> History { History { cap
 pub fn History.visit_tables(edit self, edit visitor: Visitor) { @changes.visit(edit visitor) }
 
 // Adds a change. Its events make one revision, which a client shows all at once.
-pub fn History.record(edit self, edits: [Edit]) {
+pub fn History.record(edit self, edits: [Edit], after: ProofOnly<Objects>) {
+  proved require leads(steps_of(edits), @boards[@revision], after) and board.has_right_ids(after)
+  claim identical(@boards, old @boards + [after])
+
   var text = ""
   for each in edits { text.add(messages.event_line(each.event)) }
   text.add(messages.revision_line(@revision + 1))
@@ -48,6 +60,7 @@ pub fn History.record(edit self, edits: [Edit]) {
   @changes.put(@revision, Change { text: Frozen.of(text), steps: Frozen.of(steps), size })
   @size += size
   @revision += 1
+  @boards = proof_only(@boards + [after])
 }
 
 fn History.forget_oldest(edit self) {
@@ -71,13 +84,24 @@ pub fn History.reaches_back_to(self, revision: Revision) -> Bool {
 }
 
 pub fn History.view(self, present: Board, seen: Revision) -> View {
+  proved require is_same(@boards[@revision], present.objects)
+  claim fails == not @reaches_back_to(seen)
+  claim if succeeds { identical(result.objects(), @boards[seen]) }
+
   if not @reaches_back_to(seen) { fail Refusal.too_far_behind }
-  var view = View(present)
+  var rewind = Rewind(proof_only(@boards[seen]))
   for revision in seen..@revision {
-    for step in @changes.at(revision).steps.value { view.undo(step.id, step.undo) }
+    invariant is_same(rewind.later, @boards[revision])
+
+    steps = @changes.at(revision).steps.value
+    for i, step in steps {
+      invariant is_same(rewind.later, reached(steps, @boards[revision], i))
+
+      rewind.add(step)
+    }
   }
 
-  view
+  View(present, rewind)
 }
 
 // Returns as many of the changes after `sent` as fit in `max_size` bytes. A change that's larger

@@ -17,6 +17,24 @@ pub type Piece {
     @marks.value[0].at <= mark.at <= @marks.value[@marks.size - 1].at
   }
 
+  // So an open piece depends only on its marks.
+  claim are_bounds_of(@drawn, @marks.value) and if @is_open { @frame == @drawn }
+
+// The rectangle holds all the marks, and each of its edges has one.
+spec fn are_bounds_of(rect: Rect, marks: [Mark]) -> Bool {
+  (every mark in marks {
+    rect.left <= mark.point.x <= rect.right and rect.top <= mark.point.y <= rect.bottom
+  })
+    and (any mark in marks { mark.point.x == rect.left })
+    and (any mark in marks { mark.point.x == rect.right })
+    and (any mark in marks { mark.point.y == rect.top })
+    and (any mark in marks { mark.point.y == rect.bottom })
+}
+
+pub proof fn marks_decide(a: Piece, b: Piece) {
+  claim if a.is_open and b.is_open and a.marks.value == b.marks.value { identical(a, b) }
+}
+
 pub fn Piece.new(take marks: List<Mark>, is_open: Bool) -> Piece {
   require marks.size > 0
   require every mark in marks { marks[0].at <= mark.at <= marks[marks.size - 1].at }
@@ -26,8 +44,15 @@ pub fn Piece.new(take marks: List<Mark>, is_open: Bool) -> Piece {
 }
 
 fn bounds(marks: [Mark]) -> Rect {
+  claim are_bounds_of(result, marks)
+
   var rect = Rect.around(marks[0].point)
-  for mark in marks { rect = rect.union(Rect.around(mark.point)) }
+  for i, mark in marks {
+    invariant are_bounds_of(rect, marks[..max(i, 1)])
+
+    rect = rect.union(Rect.around(mark.point))
+  }
+
   rect
 }
 
@@ -101,6 +126,7 @@ pub fn Piece.finish(edit self) { @is_open = false }
 // Takes an open piece back to when it had this many marks.
 pub fn Piece.shorten(edit self, count: Size) {
   require @is_open and 0 < count <= @marks.size
+  claim @is_open and @marks.value == (old @marks.value)[..count]
 
   self = Piece(copy @marks.value[..count], is_open: true)
 }

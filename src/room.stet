@@ -10,6 +10,7 @@ import ./objects { Id, Object }
 import ./pen { Pen }
 import ./refusal { Refusal }
 import ./selection { Selection }
+import ./undo { is_same }
 import ./view { View }
 
 pub shared port Shared = SharedState<Room>
@@ -31,11 +32,14 @@ pub type Room {
   users: Table<UserId, User> = Table(),
   last_user: UserId = 0,
 }
+  claim is_same(@history.boards[@history.revision], @board.published)
 
 // What a client is sent to bring its copy closer to the board.
 pub type Update = changes(Batch) | whole_board(List<Object>, Revision)
 
 pub fn Room.new(take history: History = History(), limits: Limits = Limits {}) -> Room {
+  require history.revision == 0
+
   Room { board: Board(limits), history }
 }
 
@@ -64,7 +68,11 @@ pub fn Room.leave(edit self, id: UserId) {
 
 pub fn Room.revision(self) -> Revision { @history.revision }
 
-pub fn Room.view(self, seen: Revision) -> View { @history.view(@board, seen) }
+pub fn Room.view(self, seen: Revision) -> View {
+  require @board.is_settled()
+
+  @history.view(@board, seen)
+}
 
 // `sent` is none for a client that has just connected.
 pub fn Room.update_after(self, sent: Revision?, max_size: Size) -> Update {
@@ -77,6 +85,7 @@ pub fn Room.update_after(self, sent: Revision?, max_size: Size) -> Update {
 
 // Returns the ids for the reply.
 pub fn Room.run(edit self, user: UserId, command: Command) -> List<Id> fails Refusal {
+  require @board.is_settled()  // The draft of a refused command has been dropped.
   claim if succeeds { board.has_arrows_in_place(@board.objects) }
 
   // An end whose box is deleted stays where it was.
@@ -95,10 +104,12 @@ pub fn Room.run(edit self, user: UserId, command: Command) -> List<Id> fails Ref
 
 fn Room.publish_change(edit self) {
   edits = @board.finish_change()
-  if not edits.is_empty() { @history.record(edits) }
+  if not edits.is_empty() { @history.record(edits, proof_only(@board.objects)) }
 }
 
 fn carry_out(edit board: Board, history: History, edit user: User, command: Command) -> List<Id> {
+  proved require is_same(history.boards[history.revision], board.objects)
+
   match command {
     :down(style, points) => {
       if user.pen is not none { fail Refusal.pen_is_down }
