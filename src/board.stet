@@ -38,13 +38,16 @@ pub type Board {
   limits: Limits,
   pub readonly objects: Objects = Table(),
   point_count: Size = 0,
-  next_id: Id = 1,
+  pub readonly next_id: Id = 1,
   front_layer: Int = 0,
   back_layer: Int = 0,
   edits: List<Edit> = [],  // those of the change that's being made
   pub readonly published: ProofOnly<Objects> = proof_only(Table()),  // as the last change left them
 }
   claim has_right_ids(@objects)
+  claim every id: Id {
+    if @objects.has(id) { id < @next_id }
+  }
 
   // The edits account for all that has changed since then.
   claim leads(steps_of(@edits), @published, @objects)
@@ -141,16 +144,42 @@ fn Board.stacked(self, ids: [Id]) -> List<Object> {
 
 // Returns the objects that are left of each trace.
 pub fn Board.remains_of(self, traces: [Trace]) -> List<List<Object>> {
+  claim result.size == traces.size
+  claim every i, remains in result {
+    every object in remains {
+      @objects.get(object.id) == object and object.origin == traces[i].origin
+    }
+  }
+
   origins = Set.of(traces.map(trace => trace.origin))
   var relatives = @objects_where(object => origins.has(object.origin))
 
   // The pieces of a stroke never overlap, so this sorts them by their ends too.
   relatives.sort_by(object => start_of(object.trace()))
-  traces.map(trace => {
-    from = relatives.partition_point(object => end_of(object.trace()) < start_of(trace))
-    to = relatives.partition_point(object => start_of(object.trace()) <= end_of(trace))
-    copy relatives[from..to]
-  })
+  prove every object in relatives { @objects.get(object.id) == object }
+  prove is_sorted_by_origin(relatives)
+  traces.map(trace => overlapping(relatives, trace))
+}
+
+fn overlapping(relatives: [Object], trace: Trace) -> List<Object> {
+  claim every object in result { relatives.has(object) }
+  claim if is_sorted_by_origin(relatives) {
+    every object in result { object.origin == trace.origin }
+  }
+
+  from = relatives.partition_point(object => end_of(object.trace()) < start_of(trace))
+  to = relatives.partition_point(object => start_of(object.trace()) <= end_of(trace))
+  prove if from < to {
+    relatives[from].origin >= trace.origin and relatives[to - 1].origin <= trace.origin
+  }
+
+  copy relatives[from..to]
+}
+
+spec fn is_sorted_by_origin(objects: [Object]) -> Bool {
+  every i in 0..objects.size {
+    every j in i..objects.size { objects[i].origin <= objects[j].origin }
+  }
 }
 
 fn start_of(trace: Trace) -> (Id, Position) { (trace.origin, trace.span.first) }
@@ -187,12 +216,14 @@ pub fn Board.apply(edit self, take event: Event) {
 }
 
 fn Board.perform(edit self, take event: Event) {
+  require event.id() < @next_id
   proved require if event is :put(object) { is_in_place(@objects, object.figure) }
   claim every id: Id {
     id == event.id() or identical(@objects.get(id), (old @objects).get(id))
   }
 
   claim if event is :put(object) { identical(@objects.get(object.id), some(object)) }
+  claim if event is :remove(id) { not @objects.has(id) }
 
   spec before = @objects
   undo: Undo = if event is :ink(id, _) {

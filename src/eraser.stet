@@ -1,10 +1,12 @@
 // An eraser is run over the strokes as its user saw them, which gives the positions of the ink that
 // it covered. Those are then cut out of the strokes as they are now, which may have grown, moved or
 // been cut by someone else.
-import ./board { Board }
+part eraser_proof
+
+import ./board { Board, Objects }
 import ./geometry { Point, Rect, Thickness }
 import ./ink { Mark, Piece }
-import ./objects { Object }
+import ./objects { Id, Object }
 import ./spans { Span }
 import ./sweep { Segment, Stretch }
 import ./view { View }
@@ -13,6 +15,25 @@ import ./view { View }
 pub const max_path_points = 64
 
 pub type Eraser { radius: Thickness, path: List<Segment>, bounds: Rect }
+
+// All the ink that was on the board, and that the user didn't have, is still there.
+pub spec fn spares_unreceived(seen: Objects, before: Objects, after: Objects) -> Bool {
+  every stroke: Id, at: Int {
+    if has_ink(before, stroke, at) and not has_ink(seen, stroke, at) { has_ink(after, stroke, at) }
+  }
+}
+
+pub spec fn has_ink(objects: Objects, stroke: Id, at: Int) -> Bool {
+  any id: Id { holds(objects.get(id), stroke, at) }
+}
+
+// Whether it's a piece of that stroke, and has the ink at that position.
+spec fn holds(object: Object?, stroke: Id, at: Int) -> Bool {
+  found = object else return false
+  :ink(piece) = found.figure else return false
+  found.origin == stroke
+    and piece.marks.value[0].at <= at <= piece.marks.value[piece.marks.size - 1].at
+}
 
 // What an eraser covered of one piece. `received` is all of that piece that its user had.
 type Cuts { received: Span, covered: List<Span> }
@@ -53,16 +74,39 @@ pub fn Eraser.new(radius: Thickness, points: [Point]) -> Eraser {
 
 // Returns the strokes that it may have touched, as the user saw them.
 pub fn Eraser.strokes_nearby(self, seen: View) -> List<Object> {
+  claim every object in result { seen.objects().get(object.id) == object }
+
   seen.objects_where(object => {
     object.figure is :ink(piece) and piece.frame.is_near(@bounds, @reach(object))
   })
 }
 
-pub fn Eraser.erase(self, edit board: Board, seen_strokes: [Object]) {
+// `screen` is the whole board that its user saw.
+pub fn Eraser.erase(self, edit board: Board, seen_strokes: [Object], screen: ProofOnly<Objects>) {
+  proved require every object in seen_strokes { screen.get(object.id) == object }
+  claim if succeeds {
+    spares_unreceived(screen, (old board).objects, board.objects)
+  }
+
+  spec start = board
   remains = board.remains_of(seen_strokes.map(Object.trace))
   for i, seen in seen_strokes {
+    invariant has_spared(screen, start, board)
+
     cuts = @covered_ink(seen.piece(), @reach(seen))
-    for present in remains[i] { cut(edit board, present, cuts) }
+    prove every at: Int {
+      if cuts.received.first <= at <= cuts.received.last {
+        holds(screen.get(seen.id), seen.origin, at)
+      }
+    }
+
+    for present in remains[i] {
+      invariant has_spared(screen, start, board)
+
+      spec before = board
+      cut(edit board, present, cuts)
+      proof cut_spares(screen, start, before, board, present, cuts.received)
+    }
   }
 }
 
@@ -113,6 +157,9 @@ fn positions(from: Mark, to: Mark, part: Stretch) -> Span {
 
 // The piece that has the stroke's last point keeps its id, so that a pen can go on adding to it.
 fn cut(edit board: Board, stroke: Object, cuts: Cuts) {
+  claim if succeeds { leaves_the_rest(old board, board, stroke.id) }
+  claim if succeeds { keeps_outside(old board, board, stroke, cuts.received) }
+
   piece = stroke.piece()
   var kept = cuts.leave_of(piece.span())
   if kept == [piece.span()] { return }
@@ -124,7 +171,15 @@ fn cut(edit board: Board, stroke: Object, cuts: Cuts) {
     board.apply(:remove(stroke.id))
   }
 
-  for span in kept {
+  spec start = old board
+  spec middle = board
+  for i, span in kept {
+    invariant leaves_the_rest(start, board, stroke.id) and board.next_id == start.next_id + i
+    invariant identical(board.objects.get(stroke.id), middle.objects.get(stroke.id))
+    invariant every j in 0..i {
+      is_part(board.objects.get(start.next_id + j), stroke, kept[j])
+    }
+
     board.apply(:put(Object { ..stroke, id: board.new_id(), figure: :ink(piece.slice(span)) }))
   }
 }

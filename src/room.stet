@@ -4,6 +4,7 @@ import shared_state { SharedState, Table, Visitor }
 import ./arrows { Arrow }
 import ./board { Board, Limits }
 import ./commands { Command }
+import ./eraser { spares_unreceived }
 import ./geometry { unit }
 import ./history { Batch, History, Revision }
 import ./objects { Id, Object }
@@ -88,6 +89,12 @@ pub fn Room.run(edit self, user: UserId, command: Command) -> List<Id> fails Ref
   require @board.is_settled()  // The draft of a refused command has been dropped.
   claim if succeeds { board.has_arrows_in_place(@board.objects) }
 
+  // An eraser removes no ink that wasn't on the board at the revision that its user saw.
+  claim if succeeds and command is :erase(seen, _) {
+    seen <= old @history.revision
+      and spares_unreceived((old @history).boards[seen], (old @board).objects, @board.objects)
+  }
+
   // An end whose box is deleted stays where it was.
   claim if succeeds and command is :delete {
     every id: Id {
@@ -109,6 +116,10 @@ fn Room.publish_change(edit self) {
 
 fn carry_out(edit board: Board, history: History, edit user: User, command: Command) -> List<Id> {
   proved require is_same(history.boards[history.revision], board.objects)
+  claim if succeeds and command is :erase(seen, _) {
+    seen <= history.revision
+      and spares_unreceived(history.boards[seen], (old board).objects, board.objects)
+  }
 
   match command {
     :down(style, points) => {
@@ -135,7 +146,7 @@ fn carry_out(edit board: Board, history: History, edit user: User, command: Comm
     }
     :erase(seen, eraser) => {
       strokes = eraser.strokes_nearby(history.view(board, seen))
-      eraser.erase(edit board, strokes)
+      eraser.erase(edit board, strokes, proof_only(history.boards[seen]))
     }
     :pick(seen, point) => return user.select(selection.at_point(history.view(board, seen), point))
     :select(seen, area) => return user.select(selection.inside(history.view(board, seen), area))
