@@ -160,6 +160,14 @@ fn cut(edit board: Board, stroke: Object, cuts: Cuts) {
   claim if succeeds { leaves_the_rest(old board, board, stroke.id) }
   claim if succeeds { keeps_outside(old board, board, stroke, cuts.received) }
 
+  // The pieces that are put back have exactly the ink that wasn't covered.
+  claim if succeeds and (old board).objects.get(stroke.id) == stroke {
+    every at: Int {
+      pieces_hold(board.objects, stroke.id, old board.next_id, stroke.origin, at)
+        == (holds(stroke, stroke.origin, at) and not spans.covers(cuts.covered, at))
+    }
+  }
+
   piece = stroke.piece()
   var kept = cuts.leave_of(piece.span())
   if kept == [piece.span()] { return }
