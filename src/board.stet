@@ -32,6 +32,26 @@ pub data Edit { event: Event, step: Step }
 
 pub spec fn steps_of(edits: [Edit]) -> [Step] { edits.map(made => made.step) }
 
+// A copy of one board that's sent these edits then has the objects of the other, on the same
+// layers.
+pub spec fn restacks(edits: [Edit], from: Objects, to: Objects) -> Bool {
+  every id: Id {
+    layer_after(edits, id, from.get(id)?.layer) == to.get(id)?.layer
+  }
+}
+
+// What README.md tells a client to do. The layer is none while its copy has no such object.
+spec fn layer_after(edits: [Edit], id: Id, layer: Int?) -> Int? {
+  last = edits.last() else return layer
+  earlier = layer_after(edits[..edits.size - 1], id, layer)
+  match last.event {
+    :put(object) if object.id == id => object.layer
+    :layer(restacked, new_layer) if restacked == id and earlier is not none => new_layer
+    :remove(removed) if removed == id => none
+    else => earlier
+  }
+}
+
 pub type Objects = Table<Id, Object>
 
 pub type Board {
@@ -51,6 +71,7 @@ pub type Board {
 
   // The edits account for all that has changed since then.
   claim leads(steps_of(@edits), @published, @objects)
+  claim restacks(@edits, @published, @objects)
 
   // An arrow can be off its box only partway through a change to a box.
   claim has_changed_a_box(@edits) or has_arrows_in_place(@objects)
@@ -276,6 +297,7 @@ pub fn Board.finish_change(edit self) -> List<Edit> {
   }
 
   claim leads(steps_of(result), old @published, @objects) and is_same(@published, @objects)
+  claim restacks(result, old @published, @objects)
 
   if has_changed_a_box(@edits) { @route_arrows() }
   @published = proof_only(@objects)

@@ -48,6 +48,9 @@ pub fn History.visit_tables(edit self, edit visitor: Visitor) { @changes.visit(e
 // Adds a change. Its events make one revision, which a client shows all at once.
 pub fn History.record(edit self, edits: [Edit], after: ProofOnly<Objects>) {
   proved require leads(steps_of(edits), @boards[@revision], after) and board.has_right_ids(after)
+
+  // A copy that had the last revision is stacked as the board is, once it has these events.
+  proved require board.restacks(edits, @boards[@revision], after)
   claim identical(@boards, old @boards + [after])
 
   var text = ""

@@ -77,6 +77,13 @@ pub fn Room.view(self, seen: Revision) -> View {
 
 // `sent` is none for a client that has just connected.
 pub fn Room.update_after(self, sent: Revision?, max_size: Size) -> Update {
+  // A whole board has all the objects and no others, from the back to the front.
+  claim if result is :whole_board(listed, revision) {
+    revision == @history.revision and objects.is_stacked(listed) and every object: Object {
+      listed.has(object) == (@board.objects.get(object.id) == object)
+    }
+  }
+
   if sent is some(revision) and @history.reaches_back_to(revision) {
     return :changes(@history.batch_after(revision, max_size))
   }
