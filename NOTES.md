@@ -2,6 +2,7 @@
 
 ## Open questions
 These were decided here, and each is the owner's to overrule.
+- **When a box is deleted, does rule 4 cover the arrow's other end too?** It's taken to cover the ends on that box, as SPEC.md does. The other end goes to its own box's nearest point, which moves it only if the two boxes overlapped, and seldom then. With boxes `0 0 60 60` and `40 10 80 30`, an arrow runs from 60 20 to 60 10, and deleting the second box slides its tail to 60 10.
 - **Do boxes that only touch along an edge overlap?** They're taken to face each other, so an arrow between them keeps its own place on that edge.
 - **Which of two boxes with the same frame is the outer one?** Each contains the other, so each end of an arrow between them attaches only on its box's outline.
 

@@ -313,3 +313,10 @@ pub proof fn comes_back(
     arrow.transformed(drag).routed(a, b) == arrow.routed(a, b)
   }
 }
+
+// When one of two boxes that don't overlap is deleted, the end on the other box stays too.
+pub proof fn outlasts_a_box(arrow: Arrow, a: Rect, b: Rect) {
+  require is_in_place(arrow, a, b) and are_apart(a, b)
+  claim arrow.routed(a, none).segment() == arrow.segment()
+  claim arrow.routed(none, b).segment() == arrow.segment()
+}

@@ -43,6 +43,17 @@ test "deleting a box leaves that end where it was, and the other end still follo
   expect team.board()[1] == "arrow 3 3 - 000000 1 200 5 1 100 5 -"
 }
 
+// NOTES.md asks the owner about this.
+test "deleting one of two boxes that overlap may slide the other end to its nearest point" {
+  var team = Team()
+  team.run(ann, ["box 000000 1 0 0 60 60", "box 000000 1 40 10 80 30"])
+  team.run(ann, ["arrow 2 000000 1 10 50 70 20"])
+  expect team.board()[2] == "arrow 3 3 - 000000 1 60 20 1 60 10 2"
+
+  team.run(ann, ["pick 3 75 25", "delete"])
+  expect team.board()[1] == "arrow 3 3 - 000000 1 60 10 1 60 10 -"
+}
+
 test "an arrow attaches to the box that its user saw, which may have moved or gone" {
   var team = Team()
   team.run(ann, ["box 000000 1 0 0 20 20", "box 000000 1 100 0 120 20"])
