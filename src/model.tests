@@ -120,6 +120,39 @@ pub fn check_added(reply: Str, before: [Object], after: [Object]) {
   expect after[after.size - 1].group is none
 }
 
+// `stroke` is as its pen last left it. If its tip has since been erased, the pen goes on from
+// there. Returns the stroke as it is now.
+pub fn check_draw(line: Str, stroke: Object, before: [Object], after: [Object]) -> Object {
+  expect all_but(after, [stroke]) == all_but(before, [stroke])
+
+  earlier = if before.first_where(object => object.id == stroke.id) is some(was) {
+    points_of(was)
+  } else {
+    copy points_of(stroke).last_items(1)
+  }
+
+  now = after.first_where(object => object.id == stroke.id) else panic("the pen drew nothing")
+  expect Object { ..now, figure: stroke.figure } == stroke and not is_finished(now)
+  expect points_of(now) == earlier + last_points(line, line.words().count() / 2)
+  now
+}
+
+fn points_of(stroke: Object) -> List<Point> { stroke.piece().marks.value.map(mark => mark.point) }
+
+// The pen's stroke is finished, if it's still there, and nothing else has changed.
+pub fn check_up(stroke: Object?, before: [Object], after: [Object]) {
+  expect ids(after) == ids(before)
+  for i, object in after {
+    was = before[i]
+    if stroke?.id == was.id {
+      expect Object { ..object, figure: was.figure } == was and is_finished(object)
+      expect points_of(object) == points_of(was) and corners(object) == corners(was)
+    } else {
+      expect object == was
+    }
+  }
+}
+
 // What's left of the objects that a user chose, including the pieces that they've been cut into.
 pub fn left_of(chosen: [Object], board: [Object]) -> List<Object> {
   board.filter(object => chosen.any(whole => is_part_of(object, whole)))

@@ -28,12 +28,11 @@ fn Gesture.needs_selection(self) -> Bool {
   self is :move | :resize | :group | :ungroup | :front | :back | :delete
 }
 
-// `chosen` is what they last selected, as they saw it.
 type Player {
   user: UserId,
   screen: BoardCopy = BoardCopy(),
-  chosen: List<Object> = [],
-  is_drawing: Bool = false,
+  chosen: List<Object> = [],  // what they last selected, as they saw it
+  stroke: Object? = none,     // what they're drawing, as their pen last left it
 }
 
 type Session {
@@ -61,6 +60,14 @@ fn Session.new(seed: u32, is_history_small: Bool, is_board_small: Bool) -> Sessi
 }
 
 fn Session.objects(self) -> List<Object> { @team.room.board.objects_where(_ => true) }
+
+// Returns the board, which can have changed only if there's a new revision.
+fn Session.record_board(edit self) -> List<Object> {
+  now = @objects()
+  if @team.room.revision() == @boards.size { @boards.push(now) }
+  expect now == @boards[@team.room.revision()]
+  now
+}
 
 // Delivers some of what a player has yet to receive.
 fn Session.catch_up(edit self, player: Int) {
@@ -95,8 +102,22 @@ fn Session.random_line(edit self, gesture: Gesture, seen: Int) -> Text {
   }
 }
 
+// The player disconnects, and comes back as a latecomer.
+fn Session.reconnect(edit self, player: Int) {
+  before = @objects()
+  @team.room.leave(@players[player].user)
+  @twin.room.leave(@players[player].user)
+  after = @record_board()
+  model.check_up(@players[player].stroke, before, after)
+
+  @players[player] = Player { user: @team.room.join() }
+  _ = @twin.room.join()
+  @catch_up(player)
+}
+
 fn Session.step(edit self) {
   player = @rng.below(@players.size)
+  if @rng.below(40) == 0 { @reconnect(player) }
   if @rng.below(2) == 0 { @catch_up(player) }
   seen = @players[player].screen.revision else panic("a player has received the board")
   if @team.room.history.reaches_back_to(seen) {
@@ -107,8 +128,7 @@ fn Session.step(edit self) {
   gesture: Gesture = Gesture.all[@rng.below(Gesture.all.size)]
   line = @random_line(gesture, seen)
   reply = @team.say(@players[player].user, line)
-  after = @objects()
-  if @team.room.revision() == @boards.size { @boards.push(after) } else { expect after == before }
+  after = @record_board()
 
   if reply.starts_with("ok") {
     expect @twin.say(@players[player].user, line) == reply
@@ -141,8 +161,8 @@ fn Session.has_reason(
   seen: Int,
 ) -> Bool {
   match reply {
-    "error pen_is_down" => gesture is :down and player.is_drawing
-    "error pen_is_up" => gesture is :draw | :up and not player.is_drawing
+    "error pen_is_down" => gesture is :down and player.stroke is not none
+    "error pen_is_up" => gesture is :draw | :up and player.stroke is none
     "error too_small" =>
       line.words().list() is ["box", _, _, x1, y1, x2, y2] and (x1 == x2 or y1 == y2)
     "error board_full" => @is_board_small and gesture is :down | :draw | :box | :arrow | :erase
@@ -162,7 +182,17 @@ fn Player.check_accepted(
 ) {
   selected = model.left_of(@chosen, before)
   match gesture {
-    :down | :box => model.check_added(reply, before, after)
+    :down => {
+      expect @stroke is none
+      model.check_added(reply, before, after)
+      @stroke = after.last()
+    }
+    :draw => @stroke = model.check_draw(line, @stroke else panic("the pen is up"), before, after)
+    :up => {
+      expect @stroke is not none
+      model.check_up(@stroke.take(), before, after)
+    }
+    :box => model.check_added(reply, before, after)
     :arrow => {
       model.check_added(reply, before, after)
       model.check_new_arrow(line, seen, after)
@@ -177,11 +207,10 @@ fn Player.check_accepted(
     :ungroup => model.check_group(none, selected, before, after)
     :front | :back => model.check_restack(gesture is :front, selected, before, after)
     :delete => model.check_delete(selected, before, after)
-    :draw | :up | :move | :resize => {}
+    :move | :resize => {}
   }
 
   if gesture is :pick | :select | :select_much { expect after == before }
-  if gesture is :down | :up { @is_drawing = gesture is :down }
 }
 
 test "the rules hold whatever lagging users do" (
