@@ -12,6 +12,7 @@ test "a line that isn't a command is refused" {
     "box +fffff 1 0 0 10 10",
     "box 000000 1 0 0 10 ten",
     "box 000000 1 0 0 10 0.0001",
+    "pick 1.5 0 0",
   )
   expect parse(line) fails :bad_command
 }
@@ -22,8 +23,11 @@ test "a number outside its range is refused" {
     "box 000000 1000.001 0 0 10 10",
     "box 000000 1 0 0 1000000.001 10",
     "box 000000 1 0 -1000000.001 10 10",
+    "erase -1 1 0 0",
+    "move 2000000.001 0",
   )
   expect parse(line) fails :out_of_range
 }
 
 expect parse("box ffffff 1000 -1000000 -1000000 1000000 1000000") is :box(_, _)
+expect parse(['u', 'p', 0xff]) fails :bad_command

@@ -84,7 +84,10 @@ test "a drag that would leave the board or flatten the selection is refused" {
   var team = Team()
   team.run(ann, ["box 000000 1 0 0 10 10", "box 000000 1 20 0 30 10", "select 2 0 0 30 10"])
   before = team.board()
-  expect team.say(ann, "move 999971 0") == "error out_of_range"
+  for offset in ["999971 0", "0 999990.001", "-1000000.001 0", "0 -1000000.001"] {
+    expect team.say(ann, "move {offset}") == "error out_of_range"
+  }
+
   expect team.say(ann, "resize 0 0 0 -9.001") == "error too_small"
   expect team.say(ann, "resize 40 0 0 0") == "error too_small"
   expect team.board() == before
