@@ -102,6 +102,11 @@ pub fn Room.run(edit self, user: UserId, command: Command) -> List<Id> fails Ref
       and spares_unreceived((old @history).boards[seen], (old @board).objects, @board.objects)
   }
 
+  // Nothing is chosen that has arrived since the user looked.
+  claim if succeeds and command is :pick(seen, _) | :select(seen, _) {
+    seen <= old @history.revision and every id in result { (old @history).boards[seen].has(id) }
+  }
+
   // An end whose box is deleted stays where it was.
   claim if succeeds and command is :delete {
     every id: Id {
@@ -126,6 +131,10 @@ fn carry_out(edit board: Board, history: History, edit user: User, command: Comm
   claim if succeeds and command is :erase(seen, _) {
     seen <= history.revision
       and spares_unreceived(history.boards[seen], (old board).objects, board.objects)
+  }
+
+  claim if succeeds and command is :pick(seen, _) | :select(seen, _) {
+    seen <= history.revision and every id in result { history.boards[seen].has(id) }
   }
 
   match command {

@@ -1,6 +1,6 @@
 // What a user has taken hold of. It's chosen on the board as they saw it, and the commands that
 // follow act on whatever is left of it.
-import ./board { Board }
+import ./board { Board, Objects }
 import ./geometry { Drag, Point, Rect, Transform }
 import ./objects { Id, Object, Trace }
 import ./refusal { Refusal }
@@ -16,8 +16,26 @@ pub fn Selection.of(chosen: [Object]) -> Selection {
 
 // Returns what's wholly inside an area.
 pub fn inside(seen: View, area: Rect) -> List<Object> {
+  claim every object: Object {
+    result.has(object) == is_selected_by(area, seen.objects(), object)
+  }
+
   hits = seen.objects_where(object => can_select(object) and area.contains(object.bounds()))
   with_groups(seen, hits)
+}
+
+// It was on the user's screen, where it or a member of its group was finished and in the area.
+spec fn is_selected_by(area: Rect, screen: Objects, object: Object) -> Bool {
+  screen.get(object.id) == object and any id: Id {
+    screen.get(id) is some(hit)
+      and not (hit.figure is :ink(piece) and piece.is_open)
+      and geometry.encloses(area, hit.bounds())
+      and goes_with(hit, object)
+  }
+}
+
+spec fn goes_with(hit: Object, object: Object) -> Bool {
+  hit.id == object.id or (hit.group is not none and hit.group == object.group)
 }
 
 // Returns the frontmost object at a point.
@@ -28,6 +46,11 @@ pub fn at_point(seen: View, point: Point) -> List<Object> {
 
 // Adds the other members of their groups, as the user saw those.
 fn with_groups(seen: View, hits: [Object]) -> List<Object> {
+  claim every object: Object {
+    result.has(object)
+      == (seen.objects().get(object.id) == object and any hit in hits { goes_with(hit, object) })
+  }
+
   ids = Set.of(hits.map(object => object.id))
   groups = Set.of(hits.filter_map(object => object.group))
   seen.objects_where(object => ids.has(object.id) or (object.group is some(id) and groups.has(id)))
