@@ -19,7 +19,24 @@ pub fn Arrow.drawn_on(seen: View, line: Segment) -> Arrow {
 }
 
 fn box_under(seen: View, point: Point) -> Object? {
+  claim if result is some(box) { seen.objects().get(box.id) == box and is_box_at(box, point) }
+
+  // No box that the user saw there is in front of it.
+  claim every id: Id {
+    if seen.objects().get(id) is some(other) and is_box_at(other, point) {
+      result is some(box) and (other.layer, other.id) <= (box.layer, box.id)
+    }
+  }
+
   seen.objects_where(object => object.figure is :box(_) and object.is_under(point)).last()
+}
+
+// The point may miss it, across and down, by 3 units plus half the line's width.
+spec fn is_box_at(object: Object, point: Point) -> Bool {
+  :box(frame) = object.figure else return false
+  margin = 3000 + object.style.width / 2
+  frame.left - margin <= point.x <= frame.right + margin
+    and frame.top - margin <= point.y <= frame.bottom + margin
 }
 
 // Each box is the one that was under that end, as its user saw it.
