@@ -157,8 +157,6 @@ fn Board.stacked(self, ids: [Id]) -> List<Object> {
   claim objects.is_stacked(result)
 
   var found = ids.map(id => copy @objects.at(id))
-  prove every i in 0..ids.size { @objects.get(ids[i]) == found[i] and found[i].id == ids[i] }
-  prove every id in ids { found.has(@objects.at(id)) }
   objects.stack(edit found)
   found
 }

@@ -94,6 +94,8 @@ pub fn Eraser.erase(self, edit board: Board, seen_strokes: [Object], screen: Pro
     invariant has_spared(screen, start, board)
 
     cuts = @covered_ink(seen.piece(), @reach(seen))
+
+    // All that these cuts can reach was on the user's screen.
     prove every at: Int {
       if cuts.received.first <= at <= cuts.received.last {
         holds(screen.get(seen.id), seen.origin, at)

@@ -47,11 +47,7 @@ fn bounds(marks: [Mark]) -> Rect {
   claim are_bounds_of(result, marks)
 
   var rect = Rect.around(marks[0].point)
-  for i, mark in marks {
-    invariant are_bounds_of(rect, marks[..max(i, 1)])
-
-    rect = rect.union(Rect.around(mark.point))
-  }
+  for mark in marks { rect = rect.union(Rect.around(mark.point)) }
 
   rect
 }

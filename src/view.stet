@@ -88,7 +88,6 @@ fn View.changed_objects(self) -> List<Object> {
   }
 
   for i, id in ids {
-    invariant every object in found { @objects().get(object.id) == object }
     invariant every done in ids[..i] {
       if @objects().get(done) is some(object) { found.has(object) }
     }
