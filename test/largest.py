@@ -173,6 +173,18 @@ def shredded_stroke():
     ann.timed("move 5 5")
 
 
+def late_eraser():
+    """Bob scrubs where Ann has just cut a stroke into 10,000 pieces, which he hasn't seen yet."""
+    ann, bob = Client(), Client()
+    ann.draw((1000 * (i % 2), i) for i in range(10_000))
+    whole = ann.revision
+    bob.read_until(whole)
+    ann.run(f"erase {whole} 400 500 -10 500 10010")
+    scrub = " ".join(f"{200 + i * 9} {-10 if i % 2 else 10010}" for i in range(64))
+    bob.timed(f"erase {whole} 0.01 {scrub}")
+    assert bob.revision == ann.revision and bob.objects == ann.objects
+
+
 def many_pens():
     count, points = 100, 100
     clients = [Client() for _ in range(count)]
@@ -211,7 +223,7 @@ def slow_reader():
     raise AssertionError("the slow client's box never appeared")
 
 
-for scenario in [full_board, shredded_stroke, many_pens, slow_reader]:
+for scenario in [full_board, shredded_stroke, late_eraser, many_pens, slow_reader]:
     with server():
         began = time.monotonic()
         scenario()
