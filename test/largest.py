@@ -185,6 +185,52 @@ def late_eraser():
     assert bob.revision == ann.revision and bob.objects == ann.objects
 
 
+def no_eraser_is_slow_for_being_late():
+    """Whatever has become of the ink that it covers, it costs little more than one that's on time.
+
+    The measure is an eraser whose every leg has to be tried against all of a full board.
+    """
+    ann = Client()
+
+    def zigzags(count, size):
+        for _ in range(count):
+            ann.draw([(1000 * (i % 2), i * 9_000 // size) for i in range(size - 1)] + [(5000, 9000)])
+        return ann.revision
+
+    def seconds_for(command):
+        start = time.monotonic()
+        ann.timed(command)
+        return time.monotonic() - start
+
+    def clear():
+        ann.run(f"select {ann.revision} 0 0 5000 9000")
+        ann.ask("delete")
+
+    def cut(radius=400):
+        ann.run(f"erase {ann.revision} {radius} 500 -10 500 9010")
+
+    # Each leg's bounds hold all the ink, and it passes below.
+    misses = " -10 9500 900000 -10" * 32
+    measure = seconds_for(f"erase {zigzags(100, 10_000)} 0.01{misses}")
+    clear()
+
+    for count, size, meanwhile in [
+        (1, 10_000, cut),
+        (10, 1_000, cut),
+        (3_000, 4, cut),
+        (100, 10_000, lambda: cut(radius=1000)),
+        (100, 10_000, clear),
+    ]:
+        seen = zigzags(count, size)
+        meanwhile()
+        revision = ann.revision
+        for spacing in [0, 9, -9]:
+            path = " ".join(f"{500 + (i - 32) * spacing} {9010 * (i % 2)}" for i in range(64))
+            assert seconds_for(f"erase {seen} 0.01 {path}") < 2 * measure, (count, size, spacing)
+            assert ann.revision == revision  # All that it covered had already gone.
+        clear()
+
+
 def many_pens():
     count, points = 100, 100
     clients = [Client() for _ in range(count)]
@@ -223,7 +269,14 @@ def slow_reader():
     raise AssertionError("the slow client's box never appeared")
 
 
-for scenario in [full_board, shredded_stroke, late_eraser, many_pens, slow_reader]:
+for scenario in [
+    full_board,
+    shredded_stroke,
+    late_eraser,
+    no_eraser_is_slow_for_being_late,
+    many_pens,
+    slow_reader,
+]:
     with server():
         began = time.monotonic()
         scenario()
