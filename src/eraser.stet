@@ -93,17 +93,17 @@ pub fn Eraser.erase(self, edit board: Board, seen_strokes: [Object], screen: Pro
   for i, seen in seen_strokes {
     invariant has_spared(screen, start, board)
 
-    cuts = @covered_ink(seen.piece(), @reach(seen))
-
-    // All that these cuts can reach was on the user's screen.
-    prove every at: Int {
-      if cuts.received.first <= at <= cuts.received.last {
-        holds(screen.get(seen.id), seen.origin, at)
-      }
-    }
-
     for present in remains[i] {
       invariant has_spared(screen, start, board)
+
+      cuts = @covered_ink(seen.piece(), @reach(seen), present.piece().span())
+
+      // All that these cuts can reach was on the user's screen.
+      prove every at: Int {
+        if cuts.received.first <= at <= cuts.received.last {
+          holds(screen.get(seen.id), seen.origin, at)
+        }
+      }
 
       spec before = board
       cut(edit board, present, cuts)
@@ -115,11 +115,13 @@ pub fn Eraser.erase(self, edit board: Board, seen_strokes: [Object], screen: Pro
 // Half of a line's width is added, so that the round end of what's left stays clear of the eraser.
 fn Eraser.reach(self, stroke: Object) -> Int { @radius + stroke.style.width / 2 }
 
-fn Eraser.covered_ink(self, piece: Piece, reach: Int) -> Cuts {
+// It looks only at the segments that have ink in `remaining`, so what has already gone takes no
+// time.
+fn Eraser.covered_ink(self, piece: Piece, reach: Int, remaining: Span) -> Cuts {
   claim result.received == piece.span()
 
   var covered = List<Span>()
-  piece.each_segment((from, to) => {
+  piece.each_segment(remaining, (from, to) => {
     invariant every span in covered {
       piece.span().first <= span.first and span.last <= piece.span().last
     }

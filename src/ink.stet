@@ -87,15 +87,18 @@ fn Piece.mark_at(self, at: Position) -> Mark {
   Mark { at, point: previous.point.toward(next.point, at - previous.at, next.at - previous.at) }
 }
 
-// Calls `visit` with the two ends of each segment. A dot is one segment with no length.
-pub fn Piece.each_segment(self, visit: fn(Mark, Mark)) {
+// Calls `visit` with the two ends of each segment that has ink in `span`. A dot is one segment with
+// no length.
+pub fn Piece.each_segment(self, span: Span, visit: fn(Mark, Mark)) {
   if @marks.size == 1 { visit(@placed_mark(0), @placed_mark(0)) }
-  for i in 1..@marks.size { visit(@placed_mark(i - 1), @placed_mark(i)) }
+  for i in max(@count_before(span.first), 1)..min(@count_before(span.last + 1) + 1, @marks.size) {
+    visit(@placed_mark(i - 1), @placed_mark(i))
+  }
 }
 
 pub fn Piece.is_near(self, point: Point, reach: Int) -> Bool {
   var is_near = false
-  @each_segment((from, to) => {
+  @each_segment(@span(), (from, to) => {
     if (Segment { from: from.point, to: to.point }).is_near(point, reach) { is_near = true }
   })
 
