@@ -11,6 +11,16 @@ test "a board can be filled exactly, and deleting makes room again" {
   team.run(ann, ["box 000000 1 0 0 10 10"])
 }
 
+test "a full board takes an erase that cuts one stroke in two and removes another" {
+  var team = Team(limits: each(Limits { objects: 2 }, Limits { points: 4 }))
+  team.run(ann, ["down 000000 2 0 0 100 0", "up", "down 000000 2 50 10 50 20", "up"])
+  expect team.say(bob, "erase 4 4 50 -10 50 20") == "ok"
+  expect team.board() == [
+    "stroke 1 1 - 000000 2 done 55 0 100 0 55 0 100 0",
+    "stroke 3 1 - 000000 2 done 0 0 45 0 0 0 45 0",
+  ]
+}
+
 // Each of these is refused only after it has edited its draft.
 test "a command that's refused partway leaves no trace" {
   var team = Team(limits: Limits { objects: 3, points: 7 })
