@@ -1,6 +1,7 @@
 // What each gesture should do, written plainly from README.md and NOTES.md. It reads the fields of
 // the server's objects, and leaves the server's geometry alone. A board is a list of objects, from
 // the back to the front.
+import ./board { Limits }
 import ./client { number }
 import ./geometry { Point }
 import ./ink { Piece }
@@ -111,6 +112,11 @@ fn box_meant(seen: [Object], end: Point, other_end: Point) -> Id? {
   is_around = corners(other).all(corner => is_between(corner, a, b))
   is_in_open_space = is_between(end, a, b, margin: -margin_of(box) - 1)
   if other.id == box.id or (is_around and is_in_open_space) { none } else { box.id }
+}
+
+pub fn fits(objects: [Object], limits: Limits) -> Bool {
+  strokes = objects.filter(object => object.figure is :ink(_))
+  objects.size <= limits.objects and strokes.flat_map(points_of).size <= limits.points
 }
 
 // The new object is in front, and nothing else has changed.

@@ -37,8 +37,8 @@ type Player {
 
 type Session {
   team: Team,
-  twin: Team,  // It's given only the commands that were accepted, and has to answer them alike.
-  is_board_small: Bool,
+  twin: Team,  // It has room for anything, is given what was accepted, and has to answer alike.
+  limits: Limits,
   players: List<Player> = [],
   boards: List<List<Object>> = [[]],  // the objects that there were at each revision
   rng: random.Rng,
@@ -48,8 +48,14 @@ type Session {
 // board, commands are often refused partway.
 fn Session.new(seed: u32, is_history_small: Bool, is_board_small: Bool) -> Session {
   history = if is_history_small { History(capacity: 2000) } else { History() }
-  team = Team(history, if is_board_small { Limits { objects: 8, points: 20 } } else { Limits {} })
-  var session = Session { team, twin: team, is_board_small, rng: random.new(seed) }
+  limits = if is_board_small { Limits { objects: 8, points: 20 } } else { Limits {} }
+  var session = Session {
+    team: Team(history, limits),
+    twin: Team(history),
+    limits,
+    rng: random.new(seed),
+  }
+
   for i in 0..3 {
     session.players.push(Player { user: session.team.room.join() })
     _ = session.twin.room.join()
@@ -138,6 +144,7 @@ fn Session.step(edit self) {
 
   expect @twin.room.board.objects_where(_ => true) == after
   expect @twin.room.revision() == @team.room.revision()
+  expect model.fits(after, @limits)
   model.check_arrows(before, after)
 
   selected = model.left_of(@players[player].chosen, before)
@@ -165,10 +172,17 @@ fn Session.has_reason(
     "error pen_is_up" => gesture is :draw | :up and player.stroke is none
     "error too_small" =>
       line.words().list() is ["box", _, _, x1, y1, x2, y2] and (x1 == x2 or y1 == y2)
-    "error board_full" => @is_board_small and gesture is :down | :draw | :box | :arrow | :erase
+    "error board_full" => @would_overfill(player.user, line)
     "error too_far_behind" => not @team.room.history.reaches_back_to(seen)
     else => false
   }
+}
+
+// Whether a command would leave more than the limits allow, if there were room to carry it out.
+fn Session.would_overfill(self, user: UserId, line: Str) -> Bool {
+  var roomy = copy @twin
+  roomy.run(user, [line])
+  not model.fits(roomy.room.board.objects_where(_ => true), @limits)
 }
 
 fn Player.check_accepted(
