@@ -23,7 +23,7 @@ These were decided here, and each is the owner's to overrule.
 - An eraser takes the ink that it covered on its user's screen, wherever that has since been moved.
 - The pieces of a cut stroke are separate objects, which keep its style, layer and group. The piece that has its last point keeps its id.
 - Erasing the tip of a stroke doesn't stop its pen, which goes on from where it is.
-- A cut that would take the board past its limits is refused. Deleting always works.
+- An erase is refused if all that it would leave is past the board's limits, so what it removes makes room for its cuts. Deleting always works.
 - A stroke whose pen disconnects stays on the board, finished.
 - A client that reads nothing for 60 seconds, while the server is waiting to send to it, is disconnected.
 - A stroke that the user saw still being drawn can be erased, but not selected.

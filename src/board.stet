@@ -231,7 +231,16 @@ pub fn Board.apply(edit self, take event: Event) {
   proved require if event is :put(object) { is_in_place(@objects, object.figure) }
 
   @perform(event)
-  if @objects.size() > @limits.objects or @point_count > @limits.points { fail Refusal.board_full }
+
+  // Only a whole change has to fit, since an eraser may add pieces before it removes others. But it
+  // can remove one full board at most, so it's hopeless beyond two.
+  if not @fits_in(boards: 2) { fail Refusal.board_full }
+}
+
+pub fn Board.is_within_limits(self) -> Bool { @fits_in(boards: 1) }
+
+fn Board.fits_in(self, boards: Size) -> Bool {
+  @objects.size() <= boards * @limits.objects and @point_count <= boards * @limits.points
 }
 
 fn Board.perform(edit self, take event: Event) {

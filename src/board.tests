@@ -21,6 +21,17 @@ test "a full board takes an erase that cuts one stroke in two and removes anothe
   ]
 }
 
+test "an erase may replace all of a full board with pieces, but not with one more" {
+  var team = Team(limits: Limits { objects: 4 })
+  team.run(ann, ["down 000000 2 0 0 100 0", "up"])
+  for _ in 0..3 { team.run(ann, ["down 000000 2 20 10", "up"]) }
+
+  three_cuts = "erase 8 4 20 10 20 -10 40 -10 40 10 60 10 60 -10"
+  expect team.say(bob, "{three_cuts} 80 -10 80 10") == "error board_full"
+  expect team.say(bob, three_cuts) == "ok"
+  expect team.board().size == 4
+}
+
 // Each of these is refused only after it has edited its draft.
 test "a command that's refused partway leaves no trace" {
   var team = Team(limits: Limits { objects: 3, points: 7 })

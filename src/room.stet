@@ -117,6 +117,7 @@ pub fn Room.run(edit self, user: UserId, command: Command) -> List<Id> fails Ref
   }
 
   ids = carry_out(edit @board, @history, edit @users.at_to_edit(user), command)
+  if not @board.is_within_limits() { fail Refusal.board_full }
   @publish_change()
   ids
 }
