@@ -6,18 +6,24 @@ The program's path is in PROGRAM, and a free port is in PORT.
 import contextlib
 import hashlib
 import os
+import resource
 import socket
 import subprocess
 import time
 from concurrent.futures import ThreadPoolExecutor
 
 PORT = int(os.environ["PORT"])
+FEW_FILES = 100  # A server that may open only this many is soon full.
 
 
 @contextlib.contextmanager
-def server():
+def server(max_files=None):
+    def limit_files():
+        if max_files:
+            resource.setrlimit(resource.RLIMIT_NOFILE, (max_files, max_files))
+
     command = [os.environ["PROGRAM"], "--listen", f"127.0.0.1:{PORT}"]
-    process = subprocess.Popen(command, stdout=subprocess.PIPE)
+    process = subprocess.Popen(command, stdout=subprocess.PIPE, preexec_fn=limit_files)
     try:
         assert process.stdout.readline().startswith(b"listening")
         yield
@@ -40,9 +46,15 @@ class Client:
         self.lines = self.socket.makefile("rb")
         self.revision = -1
         self.boards = 0
-        self.read()
+        if refusal := self.read():
+            self.close()
+            raise ConnectionRefusedError(refusal)
         if not stalls:
             self.read_until(0)
+
+    def close(self):
+        self.lines.close()
+        self.socket.close()
 
     def read(self):
         line = self.lines.readline()
@@ -269,6 +281,28 @@ def slow_reader():
     raise AssertionError("the slow client's box never appeared")
 
 
+def full_server():
+    """The newcomer is turned away, and those who only watch keep their places."""
+    watchers = []
+    try:
+        for _ in range(FEW_FILES):
+            watchers.append(Client())
+        raise AssertionError("nobody was turned away")
+    except ConnectionRefusedError as refusal:
+        assert str(refusal) == "error server_full"
+
+    ann = watchers.pop()
+    ann.run("box 000000 1 0 0 10 10")
+    for watcher in watchers:
+        assert watcher.read() is None and len(watcher.objects) == 1
+
+    # Once Ann's stroke has been finished for her, her place is free.
+    ann.run("down 000000 1 0 0")
+    ann.close()
+    watchers[0].read_until(3)
+    assert len(Client().objects) == 2
+
+
 for scenario in [
     full_board,
     shredded_stroke,
@@ -281,3 +315,6 @@ for scenario in [
         began = time.monotonic()
         scenario()
         print(f"{time.monotonic() - began:6.3f} s  all of {scenario.__name__}")
+
+with server(max_files=FEW_FILES):
+    full_server()
