@@ -26,6 +26,7 @@ These were decided here, and each is the owner's to overrule.
 - An erase is refused if all that it would leave is past the board's limits, so what it removes makes room for its cuts. Deleting always works.
 - A stroke whose pen disconnects stays on the board, finished.
 - A client that reads nothing for 60 seconds, while the server is waiting to send to it, is disconnected.
+- A full server turns newcomers away. Nobody loses their place to one, even if they only watch.
 - A stroke that the user saw still being drawn can be erased, but not selected.
 - Boxes are solid, so a click anywhere in one picks it. A click or an arrow's end may miss a line or a box by 3 units, plus half the line's width.
 - A selection belongs to one connection and locks nothing. Two users' moves of one object add up.

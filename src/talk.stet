@@ -19,6 +19,7 @@ pub const options: listener.Options = listener.Options {
   shutdown_timeout: 4s,
   read_timeout: 60s,
   write_timeout: 60s,
+  evict_when_full: :never,  // A client that has sent nothing may be watching.
   files_per_connection: 0,
   memory_per_connection: 4 << 20,
   limits: tasks.Limits { cpu: :per_slice(10s), memory: 256 << 20 },
