@@ -25,6 +25,9 @@ test "a number outside its range is refused" {
     "box 000000 1 0 -1000000.001 10 10",
     "erase -1 1 0 0",
     "move 2000000.001 0",
+    "draw 9999999999999999 0",
+    "draw 0 -3.4e38",
+    "pick 99999999999999999999 0 0",
   )
   expect parse(line) fails :out_of_range
 }
