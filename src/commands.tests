@@ -32,5 +32,29 @@ test "a number outside its range is refused" {
   expect parse(line) fails :out_of_range
 }
 
+type DigitCount = Int where 1 <= it <= 400
+
+test "a whole number of any size is taken or is out of range, wherever a number goes" (
+  digits: DigitCount,
+  is_negative: Bool,
+) {
+  number = "{if is_negative { "-" } else { "" }}{"9".repeat(digits)}"
+  for form in [
+    "down 000000 # 0 0",
+    "draw 0 0 0 #",
+    "box 000000 1 # 0 10 10",
+    "arrow # 000000 1 0 0 10 10",
+    "arrow 0 000000 1 0 0 # 10",
+    "erase # 1 0 0",
+    "erase 0 # 0 0",
+    "pick 0 # 0",
+    "select 0 0 0 10 #",
+    "move # 0",
+    "resize 0 0 0 #",
+  ] {
+    _ = parse(form.replace("#", number)) catch refusal { expect refusal == :out_of_range }
+  }
+}
+
 expect parse("box ffffff 1000 -1000000 -1000000 1000000 1000000") is :box(_, _)
 expect parse(['u', 'p', 0xff]) fails :bad_command
