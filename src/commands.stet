@@ -69,7 +69,8 @@ pub fn parse(line: [u8]) -> Command fails Refusal {
 }
 
 fn parse_revision(word: Str) -> Revision {
-  Revision.of(word.to_int() else fail Refusal.bad_command) else fail Refusal.out_of_range
+  number = word.parse_int() catch error { fail refusal_for(error) }
+  Revision.of(number) else fail Refusal.out_of_range
 }
 
 fn parse_style(color: Str, width: Str) -> Style {
@@ -118,5 +119,14 @@ fn parse_point(x: Str, y: Str) -> Point {
 }
 
 fn parse_distance(word: Str) -> Int {
-  geometry.Units.read(word)?.units else fail Refusal.bad_command
+  if geometry.Units.read(word) is some(distance) { return distance.units }
+
+  // It isn't a number, or has too many decimal places, or is more than Units can hold.
+  number = word.parse_float() catch error { fail refusal_for(error) }
+  fail refusal_for(if number.abs() > 1e15 { :too_large } else { :malformed })
+}
+
+table refusal_for(error: ParseError) -> Refusal {
+  :malformed => :bad_command
+  :too_large => :out_of_range
 }
