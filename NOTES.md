@@ -2,7 +2,10 @@
 
 ## Open questions
 These were decided here, and each is the owner's to overrule.
-- **When a box is deleted, does rule 4 cover the arrow's other end too?** It's taken to cover the ends on that box, as SPEC.md does. The other end goes to its own box's nearest point, which moves it only if the two boxes overlapped, and seldom then. With boxes `0 0 60 60` and `40 10 80 30`, an arrow runs from 60 20 to 60 10, and deleting the second box slides its tail to 60 10.
+- **Should an arrow between boxes that touch or overlap stay visible?** It takes the nearest edges, so it often has no length. That's always so if they touch, and about a third of the time if they partly overlap, as `0 0 60 60` and `40 40 100 100` do. It comes back when they're moved apart. To keep it visible, it would need some other rule than the nearest edge.
+- **When a box is deleted, does rule 4 cover the arrow's other end too?** It's taken to cover the ends on that box, as SPEC.md does. The other end goes to its own box's nearest point, which moves it only if the two boxes overlapped, and seldom then. But it then slides all the way to the freed end, so **the arrow shrinks to a point.** With boxes `0 0 60 60` and `40 10 80 30`, an arrow runs from 60 20 to 60 10, and deleting the second box slides its tail to 60 10.
+- **May a resize flatten what's inside a selection?** Only the whole selection has to stay 1 wide and high, and what's in it is rounded to a thousandth. So if a selection 5000 wide is shrunk to 1 and stretched again, a box in it that was 2 wide has no width, for good. The alternative is to refuse that resize.
+- **May one eraser hold everyone up for several seconds?** Commands run one at a time, and a 64-point path that's made to cross all of a full board's ink takes about 7 seconds. Fewer points in a path would shorten that in proportion.
 - **Do boxes that only touch along an edge overlap?** They're taken to face each other, so an arrow between them keeps its own place on that edge.
 - **Which of two boxes with the same frame is the outer one?** Each contains the other, so each end of an arrow between them attaches only on its box's outline.
 
@@ -25,17 +28,18 @@ These were decided here, and each is the owner's to overrule.
 - Erasing the tip of a stroke doesn't stop its pen, which goes on from where it is.
 - An erase is refused if all that it would leave is past the board's limits, so what it removes makes room for its cuts. Deleting always works.
 - A stroke whose pen disconnects stays on the board, finished.
-- A client that reads nothing for 60 seconds, while the server is waiting to send to it, is disconnected.
+- A client that reads nothing for 60 seconds, while the server is waiting to send to it, is disconnected. So is one that stops for 60 seconds in the middle of a line, and that part of a line is ignored.
 - A full server turns newcomers away. Nobody loses their place to one, even if they only watch.
 - A stroke that the user saw still being drawn can be erased, but not selected.
 - Boxes are solid, so a click anywhere in one picks it. A click or an arrow's end may miss a line or a box by 3 units, plus half the line's width.
 - A selection belongs to one connection and locks nothing. Two users' moves of one object add up.
 - A selection follows its strokes when they're cut, and doesn't gain what's grouped with it later.
 - Groups don't nest. Grouping members of several groups merges them.
-- A resize can't flip a selection, doesn't change line widths, and can't give width to a selection that has none.
+- A resize can't flip a selection, doesn't change line widths, and can't give width to a selection that has none, which goes where its left edge is dragged. The same goes for height and the top edge.
+- A selection's bounds include its arrows' attached ends. A move or a resize that would take those bounds off the board is refused, even if such an end wouldn't have moved.
 - An arrow attaches to the frontmost box under each end, unless that's the same box for both. If that box has since been deleted, the end stays free where it was drawn.
 - If the box under one end wholly contained the other end's box on the user's screen (shared edges count), that end attaches only if it was drawn on the outer box's outline, which it may miss on either side by the usual margin. Otherwise it's free, where it was drawn.
-- An arrow's "nearest edge" is the point of the box's outline that's nearest to the arrow's other end.
+- An arrow's "nearest edge" is the point of the box's outline that's nearest to the arrow's other end. Between boxes that overlap, that's sure to hold only for the head.
 - Moving an arrow moves only its free ends. An end is detached only by deleting its box.
 - An arrow between two boxes goes straight across the part where they face each other, at its own fraction of that part, from the top or the left, to the nearest thousandth of a unit.
 - That fraction is where the midpoint of the drawn line lay along the part on its user's screen, or the nearer end if it lay beyond. It's a half if there was no such part, or it had no length. No move or resize changes it, whichever edges come to face each other.
