@@ -94,6 +94,30 @@ test "a drag that would leave the board or flatten the selection is refused" {
   team.run(ann, ["move 999970 0", "resize -1999970 -1000000 0 999990"])
 }
 
+test "a resize that would flatten a small box in a large selection is refused" {
+  var team = Team()
+  team.run(ann, ["box 000000 1 0 0 2 2", "box 000000 1 4000 4000 5000 5000"])
+  team.run(ann, ["select 2 -1 -1 5001 5001"])
+  expect team.say(ann, each("resize 0 0 -4999 0", "resize 0 0 0 -4999")) == "error too_small"
+  expect team.room.revision() == 2
+
+  team.run(ann, ["resize 0 0 -4990 0"])
+  expect team.update_after(2) == "frame 1 0 0 0.004 2\nframe 2 8 4000 10 5000\nrevision 3\n"
+}
+
+test "a resize may flatten a stroke or an arrow" {
+  var team = Team()
+  team.run(ann, ["down 000000 1 0 0 2 2", "up", "arrow 2 000000 1 0 0 2 0"])
+  team.run(ann, ["box 000000 1 4000 4000 5000 5000", "select 4 0 0 5000 5000"])
+  team.run(ann, ["resize 0 0 -4999 0"])
+  expect team.update_after(4).lines() == [
+    "frame 1 0 0 0 2",
+    "frame 3 0.8 4000 1 5000",
+    "arrow 2 2 - 000000 1 0 0 - 0 0 -",
+    "revision 5",
+  ]
+}
+
 test "a selected stroke that someone cuts is moved as all of its pieces, and no others" {
   var team = Team()
   team.run(ann, ["down 000000 2 0 0 100 0", "up", "erase 2 4 80 0", "pick 3 10 0"])
