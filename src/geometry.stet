@@ -39,6 +39,9 @@ pub data Fraction { part: Int, whole: Int } where 0 <= part <= whole and 0 < who
 pub data Rect { left: Coordinate, top: Coordinate, right: Coordinate, bottom: Coordinate }
   where left <= right and top <= bottom
 
+// The outline of a box. One that went flat could never be stretched again.
+pub type Frame = Rect where it.left < it.right and it.top < it.bottom
+
 pub fn Rect.between(a: Point, b: Point) -> Rect {
   Rect { left: min(a.x, b.x), top: min(a.y, b.y), right: max(a.x, b.x), bottom: max(a.y, b.y) }
 }

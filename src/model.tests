@@ -225,6 +225,13 @@ fn Stretch.of(values: [Int], low_by: Int, high_by: Int) -> Stretch {
 
 fn Stretch.is_too_small(self) -> Bool { @new_high - @new_low < min(@high - @low, 1000) }
 
+// Whether two places become one. A half of a thousandth is rounded up.
+fn Stretch.merges(self, a: Int, b: Int) -> Bool {
+  (length, new_length) = (@high - @low, @new_high - @new_low)
+  (a - @low).mul_div(new_length, length, :half_up)
+    == (b - @low).mul_div(new_length, length, :half_up)
+}
+
 // It's to the nearest thousandth of a unit.
 fn Stretch.takes(self, from: Int, to: Int) -> Bool {
   fraction = F64(from - @low) / F64(max(@high - @low, 1))
@@ -241,7 +248,12 @@ pub fn check_drag(line: Str, reply: Str, selected: [Object], before: [Object], a
   points = selected.flat_map(object => copy corners(object)[..])
   across = Stretch.of(points.map(point => Int(point.x)), by[0], by[2])
   down = Stretch.of(points.map(point => Int(point.y)), by[1], by[3])
-  if across.is_too_small() or down.is_too_small() {
+  flattens_a_box = selected.any(object => {
+    object.figure is :box(frame)
+      and (across.merges(frame.left, frame.right) or down.merges(frame.top, frame.bottom))
+  })
+
+  if across.is_too_small() or down.is_too_small() or flattens_a_box {
     expect reply == "error too_small"
     return
   }

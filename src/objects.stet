@@ -1,6 +1,6 @@
 // The things that are on the board.
 import ./arrows { Arrow }
-import ./geometry { Point, Rect, Thickness, unit }
+import ./geometry { Frame, Point, Rect, Thickness, unit }
 import ./ink { Piece }
 import ./spans { Span }
 
@@ -12,7 +12,7 @@ pub type Color = Int where 0 <= it <= 0xffffff
 
 pub data Style { color: Color, width: Thickness }
 
-pub type Figure = box(Rect) | ink(Piece) | arrow(Arrow)
+pub type Figure = box(Frame) | ink(Piece) | arrow(Arrow)
 
 pub data Object {
   id: Id,

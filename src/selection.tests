@@ -1,5 +1,7 @@
+import random
 import ./helpers { Team, ann, bob }
 import ./history { History }
+import ./model
 
 test "a selection has what's wholly inside its area" {
   var team = Team()
@@ -116,6 +118,36 @@ test "a resize may flatten a stroke or an arrow" {
     "arrow 2 2 - 000000 1 0 0 - 0 0 -",
     "revision 5",
   ]
+}
+
+fn Team.objects(self) -> List<Object> { @room.view(@room.revision()).objects_where(_ => true) }
+
+test "a resize is refused just when the selection would be too small or a box flat" (seed: u32) {
+  var rng = random.new(seed), team = Team()
+
+  // The first box gives the selection its bounds, and the rest are tiny beside it.
+  size = [3_000, 5_000, 1_000_000][rng.below(3)]
+  team.run(ann, ["box 000000 1 0 0 {size} {size}"])
+  for _ in 0..3 {
+    (x, y) = (rng.below(size - 5), rng.below(size - 5))
+    corners = "{x} {y} {x + rng.between(1, 5)} {y + rng.between(1, 5)}"
+    kind = rng.below(3)
+    if kind == 0 { team.run(ann, ["box 000000 1 {corners}"]) }
+    if kind == 1 { team.run(ann, ["arrow 0 000000 1 {corners}"]) }
+    if kind == 2 { team.run(ann, ["down 000000 1 {corners}", "up"]) }
+  }
+
+  team.run(ann, ["select {team.room.revision()} 0 0 {size} {size}"])
+  for _ in 0..8 {
+    before = team.objects()
+    bounds = before[0].bounds()
+    lengths = [0, 1, 2, rng.between(1, size / 500), size]
+    across = lengths[rng.below(5)] - bounds.width() / 1000
+    down = lengths[rng.below(5)] - bounds.height() / 1000
+    line = "resize 0 {-down} {across} 0"
+    reply = team.say(ann, line)
+    model.check_drag(line, reply, before, before, team.objects())
+  }
 }
 
 test "a selected stroke that someone cuts is moved as all of its pieces, and no others" {
