@@ -4,7 +4,6 @@
 These were decided here, and each is the owner's to overrule.
 - **Should an arrow between boxes that touch or overlap stay visible?** It takes the nearest edges, so it often has no length. That's always so if they touch, and about a third of the time if they partly overlap, as `0 0 60 60` and `40 40 100 100` do. It comes back when they're moved apart. To keep it visible, it would need some other rule than the nearest edge.
 - **When a box is deleted, does rule 4 cover the arrow's other end too?** It's taken to cover the ends on that box, as SPEC.md does. The other end goes to its own box's nearest point, which moves it only if the two boxes overlapped, and seldom then. But it then slides all the way to the freed end, so **the arrow shrinks to a point.** With boxes `0 0 60 60` and `40 10 80 30`, an arrow runs from 60 20 to 60 10, and deleting the second box slides its tail to 60 10.
-- **May a resize flatten what's inside a selection?** Only the whole selection has to stay 1 wide and high, and what's in it is rounded to a thousandth. So if a selection 5000 wide is shrunk to 1 and stretched again, a box in it that was 2 wide has no width, for good. The alternative is to refuse that resize.
 - **May one eraser hold everyone up for several seconds?** Commands run one at a time, and a 64-point path that's made to cross all of a full board's ink takes about 7 seconds. Fewer points in a path would shorten that in proportion.
 - **Do boxes that only touch along an edge overlap?** They're taken to face each other, so an arrow between them keeps its own place on that edge.
 - **Which of two boxes with the same frame is the outer one?** Each contains the other, so each end of an arrow between them attaches only on its box's outline.
@@ -18,6 +17,7 @@ These were decided here, and each is the owner's to overrule.
 6. A command that's refused changes nothing.
 7. An arrow that I draw from a box to open space in the box around it ends where I drew it.
 8. When two boxes are put back where they were, the arrows between them are back exactly where they were.
+9. Every box has some width and some height.
 
 ## Other rules
 - "Received" means covered by the SEEN that the client gives. That goes for a user's own ink and moves too, which count once the server has sent them back.

@@ -2,7 +2,7 @@
 pub type Refusal =
   | bad_command   // The line isn't a command. The connection is then closed.
   | out_of_range  // A number is outside its range, or something would leave the board.
-  | too_small     // A box would be less than one unit wide or high.
+  | too_small     // A new box or a selection would be under one unit across, or a box flat.
   | pen_is_up
   | pen_is_down
   | stroke_too_long

@@ -1,7 +1,7 @@
 // What a user has taken hold of. It's chosen on the board as they saw it, and the commands that
 // follow act on whatever is left of it.
 import ./board { Board, Objects }
-import ./geometry { Drag, Point, Rect, Transform }
+import ./geometry { Drag, Frame, Point, Rect, Transform }
 import ./objects { Id, Object, Trace }
 import ./refusal { Refusal }
 import ./view { View }
@@ -100,9 +100,10 @@ pub fn Selection.drag(self, edit board: Board, drag: Drag) {
 
   transform = Transform { from: bounds, to: bounds.dragged(drag) }
   for object in selected {
-    if object.figure is not :arrow(_) {
-      board.apply(:frame(object.id, transform.rect(object.bounds())))
-    }
+    if object.figure is :arrow(_) { continue }
+    frame = transform.rect(object.bounds())
+    if object.figure is :box(_) and Frame.of(frame) is none { fail Refusal.too_small }
+    board.apply(:frame(object.id, frame))
   }
 
   // Arrows come last, since they depend on where their boxes are.
