@@ -43,15 +43,51 @@ test "deleting a box leaves that end where it was, and the other end still follo
   expect team.board()[1] == "arrow 3 3 - 000000 1 200 5 1 100 5 -"
 }
 
-// NOTES.md asks the owner about this.
-test "deleting one of two boxes that overlap may slide the other end to its nearest point" {
+// The tail of arrow 3 isn't the nearest point of box 1 to its head, since the two boxes overlap.
+fn team_with_overlapping_boxes() -> Team {
+  var team = Team()
+  team.run(ann, ["box 000000 1 0 0 390 290", "box 000000 1 270 40 500 250"])
+  team.run(ann, ["arrow 2 000000 1 20 20 450 100"])
+  expect team.board()[2] == "arrow 3 3 - 000000 1 390 145 1 390 40 2"
+  team
+}
+
+test "deleting one of two boxes that overlap moves neither end" {
   var team = Team()
   team.run(ann, ["box 000000 1 0 0 60 60", "box 000000 1 40 10 80 30"])
   team.run(ann, ["arrow 2 000000 1 10 50 70 20"])
   expect team.board()[2] == "arrow 3 3 - 000000 1 60 20 1 60 10 2"
 
   team.run(ann, ["pick 3 75 25", "delete"])
-  expect team.board()[1] == "arrow 3 3 - 000000 1 60 10 1 60 10 -"
+  expect team.board()[1] == "arrow 3 3 - 000000 1 60 20 1 60 10 -"
+}
+
+test "the end on the box that's left stays where it is until that box is moved" {
+  var team = team_with_overlapping_boxes()
+  team.run(ann, ["pick 3 450 100", "delete"])
+  expect team.update_after(3) == "remove 2\narrow 3 3 - 000000 1 390 145 1 390 40 -\nrevision 4\n"
+
+  team.run(ann, ["box 000000 1 600 0 700 100", "pick 5 650 50", "move 10 0"])
+  team.run(ann, ["pick 6 20 20", "front"])
+  expect not team.update_after(4).contains("arrow")
+
+  team.run(ann, ["move -10 0"])
+  expect team.board()[0] == "arrow 3 3 - 000000 1 380 40 1 390 40 -"
+}
+
+test "the end on the box that's left goes to the nearest edge once it or the arrow is dragged" {
+  var team = team_with_overlapping_boxes()
+  (pick, drag, ends) = each(
+    ("pick 4 20 20", "resize 0 0 0 10", "390 40 1 390 40 -"),
+    ("pick 4 390 100", "move 10 0", "390 40 1 400 40 -"),
+    ("pick 4 390 100", "resize 0 -10 0 0", "390 30 1 390 30 -"),
+    ("select 4 0 0 400 300", "move 10 0", "400 40 1 400 40 -"),
+  )
+  team.run(ann, ["pick 3 450 100", "delete", pick, "move 0 0"])
+  expect team.board()[1] == "arrow 3 3 - 000000 1 390 145 1 390 40 -"
+
+  team.run(ann, [drag])
+  expect team.board()[1] == "arrow 3 3 - 000000 1 {ends}"
 }
 
 test "an arrow attaches to the box that its user saw, which may have moved or gone" {
