@@ -1,6 +1,7 @@
 import random
 import ./geometry
 import ./helpers { Team, ann, bob }
+import ./model
 
 // Box 1 is at the left, box 2 is at the right, and arrow 3 goes from one to the other, a quarter of
 // the way down.
@@ -299,6 +300,44 @@ fn random_frame(edit rng: random.Rng, step: Int) -> Rect {
 
 fn random_point(edit rng: random.Rng, frame: Rect) -> Point {
   Point { x: rng.between(frame.left, frame.right), y: rng.between(frame.top, frame.bottom) }
+}
+
+test "among boxes that overlap, an arrow moves only when one of its own boxes does" (seed: u32) {
+  var rng = random.new(seed), team = Team()
+  frames = List.filled_by(12, _ => {
+    (left, top) = (rng.between(0, 200_000), rng.between(0, 200_000))
+    (width, height) = (rng.between(1000, 300_000), rng.between(1000, 300_000))
+    Rect { left, top, right: left + width, bottom: top + height }
+  })
+
+  for frame in frames { team.draw_box(frame) }
+
+  // Each box was in front when it was new, so it's found by a gesture on that revision.
+  for i, frame in frames {
+    for other in frames[..i] {
+      (from, to) = (random_point(edit rng, other), random_point(edit rng, frame))
+      team.draw_arrow(i + 1, from, to)
+      team.draw_arrow(i + 1, to, from)
+    }
+  }
+
+  for _ in 0..16 {
+    id = rng.between(1, frames.size)
+    team.run(bob, ["pick {id} {in_units([frames[id - 1].left, frames[id - 1].top])}"])
+    before = team.objects()
+    selected = before.filter(object => object.id == id)
+    if selected.is_empty() { continue }
+
+    line = ["delete", "front", "move 0 0", "move 30 -20"][rng.below(4)]
+    reply = team.say(bob, line)
+    after = team.objects()
+    model.check_arrows(before, after)
+    match line {
+      "delete" => model.check_delete(selected, before, after)
+      "front" => model.check_restack(true, selected, before, after)
+      else => model.check_drag(line, reply, selected, before, after)
+    }
+  }
 }
 
 // The part where two boxes face each other. It runs down if they're side by side.

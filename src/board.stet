@@ -114,6 +114,13 @@ pub spec fn has_followed(before: Object?, after: Object?, objects: Objects) -> B
     and arrows.follows(earlier.head, box_at(objects, earlier.head), arrow.head)
 }
 
+// If it's an arrow that's still there, both its ends are where they were.
+pub spec fn has_stayed(before: Object?, after: Object?) -> Bool {
+  if before?.figure is some(:arrow(earlier)) and after?.figure is some(:arrow(arrow)) {
+    arrow.segment() == earlier.segment()
+  }
+}
+
 pub fn Board.new(limits: Limits) -> Board { Board { limits } }
 
 pub fn Board.visit_tables(edit self, edit visitor: Visitor) { @objects.visit(edit visitor) }

@@ -3,6 +3,7 @@ import shared_state
 import ./board { Limits }
 import ./history { History, Revision }
 import ./messages
+import ./objects { Object }
 import ./room { Room, Shared, UserId }
 import ./talk
 
@@ -35,6 +36,9 @@ pub fn Team.say(edit self, user: UserId, line: Str) -> Text {
 pub fn Team.run(edit self, user: UserId, lines: [Str]) {
   for line in lines { expect @say(user, line).starts_with("ok") }
 }
+
+// From the back to the front.
+pub fn Team.objects(self) -> List<Object> { @room.view(@room.revision()).objects_where(_ => true) }
 
 // The line of each object that a latecomer would be sent.
 pub fn Team.board(self) -> List<Text> {

@@ -1,6 +1,7 @@
 // What each gesture should do, written plainly from README.md and NOTES.md. It reads the fields of
 // the server's objects, and leaves the server's geometry alone. A board is a list of objects, from
 // the back to the front.
+import ./arrows { Arrow }
 import ./board { Limits }
 import ./client { number }
 import ./geometry { Point }
@@ -199,19 +200,28 @@ pub fn check_restack(is_to_front: Bool, selected: [Object], before: [Object], af
 pub fn check_delete(selected: [Object], before: [Object], after: [Object]) {
   rest = all_but(before, selected)
   expect ids(after) == ids(rest)
-  for i, object in after { check_left_alone(rest[i], object, selected) }
+  for i, object in after { check_left_alone(rest[i], object, before, after) }
 }
 
-// All that may happen to an object that wasn't selected is that it follows a box that was.
-fn check_left_alone(was: Object, object: Object, selected: [Object]) {
-  if was.figure is :arrow(earlier)
-      and selected.any(box => earlier.tail.box == box.id or earlier.head.box == box.id) {
-    :arrow(arrow) = object.figure else panic("an arrow stays an arrow")
-    expect Object { ..object, figure: was.figure } == was and arrow.place == earlier.place
-    expect earlier.tail.box is not none or arrow.tail == earlier.tail
-    expect earlier.head.box is not none or arrow.head == earlier.head
-  } else {
+// All that may happen to an object that wasn't selected is that it follows a box that has moved, or
+// lets go of one that has gone. `check_arrows` says what each end is attached to.
+fn check_left_alone(was: Object, object: Object, before: [Object], after: [Object]) {
+  :arrow(earlier) = was.figure else {
     expect object == was
+    return
+  }
+
+  :arrow(arrow) = object.figure else panic("an arrow stays an arrow")
+  expect Object { ..object, figure: was.figure } == was
+  expect Arrow { ..arrow, tail: earlier.tail, head: earlier.head } == earlier
+
+  follows_a_box = after.any(box => {
+    (earlier.tail.box == box.id or earlier.head.box == box.id)
+      and before.any(other => other.id == box.id and other.figure != box.figure)
+  })
+
+  for (old_end, end) in [(earlier.tail, arrow.tail), (earlier.head, arrow.head)] {
+    if old_end.box is none or not follows_a_box { expect end.point == old_end.point }
   }
 }
 
@@ -262,7 +272,7 @@ pub fn check_drag(line: Str, reply: Str, selected: [Object], before: [Object], a
   for i, object in after {
     was = before[i]
     if not ids(selected).has(was.id) {
-      check_left_alone(was, object, selected)
+      check_left_alone(was, object, before, after)
       continue
     }
 

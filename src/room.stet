@@ -116,6 +116,13 @@ pub fn Room.run(edit self, user: UserId, command: Command) -> List<Id> fails Ref
     }
   }
 
+  // Nor does any other end move, however the boxes lay.
+  claim if succeeds and command is :delete {
+    every id: Id {
+      board.has_stayed((old @board).objects.get(id), @board.objects.get(id))
+    }
+  }
+
   ids = carry_out(edit @board, @history, edit @users.at_to_edit(user), command)
   if not @board.is_within_limits() { fail Refusal.board_full }
   @publish_change()

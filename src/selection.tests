@@ -120,8 +120,6 @@ test "a resize may flatten a stroke or an arrow" {
   ]
 }
 
-fn Team.objects(self) -> List<Object> { @room.view(@room.revision()).objects_where(_ => true) }
-
 test "a resize is refused just when the selection would be too small or a box flat" (seed: u32) {
   var rng = random.new(seed), team = Team()
 
