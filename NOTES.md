@@ -3,7 +3,6 @@
 ## Open questions
 These were decided here, and each is the owner's to overrule.
 - **Should an arrow between boxes that touch or overlap stay visible?** It takes the nearest edges, so it often has no length. That's always so if they touch, and about a third of the time if they partly overlap, as `0 0 60 60` and `40 40 100 100` do. It comes back when they're moved apart. To keep it visible, it would need some other rule than the nearest edge.
-- **When a box is deleted, does rule 4 cover the arrow's other end too?** It's taken to cover the ends on that box, as SPEC.md does. The other end goes to its own box's nearest point, which moves it only if the two boxes overlapped, and seldom then. But it then slides all the way to the freed end, so **the arrow shrinks to a point.** With boxes `0 0 60 60` and `40 10 80 30`, an arrow runs from 60 20 to 60 10, and deleting the second box slides its tail to 60 10.
 - **May one eraser hold everyone up for several seconds?** Commands run one at a time, and a 64-point path that's made to cross all of a full board's ink takes about 7 seconds. Fewer points in a path would shorten that in proportion.
 - **Do boxes that only touch along an edge overlap?** They're taken to face each other, so an arrow between them keeps its own place on that edge.
 - **Which of two boxes with the same frame is the outer one?** Each contains the other, so each end of an arrow between them attaches only on its box's outline.
@@ -12,7 +11,7 @@ These were decided here, and each is the owner's to overrule.
 1. My eraser never removes ink that I hadn't yet received.
 2. My gesture touches what I saw under it, and nothing that has arrived there since.
 3. An attached arrow always ends on its box, and takes a shortest way between boxes that don't overlap.
-4. Deleting a box leaves the ends of its arrows where they were.
+4. Deleting a box moves neither end of any arrow.
 5. We all see the same board, stacked in the same order, however late we joined and whoever is still drawing.
 6. A command that's refused changes nothing.
 7. An arrow that I draw from a box to open space in the box around it ends where I drew it.
@@ -39,7 +38,8 @@ These were decided here, and each is the owner's to overrule.
 - A selection's bounds include its arrows' attached ends. A move or a resize that would take those bounds off the board is refused, even if such an end wouldn't have moved.
 - An arrow attaches to the frontmost box under each end, unless that's the same box for both. If that box has since been deleted, the end stays free where it was drawn.
 - If the box under one end wholly contained the other end's box on the user's screen (shared edges count), that end attaches only if it was drawn on the outer box's outline, which it may miss on either side by the usual margin. Otherwise it's free, where it was drawn.
-- An arrow's "nearest edge" is the point of the box's outline that's nearest to the arrow's other end. Between boxes that overlap, that's sure to hold only for the head.
+- An arrow's "nearest edge" is the point of the box's outline that's nearest to the arrow's other end. Between boxes that overlap, that's sure to hold only for the head, even once one of them is deleted.
+- A move or a resize that leaves a box's frame, or an arrow's ends, exactly as they were, such as `move 0 0`, doesn't count as moving it.
 - Moving an arrow moves only its free ends. An end is detached only by deleting its box.
 - An arrow between two boxes goes straight across the part where they face each other, at its own fraction of that part, from the top or the left, to the nearest thousandth of a unit.
 - That fraction is where the midpoint of the drawn line lay along the part on its user's screen, or the nearer end if it lay beyond. It's a half if there was no such part, or it had no length. No move or resize changes it, whichever edges come to face each other.

@@ -138,6 +138,15 @@ pub fn Arrow.routed(self, tail_frame: Rect?, head_frame: Rect?) -> Arrow {
   Arrow { ..self, tail, head: @head.facing(tail.point, head_frame) }
 }
 
+// Frees each end whose box has gone, and moves neither end.
+pub fn Arrow.released(self, tail_frame: Rect?, head_frame: Rect?) -> Arrow {
+  Arrow {
+    ..self,
+    tail: if tail_frame is none { End { ..@tail, box: none } } else { @tail },
+    head: if head_frame is none { End { ..@head, box: none } } else { @head },
+  }
+}
+
 // Each attached end has a box, and is on its outline. If there are two boxes and they don't
 // overlap, the arrow takes a shortest way between them.
 pub spec fn is_in_place(arrow: Arrow, tail_frame: Rect?, head_frame: Rect?) -> Bool {
@@ -329,11 +338,4 @@ pub proof fn comes_back(
   claim if drag.from.contains(arrow.segment().bounds()) {
     arrow.transformed(drag).routed(a, b) == arrow.routed(a, b)
   }
-}
-
-// When one of two boxes that don't overlap is deleted, the end on the other box stays too.
-pub proof fn outlasts_a_box(arrow: Arrow, a: Rect, b: Rect) {
-  require is_in_place(arrow, a, b) and are_apart(a, b)
-  claim arrow.routed(a, none).segment() == arrow.segment()
-  claim arrow.routed(none, b).segment() == arrow.segment()
 }

@@ -62,6 +62,7 @@ pub type Board {
   front_layer: Int = 0,
   back_layer: Int = 0,
   edits: List<Edit> = [],  // those of the change that's being made
+  pub readonly moved: Set<Id> = Set(),  // the boxes that it has given new frames
   pub readonly published: ProofOnly<Objects> = proof_only(Table()),  // as the last change left them
 }
   claim has_right_ids(@objects)
@@ -75,6 +76,11 @@ pub type Board {
 
   // An arrow can be off its box only partway through a change to a box.
   claim has_changed_a_box(@edits) or has_arrows_in_place(@objects)
+  claim every id: Id {
+    if @objects.get(id) is some(Object { figure: :arrow(arrow), .. }) {
+      is_ready_to_follow(@objects, @moved, arrow)
+    }
+  }
 
 pub spec fn has_right_ids(objects: Objects) -> Bool {
   every id: Id {
@@ -91,6 +97,13 @@ pub spec fn has_arrows_in_place(objects: Objects) -> Bool {
 pub spec fn is_in_place(objects: Objects, figure: Figure) -> Bool {
   :arrow(arrow) = figure else return true
   arrows.is_in_place(arrow, box_at(objects, arrow.tail), box_at(objects, arrow.head))
+}
+
+// Unless one of its own boxes has moved, an arrow only has to let go of those that have gone.
+spec fn is_ready_to_follow(objects: Objects, moved: Set<Id>, arrow: Arrow) -> Bool {
+  (tail_frame, head_frame) = (box_at(objects, arrow.tail), box_at(objects, arrow.head))
+  is_on_any(arrow, moved)
+    or arrows.is_in_place(arrow.released(tail_frame, head_frame), tail_frame, head_frame)
 }
 
 // The frame of the box that an end is attached to, if that's on the board.
@@ -129,7 +142,7 @@ pub fn Board.visit_tables(edit self, edit visitor: Visitor) { @objects.visit(edi
 pub fn Board.is_settled(self) -> Bool {
   claim if result { is_same(@published, @objects) }
 
-  @edits.is_empty()
+  @edits.is_empty() and @moved.is_empty()
 }
 
 pub fn Board.has(self, id: Id) -> Bool { @objects.has(id) }
@@ -261,6 +274,7 @@ fn Board.perform(edit self, take event: Event) {
   claim if event is :remove(id) { not @objects.has(id) }
 
   spec before = @objects
+  earlier_frame = frame_of(@objects, event.id())
   undo: Undo = if event is :ink(id, _) {
     :shorten(points_in(@objects, id))
   } else {
@@ -280,6 +294,10 @@ fn Board.perform(edit self, take event: Event) {
   }
 
   @point_count += points_in(@objects, event.id())
+  if frame_of(@objects, event.id()) is some(frame) and frame != earlier_frame {
+    @moved.add(event.id())
+  }
+
   @edits.push(Edit {
     event,
     step: Step(event.id(), undo, proof_only(before), proof_only(@objects)),
@@ -294,12 +312,31 @@ pub fn Board.routed(self, arrow: Arrow) -> Arrow {
   claim arrows.follows(arrow.tail, box_at(@objects, arrow.tail), result.tail)
   claim arrows.follows(arrow.head, box_at(@objects, arrow.head), result.head)
 
-  arrow.routed(@frame_for(arrow.tail), @frame_for(arrow.head))
+  arrow.routed(frame_of(@objects, arrow.tail.box), frame_of(@objects, arrow.head.box))
 }
 
-fn Board.frame_for(self, end: End) -> Rect? {
-  :box(frame) = (try @objects.get(try end.box)).figure else return none
+// An arrow is routed only if one of its boxes has moved, since routing could move an end that was
+// left behind when the other's box was deleted.
+fn followed(objects: Objects, moved: Set<Id>, arrow: Arrow) -> Arrow {
+  proved require is_ready_to_follow(objects, moved, arrow)
+  claim is_in_place(objects, :arrow(result))
+  claim arrows.follows(arrow.tail, box_at(objects, arrow.tail), result.tail)
+  claim arrows.follows(arrow.head, box_at(objects, arrow.head), result.head)
+  claim is_on_any(arrow, moved) or result.segment() == arrow.segment()
+
+  (tail_frame, head_frame) = (frame_of(objects, arrow.tail.box), frame_of(objects, arrow.head.box))
+  if is_on_any(arrow, moved) { return arrow.routed(tail_frame, head_frame) }
+  arrow.released(tail_frame, head_frame)
+}
+
+fn frame_of(objects: Objects, box: Id?) -> Rect? {
+  :box(frame) = (try objects.get(try box)).figure else return none
   frame
+}
+
+fn is_on_any(arrow: Arrow, boxes: Set<Id>) -> Bool {
+  (arrow.tail.box is some(tail) and boxes.has(tail))
+    or (arrow.head.box is some(head) and boxes.has(head))
 }
 
 // Ends the change that's being made, and returns its edits. Arrows follow their boxes here, so that
@@ -310,11 +347,16 @@ pub fn Board.finish_change(edit self) -> List<Edit> {
     has_followed((old @objects).get(id), @objects.get(id), @objects)
   }
 
+  claim if (old @moved).is_empty() {
+    every id: Id { has_stayed((old @objects).get(id), @objects.get(id)) }
+  }
+
   claim leads(steps_of(result), old @published, @objects) and is_same(@published, @objects)
   claim restacks(result, old @published, @objects)
 
   if has_changed_a_box(@edits) { @route_arrows() }
   @published = proof_only(@objects)
+  @moved = Set()
   replace(edit @edits, [])
 }
 
@@ -328,31 +370,40 @@ fn Board.route_arrows(edit self) {
     has_followed((old @objects).get(id), @objects.get(id), @objects)
   }
 
+  claim if (old @moved).is_empty() {
+    every id: Id { has_stayed((old @objects).get(id), @objects.get(id)) }
+  }
+
   spec before = @objects
+  spec moved = @moved
   all = @objects_where(object => object.figure is :arrow(_))
   for i, object in all {
+    invariant identical(@moved, moved)
     invariant every id: Id {
-      identical(@objects.get(id), before.get(id)) or is_rerouted(before, @objects, id)
+      identical(@objects.get(id), before.get(id)) or is_rerouted(before, @objects, moved, id)
     }
 
-    invariant every done in all[..i] { is_rerouted(before, @objects, done.id) }
+    invariant every done in all[..i] { is_rerouted(before, @objects, moved, done.id) }
 
     prove every end: End { box_at(@objects, end) == box_at(before, end) }
-    if object.figure is :arrow(arrow) { @set_arrow(object, arrow) }
+    if object.figure is :arrow(arrow) { @set_arrow(object, followed(@objects, @moved, arrow)) }
   }
 
   prove every end: End { box_at(@objects, end) == box_at(before, end) }
 }
 
-spec fn is_rerouted(before: Objects, after: Objects, id: Id) -> Bool {
-  before.get(id) is some(Object { figure: :arrow(_), .. })
+spec fn is_rerouted(before: Objects, after: Objects, moved: Set<Id>, id: Id) -> Bool {
+  before.get(id) is some(Object { figure: :arrow(arrow), .. })
+    and (is_on_any(arrow, moved) or has_stayed(before.get(id), after.get(id)))
     and has_followed(before.get(id), after.get(id), before)
     and after.get(id) is some(object)
     and is_in_place(before, object.figure)
 }
 
-// Routes an arrow, and makes it the object's figure if that's a change.
+// Makes an arrow the object's figure, if that's a change.
 pub fn Board.set_arrow(edit self, object: Object, arrow: Arrow) {
-  figure: Figure = :arrow(@routed(arrow))
+  proved require is_in_place(@objects, :arrow(arrow))
+
+  figure: Figure = :arrow(arrow)
   if figure != object.figure { @perform(:put(Object { ..object, figure })) }
 }

@@ -88,6 +88,8 @@ pub fn Selection.delete(self, edit board: Board) {
     not board.has(id) or identical(board.objects.get(id), (old board).objects.get(id))
   }
 
+  claim identical(board.moved, (old board).moved)
+
   for object in @objects(board) { board.apply(:remove(object.id)) }
 }
 
@@ -108,6 +110,8 @@ pub fn Selection.drag(self, edit board: Board, drag: Drag) {
 
   // Arrows come last, since they depend on where their boxes are.
   for object in selected {
-    if object.figure is :arrow(arrow) { board.set_arrow(object, arrow.transformed(transform)) }
+    :arrow(arrow) = object.figure else continue
+    dragged = arrow.transformed(transform)
+    if dragged != arrow { board.set_arrow(object, board.routed(dragged)) }
   }
 }
