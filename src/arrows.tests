@@ -131,7 +131,7 @@ test "an arrow from a box to the outline of the box around it doesn't cross eith
     "box 000000 1 70 40 90 60",
     "arrow 2 000000 1 80 50 0 10",
   ])
-  expect team.board()[2] == "arrow 3 3 - 000000 1 90 50 2 100 50 1"
+  expect team.board()[2] == "arrow 3 3 - 000000 1 70 40 2 0 40 1"
 }
 
 // Box 1 marks off an area, and box 2 is inside it.
@@ -168,6 +168,82 @@ test "each of two boxes with the same frame counts as the outer one" {
   team.run(ann, ["box 000000 20 0 0 100 100", "box 000000 1 0 0 100 100"])
   team.run(ann, ["arrow 2 000000 1 70 50 110 50"])
   expect team.board()[2] == "arrow 3 3 - 000000 1 70 50 - 100 50 1"
+}
+
+// Arrow 3 is an output from the inner box to the right side of the outer one.
+fn team_with_an_output() -> Team {
+  var team = team_with_nested_boxes()
+  team.run(ann, ["arrow 2 000000 1 200 420 1000 420"])
+  expect team.board()[2] == "arrow 3 3 - 000000 1 200 420 2 1000 420 1"
+  team
+}
+
+test "an arrow keeps to its side of the box around it, whenever that box is around it" {
+  var team = team_with_an_output()
+  team.run(ann, ["arrow 3 000000 1 150 0 150 450"])
+  expect team.board()[3] == "arrow 4 4 - 000000 1 150 0 1 150 400 2"
+
+  team.run(ann, ["pick 4 150 450", "resize 0 100 0 200"])
+  resized = team.board()
+  expect resized[2] == "arrow 3 3 - 000000 1 200 540 2 1000 540 1"
+  expect resized[3] == "arrow 4 4 - 000000 1 150 0 1 150 500 2"
+
+  team.run(ann, ["move 1200 0"])
+  expect team.board()[2] == "arrow 3 3 - 000000 1 1300 540 2 1000 540 1"
+  expect team.board()[3] == "arrow 4 4 - 000000 1 1000 600 1 1300 600 2"
+
+  team.run(ann, ["move -1200 0"])
+  expect team.board() == resized
+}
+
+test "an end at a corner of the outer box takes the first of left, right, top and bottom" {
+  var team = team_with_nested_boxes()
+  (drawn, ends) = each(
+    ("1000 1000", "200 500 2 1000 500 1"),
+    ("0 0", "100 400 2 0 400 1"),
+    ("998 2", "200 400 2 1000 400 1"),
+    ("997.999 2", "200 400 2 200 0 1"),
+    ("1002 1001", "200 500 2 1000 500 1"),  // Outside the corner, both sides are equally near.
+    ("999 1002", "200 500 2 200 1000 1"),
+  )
+  team.run(ann, ["arrow 2 000000 1 150 450 {drawn}"])
+  expect team.board()[2] == "arrow 3 3 - 000000 1 {ends}"
+}
+
+test "once the inner box is deleted, the end on the outer one stays until that's moved" {
+  var team = team_with_an_output()
+  team.run(ann, ["pick 3 150 450", "delete"])
+  expect team.board()[1] == "arrow 3 3 - 000000 1 200 420 - 1000 420 1"
+
+  team.run(ann, ["pick 4 500 900", "move 10 0"])
+  expect team.board()[1] == "arrow 3 3 - 000000 1 200 420 - 10 420 1"
+}
+
+test "once the outer box is deleted, the end on the inner one stays" {
+  var team = team_with_an_output()
+  team.run(ann, ["pick 3 500 900", "delete"])
+  expect team.board()[1] == "arrow 3 3 - 000000 1 200 420 2 1000 420 -"
+}
+
+test "between boxes with the same frame, an arrow belongs to a side of its head's box" {
+  var team = Team()
+  team.run(ann, ["box 000000 20 0 0 100 100", "box 000000 1 0 0 100 100"])
+  team.run(ann, ["arrow 2 000000 1 0 20 110 40", "arrow 2 000000 1 110 40 0 20"])
+  expect team.board()[2] == "arrow 3 3 - 000000 1 100 30 2 100 30 1"
+  expect team.board()[3] == "arrow 4 4 - 000000 1 0 30 1 0 30 2"
+
+  // Box 2 is now the inner one, so only arrow 3 has a side to go to.
+  team.run(ann, ["pick 4 50 50", "resize 30 10 -30 -40"])
+  expect team.board()[2] == "arrow 3 3 - 000000 1 70 25 2 100 25 1"
+  expect team.board()[3] == "arrow 4 4 - 000000 1 50 0 1 50 10 2"
+}
+
+test "an arrow has no side if its user didn't see one box around the other" {
+  var team = Team()
+  team.run(ann, ["box 000000 1 0 0 1000 1000", "box 000000 1 1100 400 1200 500"])
+  team.run(bob, ["pick 2 1150 450", "move -1000 0"])
+  team.run(ann, ["arrow 2 000000 1 1100 420 1000 420"])
+  expect team.board()[2] == "arrow 3 3 - 000000 1 100 450 2 0 450 1"
 }
 
 fn team_with_facing_boxes() -> Team {
