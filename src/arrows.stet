@@ -1,6 +1,7 @@
 // Arrows, and where they meet the boxes that they're attached to.
-import ./geometry { Coordinate, Fraction, Point, Rect, Transform }
+import ./geometry { Coordinate, Fraction, Frame, Point, Rect, Transform }
 import ./objects { Id, Object }
+import ./sides { Side, is_nearest_side, is_on_side }
 import ./sweep { Segment }
 import ./view { View }
 
@@ -322,6 +323,65 @@ spec fn how_far_along(line: Segment, a: Rect, b: Rect) -> (Int, Int)? {
   if width > 0 { return (line.from.x + line.to.x - 2 * left, 2 * width) }
   if height > 0 { return (line.from.y + line.to.y - 2 * top, 2 * height) }
   none
+}
+
+// An arrow that's drawn between a box and the box around it goes straight across to the side that
+// was nearest to that end, whenever that box is around the other. The head's box is the outer one
+// if they had the same frame.
+pub proof fn keeps_its_side(
+  line: Segment,
+  tail_box: Object,
+  head_box: Object,
+  side: Side,
+  a: Frame,
+  b: Frame,
+) {
+  spec drawn = Arrow.drawn(line, tail_box, head_box)
+  spec is_attached = drawn.tail.box is not none and drawn.head.box is not none
+  spec seen_a = tail_box.bounds()
+  spec seen_b = head_box.bounds()
+  claim if is_attached and seen_b.contains(seen_a) and b.contains(a) {
+    if is_nearest_side(seen_b, side, line.to) {
+      goes_across(drawn.routed(a, b), a, b, side, a, how_far_along_side(line, seen_a, side))
+    }
+  }
+
+  claim if is_attached and seen_a.contains(seen_b) and seen_a != seen_b and a.contains(b) {
+    if is_nearest_side(seen_a, side, line.from) {
+      goes_across(drawn.routed(a, b), a, b, side, b, how_far_along_side(line, seen_b, side))
+    }
+  }
+}
+
+// It's at that place along the inner box's side, or at the nearer end if the place is beyond it, to
+// the nearest thousandth of a unit.
+spec fn goes_across(
+  arrow: Arrow,
+  a: Rect,
+  b: Rect,
+  side: Side,
+  inner: Rect,
+  place: (Int, Int),
+) -> Bool {
+  (part, whole) = (min(max(place.0, 0), place.1), place.1)
+  (offset, length) = how_far_along_side(arrow.segment(), inner, side)
+  joins_sides(arrow, a, b, side) and (offset * whole - length * part).abs() <= whole
+}
+
+// Each end is on that side of its box, and the arrow is square to them.
+spec fn joins_sides(arrow: Arrow, a: Rect, b: Rect, side: Side) -> Bool {
+  (tail, head) = (arrow.tail.point, arrow.head.point)
+  is_on_side(a, side, tail)
+    and is_on_side(b, side, head)
+    and if side is :left | :right { tail.y == head.y } else { tail.x == head.x }
+}
+
+// How far a line's midpoint is along a side, and the length of that side. Both are doubled.
+spec fn how_far_along_side(line: Segment, frame: Rect, side: Side) -> (Int, Int) {
+  match side {
+    :left | :right => (line.from.y + line.to.y - 2 * frame.top, 2 * frame.height())
+    :top | :bottom => (line.from.x + line.to.x - 2 * frame.left, 2 * frame.width())
+  }
 }
 
 // Where an arrow is between two boxes doesn't depend on where they've been, or on its having been

@@ -416,63 +416,146 @@ test "among boxes that overlap, an arrow moves only when one of its own boxes do
   }
 }
 
-// The part where two boxes face each other. It runs down if they're side by side.
-data Facing { runs_down: Bool, low: F64, high: F64 }
+// What an arrow's place is measured along. It runs down if the arrow goes from side to side.
+data Part { runs_down: Bool, low: F64, high: F64 }
 
-fn Facing.of(a: Rect, b: Rect) -> Facing? {
+fn Part.facing(a: Rect, b: Rect) -> Part? {
   (left, right) = (F64(max(a.left, b.left)), F64(min(a.right, b.right)))
   (top, bottom) = (F64(max(a.top, b.top)), F64(min(a.bottom, b.bottom)))
-  if top < bottom and left >= right { return Facing { runs_down: true, low: top, high: bottom } }
-  if left < right and top >= bottom { return Facing { runs_down: false, low: left, high: right } }
+  if top < bottom and left >= right { return Part { runs_down: true, low: top, high: bottom } }
+  if left < right and top >= bottom { return Part { runs_down: false, low: left, high: right } }
   none
 }
 
-fn Facing.fraction_at(self, point: Point) -> F64 {
+// Sides are numbered in this order.
+fn edges(frame: Rect) -> [Int; 4] { [frame.left, frame.right, frame.top, frame.bottom] }
+
+fn Part.of_side(frame: Rect, side: Int) -> Part {
+  (low, high) = if side < 2 { (frame.top, frame.bottom) } else { (frame.left, frame.right) }
+  Part { runs_down: side < 2, low: F64(low), high: F64(high) }
+}
+
+fn Part.fraction_at(self, point: Point) -> F64 {
   (F64(if @runs_down { point.y } else { point.x }) - @low) / (@high - @low)
 }
 
-test "an arrow keeps the place where it was drawn, through any moves and resizes" (seed: u32) {
-  var rng = random.new(seed), team = Team()
-  step = [10_001, 777_777, 250_000_000][rng.below(3)]
-  as_drawn = [random_frame(edit rng, step), random_frame(edit rng, step)]
-  (from, to) = (random_point(edit rng, as_drawn[0]), random_point(edit rng, as_drawn[1]))
+fn Part.place_of(self, from: Point, to: Point) -> F64 {
+  ((@fraction_at(from) + @fraction_at(to)) / 2.0).clamp(0.0, 1.0)
+}
 
+fn Part.check_crossing(self, arrow: Arrow, fraction: F64) {
+  expect @fraction_at(arrow.tail.point) == @fraction_at(arrow.head.point)
+  expect (@fraction_at(arrow.tail.point) - fraction).abs() * (@high - @low) < 0.501
+}
+
+fn surrounds(outer: Rect, inner: Rect) -> Bool {
+  outer.left <= inner.left <= inner.right <= outer.right
+    and outer.top <= inner.top <= inner.bottom <= outer.bottom
+}
+
+fn side_nearest_to(frame: Rect, point: Point) -> Int {
+  squares = List.filled_by(4, side => {
+    edge = edges(frame)[side]
+    x = if side < 2 { edge } else { Int(point.x).clamp(frame.left, frame.right) }
+    y = if side < 2 { Int(point.y).clamp(frame.top, frame.bottom) } else { edge }
+    (x - point.x).pow(2) + (y - point.y).pow(2)
+  })
+
+  squares.find(squares.min() else panic("no sides")) else panic("no sides")
+}
+
+// Draws two boxes and a line, and checks the arrow as the boxes are given other frames. Box 1 is
+// behind box 2, and its line is `width` wide.
+fn check_through_drags(as_drawn: [Rect], width: Int, line: [Point; 2], later: [Rect]) {
   // Ann holds box 1, and Bob holds box 2.
-  team.draw_box(as_drawn[0])
+  var team = Team()
+  team.draw_box(as_drawn[0], width)
   team.draw_box(as_drawn[1])
-  team.run(ann, ["pick 1 {in_units([from.x, from.y])}"])
-  team.run(bob, ["pick 2 {in_units([to.x, to.y])}"])
-  team.draw_arrow(2, from, to)
+  team.run(ann, ["pick 1 {in_units([as_drawn[0].left, as_drawn[0].top])}"])
+  team.run(bob, ["pick 2 {in_units([as_drawn[1].left, as_drawn[1].top])}"])
+  team.draw_arrow(2, line[0], line[1])
   first = team.arrow(3)
 
   // If the boxes overlap, it may not be between them.
-  if first.tail.box is none or first.head.box is none { return }
+  tail = (first.tail.box else return) - 1
+  head = (first.head.box else return) - 1
 
-  fraction = if Facing.of(as_drawn[0], as_drawn[1]) is some(part) {
-    ((part.fraction_at(from) + part.fraction_at(to)) / 2.0).clamp(0.0, 1.0)
+  outer = [head, tail].first_where(i => surrounds(as_drawn[i], as_drawn[1 - i]))
+  side = outer.map(i => side_nearest_to(as_drawn[i], line[if i == head { 1 } else { 0 }]))
+  drawn_along = if outer is some(i) and side is some(nearest) {
+    Part.of_side(as_drawn[1 - i], nearest)
   } else {
-    0.5
+    Part.facing(as_drawn[0], as_drawn[1])
   }
+
+  fraction = drawn_along?.place_of(line[0], line[1]) else 0.5
 
   // The last two turns put the boxes back.
   var frames = copy as_drawn
-  for turn in 0..12 {
+  for turn, next in later + as_drawn {
     was = frames[turn % 2]
-    next = if turn < 10 { random_frame(edit rng, step) } else { as_drawn[turn % 2] }
-    edges = [
+    drag = [
       next.left - was.left,
       next.top - was.top,
       next.right - was.right,
       next.bottom - was.bottom,
     ]
-    team.run([ann, bob][turn % 2], ["resize {in_units(edges)}"])
+    team.run([ann, bob][turn % 2], ["resize {in_units(drag)}"])
     frames[turn % 2] = next
 
-    part = Facing.of(frames[0], frames[1]) else continue
     arrow = team.arrow(3)
-    expect part.fraction_at(arrow.tail.point) == part.fraction_at(arrow.head.point)
-    expect (part.fraction_at(arrow.tail.point) - fraction).abs() * (part.high - part.low) < 0.501
+    if outer is some(i) and side is some(its_side) and surrounds(frames[i], frames[1 - i]) {
+      Part.of_side(frames[1 - i], its_side).check_crossing(arrow, fraction)
+      for (end, frame) in [(arrow.tail.point, frames[tail]), (arrow.head.point, frames[head])] {
+        expect edges(frame)[its_side] == if its_side < 2 { end.x } else { end.y }
+      }
+    } else if Part.facing(frames[0], frames[1]) is some(part) {
+      part.check_crossing(arrow, fraction)
+    }
   }
 
   expect team.arrow(3) == first
+}
+
+test "an arrow keeps the place where it was drawn, through any moves and resizes" (seed: u32) {
+  var rng = random.new(seed)
+  step = [10_001, 777_777, 250_000_000][rng.below(3)]
+  as_drawn = [random_frame(edit rng, step), random_frame(edit rng, step)]
+  line = [random_point(edit rng, as_drawn[0]), random_point(edit rng, as_drawn[1])]
+  check_through_drags(as_drawn, 1000, line, List.filled_by(10, _ => random_frame(edit rng, step)))
+}
+
+// The first is around the second. They often share edges, and sometimes all of them.
+fn random_nested_frames(edit rng: random.Rng, step: Int) -> List<Rect> {
+  inner = random_frame(edit rng, step)
+  [if rng.below(5) == 0 { inner } else { inner.union(random_frame(edit rng, step)) }, inner]
+}
+
+test "an arrow keeps the side that it was drawn to, through any moves and resizes" (seed: u32) {
+  var rng = random.new(seed)
+  step = [10_001, 777_777, 249_000_000][rng.below(3)]
+  for _ in 0..8 {
+    as_drawn = random_nested_frames(edit rng, step)
+
+    // It's near a side or a corner of the outer box, whose wide line reaches 13 units.
+    outer = as_drawn[0]
+    Point { x, y } = random_point(edit rng, outer)
+    (x_edge, y_edge) = (edges(outer)[rng.below(2)], edges(outer)[2 + rng.below(2)])
+    (x_near, y_near) = [(x_edge, Int(y)), (Int(x), y_edge), (x_edge, y_edge)][rng.below(3)]
+    on_outline = Point {
+      x: x_near + 4000 * rng.between(-3, 3),
+      y: y_near + 4000 * rng.between(-3, 3),
+    }
+
+    // Mostly the same box is the outer one, but sometimes it's the other.
+    var later = List<Rect>()
+    for _ in 0..5 {
+      pair = random_nested_frames(edit rng, step)
+      later.append(if rng.below(4) == 0 { pair.reversed() } else { pair })
+    }
+
+    on_inner = random_point(edit rng, as_drawn[1])
+    check_through_drags(as_drawn, 20_000, [on_inner, on_outline], later)
+    check_through_drags(as_drawn, 20_000, [on_outline, on_inner], later)
+  }
 }
