@@ -1,11 +1,8 @@
 # Notes
 
 ## Open questions
-These were decided here, and each is the owner's to overrule.
-- **Should an arrow between boxes that touch or overlap stay visible?** It takes the nearest edges, so it often has no length. That's always so if they touch, and about a third of the time if they partly overlap, as `0 0 60 60` and `40 40 100 100` do. It comes back when they're moved apart. To keep it visible, it would need some other rule than the nearest edge.
-- **May one eraser hold everyone up for several seconds?** Commands run one at a time, and a 64-point path that's made to cross all of a full board's ink takes about 7 seconds. Fewer points in a path would shorten that in proportion.
-- **Do boxes that only touch along an edge overlap?** They're taken to face each other, so an arrow between them keeps its own place on that edge.
-- **Which of two boxes with the same frame is the outer one?** Each contains the other, so each end of an arrow between them attaches only on its box's outline.
+This was decided here, and is the owner's to overrule.
+- **Does a drag that changes nothing count as moving?** It's taken not to. So `move 0 0`, or a resize that leaves a box's frame and an arrow's ends exactly as they were, doesn't send an end that a deletion has left to its nearest edge.
 
 ## Rules that must always hold
 1. My eraser never removes ink that I hadn't yet received.
@@ -17,6 +14,7 @@ These were decided here, and each is the owner's to overrule.
 7. An arrow that I draw from a box to open space in the box around it ends where I drew it.
 8. When two boxes are put back where they were, the arrows between them are back exactly where they were.
 9. Every box has some width and some height.
+10. An arrow that I draw between a box and one side of the box around it ends on that side whenever that box surrounds the other.
 
 ## Other rules
 - "Received" means covered by the SEEN that the client gives. That goes for a user's own ink and moves too, which count once the server has sent them back.
@@ -37,10 +35,11 @@ These were decided here, and each is the owner's to overrule.
 - A resize can't flip a selection, doesn't change line widths, and can't give width to a selection that has none, which goes where its left edge is dragged. The same goes for height and the top edge.
 - A selection's bounds include its arrows' attached ends. A move or a resize that would take those bounds off the board is refused, even if such an end wouldn't have moved.
 - An arrow attaches to the frontmost box under each end, unless that's the same box for both. If that box has since been deleted, the end stays free where it was drawn.
-- If the box under one end wholly contained the other end's box on the user's screen (shared edges count), that end attaches only if it was drawn on the outer box's outline, which it may miss on either side by the usual margin. Otherwise it's free, where it was drawn.
-- An arrow's "nearest edge" is the point of the box's outline that's nearest to the arrow's other end. Between boxes that overlap, that's sure to hold only for the head, even once one of them is deleted.
-- A move or a resize that leaves a box's frame, or an arrow's ends, exactly as they were, such as `move 0 0`, doesn't count as moving it.
+- If the box under one end wholly contained the other end's box on the user's screen (shared edges count), that end attaches only if it was drawn on the outer box's outline, which it may miss on either side by the usual margin. Otherwise it's free, where it was drawn. For this, each of two boxes with the same frame is the outer one.
+- An arrow that attaches to a box and the box around it belongs to the outer box's side that was nearest to where that end was drawn. Ties go to left, right, top and bottom, in that order, and a point that's diagonally outside a corner is equally near both its sides. If the frames were the same, the head's box is the outer one.
+- Such an arrow's fraction is where the midpoint of the drawn line lay along the same side of the inner box, from the top or the left, or the nearer end if it lay beyond. No move or resize changes its side or its fraction.
+- An arrow's "nearest edge" is the point of the box's outline that's nearest to the arrow's other end. Between boxes that overlap, that's sure to hold only for the head. It needn't hold for an arrow that keeps to its side, or for an end that a deletion has left where it was.
 - Moving an arrow moves only its free ends. An end is detached only by deleting its box.
-- An arrow between two boxes goes straight across the part where they face each other, at its own fraction of that part, from the top or the left, to the nearest thousandth of a unit.
-- That fraction is where the midpoint of the drawn line lay along the part on its user's screen, or the nearer end if it lay beyond. It's a half if there was no such part, or it had no length. No move or resize changes it, whichever edges come to face each other.
+- An arrow between two boxes goes straight across the part where they face each other, at its own fraction of that part, from the top or the left, to the nearest thousandth of a unit. Boxes that only touch along an edge face each other.
+- Unless the arrow belongs to a side, that fraction is where the midpoint of the drawn line lay along the part on its user's screen, or the nearer end if it lay beyond. It's a half if there was no such part, or it had no length. No move or resize changes it, whichever edges come to face each other.
 - New objects go in front. A stroke takes its place when the pen goes down.

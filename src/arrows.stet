@@ -1,5 +1,5 @@
 // Arrows, and where they meet the boxes that they're attached to.
-import ./geometry { Coordinate, Fraction, Frame, Point, Rect, Transform }
+import ./geometry { Fraction, Frame, Point, Rect, Transform }
 import ./objects { Id, Object }
 import ./sides { Side, is_nearest_side, is_on_side }
 import ./sweep { Segment }
@@ -10,9 +10,13 @@ const halfway = Fraction { part: 1, whole: 2 }
 // `box` is none for an end that isn't attached.
 pub data End { point: Point, box: Id? }
 
-// `place` is where it crosses the part where its boxes face each other, whenever they do. It's set
-// when the arrow is drawn, and never changes.
-pub data Arrow { tail: End, head: End, place: Fraction }
+// For an arrow that was drawn between a box and the box around it, which end is on the outer one,
+// and the side that it belongs to.
+pub type Boundary = tail(Side) | head(Side)
+
+// `place` is where it crosses the part where its boxes face each other, or where it meets the inner
+// box's side. That and `boundary` are set when the arrow is drawn, and never change.
+pub data Arrow { tail: End, head: End, place: Fraction = halfway, boundary: Boundary? = none }
 
 // Attaches each end of a line to the box that its user saw there. The result has to be routed.
 pub fn Arrow.drawn_on(seen: View, line: Segment) -> Arrow {
@@ -46,10 +50,16 @@ fn Arrow.drawn(line: Segment, tail_box: Object?, head_box: Object?) -> Arrow {
   claim holds_what_was_meant(result.tail, tail_box, head_box)
   claim holds_what_was_meant(result.head, head_box, tail_box)
 
-  Arrow {
+  arrow = Arrow {
     tail: End { point: line.from, box: box_to_attach(line.from, tail_box, head_box) },
     head: End { point: line.to, box: box_to_attach(line.to, head_box, tail_box) },
-    place: drawn_place(line, tail_box?.bounds(), head_box?.bounds()) else halfway,
+  }
+
+  if arrow.tail.box is none or arrow.head.box is none { return arrow }
+  if tail_box?.figure is some(:box(a)) and head_box?.figure is some(:box(b)) {
+    arrow.measured(a, b)
+  } else {
+    arrow
   }
 }
 
@@ -68,9 +78,27 @@ fn hits_outline(box: Object, point: Point) -> Bool {
   Rect.around(nearest_on_outline(box.bounds(), point)).is_near(Rect.around(point), box.reach())
 }
 
-// Where a line's midpoint lies along the part where its boxes face each other, or the nearer end.
-fn drawn_place(line: Segment, tail_frame: Rect?, head_frame: Rect?) -> Fraction? {
-  Segment { from, to } = try facing_part(try tail_frame, try head_frame)
+// Returns an arrow between two boxes with the side and the place that it was drawn at. If they have
+// the same frame, the head's box is the outer one.
+fn Arrow.measured(self, tail_frame: Frame, head_frame: Frame) -> Arrow {
+  line = @segment()
+  if head_frame.contains(tail_frame) {
+    side = Side.nearest(head_frame, line.to)
+    return Arrow { ..self, boundary: :head(side), place: place_along(side.line(tail_frame), line) }
+  }
+
+  if tail_frame.contains(head_frame) {
+    side = Side.nearest(tail_frame, line.from)
+    return Arrow { ..self, boundary: :tail(side), place: place_along(side.line(head_frame), line) }
+  }
+
+  facing = facing_part(tail_frame, head_frame) else return self
+  Arrow { ..self, place: place_along(facing, line) }
+}
+
+// Where a line's midpoint lies along a part that runs across or down, or the nearer end.
+fn place_along(part: Segment, line: Segment) -> Fraction {
+  Segment { from, to } = part
 
   // These are doubled, since a midpoint may fall between two thousandths.
   (offset, length) = if from.y == to.y {
@@ -111,13 +139,16 @@ pub fn Arrow.transformed(self, transform: Transform) -> Arrow {
   }
 }
 
-// Puts each attached end on its box, as near as it can be to the other end. A frame is none if that
-// end has no box, or its box has been deleted.
-pub fn Arrow.routed(self, tail_frame: Rect?, head_frame: Rect?) -> Arrow {
+// Puts each attached end on its box, as near as it can be to the other end unless it has a side to
+// keep. A frame is none if that end has no box, or its box has been deleted.
+pub fn Arrow.routed(self, tail_frame: Frame?, head_frame: Frame?) -> Arrow {
   claim follows(@tail, tail_frame, result.tail) and follows(@head, head_frame, result.head)
 
   // No part of the head's box is nearer to the tail. The same goes for a tail whose head is free.
-  claim if head_frame is some(frame) { is_nearest(frame, result.head.point, result.tail.point) }
+  claim if head_frame is some(frame) and side_to_keep(self, tail_frame, head_frame) is none {
+    is_nearest(frame, result.head.point, result.tail.point)
+  }
+
   claim if tail_frame is some(frame) and head_frame is none {
     is_nearest(frame, result.tail.point, result.head.point)
   }
@@ -127,6 +158,14 @@ pub fn Arrow.routed(self, tail_frame: Rect?, head_frame: Rect?) -> Arrow {
   }
 
   claim is_in_place(result, tail_frame, head_frame)
+
+  if tail_frame is some(a) and head_frame is some(b) and @across_to_boundary(a, b) is some(line) {
+    return Arrow {
+      ..self,
+      tail: End { ..@tail, point: line.from },
+      head: End { ..@head, point: line.to },
+    }
+  }
 
   // With a box at both ends, the head first gets a point that faces the tail's box.
   aim = if tail_frame is some(from) and head_frame is some(to) {
@@ -139,6 +178,23 @@ pub fn Arrow.routed(self, tail_frame: Rect?, head_frame: Rect?) -> Arrow {
   Arrow { ..self, tail, head: @head.facing(tail.point, head_frame) }
 }
 
+// Its way between the same side of both boxes. It's none unless the box that it was drawn to as the
+// outer one is around the other.
+fn Arrow.across_to_boundary(self, tail_frame: Rect, head_frame: Rect) -> Segment? {
+  (side, outer, inner) = match try @boundary {
+    :tail(side) => (side, tail_frame, head_frame)
+    :head(side) => (side, head_frame, tail_frame)
+  }
+
+  if not outer.contains(inner) { return none }
+  Segment { from, to } = side.line(inner)
+  through = from.toward(to, @place.part, @place.whole)
+  Segment {
+    from: side.point_facing(tail_frame, through),
+    to: side.point_facing(head_frame, through),
+  }
+}
+
 // Frees each end whose box has gone, and moves neither end.
 pub fn Arrow.released(self, tail_frame: Rect?, head_frame: Rect?) -> Arrow {
   Arrow {
@@ -149,13 +205,26 @@ pub fn Arrow.released(self, tail_frame: Rect?, head_frame: Rect?) -> Arrow {
 }
 
 // Each attached end has a box, and is on its outline. If there are two boxes and they don't
-// overlap, the arrow takes a shortest way between them.
+// overlap, the arrow takes a shortest way between them. If it has a side to keep, it's on that
+// side.
 pub spec fn is_in_place(arrow: Arrow, tail_frame: Rect?, head_frame: Rect?) -> Bool {
   ends_on(arrow.tail, tail_frame)
     and ends_on(arrow.head, head_frame)
-    and if tail_frame is some(a) and head_frame is some(b) and are_apart(a, b) {
-      spans_only_the_gap(arrow, a, b)
+    and if tail_frame is some(a) and head_frame is some(b) {
+      (if are_apart(a, b) { spans_only_the_gap(arrow, a, b) })
+        and if side_to_keep(arrow, a, b) is some(side) { joins_sides(arrow, a, b, side) }
     }
+}
+
+// The side that an arrow belongs to, while the box that it was drawn to is around the other.
+spec fn side_to_keep(arrow: Arrow, tail_frame: Rect?, head_frame: Rect?) -> Side? {
+  a = tail_frame else return none
+  b = head_frame else return none
+  match arrow.boundary {
+    some(:tail(side)) if a.contains(b) => side
+    some(:head(side)) if b.contains(a) => side
+    else => none
+  }
 }
 
 spec fn ends_on(end: End, frame: Rect?) -> Bool {
@@ -198,15 +267,6 @@ spec fn is_nearest(frame: Rect, end: Point, target: Point) -> Bool {
 
 spec fn squared_distance(x: Int, y: Int, target: Point) -> Int {
   (x - target.x) * (x - target.x) + (y - target.y) * (y - target.y)
-}
-
-// One vector is no longer than another if each of its parts is no longer than a different one of
-// the other's.
-proof fn compare_lengths(x1: Int, y1: Int, x2: Int, y2: Int) {
-  claim if (x1.abs() <= x2.abs() and y1.abs() <= y2.abs())
-      or (x1.abs() <= y2.abs() and y1.abs() <= x2.abs()) {
-    x1 * x1 + y1 * y1 <= x2 * x2 + y2 * y2
-  }
 }
 
 fn End.facing(self, target: Point, frame: Rect?) -> End {
@@ -256,25 +316,25 @@ fn nearest_on_outline(frame: Rect, target: Point) -> Point {
         squared_distance(result.x, result.y, target) <= squared_distance(x, y, target)
       }
     } by {
-      compare_lengths(result.x - target.x, result.y - target.y, x - target.x, y - target.y)
+      geometry.compare_lengths(result.x - target.x, result.y - target.y, x - target.x, y - target.y)
     }
   }
 
-  x: Coordinate = target.x.clamp(frame.left, frame.right)
-  y: Coordinate = target.y.clamp(frame.top, frame.bottom)
-
-  // A target that's outside is now on an edge, so its gap is 0.
-  gap = min(min(x - frame.left, frame.right - x), min(y - frame.top, frame.bottom - y))
-  if gap == x - frame.left { return Point { x: frame.left, y } }
-  if gap == frame.right - x { return Point { x: frame.right, y } }
-  if gap == y - frame.top { return Point { x, y: frame.top } }
-  Point { x, y: frame.bottom }
+  Side.nearest(frame, target).point_facing(frame, target)
 }
 
 // Wherever an arrow's boxes have gone, it crosses the part where they face each other as far along
-// as it was drawn.
-pub proof fn keeps_its_place(line: Segment, tail_box: Object, head_box: Object, a: Rect, b: Rect) {
-  require tail_box.id != head_box.id
+// as it was drawn. `keeps_its_side` covers one that was drawn between a box and the box around it.
+pub proof fn keeps_its_place(
+  line: Segment,
+  tail_box: Object,
+  head_box: Object,
+  a: Frame,
+  b: Frame,
+) {
+  require tail_box.figure is :box(_) and head_box.figure is :box(_) and tail_box.id != head_box.id
+  require not tail_box.bounds().contains(head_box.bounds())
+  require not head_box.bounds().contains(tail_box.bounds())
   claim crosses_at(
     Arrow.drawn(line, tail_box, head_box).routed(a, b),
     a,
@@ -288,7 +348,7 @@ pub proof fn keeps_its_place(line: Segment, tail_box: Object, head_box: Object, 
   ends_are_level_with_crossing(arrow, a, b)
 }
 
-proof fn ends_are_level_with_crossing(arrow: Arrow, a: Rect, b: Rect) {
+proof fn ends_are_level_with_crossing(arrow: Arrow, a: Frame, b: Frame) {
   spec routed = arrow.routed(a, b)
   spec through = crossing(a, b, arrow.place)
   claim if are_apart(a, b) and max(a.left, b.left) < min(a.right, b.right) {
@@ -327,7 +387,7 @@ spec fn how_far_along(line: Segment, a: Rect, b: Rect) -> (Int, Int)? {
 
 // An arrow that's drawn between a box and the box around it goes straight across to the side that
 // was nearest to that end, whenever that box is around the other. The head's box is the outer one
-// if they had the same frame.
+// if they had the same frame. Between boxes that face each other, it keeps the same fraction.
 pub proof fn keeps_its_side(
   line: Segment,
   tail_box: Object,
@@ -336,20 +396,59 @@ pub proof fn keeps_its_side(
   a: Frame,
   b: Frame,
 ) {
+  require tail_box.figure is :box(_) and head_box.figure is :box(_)
+
   spec drawn = Arrow.drawn(line, tail_box, head_box)
   spec is_attached = drawn.tail.box is not none and drawn.head.box is not none
   spec seen_a = tail_box.bounds()
   spec seen_b = head_box.bounds()
-  claim if is_attached and seen_b.contains(seen_a) and b.contains(a) {
-    if is_nearest_side(seen_b, side, line.to) {
-      goes_across(drawn.routed(a, b), a, b, side, a, how_far_along_side(line, seen_a, side))
-    }
+  spec routed = drawn.routed(a, b)
+  claim if is_attached and seen_b.contains(seen_a) and is_nearest_side(seen_b, side, line.to) {
+    (if b.contains(a) {
+      goes_across(routed, a, b, side, a, how_far_along_side(line, seen_a, side))
+    }) and crosses_at(routed, a, b, how_far_along_side(line, seen_a, side))
   }
 
-  claim if is_attached and seen_a.contains(seen_b) and seen_a != seen_b and a.contains(b) {
-    if is_nearest_side(seen_a, side, line.from) {
-      goes_across(drawn.routed(a, b), a, b, side, b, how_far_along_side(line, seen_b, side))
-    }
+  claim if is_attached
+      and seen_a.contains(seen_b)
+      and seen_a != seen_b
+      and is_nearest_side(seen_a, side, line.from) {
+    (if a.contains(b) {
+      goes_across(routed, a, b, side, b, how_far_along_side(line, seen_b, side))
+    }) and crosses_at(routed, a, b, how_far_along_side(line, seen_b, side))
+  }
+
+  prove if is_attached and seen_b.contains(seen_a) and is_nearest_side(seen_b, side, line.to) {
+    drawn.boundary == :head(side) and is_place(drawn.place, how_far_along_side(line, seen_a, side))
+  }
+
+  prove if is_attached
+      and seen_a.contains(seen_b)
+      and seen_a != seen_b
+      and is_nearest_side(seen_a, side, line.from) {
+    drawn.boundary == :tail(side) and is_place(drawn.place, how_far_along_side(line, seen_b, side))
+  }
+
+  is_routed_to_its_side(drawn, side, a, b)
+  ends_are_level_with_crossing(drawn, a, b)
+}
+
+spec fn is_place(place: Fraction, along: (Int, Int)) -> Bool {
+  place.part == min(max(along.0, 0), along.1) and place.whole == along.1
+}
+
+proof fn is_routed_to_its_side(arrow: Arrow, side: Side, a: Frame, b: Frame) {
+  spec place = (arrow.place.part, arrow.place.whole)
+  claim if arrow.boundary == :head(side) and b.contains(a) {
+    goes_across(arrow.routed(a, b), a, b, side, a, place)
+  } by {
+    cases side
+  }
+
+  claim if arrow.boundary == :tail(side) and a.contains(b) {
+    goes_across(arrow.routed(a, b), a, b, side, b, place)
+  } by {
+    cases side
   }
 }
 
@@ -388,10 +487,10 @@ spec fn how_far_along_side(line: Segment, frame: Rect, side: Side) -> (Int, Int)
 // dragged. So putting them back puts it back.
 pub proof fn comes_back(
   arrow: Arrow,
-  a: Rect,
-  b: Rect,
-  moved_a: Rect,
-  moved_b: Rect,
+  a: Frame,
+  b: Frame,
+  moved_a: Frame,
+  moved_b: Frame,
   drag: Transform,
 ) {
   claim arrow.routed(moved_a, moved_b).routed(a, b) == arrow.routed(a, b)

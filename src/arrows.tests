@@ -233,8 +233,8 @@ test "between boxes with the same frame, an arrow belongs to a side of its head'
   expect team.board()[3] == "arrow 4 4 - 000000 1 0 30 1 0 30 2"
 
   // Box 2 is now the inner one, so only arrow 3 has a side to go to.
-  team.run(ann, ["pick 4 50 50", "resize 30 10 -30 -40"])
-  expect team.board()[2] == "arrow 3 3 - 000000 1 70 25 2 100 25 1"
+  team.run(ann, ["pick 4 50 50", "resize 20 10 -20 -60"])
+  expect team.board()[2] == "arrow 3 3 - 000000 1 80 19 2 100 19 1"
   expect team.board()[3] == "arrow 4 4 - 000000 1 50 0 1 50 10 2"
 }
 

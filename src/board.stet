@@ -2,7 +2,7 @@
 // to be sent, so the board can't change without its clients being told.
 import shared_state { Table, Visitor }
 import ./arrows { Arrow, End }
-import ./geometry { Rect }
+import ./geometry { Frame, Rect }
 import ./ink { Mark }
 import ./objects { Figure, Id, Object, Style, Trace }
 import ./refusal { Refusal }
@@ -329,7 +329,7 @@ fn followed(objects: Objects, moved: Set<Id>, arrow: Arrow) -> Arrow {
   arrow.released(tail_frame, head_frame)
 }
 
-fn frame_of(objects: Objects, box: Id?) -> Rect? {
+fn frame_of(objects: Objects, box: Id?) -> Frame? {
   :box(frame) = (try objects.get(try box)).figure else return none
   frame
 }

@@ -32,6 +32,17 @@ fn interpolate(from: Coordinate, to: Coordinate, part: Int, whole: Int) -> Coord
   from + ((to - from) * part + whole / 2).floor_div(whole)
 }
 
+// One vector is no longer than another if each of its parts is no longer than a different one of
+// the other's. It's shorter if one of them is.
+pub proof fn compare_lengths(x1: Int, y1: Int, x2: Int, y2: Int) {
+  spec fits = (x1.abs() <= x2.abs() and y1.abs() <= y2.abs())
+    or (x1.abs() <= y2.abs() and y1.abs() <= x2.abs())
+  claim if fits { x1 * x1 + y1 * y1 <= x2 * x2 + y2 * y2 }
+  claim if fits and x1.abs() + y1.abs() < x2.abs() + y2.abs() {
+    x1 * x1 + y1 * y1 < x2 * x2 + y2 * y2
+  }
+}
+
 // How far along something is. It's exact, so it loses nothing however far that's stretched.
 pub data Fraction { part: Int, whole: Int } where 0 <= part <= whole and 0 < whole <= 1 << 32
 
