@@ -441,14 +441,10 @@ proof fn is_routed_to_its_side(arrow: Arrow, side: Side, a: Frame, b: Frame) {
   spec place = (arrow.place.part, arrow.place.whole)
   claim if arrow.boundary == :head(side) and b.contains(a) {
     goes_across(arrow.routed(a, b), a, b, side, a, place)
-  } by {
-    cases side
   }
 
   claim if arrow.boundary == :tail(side) and a.contains(b) {
     goes_across(arrow.routed(a, b), a, b, side, b, place)
-  } by {
-    cases side
   }
 }
 
