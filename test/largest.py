@@ -173,6 +173,31 @@ def full_board():
     assert Client().objects == {}
 
 
+def full_boundary():
+    """A full board of small boxes, each with an arrow to the right side of the box around them."""
+    ann, count = Client(), 9_999
+    ann.run("box 000000 1 -1000000 -1000000 1000000 1000000")
+    for i in range(count):
+        ann.run(f"box 000000 1 -900000 {i * 20} -899990 {i * 20 + 10}")
+    for i in range(count):
+        ann.run(f"arrow {ann.revision} 000000 1 -899990 {i * 20 + 2} 1000000 {i * 20 + 2}")
+
+    def check_arrows(right, outer):
+        arrows = [words[6:] for words in ann.objects.values() if words[0] == b"arrow"]
+        assert [b" ".join(ends).decode() for ends in arrows] == [
+            f"-899990 {i * 20 + 2} {i + 2} {right} {i * 20 + 2} {outer}" for i in range(count)
+        ]
+
+    check_arrows(1000000, 1)
+    ann.timed(f"select {ann.revision} -1000000 -1000000 1000000 1000000")
+    ann.timed("resize 0 0 -1999999 0", "error too_small")
+    ann.timed(f"pick {ann.revision} 0 -500000")
+    ann.timed("resize 0 0 -5 0")
+    check_arrows(999995, 1)
+    ann.timed("delete")
+    check_arrows(999995, "-")
+
+
 def shredded_stroke():
     ann = Client()
     ann.draw((1000 * (i % 2), i) for i in range(10_000))
@@ -305,6 +330,7 @@ def full_server():
 
 for scenario in [
     full_board,
+    full_boundary,
     shredded_stroke,
     late_eraser,
     no_eraser_is_slow_for_being_late,
