@@ -1,8 +1,10 @@
 # Notes
 
 ## Open questions
-This was decided here, and is the owner's to overrule.
-- **Does a drag that changes nothing count as moving?** It's taken not to. So `move 0 0`, or a resize that leaves a box's frame and an arrow's ends exactly as they were, doesn't send an end that a deletion has left to its nearest edge.
+These were decided here, and are the owner's to overrule.
+- **What's an object's "old frame" if somebody moved it partway through my run of resizes?** It's taken to be the one from before the run, so that undo takes back their move too.
+- **Does a step that's been redone still cover what its undo couldn't reach?** It's taken to. So undoing a stroke for the second time also removes a piece that somebody has brought back meanwhile. A redone delete or erase holds only what the redo removed.
+- **Which part of a stroke gets its id, if the pen went on after its tip was erased?** Both parts have had that id, and undoing the erase normally joins them. If the later part has been changed, the id stays with the part that's on the board, or with the pen while it's down. The other part's ink then returns with new ids, even from a delete.
 
 ## Rules that must always hold
 1. My eraser never removes ink that I hadn't yet received.
@@ -15,6 +17,10 @@ This was decided here, and is the owner's to overrule.
 8. When two boxes are put back where they were, the arrows between them are back exactly where they were.
 9. Every box has some width and some height.
 10. An arrow that I draw between a box and one side of the box around it ends on that side whenever that box surrounds the other.
+11. If nothing else has changed the board since my step began, undo gives exactly the board before it, and redo exactly the board after. So do several in a row.
+12. My undo or redo changes only what my step touched, its pieces, and the arrows that follow those boxes.
+13. No ink is ever on the board twice.
+14. A new object never takes an undone one's id.
 
 ## Other rules
 - "Received" means covered by the SEEN that the client gives. That goes for a user's own ink and moves too, which count once the server has sent them back.
@@ -30,7 +36,8 @@ This was decided here, and is the owner's to overrule.
 - A stroke that the user saw still being drawn can be erased, but not selected.
 - Boxes are solid, so a click anywhere in one picks it. A click or an arrow's end may miss a line or a box by 3 units, plus half the line's width.
 - A selection belongs to one connection and locks nothing. Two users' moves of one object add up.
-- A selection follows its strokes when they're cut, and doesn't gain what's grouped with it later.
+- A selection follows its strokes when they're cut, and doesn't gain what's grouped with it later. It holds what an undo or a redo brings back, if it had all of that.
+- A drag that changes nothing isn't moving. So `move 0 0`, or a resize that leaves a box's frame and an arrow's ends exactly as they were, doesn't send an end that a deletion has left to its nearest edge.
 - Groups don't nest. Grouping members of several groups merges them.
 - A resize can't flip a selection, doesn't change line widths, and can't give width to a selection that has none, which goes where its left edge is dragged. The same goes for height and the top edge.
 - A selection's bounds include its arrows' attached ends. A move or a resize that would take those bounds off the board is refused, even if such an end wouldn't have moved.
@@ -39,7 +46,14 @@ This was decided here, and is the owner's to overrule.
 - An arrow that attaches to a box and the box around it belongs to the outer box's side that was nearest to where that end was drawn. Ties go to left, right, top and bottom, in that order, and a point that's diagonally outside a corner is equally near both its sides. If the frames were the same, the head's box is the outer one.
 - Such an arrow's fraction is where the midpoint of the drawn line lay along the same side of the inner box, from the top or the left, or the nearer end if it lay beyond. No move or resize changes its side or its fraction.
 - An arrow's "nearest edge" is the point of the box's outline that's nearest to the arrow's other end. Between boxes that overlap, that's sure to hold only for the head. It needn't hold for an arrow that keeps to its side, or for an end that a deletion has left where it was.
-- Moving an arrow moves only its free ends. An end is detached only by deleting its box.
+- Moving an arrow moves only its free ends. An end is detached only by removing its box, with a delete, an undo or a redo.
 - An arrow between two boxes goes straight across the part where they face each other, at its own fraction of that part, from the top or the left, to the nearest thousandth of a unit. Boxes that only touch along an edge face each other.
 - Unless the arrow belongs to a side, that fraction is where the midpoint of the drawn line lay along the part on its user's screen, or the nearer end if it lay beyond. It's a half if there was no such part, or it had no length. No move or resize changes it, whichever edges come to face each other.
 - New objects go in front. A stroke takes its place when the pen goes down.
+- A `move`, `resize` or `erase` that changes nothing still carries on a run of its own kind, and ends any other. A refused command ends no run.
+- An undo that had nothing left to take back can be redone, which changes nothing either.
+- "Unchanged" and "where I left it" compare how a thing is now with how it was left, whatever happened in between.
+- Undoing a run of moves takes each thing back as far as the run moved it, which is less if it was off the board for part of the run.
+- My move counts as moving an arrow's end if the arrow was selected, and that end was free or its box was selected too. If that box has since gone, undo takes the freed end back. Undoing a resize also takes back a selected arrow's end that has since been freed.
+- If somebody changes a piece partway through my run of erases, and the run then cuts it again, that piece counts as a stroke of its own for rejoining.
+- Redoing an erase removes the ink that the undo returned, wherever it is now, and whatever it has been joined to. The pieces get their old ids back only if the stroke is as the undo left it.
