@@ -6,7 +6,7 @@ import ./geometry { Frame, Rect }
 import ./ink { Mark }
 import ./objects { Figure, Id, Object, Style, Trace }
 import ./refusal { Refusal }
-import ./spans { Position }
+import ./relatives { Relatives }
 import ./undo { Step, Undo, is_same, leads }
 
 // The most that a board may hold.
@@ -181,49 +181,21 @@ fn Board.stacked(self, ids: [Id]) -> List<Object> {
   found
 }
 
-// Returns the objects that are left of each trace.
-pub fn Board.remains_of(self, traces: [Trace]) -> List<List<Object>> {
-  claim result.size == traces.size
-  claim every i, remains in result {
-    every object in remains {
-      @objects.get(object.id) == object and object.origin == traces[i].origin
-    }
-  }
+// Returns the objects that have the origin of any of these traces.
+pub fn Board.relatives_of(self, traces: [Trace]) -> Relatives {
+  claim every object in result.sorted { @objects.get(object.id) == object }
 
   origins = Set.of(traces.map(trace => trace.origin))
-  var relatives = @objects_where(object => origins.has(object.origin))
-
-  // The pieces of a stroke never overlap, so this sorts them by their ends too.
-  relatives.sort_by(object => start_of(object.trace()))
-  prove every object in relatives { @objects.get(object.id) == object }
-  prove is_sorted_by_origin(relatives)
-  traces.map(trace => overlapping(relatives, trace))
+  Relatives(@objects_where(object => origins.has(object.origin)))
 }
 
-fn overlapping(relatives: [Object], trace: Trace) -> List<Object> {
-  claim every object in result { relatives.has(object) }
-  claim if is_sorted_by_origin(relatives) {
-    every object in result { object.origin == trace.origin }
-  }
-
-  from = relatives.partition_point(object => end_of(object.trace()) < start_of(trace))
-  to = relatives.partition_point(object => start_of(object.trace()) <= end_of(trace))
-  prove if from < to {
-    relatives[from].origin >= trace.origin and relatives[to - 1].origin <= trace.origin
-  }
-
-  copy relatives[from..to]
+// Returns what's left of some traces that don't overlap, from the back to the front.
+pub fn Board.remains_of(self, traces: [Trace]) -> List<Object> {
+  related = @relatives_of(traces)
+  var remains = traces.flat_map(trace => related.held_by(trace))
+  objects.stack(edit remains)
+  remains
 }
-
-spec fn is_sorted_by_origin(objects: [Object]) -> Bool {
-  every i in 0..objects.size {
-    every j in i..objects.size { objects[i].origin <= objects[j].origin }
-  }
-}
-
-fn start_of(trace: Trace) -> (Id, Position) { (trace.origin, trace.span.first) }
-
-fn end_of(trace: Trace) -> (Id, Position) { (trace.origin, trace.span.last) }
 
 pub fn Board.new_id(edit self) -> Id { replace(edit @next_id, @next_id + 1) }
 

@@ -89,11 +89,11 @@ pub fn Eraser.erase(self, edit board: Board, seen_strokes: [Object], screen: Pro
   }
 
   spec start = board
-  remains = board.remains_of(seen_strokes.map(Object.trace))
-  for i, seen in seen_strokes {
+  related = board.relatives_of(seen_strokes.map(Object.trace))
+  for seen in seen_strokes {
     invariant has_spared(screen, start, board)
 
-    for present in remains[i] {
+    for present in related.overlapping(seen.trace()) {
       invariant has_spared(screen, start, board)
 
       cuts = @covered_ink(seen.piece(), @reach(seen), present.piece().span())

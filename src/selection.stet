@@ -61,9 +61,8 @@ fn can_select(object: Object) -> Bool { not (object.figure is :ink(piece) and pi
 
 // Returns the selected objects as they are now, from the back to the front.
 fn Selection.objects(self, board: Board) -> List<Object> {
-  var remaining = board.remains_of(@traces.value).flat_map(pieces => pieces)
+  remaining = board.remains_of(@traces.value)
   if remaining.is_empty() { fail Refusal.nothing_selected }
-  objects.stack(edit remaining)
   remaining
 }
 

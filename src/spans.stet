@@ -10,6 +10,8 @@ pub const segment_length = 1 << 32
 // It includes both of its ends.
 pub data Span { first: Position, last: Position }
 
+pub fn Span.contains(self, other: Span) -> Bool { @first <= other.first and other.last <= @last }
+
 pub spec fn covers(spans: [Span], at: Int) -> Bool {
   any span in spans { span.first <= at <= span.last }
 }

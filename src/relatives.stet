@@ -1,0 +1,39 @@
+// Finds what has become of a trace, among objects that may have been cut or rejoined since.
+import ./objects { Id, Object, Trace }
+import ./spans { Position }
+
+// Some of one board's objects. The pieces of a stroke never overlap, so they're in the order of
+// their ends as well as their starts.
+pub type Relatives { pub readonly sorted: List<Object> }
+  claim every i in 0..@sorted.size {
+    every j in i..@sorted.size { @sorted[i].origin <= @sorted[j].origin }
+  }
+
+pub fn Relatives.new(objects: [Object]) -> Relatives {
+  claim every object in result.sorted { objects.has(object) }
+
+  Relatives { sorted: objects.sorted_by(object => start_of(object.trace())) }
+}
+
+// Returns the objects that have any of a trace.
+pub fn Relatives.overlapping(self, trace: Trace) -> [Object] {
+  claim every object in result { @sorted.has(object) and object.origin == trace.origin }
+
+  from = @sorted.partition_point(object => end_of(object.trace()) < start_of(trace))
+  to = @sorted.partition_point(object => start_of(object.trace()) <= end_of(trace))
+  prove if from < to {
+    @sorted[from].origin >= trace.origin and @sorted[to - 1].origin <= trace.origin
+  }
+
+  @sorted[from..to]
+}
+
+// Returns the objects that lie wholly within a trace. That leaves out a stroke that has been
+// rejoined with other ink.
+pub fn Relatives.held_by(self, trace: Trace) -> List<Object> {
+  @overlapping(trace).filter(object => trace.span.contains(object.trace().span))
+}
+
+fn start_of(trace: Trace) -> (Id, Position) { (trace.origin, trace.span.first) }
+
+fn end_of(trace: Trace) -> (Id, Position) { (trace.origin, trace.span.last) }
