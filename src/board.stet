@@ -5,6 +5,7 @@ import ./arrows { Arrow, End }
 import ./geometry { Frame, Rect }
 import ./ink { Mark }
 import ./objects { Figure, Id, Object, Style, Trace }
+import ./poses { Pose }
 import ./refusal { Refusal }
 import ./relatives { Relatives }
 import ./undo { Step, Undo, is_same, leads }
@@ -285,6 +286,30 @@ pub fn Board.routed(self, arrow: Arrow) -> Arrow {
   claim arrows.follows(arrow.head, box_at(@objects, arrow.head), result.head)
 
   arrow.routed(frame_of(@objects, arrow.tail.box), frame_of(@objects, arrow.head.box))
+}
+
+// Returns the pose of each arrow that's one of these objects, or is attached to one.
+pub fn Board.poses_touching(self, touched: [Object]) -> Map<Id, Pose> {
+  require @is_settled()
+
+  var found = Map<Id, Pose>()
+  ids = Set.of(touched.map(object => object.id))
+  for object in @objects_where(object => {
+    object.figure is :arrow(arrow) and (ids.has(object.id) or is_on_any(arrow, ids))
+  }) {
+    :arrow(arrow) = object.figure else continue
+    found[object.id] =
+      Pose(arrow, frame_of(@objects, arrow.tail.box), frame_of(@objects, arrow.head.box))
+  }
+
+  found
+}
+
+// Returns an arrow as it was in a pose, or routed if it can't be.
+pub fn Board.resumed(self, pose: Pose, arrow: Arrow) -> Arrow {
+  claim is_in_place(@objects, :arrow(result))
+
+  pose.resume(arrow, frame_of(@objects, arrow.tail.box), frame_of(@objects, arrow.head.box))
 }
 
 // An arrow is routed only if one of its boxes has moved, since routing could move an end that was

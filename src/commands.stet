@@ -23,6 +23,8 @@ pub type Command =
   | front
   | back
   | delete
+  | undo
+  | redo
 
 // The revision that a gesture was made on, if it depends on one.
 pub fn Command.seen(self) -> Revision? {
@@ -37,7 +39,9 @@ pub fn Command.seen(self) -> Revision? {
       | :ungroup
       | :front
       | :back
-      | :delete => none
+      | :delete
+      | :undo
+      | :redo => none
   }
 }
 
@@ -64,6 +68,8 @@ pub fn parse(line: [u8]) -> Command fails Refusal {
     ["front"] => :front
     ["back"] => :back
     ["delete"] => :delete
+    ["undo"] => :undo
+    ["redo"] => :redo
     else => fail Refusal.bad_command
   }
 }

@@ -6,6 +6,8 @@ test "a line that isn't a command is refused" {
     "draw 1 2 3",
     "down 000000 1",
     "up 1",
+    "undo 1",
+    "redo 1",
     "box 000000 1 0 0 10",
     "box 000000 1 0 0 10 10 10",
     "box red 1 0 0 10 10",

@@ -63,3 +63,17 @@ pub fn Team.update_after(self, sent: Revision?, max_size: Size = 1 << 20) -> Tex
       + messages.revision_line(revision)
   }
 }
+
+pub const diagram: List<Text> = [
+  "box 1 1 - 000000 1 0 0 100 100",
+  "box 2 2 - 000000 1 300 0 400 100",
+  "arrow 3 3 - 000000 1 100 20 1 300 20 2",
+]
+
+// Ann has drawn that diagram. The revision is 3.
+pub fn Team.with_diagram() -> Team {
+  var team = Team()
+  team.run(ann, ["box 000000 1 0 0 100 100", "box 000000 1 300 0 400 100"])
+  team.run(ann, ["arrow 2 000000 1 100 20 300 20"])
+  team
+}

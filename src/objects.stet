@@ -26,6 +26,11 @@ pub data Object {
 // Stands for an object in a way that outlasts its being cut into pieces.
 pub data Trace { origin: Id, span: Span }
 
+// Stands for a new object, with all that its pen will go on to draw.
+pub fn Trace.all_of(origin: Id) -> Trace {
+  Trace { origin, span: Span { first: 0, last: Int.max_value() } }
+}
+
 pub fn Object.trace(self) -> Trace {
   span = if @figure is :ink(piece) { piece.span() } else { Span { first: 0, last: 0 } }
   Trace { origin: @origin, span }

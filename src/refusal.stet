@@ -9,5 +9,7 @@ pub type Refusal =
   | path_too_long
   | board_full
   | nothing_selected  // Nothing was selected, or all of it has been removed.
-  | not_sent          // The client says that it saw a revision that it hasn't been sent.
-  | too_far_behind    // The revision that it saw is no longer in the history.
+  | nothing_to_undo
+  | nothing_to_redo
+  | not_sent        // The client says that it saw a revision that it hasn't been sent.
+  | too_far_behind  // The revision that it saw is no longer in the history.

@@ -1,13 +1,15 @@
 // The state that all connections share, and what each command does to it. A command edits a draft,
 // which is dropped if the command is refused or panics, so it never has to undo anything.
 import shared_state { SharedState, Table, Visitor }
+import ./actions { Action }
 import ./arrows { Arrow }
 import ./board { Board, Limits }
 import ./commands { Command }
 import ./eraser { spares_unreceived }
 import ./geometry { unit }
 import ./history { Batch, History, Revision }
-import ./objects { Id, Object }
+import ./journal { Journal }
+import ./objects { Id, Object, Trace }
 import ./pen { Pen }
 import ./refusal { Refusal }
 import ./selection { Selection }
@@ -19,12 +21,21 @@ pub shared port Shared = SharedState<Room>
 pub type UserId = Int
 
 // What one connection has in its hands.
-data User { pen: Pen? = none, selection: Selection = Selection.empty() }
+data User {
+  pen: Pen? = none,
+  selection: Selection = Selection.empty(),
+  journal: Journal = Journal(),
+}
 
-// Returns the ids that the objects had when the user saw them.
-fn User.select(edit self, chosen: [Object]) -> List<Id> {
+// The ids for a command's reply, and what it did, if that's a step or a part of one.
+data Outcome { ids: List<Id> = [], action: Action? = none }
+
+fn added(id: Id) -> Outcome { Outcome { ids: [id], action: :added([Trace.all_of(id)]) } }
+
+// The reply has the ids that the objects had when the user saw them.
+fn User.select(edit self, chosen: [Object]) -> Outcome {
   @selection = Selection.of(chosen)
-  chosen.map(object => object.id)
+  Outcome { ids: chosen.map(object => object.id) }
 }
 
 pub type Room {
@@ -123,7 +134,9 @@ pub fn Room.run(edit self, user: UserId, command: Command) -> List<Id> fails Ref
     }
   }
 
-  ids = carry_out(edit @board, @history, edit @users.at_to_edit(user), command)
+  edit sender = @users.at_to_edit(user)
+  Outcome { ids, action } = carry_out(edit @board, @history, edit sender, command)
+  sender.journal.record(action)
   if not @board.is_within_limits() { fail Refusal.board_full }
   @publish_change()
   ids
@@ -134,7 +147,7 @@ fn Room.publish_change(edit self) {
   if not edits.is_empty() { @history.record(edits, proof_only(@board.objects)) }
 }
 
-fn carry_out(edit board: Board, history: History, edit user: User, command: Command) -> List<Id> {
+fn carry_out(edit board: Board, history: History, edit user: User, command: Command) -> Outcome {
   proved require is_same(history.boards[history.revision], board.objects)
   claim if succeeds and command is :erase(seen, _) {
     seen <= history.revision
@@ -142,7 +155,7 @@ fn carry_out(edit board: Board, history: History, edit user: User, command: Comm
   }
 
   claim if succeeds and command is :pick(seen, _) | :select(seen, _) {
-    seen <= history.revision and every id in result { history.boards[seen].has(id) }
+    seen <= history.revision and every id in result.ids { history.boards[seen].has(id) }
   }
 
   match command {
@@ -150,7 +163,7 @@ fn carry_out(edit board: Board, history: History, edit user: User, command: Comm
       if user.pen is not none { fail Refusal.pen_is_down }
       held = pen.down(edit board, style, points)
       user.pen = held
-      return [held.stroke]
+      return added(held.stroke)
     }
     :draw(points) => {
       edit held = user.pen else fail Refusal.pen_is_up
@@ -162,11 +175,11 @@ fn carry_out(edit board: Board, history: History, edit user: User, command: Comm
     }
     :box(style, frame) => {
       if frame.width() < unit or frame.height() < unit { fail Refusal.too_small }
-      return [board.add(style, :box(frame))]
+      return added(board.add(style, :box(frame)))
     }
     :arrow(seen, style, line) => {
       arrow = board.routed(Arrow.drawn_on(history.view(board, seen), line))
-      return [board.add(style, :arrow(arrow))]
+      return added(board.add(style, :arrow(arrow)))
     }
     :erase(seen, eraser) => {
       strokes = eraser.strokes_nearby(history.view(board, seen))
@@ -178,13 +191,16 @@ fn carry_out(edit board: Board, history: History, edit user: User, command: Comm
     :group => {
       group = board.new_id()
       user.selection.set_group(edit board, group)
-      return [group]
+      return Outcome { ids: [group] }
     }
     :ungroup => user.selection.set_group(edit board, none)
     :front => user.selection.bring_to_front(edit board)
     :back => user.selection.send_to_back(edit board)
-    :delete => user.selection.delete(edit board)
+    :delete => return Outcome { action: :deleted(user.selection.delete(edit board)) }
+    :undo | :redo if user.pen is not none => fail Refusal.pen_is_down
+    :undo => user.journal.undo(edit board)
+    :redo => user.journal.redo(edit board)
   }
 
-  []
+  Outcome {}
 }

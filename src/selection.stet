@@ -1,6 +1,7 @@
 // What a user has taken hold of. It's chosen on the board as they saw it, and the commands that
 // follow act on whatever is left of it.
 import ./board { Board, Objects }
+import ./deletion { Deletion }
 import ./geometry { Drag, Frame, Point, Rect, Transform }
 import ./objects { Id, Object, Trace }
 import ./refusal { Refusal }
@@ -82,14 +83,14 @@ pub fn Selection.send_to_back(self, edit board: Board) {
   }
 }
 
-pub fn Selection.delete(self, edit board: Board) {
+pub fn Selection.delete(self, edit board: Board) -> Deletion {
   claim every id: Id {
     not board.has(id) or identical(board.objects.get(id), (old board).objects.get(id))
   }
 
   claim identical(board.moved, (old board).moved)
 
-  for object in @objects(board) { board.apply(:remove(object.id)) }
+  deletion.delete(edit board, @objects(board))
 }
 
 // Drags the edges of the selection's bounds. A drag is relative, so it adds to what others have

@@ -1,5 +1,6 @@
 // How to get back what an edit replaced. The boards before and after each edit are kept only for
-// proofs, and take no memory.
+// proofs, and take no memory. This is for rebuilding what a user saw, and journal.stet has the
+// `undo` command.
 import ./board { Objects }
 import ./objects { Id, Object }
 

@@ -1,0 +1,23 @@
+// What one of a user's steps did, or what their undo did. Taking an action back is itself an
+// action, so undo and redo follow the same rules.
+import ./board { Board }
+import ./deletion { Deletion }
+import ./objects { Object, Trace }
+
+// Whatever is off the board is held by at most one action, the one that removed it. That's why
+// nothing can come back twice.
+pub type Action = added(List<Trace>) | deleted(Deletion)
+
+// Takes back what's left of it, and returns what that did.
+pub fn Action.take_back(self, edit board: Board) -> Action {
+  match self {
+    :added(traces) => :deleted(deletion.delete(edit board, board.remains_of(traces)))
+    :deleted(deleted) => {
+      deleted.take_back(edit board)
+      :added(deleted.objects.map(Object.trace))
+    }
+  }
+}
+
+// Whether it holds what it removed, and so can be taken back only once.
+pub fn Action.is_removal(self) -> Bool { self is :deleted(_) }

@@ -1,0 +1,49 @@
+// Removes objects from the board, in a way that can be taken back.
+import ./arrows { Arrow, End }
+import ./board { Board }
+import ./objects { Id, Object }
+import ./poses { Pose }
+
+pub type Deletion {
+  pub readonly objects: List<Object>,
+  poses: Map<Id, Pose>,  // of the arrows that were removed, and those that had an end freed
+}
+
+pub fn delete(edit board: Board, take objects: List<Object>) -> Deletion {
+  claim every id: Id {
+    not board.has(id) or identical(board.objects.get(id), (old board).objects.get(id))
+  }
+
+  claim identical(board.moved, (old board).moved)
+
+  poses = board.poses_touching(objects)
+  for object in objects { board.apply(:remove(object.id)) }
+  Deletion { objects, poses }
+}
+
+pub fn Deletion.take_back(self, edit board: Board) {
+  for object in @objects {
+    if object.figure is not :arrow(_) { board.apply(:put(object)) }
+  }
+
+  // An arrow that's on the board at this point wasn't removed.
+  returned = Set.of(@objects.map(object => object.id))
+  for id, pose in @poses {
+    object = board.objects.get(id) else continue
+    :arrow(now) = object.figure else panic("an arrow stays an arrow")
+    tail = reattached(now.tail, pose.arrow.tail, returned)
+    head = reattached(now.head, pose.arrow.head, returned)
+    arrow = Arrow { ..now, tail, head }
+    if arrow != now { board.set_arrow(object, board.resumed(pose, arrow)) }
+  }
+
+  for object in @objects {
+    :arrow(arrow) = object.figure else continue
+    pose = @poses.get(object.id) else panic("a removed arrow has a pose")
+    board.apply(:put(Object { ..object, figure: :arrow(board.resumed(pose, arrow)) }))
+  }
+}
+
+fn reattached(now: End, was: End, returned: Set<Id>) -> End {
+  if was.box is some(box) and returned.has(box) and now.point == was.point { was } else { now }
+}

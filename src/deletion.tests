@@ -1,0 +1,85 @@
+import ./helpers { Team, ann, bob, diagram }
+
+test "a deleted box returns, and its arrow attaches again and is routed" {
+  var team = Team.with_diagram()
+  team.run(ann, ["pick 3 350 50", "delete"])
+  team.run(bob, ["pick 4 50 50", "move 0 50"])
+  team.run(ann, ["undo"])
+  expect team.update_after(5).lines()
+    == ["box 2 2 - 000000 1 300 0 400 100", "arrow 3 3 - 000000 1 100 60 1 300 60 2", "revision 6"]
+
+  team.run(ann, ["redo"])
+  expect team.update_after(6) == "remove 2\narrow 3 3 - 000000 1 100 60 1 300 60 -\nrevision 7\n"
+}
+
+test "a returning arrow follows a box that has moved, and is free of one that has gone" {
+  var team = Team.with_diagram()
+  team.run(ann, ["pick 3 200 20", "delete"])
+  team.run(bob, ["pick 4 350 50", "delete", "pick 5 50 50", "move -50 0"])
+  team.run(ann, ["undo"])
+  expect team.board()
+    == ["box 1 1 - 000000 1 -50 0 50 100", "arrow 3 3 - 000000 1 50 20 1 300 20 -"]
+}
+
+test "a freed end that has been moved stays free, even if it's still on the outline" {
+  var team = Team.with_diagram()
+  team.run(ann, ["pick 3 350 50", "delete"])
+  team.run(bob, ["pick 4 200 20", "move 0 10"])
+  team.run(ann, ["undo"])
+  expect team.update_after(5) == "box 2 2 - 000000 1 300 0 400 100\nrevision 6\n"
+}
+
+test "each undo attaches only the end that its own delete freed" {
+  var team = Team.with_diagram()
+  team.run(ann, ["pick 3 350 50", "delete"])
+  team.run(bob, ["pick 4 50 50", "delete"])
+  team.run(ann, ["undo"])
+  expect team.board().last() == "arrow 3 3 - 000000 1 100 20 - 300 20 2"
+  team.run(bob, ["undo"])
+  expect team.board() == diagram
+}
+
+test "an arrow to the box around it comes back exactly, however it was taken apart" {
+  var team = Team()
+  team.run(ann, ["box 000000 1 0 0 400 400", "box 000000 1 20 100 120 200"])
+  team.run(ann, ["arrow 2 000000 1 120 130 400 130"])
+
+  var boards = List<List<Text>>()
+  spots = ["300 300", "50 150", "250 130"]
+  (first, stride) = (each(0..3), each(1, 2))
+  for i in 0..3 {
+    boards.push(team.board())
+    team.run(ann, ["pick 3 {spots[(first + i * stride) % 3]}", "delete"])
+  }
+
+  for expected in reverse boards {
+    team.run(ann, ["undo"])
+    expect team.board() == expected
+  }
+
+  // It still has its side and its fraction.
+  team.run(ann, ["pick 3 50 150", "move 0 10"])
+  expect team.board().last() == "arrow 3 3 - 000000 1 120 140 2 400 140 1"
+}
+
+test "undoing a stroke removes its pieces wherever they are, and redo returns only those" {
+  var team = Team()
+  team.run(ann, ["down 000000 2 0 0 100 0", "up"])
+  team.run(bob, ["erase 2 4 30 0", "erase 2 4 70 0", "pick 4 0 0", "move 0 40", "group", "back"])
+  team.run(bob, ["pick 4 50 0", "delete"])
+  before = team.board()
+
+  team.run(ann, ["undo"])
+  expect team.board().is_empty()
+  team.run(ann, ["redo"])
+  expect team.board() == before
+}
+
+test "a redone delete holds only what the redo removed" {
+  var team = Team.with_diagram()
+  team.run(ann, ["select 3 -1 -1 401 101", "delete", "undo"])
+  team.run(bob, ["pick 5 50 50", "delete"])
+  before = team.board()
+  team.run(ann, ["redo", "undo"])
+  expect team.board() == before
+}

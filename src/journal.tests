@@ -1,0 +1,79 @@
+import ./board { Limits }
+import ./helpers { Team, ann, bob }
+import ./history { History }
+
+const a_box = "box 000000 1 0 0 20 20"
+
+test "undo takes back my own stroke, redo returns it, and a new step empties what I can redo" {
+  var team = Team()
+  expect team.say(ann, "undo") == "error nothing_to_undo"
+  team.run(ann, ["down ff0000 2 0 50 100 50"])
+  expect team.say(ann, each("undo", "redo")) == "error pen_is_down"
+  team.run(ann, ["up"])
+  team.run(bob, [a_box])
+
+  expect team.say(ann, "undo") == "ok"
+  expect team.update_after(3) == "remove 1\nrevision 4\n"
+  expect team.say(ann, "redo") == "ok"
+  expect team.update_after(4) == "stroke 1 1 - ff0000 2 done 0 50 100 50 0 50 100 50\nrevision 5\n"
+
+  team.run(ann, ["undo"])
+  expect team.say(ann, "box 000000 1 30 0 50 20") == "ok 3"
+  expect team.say(ann, "redo") == "error nothing_to_redo"
+}
+
+test "a stroke is one step, placed at its down" {
+  var team = Team()
+  team.run(ann, ["down 000000 2 0 0", a_box, "draw 5 5", "up", "undo", "undo"])
+  expect team.update_after(4) == "remove 2\nrevision 5\nremove 1\nrevision 6\n"
+  expect team.say(ann, "undo") == "error nothing_to_undo"
+}
+
+test "what I can redo outlasts others' work, and my commands that change nothing" {
+  var team = Team()
+  team.run(ann, [a_box, a_box, "undo", "pick 3 5 5", "select 3 0 0 50 50"])
+  team.run(ann, ["move 0 0", "resize 0 0 0 0", "ungroup", "erase 3 5 5 5"])
+  team.run(bob, [a_box, "undo"])
+  team.run(ann, ["redo"])
+  expect team.objects().map(object => object.id) == [1, 2]
+}
+
+test "a connection keeps its last 100 steps, whatever others do and the history forgets" {
+  var team = Team(History(capacity: 1))
+  for _ in 0..101 { team.run(ann, [a_box]) }
+  for _ in 0..101 { team.run(bob, [a_box, "undo"]) }
+
+  for _ in 0..100 { team.run(ann, ["undo"]) }
+  expect team.say(ann, "undo") == "error nothing_to_undo"
+  expect team.board() == ["box 1 1 - 000000 1 0 0 20 20"]
+
+  for _ in 0..100 { team.run(ann, ["redo"]) }
+  expect team.say(ann, "redo") == "error nothing_to_redo"
+  expect team.board().size == 101
+}
+
+test "a step with nothing left is used up with no revision, and can be redone and undone again" {
+  var team = Team()
+  team.run(ann, [a_box])
+  team.run(bob, ["pick 1 5 5", "delete"])
+  team.run(ann, ["undo"])
+  expect team.say(ann, "undo") == "error nothing_to_undo"
+  team.run(ann, ["redo"])
+  expect team.room.revision() == 2
+
+  team.run(bob, ["undo"])
+  team.run(ann, ["undo"])
+  expect team.update_after(3) == "remove 1\nrevision 4\n"
+}
+
+test "an undo or a redo that would overfill the board keeps its step" {
+  var team = Team(limits: each(Limits { objects: 1 }, Limits { points: 2 }))
+  (removal, retry) = each(("delete", "undo"), ("undo", "redo"))
+  team.run(ann, ["down 000000 2 0 0 9 9", "up", "pick 2 0 0", removal])
+  team.run(bob, ["down 000000 2 5 5", "up"])
+  expect team.say(ann, retry) == "error board_full"
+
+  team.run(bob, ["undo"])
+  team.run(ann, [retry])
+  expect team.board() == ["stroke 1 1 - 000000 2 done 0 0 9 9 0 0 9 9"]
+}
