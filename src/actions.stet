@@ -1,12 +1,13 @@
 // What one of a user's steps did, or what their undo did. Taking an action back is itself an
 // action, so undo and redo follow the same rules.
+import ./arranging { Reassignment }
 import ./board { Board }
 import ./deletion { Deletion }
 import ./objects { Object, Trace }
 
 // Whatever is off the board is held by at most one action, the one that removed it. That's why
 // nothing can come back twice.
-pub type Action = added(List<Trace>) | deleted(Deletion)
+pub type Action = added(List<Trace>) | deleted(Deletion) | arranged(List<Reassignment>)
 
 // Takes back what's left of it, and returns what that did.
 pub fn Action.take_back(self, edit board: Board) -> Action {
@@ -16,6 +17,7 @@ pub fn Action.take_back(self, edit board: Board) -> Action {
       deleted.take_back(edit board)
       :added(deleted.objects.map(Object.trace))
     }
+    :arranged(made) => :arranged(arranging.take_back(edit board, made))
   }
 }
 

@@ -2,6 +2,7 @@
 // which is dropped if the command is refused or panics, so it never has to undo anything.
 import shared_state { SharedState, Table, Visitor }
 import ./actions { Action }
+import ./arranging { Reassignment }
 import ./arrows { Arrow }
 import ./board { Board, Limits }
 import ./commands { Command }
@@ -31,6 +32,10 @@ data User {
 data Outcome { ids: List<Id> = [], action: Action? = none }
 
 fn added(id: Id) -> Outcome { Outcome { ids: [id], action: :added([Trace.all_of(id)]) } }
+
+fn arranged(take made: List<Reassignment>) -> Outcome {
+  Outcome { action: if made.is_empty() { none } else { :arranged(made) } }
+}
 
 // The reply has the ids that the objects had when the user saw them.
 fn User.select(edit self, chosen: [Object]) -> Outcome {
@@ -190,12 +195,11 @@ fn carry_out(edit board: Board, history: History, edit user: User, command: Comm
     :drag(drag) => user.selection.drag(edit board, drag)
     :group => {
       group = board.new_id()
-      user.selection.set_group(edit board, group)
-      return Outcome { ids: [group] }
+      return Outcome { ..arranged(user.selection.set_group(edit board, group)), ids: [group] }
     }
-    :ungroup => user.selection.set_group(edit board, none)
-    :front => user.selection.bring_to_front(edit board)
-    :back => user.selection.send_to_back(edit board)
+    :ungroup => return arranged(user.selection.set_group(edit board, none))
+    :front => return arranged(user.selection.bring_to_front(edit board))
+    :back => return arranged(user.selection.send_to_back(edit board))
     :delete => return Outcome { action: :deleted(user.selection.delete(edit board)) }
     :undo | :redo if user.pen is not none => fail Refusal.pen_is_down
     :undo => user.journal.undo(edit board)

@@ -1,5 +1,6 @@
 // What a user has taken hold of. It's chosen on the board as they saw it, and the commands that
 // follow act on whatever is left of it.
+import ./arranging { Reassignment, assign }
 import ./board { Board, Objects }
 import ./deletion { Deletion }
 import ./geometry { Drag, Frame, Point, Rect, Transform }
@@ -67,20 +68,18 @@ fn Selection.objects(self, board: Board) -> List<Object> {
   remaining
 }
 
-pub fn Selection.set_group(self, edit board: Board, group: Id?) {
-  for object in @objects(board) {
-    if object.group != group { board.apply(:group(object.id, group)) }
-  }
+pub fn Selection.set_group(self, edit board: Board, group: Id?) -> List<Reassignment> {
+  @objects(board).filter_map(object => assign(edit board, object, :group(group)))
 }
 
-pub fn Selection.bring_to_front(self, edit board: Board) {
-  for object in @objects(board) { board.apply(:layer(object.id, board.new_front_layer())) }
+pub fn Selection.bring_to_front(self, edit board: Board) -> List<Reassignment> {
+  @objects(board).filter_map(object => assign(edit board, object, :layer(board.new_front_layer())))
 }
 
-pub fn Selection.send_to_back(self, edit board: Board) {
-  for object in @objects(board).reversed() {
-    board.apply(:layer(object.id, board.new_back_layer()))
-  }
+pub fn Selection.send_to_back(self, edit board: Board) -> List<Reassignment> {
+  @objects(board)
+    .reversed()
+    .filter_map(object => assign(edit board, object, :layer(board.new_back_layer())))
 }
 
 pub fn Selection.delete(self, edit board: Board) -> Deletion {
