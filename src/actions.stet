@@ -3,11 +3,16 @@
 import ./arranging { Reassignment }
 import ./board { Board }
 import ./deletion { Deletion }
+import ./drags { Drags }
 import ./objects { Object, Trace }
 
 // Whatever is off the board is held by at most one action, the one that removed it. That's why
 // nothing can come back twice.
-pub type Action = added(List<Trace>) | deleted(Deletion) | arranged(List<Reassignment>)
+pub type Action =
+  | added(List<Trace>)
+  | deleted(Deletion)
+  | arranged(List<Reassignment>)
+  | moved(Drags)
 
 // Takes back what's left of it, and returns what that did.
 pub fn Action.take_back(self, edit board: Board) -> Action {
@@ -18,7 +23,27 @@ pub fn Action.take_back(self, edit board: Board) -> Action {
       :added(deleted.objects.map(Object.trace))
     }
     :arranged(made) => :arranged(arranging.take_back(edit board, made))
+    :moved(made) => :moved(made.move_back(edit board))
   }
+}
+
+// Adds the next action of the same run.
+pub fn Action.add(edit self, next: Action) {
+  match edit self {
+    :moved(made) if next is :moved(later) => made.add(later)
+    else => panic("a run has one kind of action")
+  }
+}
+
+// Returns a step as it stands once it has been undone and redone. It still covers whatever the undo
+// couldn't reach.
+pub fn Action.redone(take self, undo: Action, redo: Action) -> Action {
+  if self is :moved(_) {
+    @add(undo)
+    @add(redo)
+  }
+
+  self
 }
 
 // Whether it holds what it removed, and so can be taken back only once.

@@ -288,16 +288,18 @@ pub fn Board.routed(self, arrow: Arrow) -> Arrow {
   arrow.routed(frame_of(@objects, arrow.tail.box), frame_of(@objects, arrow.head.box))
 }
 
-// Returns the pose of each arrow that's one of these objects, or is attached to one.
-pub fn Board.poses_touching(self, touched: [Object]) -> Map<Id, Pose> {
+// Returns the pose of each matching arrow that's one of these objects, or is attached to one.
+pub fn Board.poses_touching(self, touched: [Object], matches: fn(Arrow) -> Bool) -> Map<Id, Pose> {
   require @is_settled()
 
   var found = Map<Id, Pose>()
   ids = Set.of(touched.map(object => object.id))
   for object in @objects_where(object => {
-    object.figure is :arrow(arrow) and (ids.has(object.id) or is_on_any(arrow, ids))
+    object.figure is :arrow(arrow)
+      and matches(arrow)
+      and (ids.has(object.id) or is_on_any(arrow, ids))
   }) {
-    :arrow(arrow) = object.figure else continue
+    arrow = object.arrow()
     found[object.id] =
       Pose(arrow, frame_of(@objects, arrow.tail.box), frame_of(@objects, arrow.head.box))
   }
@@ -305,11 +307,11 @@ pub fn Board.poses_touching(self, touched: [Object]) -> Map<Id, Pose> {
   found
 }
 
-// Returns an arrow as it was in a pose, or routed if it can't be.
-pub fn Board.resumed(self, pose: Pose, arrow: Arrow) -> Arrow {
-  claim is_in_place(@objects, :arrow(result))
+// Returns an arrow as it was in a pose, if its boxes and its free ends are where they were then.
+pub fn Board.recalled(self, pose: Pose, now: Arrow) -> Arrow? {
+  claim if result is some(arrow) { is_in_place(@objects, :arrow(arrow)) }
 
-  pose.resume(arrow, frame_of(@objects, arrow.tail.box), frame_of(@objects, arrow.head.box))
+  pose.recall(now, frame_of(@objects, now.tail.box), frame_of(@objects, now.head.box))
 }
 
 // An arrow is routed only if one of its boxes has moved, since routing could move an end that was
@@ -351,10 +353,15 @@ pub fn Board.finish_change(edit self) -> List<Edit> {
   claim leads(steps_of(result), old @published, @objects) and is_same(@published, @objects)
   claim restacks(result, old @published, @objects)
 
-  if has_changed_a_box(@edits) { @route_arrows() }
+  @follow_boxes()
   @published = proof_only(@objects)
-  @moved = Set()
   replace(edit @edits, [])
+}
+
+// Has arrows follow their boxes now, so that the end of the change won't route them again.
+pub fn Board.follow_boxes(edit self) {
+  if has_changed_a_box(@edits) { @route_arrows() }
+  @moved = Set()
 }
 
 fn has_changed_a_box(edits: [Edit]) -> Bool {

@@ -17,7 +17,8 @@ pub type Command =
   | erase(Revision, Eraser)
   | pick(Revision, Point)
   | select(Revision, Rect)
-  | drag(Drag)
+  | move(Drag)
+  | resize(Drag)
   | group
   | ungroup
   | front
@@ -34,7 +35,8 @@ pub fn Command.seen(self) -> Revision? {
       | :draw(_)
       | :up
       | :box(_, _)
-      | :drag(_)
+      | :move(_)
+      | :resize(_)
       | :group
       | :ungroup
       | :front
@@ -61,8 +63,8 @@ pub fn parse(line: [u8]) -> Command fails Refusal {
     ["erase", seen, radius, ..] => :erase(parse_revision(seen), parse_eraser(radius, words[3..]))
     ["pick", seen, x, y] => :pick(parse_revision(seen), parse_point(x, y))
     ["select", seen, x1, y1, x2, y2] => :select(parse_revision(seen), parse_rect(x1, y1, x2, y2))
-    ["move", dx, dy] => :drag(parse_drag(dx, dy, dx, dy))
-    ["resize", left, top, right, bottom] => :drag(parse_drag(left, top, right, bottom))
+    ["move", dx, dy] => :move(parse_drag(dx, dy, dx, dy))
+    ["resize", left, top, right, bottom] => :resize(parse_drag(left, top, right, bottom))
     ["group"] => :group
     ["ungroup"] => :ungroup
     ["front"] => :front

@@ -16,7 +16,7 @@ pub fn delete(edit board: Board, take objects: List<Object>) -> Deletion {
 
   claim identical(board.moved, (old board).moved)
 
-  poses = board.poses_touching(objects)
+  poses = board.poses_touching(objects, _ => true)
   for object in objects { board.apply(:remove(object.id)) }
   Deletion { objects, poses }
 }
@@ -30,18 +30,22 @@ pub fn Deletion.take_back(self, edit board: Board) {
   returned = Set.of(@objects.map(object => object.id))
   for id, pose in @poses {
     object = board.objects.get(id) else continue
-    :arrow(now) = object.figure else panic("an arrow stays an arrow")
+    now = object.arrow()
     tail = reattached(now.tail, pose.arrow.tail, returned)
     head = reattached(now.head, pose.arrow.head, returned)
     arrow = Arrow { ..now, tail, head }
-    if arrow != now { board.set_arrow(object, board.resumed(pose, arrow)) }
+    if arrow != now { board.set_arrow(object, put_back(board, pose, arrow)) }
   }
 
   for object in @objects {
     :arrow(arrow) = object.figure else continue
     pose = @poses.get(object.id) else panic("a removed arrow has a pose")
-    board.apply(:put(Object { ..object, figure: :arrow(board.resumed(pose, arrow)) }))
+    board.apply(:put(Object { ..object, figure: :arrow(put_back(board, pose, arrow)) }))
   }
+}
+
+fn put_back(board: Board, pose: Pose, arrow: Arrow) -> Arrow {
+  board.recalled(pose, arrow) else board.routed(arrow)
 }
 
 fn reattached(now: End, was: End, returned: Set<Id>) -> End {

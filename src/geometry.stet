@@ -114,6 +114,12 @@ pub fn Rect.dragged(self, drag: Drag) -> Rect fails Refusal {
   Rect { left, top, right, bottom }
 }
 
+pub fn Rect.shifted(self, across: Int, down: Int) -> Rect fails Refusal {
+  x = Offset.of(across) else fail Refusal.out_of_range
+  y = Offset.of(down) else fail Refusal.out_of_range
+  @dragged(Drag { left: x, top: y, right: x, bottom: y })
+}
+
 // Moves and scales what's in one rectangle so that it fills another.
 pub data Transform { from: Rect, to: Rect }
 

@@ -76,6 +76,11 @@ pub fn Object.piece(self) -> edit Piece {
   }
 }
 
+pub fn Object.arrow(self) -> Arrow {
+  :arrow(arrow) = @figure else panic("the object is an arrow")
+  arrow
+}
+
 pub fn Object.point_count(self) -> Size {
   if @figure is :ink(piece) { piece.marks.size } else { 0 }
 }

@@ -13,19 +13,16 @@ pub fn Pose.new(arrow: Arrow, tail_frame: Frame?, head_frame: Frame?) -> Pose {
   Pose { arrow, tail_frame, head_frame }
 }
 
-// Returns the arrow with its ends where they were, unless a box or a free end is now somewhere
-// else. Then it's routed.
-pub fn Pose.resume(self, now: Arrow, tail_frame: Frame?, head_frame: Frame?) -> Arrow {
-  claim arrows.is_in_place(result, tail_frame, head_frame)
+// Returns the arrow with its ends where they were, or none if one of its boxes or free ends is now
+// somewhere else.
+pub fn Pose.recall(self, now: Arrow, tail_frame: Frame?, head_frame: Frame?) -> Arrow? {
+  claim if result is some(arrow) { arrows.is_in_place(arrow, tail_frame, head_frame) }
 
-  if is_back(@arrow.tail, @tail_frame, now.tail, tail_frame)
-      and is_back(@arrow.head, @head_frame, now.head, head_frame) {
-    tail = End { ..@arrow.tail, box: now.tail.box }
-    head = End { ..@arrow.head, box: now.head.box }
-    return Arrow { ..@arrow, tail, head }.released(tail_frame, head_frame)
-  }
-
-  now.routed(tail_frame, head_frame)
+  if not is_back(@arrow.tail, @tail_frame, now.tail, tail_frame) { return none }
+  if not is_back(@arrow.head, @head_frame, now.head, head_frame) { return none }
+  tail = End { ..now.tail, point: @arrow.tail.point }
+  head = End { ..now.head, point: @arrow.head.point }
+  Arrow { ..@arrow, tail, head }.released(tail_frame, head_frame)
 }
 
 fn is_back(was: End, old_frame: Frame?, now: End, frame: Frame?) -> Bool {

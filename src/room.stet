@@ -141,7 +141,7 @@ pub fn Room.run(edit self, user: UserId, command: Command) -> List<Id> fails Ref
 
   edit sender = @users.at_to_edit(user)
   Outcome { ids, action } = carry_out(edit @board, @history, edit sender, command)
-  sender.journal.record(action)
+  sender.journal.record(command, action)
   if not @board.is_within_limits() { fail Refusal.board_full }
   @publish_change()
   ids
@@ -192,7 +192,10 @@ fn carry_out(edit board: Board, history: History, edit user: User, command: Comm
     }
     :pick(seen, point) => return user.select(selection.at_point(history.view(board, seen), point))
     :select(seen, area) => return user.select(selection.inside(history.view(board, seen), area))
-    :drag(drag) => user.selection.drag(edit board, drag)
+    :move(drag) => if user.selection.drag(edit board, drag) is some(made) {
+      return Outcome { action: :moved(made) }
+    }
+    :resize(drag) => _ = user.selection.drag(edit board, drag)
     :group => {
       group = board.new_id()
       return Outcome { ..arranged(user.selection.set_group(edit board, group)), ids: [group] }

@@ -3,6 +3,7 @@
 import ./arranging { Reassignment, assign }
 import ./board { Board, Objects }
 import ./deletion { Deletion }
+import ./drags { Drags }
 import ./geometry { Drag, Frame, Point, Rect, Transform }
 import ./objects { Id, Object, Trace }
 import ./refusal { Refusal }
@@ -93,13 +94,14 @@ pub fn Selection.delete(self, edit board: Board) -> Deletion {
 }
 
 // Drags the edges of the selection's bounds. A drag is relative, so it adds to what others have
-// done meanwhile.
-pub fn Selection.drag(self, edit board: Board, drag: Drag) {
+// done meanwhile. Returns none if it changed nothing.
+pub fn Selection.drag(self, edit board: Board, drag: Drag) -> Drags? {
   selected = @objects(board)
   var bounds = selected[0].bounds()
   for object in selected { bounds = bounds.union(object.bounds()) }
 
   transform = Transform { from: bounds, to: bounds.dragged(drag) }
+  poses = drags.poses_before(board, selected)
   for object in selected {
     if object.figure is :arrow(_) { continue }
     frame = transform.rect(object.bounds())
@@ -113,4 +115,6 @@ pub fn Selection.drag(self, edit board: Board, drag: Drag) {
     dragged = arrow.transformed(transform)
     if dragged != arrow { board.set_arrow(object, board.routed(dragged)) }
   }
+
+  if drags.has_moved_any(board, selected) { Drags(board, selected, poses) } else { none }
 }

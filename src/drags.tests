@@ -1,0 +1,126 @@
+import ./helpers { Team, ann, bob, diagram }
+
+test "a run of moves goes back as one, and others' moves remain" {
+  var team = Team.with_diagram()
+  team.run(ann, ["pick 3 350 50", "move 10 0"])
+  team.run(bob, ["pick 4 350 50", "move 0 10"])
+  team.run(ann, ["move 20 0", "undo"])
+  expect team.update_after(6).lines()
+    == ["frame 2 300 10 400 110", "arrow 3 3 - 000000 1 100 28 1 300 28 2", "revision 7"]
+
+  team.run(ann, ["undo"])
+  expect team.update_after(7) == "remove 3\nrevision 8\n"
+}
+
+test "only another kind of command that's accepted ends a run of moves" {
+  var team = Team.with_diagram()
+  (between, left) = each(
+    ("move 0 0", 300),
+    ("move 1000000 0", 300),
+    ("up", 300),
+    ("redo", 300),
+    ("resize 0 0 0 0", 310),
+    ("pick 3 350 50", 310),
+    ("erase 3 1 0 0", 310),
+  )
+  team.run(ann, ["pick 3 350 50", "move 10 0"])
+  _ = team.say(ann, between)
+  team.run(ann, ["move 20 0", "undo"])
+  expect team.board()[1] == "box 2 2 - 000000 1 {left} 0 {left + 100} 100"
+}
+
+test "a move that changes nothing begins no step, and a redone run isn't carried on" {
+  var team = Team.with_diagram()
+  team.run(ann, ["pick 3 350 50", "move 10 0", "undo", "redo"])
+  moved = team.board()
+  team.run(ann, ["move 0 0", "move 5 0", "pick 3 200 20", "move 7 7", "undo"])
+  expect team.board() == moved
+}
+
+test "what was off the board for part of a run goes back only as far as it was moved" {
+  var team = Team.with_diagram()
+  team.run(ann, ["select 3 -1 -1 401 101", "move 10 0"])
+  team.run(bob, ["select 3 99 -1 401 101", "delete"])
+  team.run(ann, ["move 20 0"])
+  team.run(bob, ["undo"])
+  team.run(ann, ["undo"])
+  expect team.board() == diagram
+}
+
+test "nothing goes back twice, or is forgotten, for missing an undo or a redo of its move" {
+  var team = Team.with_diagram()
+  team.run(ann, ["select 3 -1 -1 401 101", "move 10 0"])
+  missed = each("undo", "redo")
+  for line in ["undo", "redo"] {
+    if line == missed { team.run(bob, ["select 3 99 -1 401 101", "delete"]) }
+    team.run(ann, [line])
+    if line == missed { team.run(bob, ["undo"]) }
+  }
+
+  team.run(ann, ["undo"])
+  expect team.board() == diagram
+}
+
+test "the pieces of a stroke that was cut during a run all go back" {
+  var team = Team()
+  team.run(ann, ["down 000000 2 0 0 100 0", "up", "pick 2 0 0", "move 0 10"])
+  team.run(bob, ["erase 2 4 30 0"])
+  team.run(ann, ["move 0 20", "undo"])
+  expect team.update_after(5) == "frame 2 0 0 25 0\nframe 1 35 0 100 0\nrevision 6\n"
+}
+
+test "an end that has since been freed goes back only if I moved it" {
+  var team = Team.with_diagram()
+  (choice, arrow) = each(
+    ("select 3 -1 -1 401 101", "arrow 3 3 - 000000 1 100 20 1 300 20 -"),
+    ("pick 3 350 50", "arrow 3 3 - 000000 1 100 20 1 310 20 -"),
+  )
+  team.run(ann, [choice, "move 10 0"])
+  team.run(bob, ["pick 3 350 50", "delete"])
+  team.run(ann, ["undo"])
+  expect team.board() == [diagram[0], arrow]
+}
+
+test "an undo that would leave the board is refused, and keeps its step" {
+  var team = Team()
+  team.run(ann, [each("box 000000 1 0 0 10 10", "arrow 0 000000 1 0 0 10 10"), "pick 1 5 5"])
+  drawn = team.board()
+  team.run(bob, ["pick 1 5 5"])
+
+  // Three of these are further than any one move can go.
+  count = each(2, 3)
+  for _ in 0..count {
+    team.run(ann, ["move 900000 0"])
+    team.run(bob, ["move -900000 0"])
+  }
+
+  expect team.say(ann, "undo") == "error out_of_range"
+  expect team.board() == drawn
+  team.run(bob, ["move 900000 0"])
+  expect team.say(ann, "undo") == if count == 2 { "ok" } else { "error out_of_range" }
+}
+
+// The arrow's head is on the right of box 1, though the left is nearer to its free tail.
+fn team_with_an_end_left_behind() -> Team {
+  var team = Team()
+  team.run(ann, ["box 000000 1 0 0 400 400", "box 000000 1 20 100 60 200"])
+  team.run(ann, ["arrow 2 000000 1 60 130 400 130", "pick 3 40 150", "delete"])
+  expect team.board().last() == "arrow 3 3 - 000000 1 60 130 - 400 130 1"
+  team
+}
+
+test "an end that a deletion left goes back there, though a drag sent it to its nearest edge" {
+  var team = team_with_an_end_left_behind()
+  before = team.board()
+  team.run(ann, [each("pick 4 300 300", "pick 4 200 130", "select 4 0 0 400 400")])
+  team.run(ann, each("move 5 0", "move 5 0;move -5 0").split(';').list())
+  after = team.board()
+  expect after != before
+
+  for _ in 0..2 {
+    team.run(ann, ["undo"])
+    expect team.board() == before
+    team.run(ann, ["redo"])
+    expect team.board() == after
+  }
+}
