@@ -13,6 +13,7 @@ pub type Action =
   | deleted(Deletion)
   | arranged(List<Reassignment>)
   | moved(Drags)
+  | resized(Drags)
 
 // Takes back what's left of it, and returns what that did.
 pub fn Action.take_back(self, edit board: Board) -> Action {
@@ -24,6 +25,7 @@ pub fn Action.take_back(self, edit board: Board) -> Action {
     }
     :arranged(made) => :arranged(arranging.take_back(edit board, made))
     :moved(made) => :moved(made.move_back(edit board))
+    :resized(made) => :resized(made.resize_back(edit board))
   }
 }
 
@@ -31,6 +33,7 @@ pub fn Action.take_back(self, edit board: Board) -> Action {
 pub fn Action.add(edit self, next: Action) {
   match edit self {
     :moved(made) if next is :moved(later) => made.add(later)
+    :resized(made) if next is :resized(later) => made.add(later)
     else => panic("a run has one kind of action")
   }
 }
@@ -38,7 +41,7 @@ pub fn Action.add(edit self, next: Action) {
 // Returns a step as it stands once it has been undone and redone. It still covers whatever the undo
 // couldn't reach.
 pub fn Action.redone(take self, undo: Action, redo: Action) -> Action {
-  if self is :moved(_) {
+  if self is :moved(_) | :resized(_) {
     @add(undo)
     @add(redo)
   }

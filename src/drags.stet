@@ -87,6 +87,20 @@ pub fn Drags.move_back(self, edit board: Board) -> Drags {
   @put_back(edit board, targets)
 }
 
+// Whatever is uncut, and still where it was left, gets its old place back.
+pub fn Drags.resize_back(self, edit board: Board) -> Drags {
+  var targets: Targets = Map()
+  related = board.relatives_of(@travels.map((grip, _) => grip.trace))
+  for grip, travel in @travels {
+    [object] = related.overlapping(grip.trace) else continue
+    if object.trace() == grip.trace and place_of(object, grip.handle) == travel.to {
+      targets[(object.id, grip.handle)] = travel.from
+    }
+  }
+
+  @put_back(edit board, targets)
+}
+
 // Returns what that did.
 fn Drags.put_back(self, edit board: Board, targets: Targets) -> Drags {
   before = Set.of(targets.map((key, _) => key.0)).map(id => copy board.at(id))

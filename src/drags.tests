@@ -113,7 +113,7 @@ test "an end that a deletion left goes back there, though a drag sent it to its 
   var team = team_with_an_end_left_behind()
   before = team.board()
   team.run(ann, [each("pick 4 300 300", "pick 4 200 130", "select 4 0 0 400 400")])
-  team.run(ann, each("move 5 0", "move 5 0;move -5 0").split(';').list())
+  team.run(ann, each("move 5 0", "move 5 0;move -5 0", "resize 0 0 5 0").split(';').list())
   after = team.board()
   expect after != before
 
@@ -123,4 +123,54 @@ test "an end that a deletion left goes back there, though a drag sent it to its 
     team.run(ann, ["redo"])
     expect team.board() == after
   }
+}
+
+test "a resize is undone exactly, but not for a box that has since been moved" {
+  var team = Team.with_diagram()
+  team.run(ann, ["select 3 -1 -1 401 101", "resize 0 0 -398.999 0", "undo"])
+  expect team.board() == diagram
+
+  team.run(ann, ["resize 0 0 400 0"])
+  team.run(bob, ["pick 6 700 50", "move 10 0"])
+  team.run(ann, ["undo"])
+  expect team.board() == [
+    "box 1 1 - 000000 1 0 0 100 100",
+    "box 2 2 - 000000 1 610 0 810 100",
+    "arrow 3 3 - 000000 1 100 20 1 610 20 2",
+  ]
+}
+
+test "a run of resizes goes back as one, even if it flattened a stroke and an arrow" {
+  var team = Team()
+  team.run(ann, ["down 000000 1 0 0 2 2", "up", "arrow 2 000000 1 2 0 0 1"])
+  team.run(ann, ["box 000000 1 4000 4000 5000 5000", "select 4 0 0 5000 5000", "move 1 1"])
+  before = team.board()
+
+  // The first of these only moves things, but it's a resize all the same.
+  team.run(ann, ["resize 1 1 1 1", "resize 0 0 -4999 0", "resize 0 0 4999 7", "undo"])
+  expect team.board() == before
+}
+
+test "a stroke that has been cut since it was resized stays, even if its frame is the same" {
+  var team = Team()
+  team.run(ann, ["down 000000 2 25 25 0 0 50 0 50 50", "up", "pick 2 0 0", "resize 0 0 50 50"])
+  team.run(bob, ["erase 3 4 {each("50 50", "50 0")}"])
+  team.run(ann, ["undo"])
+  expect team.room.revision() == 4
+}
+
+test "each free end gets its old point back by itself" {
+  var team = Team()
+  team.run(ann, ["arrow 0 000000 1 0 0 10 10", "pick 1 5 5", "resize -5 -5 5 5"])
+  team.run(bob, ["pick 1 5 5", "resize 0 0 1 1"])
+  team.run(ann, ["undo"])
+  expect team.board() == ["arrow 1 1 - 000000 1 0 0 - 16 16 -"]
+}
+
+test "a box that was moved partway through a run of resizes gets its frame from before the run" {
+  var team = Team.with_diagram()
+  team.run(ann, ["pick 3 350 50", "resize 0 0 10 0"])
+  team.run(bob, ["pick 3 350 50", "move 0 10"])
+  team.run(ann, ["resize 0 0 10 0", "undo"])
+  expect team.board() == diagram
 }

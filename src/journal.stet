@@ -10,11 +10,12 @@ const max_steps = 100
 data Undone { step: Frozen<Action>?, undo: Frozen<Action> }
 
 // Commands that make one step together.
-type Run = moves
+type Run = moves | resizes
 
 fn run_after(command: Command) -> Run? {
   match command {
     :move(_) => :moves
+    :resize(_) => :resizes
     else => none
   }
 }
@@ -22,6 +23,7 @@ fn run_after(command: Command) -> Run? {
 fn Run.is_continued_by(self, command: Command) -> Bool {
   match self {
     :moves => command is :move(_)
+    :resizes => command is :resize(_)
   }
 }
 

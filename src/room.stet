@@ -195,7 +195,9 @@ fn carry_out(edit board: Board, history: History, edit user: User, command: Comm
     :move(drag) => if user.selection.drag(edit board, drag) is some(made) {
       return Outcome { action: :moved(made) }
     }
-    :resize(drag) => _ = user.selection.drag(edit board, drag)
+    :resize(drag) => if user.selection.drag(edit board, drag) is some(made) {
+      return Outcome { action: :resized(made) }
+    }
     :group => {
       group = board.new_id()
       return Outcome { ..arranged(user.selection.set_group(edit board, group)), ids: [group] }
