@@ -7,6 +7,7 @@ import ./board { Board, Objects }
 import ./geometry { Point, Rect, Thickness }
 import ./ink { Mark, Piece }
 import ./objects { Id, Object }
+import ./relatives { Relatives }
 import ./spans { Span }
 import ./sweep { Segment, Stretch }
 import ./view { View }
@@ -35,30 +36,8 @@ spec fn holds(object: Object?, stroke: Id, at: Int) -> Bool {
     and piece.marks.value[0].at <= at <= piece.marks.value[piece.marks.size - 1].at
 }
 
-// What an eraser covered of one piece. `received` is all of that piece that its user had.
-type Cuts { received: Span, covered: List<Span> }
-  claim every span in @covered {
-    @received.first <= span.first and span.last <= @received.last
-  }
-  claim spans.is_in_order(@covered)
-
-// Returns what's left of a piece of the same stroke, as that is now.
-fn Cuts.leave_of(self, present: Span) -> List<Span> {
-  // Ink that the user hadn't received always stays.
-  claim every at: Int {
-    if present.first <= at <= present.last and not @received.first <= at <= @received.last {
-      spans.covers(result, at)
-    }
-  }
-
-  // Exactly the ink that was covered goes.
-  claim every at: Int {
-    spans.covers(result, at)
-      == (present.first <= at <= present.last and not spans.covers(@covered, at))
-  }
-
-  present.without(@covered)
-}
+// A stroke, and the pieces that were left of it, from its start to its end.
+pub data Cut { whole: Object, left: Frozen<List<Object>> }
 
 pub fn Eraser.new(radius: Thickness, points: [Point]) -> Eraser {
   require points.size > 0
@@ -82,43 +61,80 @@ pub fn Eraser.strokes_nearby(self, seen: View) -> List<Object> {
 }
 
 // `screen` is the whole board that its user saw.
-pub fn Eraser.erase(self, edit board: Board, seen_strokes: [Object], screen: ProofOnly<Objects>) {
+pub fn Eraser.erase(
+  self,
+  edit board: Board,
+  seen_strokes: [Object],
+  screen: ProofOnly<Objects>,
+) -> List<Cut> {
   proved require every object in seen_strokes { screen.get(object.id) == object }
   claim if succeeds {
     spares_unreceived(screen, (old board).objects, board.objects)
   }
 
   spec start = board
+  received = Relatives(seen_strokes)
   related = board.relatives_of(seen_strokes.map(Object.trace))
+  var met = Set<Id>(), cuts = List<Cut>()
   for seen in seen_strokes {
     invariant has_spared(screen, start, board)
 
     for present in related.overlapping(seen.trace()) {
       invariant has_spared(screen, start, board)
 
-      cuts = @covered_ink(seen.piece(), @reach(seen), present.piece().span())
+      // What the user saw as several pieces may have been rejoined, and has to be cut all at once.
+      if not met.add(present.id) { continue }
+      covered = @covered_ink(received.overlapping(present.trace()), present.piece().span())
 
       // All that these cuts can reach was on the user's screen.
       prove every at: Int {
-        if cuts.received.first <= at <= cuts.received.last {
-          holds(screen.get(seen.id), seen.origin, at)
-        }
+        if spans.covers(covered, at) { has_ink(screen, present.origin, at) }
       }
 
       spec before = board
-      cut(edit board, present, cuts)
-      proof cut_spares(screen, start, before, board, present, cuts.received)
+      if cut(edit board, present, covered) is some(made) { cuts.push(made) }
+      proof cut_spares(screen, start, before, board, present, covered)
     }
   }
+
+  cuts
 }
 
 // Half of a line's width is added, so that the round end of what's left stays clear of the eraser.
 fn Eraser.reach(self, stroke: Object) -> Int { @radius + stroke.style.width / 2 }
 
+// Returns what it covered of some pieces of one stroke.
+fn Eraser.covered_ink(self, received: [Object], remaining: Span) -> List<Span> {
+  claim spans.is_in_order(result)
+  claim every span in result {
+    any seen in received { is_within(span, seen) }
+  }
+
+  var covered = List<Span>()
+  for seen in received {
+    invariant every span in covered {
+      any each in received { is_within(span, each) }
+    }
+
+    covered.append(@covered_of(seen.piece(), @reach(seen), remaining))
+  }
+
+  covered.sort_by(span => span.first)
+  covered
+}
+
+spec fn is_within(span: Span, object: Object) -> Bool {
+  object.figure is :ink(piece)
+    and piece.span().first <= span.first
+    and span.last <= piece.span().last
+}
+
 // It looks only at the segments that have ink in `remaining`, so what has already gone takes no
 // time.
-fn Eraser.covered_ink(self, piece: Piece, reach: Int, remaining: Span) -> Cuts {
-  claim result.received == piece.span()
+fn Eraser.covered_of(self, piece: Piece, reach: Int, remaining: Span) -> List<Span> {
+  claim every span in result {
+    piece.span().first <= span.first and span.last <= piece.span().last
+  }
 
   var covered = List<Span>()
   piece.each_segment(remaining, (from, to) => {
@@ -135,8 +151,7 @@ fn Eraser.covered_ink(self, piece: Piece, reach: Int, remaining: Span) -> Cuts {
     }
   })
 
-  covered.sort_by(span => span.first)
-  Cuts { received: piece.span(), covered }
+  covered
 }
 
 // Joins a span to the last one if they touch, which keeps the list short where the eraser runs
@@ -160,21 +175,23 @@ fn positions(from: Mark, to: Mark, part: Stretch) -> Span {
 }
 
 // The piece that has the stroke's last point keeps its id, so that a pen can go on adding to it.
-fn cut(edit board: Board, stroke: Object, cuts: Cuts) {
+// Returns none if none of the stroke was covered.
+pub fn cut(edit board: Board, stroke: Object, covered: [Span]) -> Cut? {
+  proved require spans.is_in_order(covered)
   claim if succeeds { leaves_the_rest(old board, board, stroke.id) }
-  claim if succeeds { keeps_outside(old board, board, stroke, cuts.received) }
+  claim if succeeds { keeps_outside(old board, board, stroke, covered) }
 
   // The pieces that are put back have exactly the ink that wasn't covered.
   claim if succeeds and (old board).objects.get(stroke.id) == stroke {
     every at: Int {
       pieces_hold(board.objects, stroke.id, old board.next_id, stroke.origin, at)
-        == (holds(stroke, stroke.origin, at) and not spans.covers(cuts.covered, at))
+        == (holds(stroke, stroke.origin, at) and not spans.covers(covered, at))
     }
   }
 
   piece = stroke.piece()
-  var kept = cuts.leave_of(piece.span())
-  if kept == [piece.span()] { return }
+  var kept = piece.span().without(covered)
+  if kept == [piece.span()] { return none }
 
   if kept.last() is some(end) and end.last == piece.span().last {
     board.apply(:put(Object { ..stroke, figure: :ink(piece.slice(end)) }))
@@ -185,6 +202,7 @@ fn cut(edit board: Board, stroke: Object, cuts: Cuts) {
 
   spec start = old board
   spec middle = board
+  var left = List<Object>()
   for i, span in kept {
     invariant leaves_the_rest(start, board, stroke.id) and board.next_id == start.next_id + i
     invariant identical(board.objects.get(stroke.id), middle.objects.get(stroke.id))
@@ -192,6 +210,11 @@ fn cut(edit board: Board, stroke: Object, cuts: Cuts) {
       is_part(board.objects.get(start.next_id + j), stroke, kept[j])
     }
 
-    board.apply(:put(Object { ..stroke, id: board.new_id(), figure: :ink(piece.slice(span)) }))
+    part = Object { ..stroke, id: board.new_id(), figure: :ink(piece.slice(span)) }
+    board.apply(:put(part))
+    left.push(part)
   }
+
+  if board.objects.get(stroke.id) is some(last) { left.push(last) }
+  Cut { whole: stroke, left: Frozen.of(left) }
 }

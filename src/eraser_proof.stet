@@ -25,10 +25,10 @@ spec fn leaves_the_rest(before: Board, after: Board, changed: Id) -> Bool {
   }
 }
 
-// Either nothing was cut, or the stroke's pieces have all its ink that's outside `received`.
-spec fn keeps_outside(before: Board, after: Board, stroke: Object, received: Span) -> Bool {
+// Either nothing was cut, or the stroke's pieces have all its ink that's outside `covered`.
+spec fn keeps_outside(before: Board, after: Board, stroke: Object, covered: [Span]) -> Bool {
   identical(after.objects, before.objects) or every at: Int {
-    if holds(stroke, stroke.origin, at) and not received.first <= at <= received.last {
+    if holds(stroke, stroke.origin, at) and not spans.covers(covered, at) {
       pieces_hold(after.objects, stroke.id, before.next_id, stroke.origin, at)
     }
   }
@@ -40,12 +40,12 @@ proof fn cut_spares(
   before: Board,
   after: Board,
   stroke: Object,
-  received: Span,
+  covered: [Span],
 ) {
   require has_spared(screen, start, before), start.objects.get(stroke.id) == stroke
-  require leaves_the_rest(before, after, stroke.id), keeps_outside(before, after, stroke, received)
+  require leaves_the_rest(before, after, stroke.id), keeps_outside(before, after, stroke, covered)
   require every at: Int {
-    if received.first <= at <= received.last { has_ink(screen, stroke.origin, at) }
+    if spans.covers(covered, at) { has_ink(screen, stroke.origin, at) }
   }
 
   claim has_spared(screen, start, after)

@@ -188,7 +188,7 @@ fn carry_out(edit board: Board, history: History, edit user: User, command: Comm
     }
     :erase(seen, eraser) => {
       strokes = eraser.strokes_nearby(history.view(board, seen))
-      eraser.erase(edit board, strokes, proof_only(history.boards[seen]))
+      _ = eraser.erase(edit board, strokes, proof_only(history.boards[seen]))
     }
     :pick(seen, point) => return user.select(selection.at_point(history.view(board, seen), point))
     :select(seen, area) => return user.select(selection.inside(history.view(board, seen), area))

@@ -38,6 +38,13 @@ pub fn Span.without(self, cuts: [Span]) -> List<Span> {
     }
   }
 
+  // So exactly the ink that was cut goes.
+  claim if is_in_order(cuts) {
+    every at: Int {
+      covers(result, at) == (@first <= at <= @last and not covers(cuts, at))
+    }
+  }
+
   var kept = List<Span>(), next = @first
   for i, cut in cuts {
     // All the ink before `next` has been kept, unless it was cut.
