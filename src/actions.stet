@@ -4,6 +4,8 @@ import ./arranging { Reassignment }
 import ./board { Board }
 import ./deletion { Deletion }
 import ./drags { Drags }
+import ./eraser { Cut }
+import ./erasure { PenTips }
 import ./objects { Object, Trace }
 
 // Whatever is off the board is held by at most one action, the one that removed it. That's why
@@ -11,18 +13,22 @@ import ./objects { Object, Trace }
 pub type Action =
   | added(List<Trace>)
   | deleted(Deletion)
+  | erased(List<Cut>)
+  | mended(List<Cut>)
   | arranged(List<Reassignment>)
   | moved(Drags)
   | resized(Drags)
 
 // Takes back what's left of it, and returns what that did.
-pub fn Action.take_back(self, edit board: Board) -> Action {
+pub fn Action.take_back(self, edit board: Board, tips: PenTips) -> Action {
   match self {
     :added(traces) => :deleted(deletion.delete(edit board, board.remains_of(traces)))
     :deleted(deleted) => {
       deleted.take_back(edit board)
       :added(deleted.objects.map(Object.trace))
     }
+    :erased(cuts) => :mended(erasure.mend(edit board, cuts, tips))
+    :mended(cuts) => :erased(erasure.cut_again(edit board, cuts))
     :arranged(made) => :arranged(arranging.take_back(edit board, made))
     :moved(made) => :moved(made.move_back(edit board))
     :resized(made) => :resized(made.resize_back(edit board))
@@ -34,6 +40,7 @@ pub fn Action.add(edit self, next: Action) {
   match edit self {
     :moved(made) if next is :moved(later) => made.add(later)
     :resized(made) if next is :resized(later) => made.add(later)
+    :erased(cuts) if next is :erased(later) => erasure.extend(edit cuts, later)
     else => panic("a run has one kind of action")
   }
 }
@@ -50,4 +57,4 @@ pub fn Action.redone(take self, undo: Action, redo: Action) -> Action {
 }
 
 // Whether it holds what it removed, and so can be taken back only once.
-pub fn Action.is_removal(self) -> Bool { self is :deleted(_) }
+pub fn Action.is_removal(self) -> Bool { self is :deleted(_) | :erased(_) }

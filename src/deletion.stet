@@ -23,7 +23,11 @@ pub fn delete(edit board: Board, take objects: List<Object>) -> Deletion {
 
 pub fn Deletion.take_back(self, edit board: Board) {
   for object in @objects {
-    if object.figure is not :arrow(_) { board.apply(:put(object)) }
+    if object.figure is :arrow(_) { continue }
+
+    // Two parts of a stroke have had the same id if its pen went on after its tip was erased.
+    id = if board.has(object.id) { board.new_id() } else { object.id }
+    board.apply(:put(Object { ..object, id }))
   }
 
   // An arrow that's on the board at this point wasn't removed.

@@ -51,6 +51,10 @@ pub fn Eraser.new(radius: Thickness, points: [Point]) -> Eraser {
   Eraser { radius, path, bounds }
 }
 
+pub fn Eraser.start(self) -> Point { @path[0].from }
+
+pub fn Eraser.end(self) -> Point { @path[@path.size - 1].to }
+
 // Returns the strokes that it may have touched, as the user saw them.
 pub fn Eraser.strokes_nearby(self, seen: View) -> List<Object> {
   claim every object in result { seen.objects().get(object.id) == object }

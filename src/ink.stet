@@ -114,6 +114,12 @@ pub fn Piece.extend(edit self, marks: [Mark]) {
   @frame = @drawn
 }
 
+// Returns the rest of its marks, if it begins with these and is still where it was drawn.
+pub fn Piece.drawn_after(self, start: [Mark]) -> [Mark]? {
+  if @frame != @drawn or @marks.first_items(start.size) != start { return none }
+  @marks.value[start.size..]
+}
+
 pub fn Piece.set_frame(edit self, frame: Rect) {
   require not @is_open
 

@@ -2,6 +2,8 @@
 import ./actions { Action }
 import ./board { Board }
 import ./commands { Command }
+import ./erasure { PenTips }
+import ./geometry { Point }
 import ./refusal { Refusal }
 
 const max_steps = 100
@@ -9,13 +11,14 @@ const max_steps = 100
 // `step` is none if it was a removal, which the undo has used up.
 data Undone { step: Frozen<Action>?, undo: Frozen<Action> }
 
-// Commands that make one step together.
-type Run = moves | resizes
+// Commands that make one step together. The point is where the last erase ended.
+type Run = moves | resizes | erases(Point)
 
 fn run_after(command: Command) -> Run? {
   match command {
     :move(_) => :moves
     :resize(_) => :resizes
+    :erase(_, eraser) => :erases(eraser.end())
     else => none
   }
 }
@@ -24,6 +27,7 @@ fn Run.is_continued_by(self, command: Command) -> Bool {
   match self {
     :moves => command is :move(_)
     :resizes => command is :resize(_)
+    :erases(end) => command is :erase(_, eraser) and eraser.start() == end
   }
 }
 
@@ -51,15 +55,15 @@ pub fn Journal.record(edit self, command: Command, take action: Action?) {
   }
 }
 
-pub fn Journal.undo(edit self, edit board: Board) {
+pub fn Journal.undo(edit self, edit board: Board, tips: PenTips) {
   step = @done.pop() else fail Refusal.nothing_to_undo
-  undo = Frozen.of(step.take_back(edit board))
+  undo = Frozen.of(step.take_back(edit board, tips))
   @undone.push(Undone { step: if step.is_removal() { none } else { step }, undo })
 }
 
-pub fn Journal.redo(edit self, edit board: Board) {
+pub fn Journal.redo(edit self, edit board: Board, tips: PenTips) {
   Undone { step, undo } = @undone.pop() else fail Refusal.nothing_to_redo
-  redo = undo.take_back(edit board)
+  redo = undo.take_back(edit board, tips)
   @done.push(
     Frozen.of(if step is some(first) { first.value.redone(undo.value, redo) } else { redo })
   )

@@ -8,7 +8,7 @@ import ./spans { segment_length }
 
 const max_stroke_points = 10_000
 
-pub type Pen { pub readonly stroke: Id, layer: Int, style: Style, tip: Mark }
+pub type Pen { pub readonly stroke: Id, layer: Int, style: Style, pub readonly tip: Mark }
 
 pub fn down(edit board: Board, style: Style, points: [Point]) -> Pen {
   marks = marks_from(0, points)

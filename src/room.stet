@@ -7,6 +7,7 @@ import ./arrows { Arrow }
 import ./board { Board, Limits }
 import ./commands { Command }
 import ./eraser { spares_unreceived }
+import ./erasure { PenTips }
 import ./geometry { unit }
 import ./history { Batch, History, Revision }
 import ./journal { Journal }
@@ -139,12 +140,22 @@ pub fn Room.run(edit self, user: UserId, command: Command) -> List<Id> fails Ref
     }
   }
 
+  tips: PenTips = if command is :undo | :redo { @pen_tips() } else { Map() }
   edit sender = @users.at_to_edit(user)
-  Outcome { ids, action } = carry_out(edit @board, @history, edit sender, command)
+  Outcome { ids, action } = carry_out(edit @board, @history, tips, edit sender, command)
   sender.journal.record(command, action)
   if not @board.is_within_limits() { fail Refusal.board_full }
   @publish_change()
   ids
+}
+
+fn Room.pen_tips(self) -> PenTips {
+  var tips: PenTips = Map()
+  @users.each((_, user) => {
+    if user.pen is some(held) { tips[held.stroke] = held.tip.at }
+  })
+
+  tips
 }
 
 fn Room.publish_change(edit self) {
@@ -152,7 +163,13 @@ fn Room.publish_change(edit self) {
   if not edits.is_empty() { @history.record(edits, proof_only(@board.objects)) }
 }
 
-fn carry_out(edit board: Board, history: History, edit user: User, command: Command) -> Outcome {
+fn carry_out(
+  edit board: Board,
+  history: History,
+  tips: PenTips,
+  edit user: User,
+  command: Command,
+) -> Outcome {
   proved require is_same(history.boards[history.revision], board.objects)
   claim if succeeds and command is :erase(seen, _) {
     seen <= history.revision
@@ -188,7 +205,8 @@ fn carry_out(edit board: Board, history: History, edit user: User, command: Comm
     }
     :erase(seen, eraser) => {
       strokes = eraser.strokes_nearby(history.view(board, seen))
-      _ = eraser.erase(edit board, strokes, proof_only(history.boards[seen]))
+      cuts = eraser.erase(edit board, strokes, proof_only(history.boards[seen]))
+      if not cuts.is_empty() { return Outcome { action: :erased(cuts) } }
     }
     :pick(seen, point) => return user.select(selection.at_point(history.view(board, seen), point))
     :select(seen, area) => return user.select(selection.inside(history.view(board, seen), area))
@@ -207,8 +225,8 @@ fn carry_out(edit board: Board, history: History, edit user: User, command: Comm
     :back => return arranged(user.selection.send_to_back(edit board))
     :delete => return Outcome { action: :deleted(user.selection.delete(edit board)) }
     :undo | :redo if user.pen is not none => fail Refusal.pen_is_down
-    :undo => user.journal.undo(edit board)
-    :redo => user.journal.redo(edit board)
+    :undo => user.journal.undo(edit board, tips)
+    :redo => user.journal.redo(edit board, tips)
   }
 
   Outcome {}
