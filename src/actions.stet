@@ -6,7 +6,7 @@ import ./deletion { Deletion }
 import ./drags { Drags }
 import ./eraser { Cut }
 import ./erasure { PenTips }
-import ./objects { Object, Trace }
+import ./objects { Object, Trace, record_size }
 
 // Whatever is off the board is held by at most one action, the one that removed it. That's why
 // nothing can come back twice.
@@ -58,3 +58,15 @@ pub fn Action.redone(take self, undo: Action, redo: Action) -> Action {
 
 // Whether it holds what it removed, and so can be taken back only once.
 pub fn Action.is_removal(self) -> Bool { self is :deleted(_) | :erased(_) }
+
+// About how many bytes it takes, if the board comes to share none of its ink.
+pub fn Action.memory(self) -> Size {
+  match self {
+    :added(traces) => record_size * traces.size
+    :deleted(deleted) => deleted.objects.sum(Object.memory) + record_size * deleted.poses.size
+    :erased(cuts) | :mended(cuts) =>
+      cuts.sum(cut => cut.whole.memory() + cut.left.sum(Object.memory))
+    :arranged(made) => record_size * made.size
+    :moved(made) | :resized(made) => record_size * made.record_count()
+  }
+}

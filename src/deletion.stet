@@ -6,7 +6,8 @@ import ./poses { Pose }
 
 pub type Deletion {
   pub readonly objects: List<Object>,
-  poses: Map<Id, Pose>,  // of the arrows that were removed, and those that had an end freed
+  // of the arrows that were removed, and those that had an end freed
+  pub readonly poses: Map<Id, Pose>,
 }
 
 pub fn delete(edit board: Board, take objects: List<Object>) -> Deletion {

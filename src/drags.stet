@@ -53,6 +53,8 @@ pub fn Drags.new(board: Board, before: [Object], take poses: Map<Id, Pose>) -> D
   Drags { travels, poses }
 }
 
+pub fn Drags.record_count(self) -> Size { @travels.size + @poses.size }
+
 pub fn Drags.add(edit self, later: Drags) {
   for grip, next in later.travels {
     edit travel = @travels.get_or_insert(grip, Travel { ..next, across: 0, down: 0 })

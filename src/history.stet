@@ -4,17 +4,15 @@
 import shared_state { Table, Visitor }
 import ./board { Board, Edit, Objects, steps_of }
 import ./messages
-import ./objects { Id }
+import ./objects { Id, record_size }
 import ./refusal { Refusal }
 import ./undo { Step, is_same, leads, reached }
 import ./view { Rewind, View }
 
 const default_capacity = 64 << 20
 
-// About how many bytes of memory these take.
+// About how many bytes of memory a change takes, besides its lines and its steps.
 const change_overhead = 128
-const undo_size = 160
-const mark_size = 24
 
 // The number of changes that have been made to the board.
 pub type Revision = Size
@@ -75,10 +73,10 @@ fn History.forget_oldest(edit self) {
 // After most events, the earlier version shares its marks with the one on the board.
 fn memory_to_undo(made: Edit) -> Size {
   if made.event is :put(_) | :remove(_) and made.step.undo is :restore(some(version)) {
-    return undo_size + mark_size * version.point_count()
+    return version.memory()
   }
 
-  undo_size
+  record_size
 }
 
 // Whether all the changes after this revision are still here.

@@ -8,8 +8,19 @@ import ./refusal { Refusal }
 
 const max_steps = 100
 
+// Deleting a full board takes about half of this, and cutting every stroke of one takes most of it.
+const default_capacity = 64 << 20
+
+// It's frozen since every command copies its user's journal.
+data Entry { action: Frozen<Action>, size: Size }
+
+fn Entry.new(take action: Action) -> Entry {
+  size = action.memory()
+  Entry { action: Frozen.of(action), size }
+}
+
 // `step` is none if it was a removal, which the undo has used up.
-data Undone { step: Frozen<Action>?, undo: Frozen<Action> }
+data Undone { step: Entry?, undo: Entry }
 
 // Commands that make one step together. The point is where the last erase ended.
 type Run = moves | resizes | erases(Point)
@@ -33,12 +44,15 @@ fn Run.is_continued_by(self, command: Command) -> Bool {
 
 // Each list ends with its latest.
 pub type Journal {
-  done: List<Frozen<Action>> = [],
+  done: List<Entry> = [],
   undone: List<Undone> = [],
   run: Run? = none,  // that of the latest step, until it ends
+  capacity: Size,
 }
+  claim @done.size + @undone.size <= 100
 
-pub fn Journal.new() -> Journal { Journal {} }
+// The oldest steps are forgotten once they all take about `capacity` bytes.
+pub fn Journal.new(capacity: Size = default_capacity) -> Journal { Journal { capacity } }
 
 // Takes account of an accepted command. `action` is none if that adds nothing to any step.
 pub fn Journal.record(edit self, command: Command, take action: Action?) {
@@ -47,24 +61,48 @@ pub fn Journal.record(edit self, command: Command, take action: Action?) {
   made = action else return
 
   if is_in_run {
-    @done[@done.size - 1].edit_value(step => step.add(made))
-  } else {
-    @undone.clear()
-    @done.push(Frozen.of(made))
-    if @done.size > max_steps { @done.remove(0) }
+    var step = copy @done[@done.size - 1].action.value
+    step.add(made)
+
+    // A run could grow for ever, so one that no longer fits begins a new step.
+    longer = Entry(step)
+    if longer.size <= @capacity {
+      @done[@done.size - 1] = longer
+      @make_room()
+      return
+    }
   }
+
+  @undone.clear()
+  if @done.size == max_steps { @done.remove(0) }
+  @done.push(Entry(made))
+  @make_room()
 }
 
 pub fn Journal.undo(edit self, edit board: Board, tips: PenTips) {
   step = @done.pop() else fail Refusal.nothing_to_undo
-  undo = Frozen.of(step.take_back(edit board, tips))
-  @undone.push(Undone { step: if step.is_removal() { none } else { step }, undo })
+  undo = Entry(step.action.take_back(edit board, tips))
+  @undone.push(Undone { step: if step.action.is_removal() { none } else { step }, undo })
+  @make_room()
 }
 
 pub fn Journal.redo(edit self, edit board: Board, tips: PenTips) {
   Undone { step, undo } = @undone.pop() else fail Refusal.nothing_to_redo
-  redo = undo.take_back(edit board, tips)
-  @done.push(
-    Frozen.of(if step is some(first) { first.value.redone(undo.value, redo) } else { redo })
-  )
+  var redone = undo.action.take_back(edit board, tips)
+  if step is some(first) {
+    redone = first.action.value.redone(undo.action.value, redone)
+  }
+
+  @done.push(Entry(redone))
+  @make_room()
+}
+
+// The next step to undo and the next to redo are always kept.
+fn Journal.make_room(edit self) {
+  while @done.size > 1 and @memory() > @capacity { @done.remove(0) }
+  while @undone.size > 1 and @memory() > @capacity { @undone.remove(0) }
+}
+
+fn Journal.memory(self) -> Size {
+  @done.sum(step => step.size) + @undone.sum(each => each.undo.size + (each.step?.size else 0))
 }

@@ -1,6 +1,8 @@
 import ./board { Limits }
+import ./eraser { Cut }
 import ./helpers { Team, ann, bob }
 import ./history { History }
+import ./objects { Object, Trace, record_size }
 
 const a_box = "box 000000 1 0 0 20 20"
 
@@ -76,4 +78,49 @@ test "an undo or a redo that would overfill the board keeps its step" {
   team.run(bob, ["undo"])
   team.run(ann, [retry])
   expect team.board() == ["stroke 1 1 - 000000 2 done 0 0 9 9 0 0 9 9"]
+}
+
+fn adding(count: Size) -> Action { :added(List.filled_by(count, i => Trace.all_of(i + 1))) }
+
+fn Journal.record_counts(self) -> List<Int> { @done.map(step => step.size / record_size) }
+
+test "the oldest steps go when they take too much memory, but never the latest" {
+  var journal = Journal(capacity: 9 * record_size)
+  for count in [1, 2, 3, 4] { journal.record(:delete, adding(count)) }
+  expect journal.record_counts() == [2, 3, 4]
+  journal.record(:delete, adding(10))
+  expect journal.record_counts() == [10]
+}
+
+fn a_dot() -> Object {
+  var team = Team()
+  team.run(ann, ["down 000000 1 0 0", "up"])
+  team.objects()[0]
+}
+
+test "a run that outgrows the memory loses its earlier part" {
+  dot = a_dot()
+  var journal = Journal(capacity: 3 * dot.memory())
+  for expected in [1, 2, 3, 1, 2] {
+    journal.record(
+      commands.parse("erase 0 1 0 0"),
+      :erased([Cut { whole: dot, left: Frozen.of([]) }]),
+    )
+    expect journal.done.map(step => step.size / dot.memory()) == [expected]
+  }
+}
+
+test "what can be redone takes memory too" {
+  dot = a_dot()
+  var journal = Journal(capacity: 4 * record_size), dots = Board(Limits {})
+  for _ in 0..4 {
+    journal.record(:up, :added([Trace.all_of(dots.add(dot.style, :ink(dot.piece())))]))
+  }
+
+  // An undone step holds its dot, and so takes more room than two that are done.
+  for expected in [(1, 1), (0, 1)] {
+    _ = dots.finish_change()
+    journal.undo(edit dots, Map())
+    expect (journal.done.size, journal.undone.size) == expected
+  }
 }

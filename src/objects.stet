@@ -7,6 +7,11 @@ import ./spans { Span }
 // How far a pointer may miss, since a thin line is hard to hit.
 const pointer_margin = 3 * unit
 
+// About how many bytes of memory these take. A record is an object, or a note of what was done to
+// one.
+pub const record_size = 160
+const mark_size = 24
+
 pub type Id = Int where it >= 1
 pub type Color = Int where 0 <= it <= 0xffffff
 
@@ -84,6 +89,8 @@ pub fn Object.arrow(self) -> Arrow {
 pub fn Object.point_count(self) -> Size {
   if @figure is :ink(piece) { piece.marks.size } else { 0 }
 }
+
+pub fn Object.memory(self) -> Size { record_size + mark_size * @point_count() }
 
 // Sorts from the back to the front. Clients are sent both parts of the key, so that they can't come
 // to different orders.
