@@ -23,7 +23,7 @@ fn last_points(line: Str, count: Size) -> List<Point> {
 fn ok_with(chosen: [Object]) -> Text { "ok{chosen.map(object => " {object.id}").join("")}" }
 
 // Two opposite corners of an object.
-fn corners(object: Object) -> [Point; 2] {
+pub fn corners(object: Object) -> [Point; 2] {
   frame = match object.figure {
     :box(outline) => outline
     :ink(piece) => piece.frame
@@ -165,7 +165,7 @@ pub fn left_of(chosen: [Object], board: [Object]) -> List<Object> {
   board.filter(object => chosen.any(whole => is_part_of(object, whole)))
 }
 
-fn is_part_of(object: Object, whole: Object) -> Bool {
+pub fn is_part_of(object: Object, whole: Object) -> Bool {
   :ink(piece) = object.figure else return object.id == whole.id
   object.origin == whole.origin
     and whole.figure is :ink(all)
@@ -289,7 +289,7 @@ pub fn check_drag(line: Str, reply: Str, selected: [Object], before: [Object], a
   }
 }
 
-pub fn check_arrows(before: [Object], after: [Object]) {
+pub fn check_ends_on_boxes(after: [Object]) {
   for object in after {
     :arrow(arrow) = object.figure else continue
     for end in [arrow.tail, arrow.head] {
@@ -300,7 +300,14 @@ pub fn check_arrows(before: [Object], after: [Object]) {
       expect [frame.left, frame.right].has(end.point.x)
         or [frame.top, frame.bottom].has(end.point.y)
     }
+  }
+}
 
+// This is for any command but undo and redo, which may attach an end again.
+pub fn check_arrows(before: [Object], after: [Object]) {
+  check_ends_on_boxes(after)
+  for object in after {
+    :arrow(arrow) = object.figure else continue
     earlier = before.first_where(other => other.id == object.id) else continue
     :arrow(was) = earlier.figure else panic("an arrow stays an arrow")
     for (old_end, end) in [(was.tail, arrow.tail), (was.head, arrow.head)] {
@@ -347,7 +354,7 @@ pub fn check_eraser(line: Str, seen: [Object], before: [Object], after: [Object]
   }
 }
 
-type Spot = (F64, F64)
+pub type Spot = (F64, F64)
 
 fn spot_of(point: Point) -> Spot { (F64(point.x) / 1000.0, F64(point.y) / 1000.0) }
 
@@ -364,7 +371,7 @@ fn locate(board: [Object], stroke: Id, at: Int) -> Spot? {
 }
 
 // Where a client draws this position, in units.
-fn place_of(piece: Piece, at: Int) -> Spot {
+pub fn place_of(piece: Piece, at: Int) -> Spot {
   marks = piece.marks.value
   next = marks.first_where(mark => mark.at >= at) else panic("past the end")
   previous = marks.last_where(mark => mark.at <= at) else panic("before the start")
@@ -392,7 +399,7 @@ fn fit(value: F64, drawn: [Int], low: Int, high: Int) -> F64 {
   mix(low, high, (value - F64(least)) / F64(max(most - least, 1))) / 1000.0
 }
 
-fn distance(spot: Spot, path: [Spot]) -> F64 {
+pub fn distance(spot: Spot, path: [Spot]) -> F64 {
   var nearest = F64.infinity()
   for i, (x, y) in path {
     next = path[min(i + 1, path.size - 1)]

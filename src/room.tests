@@ -5,6 +5,7 @@ import ./client { BoardCopy }
 import ./helpers { Team }
 import ./messages
 import ./model
+import ./steps_model { Change, Steps }
 
 type Gesture =
   | down
@@ -23,6 +24,9 @@ type Gesture =
   | front
   | back
   | delete
+  | erase_on  // It begins where the last erase ended.
+  | undo
+  | redo
 
 fn Gesture.needs_selection(self) -> Bool {
   self is :move | :resize | :group | :ungroup | :front | :back | :delete
@@ -33,6 +37,8 @@ type Player {
   screen: BoardCopy = BoardCopy(),
   chosen: List<Object> = [],  // what they last selected, as they saw it
   stroke: Object? = none,     // what they're drawing, as their pen last left it
+  eraser_at: Text = "0 0",
+  steps: Steps = Steps(),
 }
 
 type Session {
@@ -91,7 +97,7 @@ fn Session.numbers(edit self, count: Int, low: Int, high: Int) -> Text {
 
 fn Session.points(edit self, count: Int) -> Text { @numbers(2 * count, 0, 60) }
 
-fn Session.random_line(edit self, gesture: Gesture, seen: Int) -> Text {
+fn Session.random_line(edit self, gesture: Gesture, seen: Int, eraser_at: Str) -> Text {
   count = 1 + @rng.below(3)
   match gesture {
     :down => "down 000000 2 {@points(count)}"
@@ -99,12 +105,13 @@ fn Session.random_line(edit self, gesture: Gesture, seen: Int) -> Text {
     :box => "box 000000 2 {@points(2)}"
     :arrow => "arrow {seen} 000000 2 {@points(2)}"
     :erase => "erase {seen} {@numbers(1, 1, 15)} {@points(count)}"
+    :erase_on => "erase {seen} {@numbers(1, 1, 4)} {eraser_at} {@points(1)}"
     :pick => "pick {seen} {@points(1)}"
     :select => "select {seen} {@points(2)}"
     :select_much => "select {seen} {@numbers(2, -20, 20)} {@numbers(2, 40, 80)}"
     :move => "move {@numbers(2, -15, 15)}"
     :resize => "resize {@numbers(4, -10, 10)}"
-    :up | :group | :ungroup | :front | :back | :delete => gesture.name
+    :up | :group | :ungroup | :front | :back | :delete | :undo | :redo => gesture.name
   }
 }
 
@@ -121,8 +128,7 @@ fn Session.reconnect(edit self, player: Int) {
   @catch_up(player)
 }
 
-fn Session.step(edit self) {
-  player = @rng.below(@players.size)
+fn Session.step(edit self, player: Int, gesture: Gesture) {
   if @rng.below(40) == 0 { @reconnect(player) }
   if @rng.below(2) == 0 { @catch_up(player) }
   seen = @players[player].screen.revision else panic("a player has received the board")
@@ -131,13 +137,14 @@ fn Session.step(edit self) {
   }
 
   before = @objects()
-  gesture: Gesture = Gesture.all[@rng.below(Gesture.all.size)]
-  line = @random_line(gesture, seen)
+  line = @random_line(gesture, seen, @players[player].eraser_at)
   reply = @team.say(@players[player].user, line)
   after = @record_board()
 
   if reply.starts_with("ok") {
     expect @twin.say(@players[player].user, line) == reply
+    drawn = @players.filter_map(each => each.stroke)
+    @players[player].steps.check(line, Change { before, after }, drawn)
   } else {
     expect after == before
   }
@@ -145,7 +152,12 @@ fn Session.step(edit self) {
   expect @twin.room.board.objects_where(_ => true) == after
   expect @twin.room.revision() == @team.room.revision()
   expect model.fits(after, @limits)
-  model.check_arrows(before, after)
+  steps_model.check_no_ink_twice(after)
+  if gesture is :undo | :redo {
+    model.check_ends_on_boxes(after)
+  } else {
+    model.check_arrows(before, after)
+  }
 
   selected = model.left_of(@players[player].chosen, before)
   if gesture.needs_selection() and selected.is_empty() {
@@ -156,6 +168,12 @@ fn Session.step(edit self) {
     expect @has_reason(reply, @players[player], gesture, line, seen)
   } else {
     @players[player].check_accepted(gesture, line, reply, @boards[seen], before, after)
+  }
+
+  // A stroke is open just while its pen can add to it.
+  for object in after {
+    :ink(piece) = object.figure else continue
+    expect piece.is_open == @players.any(each => each.stroke?.id == object.id)
   }
 }
 
@@ -168,8 +186,12 @@ fn Session.has_reason(
   seen: Int,
 ) -> Bool {
   match reply {
-    "error pen_is_down" => gesture is :down and player.stroke is not none
+    "error pen_is_down" => gesture is :down | :undo | :redo and player.stroke is not none
     "error pen_is_up" => gesture is :draw | :up and player.stroke is none
+    "error nothing_to_undo" =>
+      gesture is :undo and player.stroke is none and not player.steps.can_undo()
+    "error nothing_to_redo" =>
+      gesture is :redo and player.stroke is none and not player.steps.can_redo()
     "error too_small" =>
       line.words().list() is ["box", _, _, x1, y1, x2, y2] and (x1 == x2 or y1 == y2)
     "error board_full" => @would_overfill(player.user, line)
@@ -211,7 +233,10 @@ fn Player.check_accepted(
       model.check_added(reply, before, after)
       model.check_new_arrow(line, seen, after)
     }
-    :erase => model.check_eraser(line, seen, before, after)
+    :erase | :erase_on => {
+      model.check_eraser(line, seen, before, after)
+      @eraser_at = line.words().list().last_items(2).join(" ")
+    }
     :pick => @chosen = model.check_pick(line, reply, seen)
     :select | :select_much => @chosen = model.check_select(line, reply, seen)
     :group => {
@@ -222,6 +247,7 @@ fn Player.check_accepted(
     :front | :back => model.check_restack(gesture is :front, selected, before, after)
     :delete => model.check_delete(selected, before, after)
     :move | :resize => {}
+    :undo | :redo => expect @stroke is none and reply == "ok"
   }
 
   if gesture is :pick | :select | :select_much { expect after == before }
@@ -234,5 +260,48 @@ test "the rules hold whatever lagging users do" (
 ) {
   set_time_limit(120s)
   var session = Session(seed, is_history_small, is_board_small)
-  for _ in 0..150 { session.step() }
+  for _ in 0..180 {
+    session.step(session.rng.below(3), Gesture.all[session.rng.below(Gesture.all.size)])
+  }
+}
+
+// Single gestures seldom make a run, or several undos in a row.
+const phrases: List<List<Gesture>> = [
+  [:down, :draw],
+  [:draw, :up],
+  [:down, :up],
+  [:box, :box, :arrow, :arrow],
+  [:erase_on],
+  [:erase, :erase_on, :erase_on],
+  [:pick, :delete],
+  [:pick, :move],
+  [:pick, :resize],
+  [:select_much, :move, :move],
+  [:select_much, :resize, :resize],
+  [:move],
+  [:resize],
+  [:select_much, :group, :front],
+  [:pick, :ungroup, :back],
+  [:up, :undo, :undo, :undo],
+  [:undo, :undo, :undo, :redo, :redo, :redo],
+  [:redo, :redo, :undo],
+]
+
+type PlayerCount = Int where 1 <= it <= 3
+
+test "the rules hold for users who undo and redo a great deal" (
+  seed: u32,
+  count: PlayerCount,
+  is_board_small: Bool,
+) {
+  set_time_limit(120s)
+  var session = Session(seed, is_history_small: false, is_board_small)
+
+  // With only some of the phrases, users are likelier to get in each other's way.
+  var chosen: List<List<Gesture>> = [[:up, :undo], [:redo]]
+  chosen.append(phrases.filter(_ => session.rng.below(2) == 0))
+  for _ in 0..70 {
+    player = session.rng.below(count)
+    for gesture in chosen[session.rng.below(chosen.size)] { session.step(player, gesture) }
+  }
 }
