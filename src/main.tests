@@ -93,6 +93,39 @@ test "a pen, an eraser, a move and a latecomer race, and all end with the same b
   })
 }
 
+test "two users undo their erases of one stroke at once, and all its ink returns once"
+    with scenarios {
+  with_server(() => {
+    _ = send("ann", "down ff0000 2 0 50 100 50\nup\nerase 2 4 30 50\n")
+    _ = send("bob", "erase 3 4 70 50\n")
+    var screen = BoardCopy()
+    screen.receive(receive("cy"))
+    replies = simulate(only: [], () => tasks.map(["ann", "bob"], name => send(name, "undo\n")))
+    expect replies.all(text => text.lines().has("ok"))
+
+    // The stroke is whole only if the later erase was undone first.
+    screen.receive(receive("cy"))
+    expect screen.lines() == ["stroke 1 1 - ff0000 2 done 0 50 100 50 0 50 100 50"]
+      or screen.lines() == [
+        "stroke 1 1 - ff0000 2 done 35 50 100 50 35 50 100 50",
+        "stroke 2 1 - ff0000 2 done 0 50 25 50 0 50 25 50",
+        "stroke 4 1 - ff0000 2 done 25 50 35 50 25 50 35 50",
+      ]
+  })
+}
+
+test "a stroke whose pen has disconnected returns finished, and that pen's steps are gone"
+    with scenarios {
+  with_server(() => {
+    _ = send("ann", "down ff0000 2 0 50 100 50\n")
+    _ = send("bob", "erase 1 500 0 0\n")
+    close("ann")
+    expect send("ann again", "undo\n") == "board\nrevision 2\nerror nothing_to_undo\n"
+    expect send("bob", "undo\n")
+      == "stroke 1 1 - ff0000 2 done 0 50 100 50 0 50 100 50\nrevision 3\nok\n"
+  })
+}
+
 test "a refusal keeps the connection, and a line that isn't a command closes it" with scenarios {
   with_server(() => {
     join(["ann"])

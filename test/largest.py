@@ -108,12 +108,31 @@ class Client:
         print(f"{time.monotonic() - start:6.3f} s  {command[:50]}")
         return reply
 
+    def undo_and_redo(self, *commands, steps=1):
+        """Checks that undoing and redoing these steps gives a latecomer exactly the old boards."""
+        before = latecomers_board()
+        for command in commands:
+            self.timed(command)
+        after = latecomers_board()
+        assert after != before
+        for _ in range(steps):
+            self.timed("undo")
+        assert latecomers_board() == before
+        for _ in range(steps):
+            self.timed("redo")
+        assert latecomers_board() == after
+
     def draw(self, points):
         words = [f"{x} {y}" for x, y in points]
         self.run(f"down 000000 0.01 {words[0]}")
         for start in range(1, len(words), 600):
             self.run("draw " + " ".join(words[start : start + 600]))
         self.run("up")
+
+
+def latecomers_board():
+    with contextlib.closing(Client()) as latecomer:
+        return latecomer.objects
 
 
 def full_board():
@@ -168,7 +187,14 @@ def full_board():
     ann.timed(f"erase {ann.revision} 1 {' '.join(corner * 16)}")
     assert ann.revision == revision
     rows = " ".join(f"{-600000 if i % 2 else 600000} {i * 200 - 501000}" for i in range(64))
-    ann.timed(f"erase {ann.revision} 1000 {rows}")
+    ann.undo_and_redo("move 1 0", "move 0 1", "resize 0 0 -7 -7", "group", "front", steps=4)
+    ann.undo_and_redo("delete")
+    fresh.run("box 000000 1 0 0 10 10")
+    ann.timed("undo", "error board_full")
+    fresh.run("undo")
+    ann.run("undo")
+
+    ann.undo_and_redo(f"erase {ann.revision} 1000 {rows}")
     ann.timed("delete")
     assert Client().objects == {}
 
@@ -192,9 +218,9 @@ def full_boundary():
     ann.timed(f"select {ann.revision} -1000000 -1000000 1000000 1000000")
     ann.timed("resize 0 0 -1999999 0", "error too_small")
     ann.timed(f"pick {ann.revision} 0 -500000")
-    ann.timed("resize 0 0 -5 0")
+    ann.undo_and_redo("resize 0 0 -5 0")
     check_arrows(999995, 1)
-    ann.timed("delete")
+    ann.undo_and_redo("delete")
     check_arrows(999995, "-")
 
 
@@ -202,12 +228,65 @@ def shredded_stroke():
     ann = Client()
     ann.draw((1000 * (i % 2), i) for i in range(10_000))
     whole = ann.revision
-    ann.timed(f"erase {whole} 1 500 -10 500 10010")
+    ann.undo_and_redo(f"erase {whole} 1 500 -10 500 10010")
     assert len(Client().objects) == 10_000
-    ann.timed(f"erase {ann.revision} 1 250 -10 250 10010")
+    ann.undo_and_redo(f"erase {ann.revision} 1 250 -10 250 10010")
     ann.timed(f"erase {whole} 300 500 -10 500 10010")
     ann.timed(f"pick {whole} 0 0")
     ann.timed("move 5 5")
+
+
+def shreds_undone():
+    """Ann cuts a stroke into 10,000 pieces, and takes that back around Bob's work."""
+    ann, bob = Client(), Client()
+    bob.draw((1000 * (i % 2), i) for i in range(10_000))
+    ann.read_until(bob.revision)
+    ann.run(f"erase {ann.revision} 1 500 -10 500 10010")
+    shredded = ann.revision
+    ann.timed("undo")
+
+    # Bob erases what he saw as pieces, and then makes Ann's redo cut the stroke afresh.
+    bob.read_until(ann.revision)
+    bob.timed(f"erase {shredded} 1 250 -10 250 10010")
+    assert len(bob.objects) == 10_000
+    for command in ["undo", f"pick {ann.revision} 0 0", "move 0 -5"]:
+        bob.run(command)
+    ann.timed("redo")
+    assert len(ann.objects) == 10_000
+
+    # Once one piece has changed, each gap returns as a piece of its own.
+    bob.read_until(ann.revision)
+    bob.run(f"pick {bob.revision} 0 -5")
+    bob.run("front")
+    for client in [ann, bob, bob]:
+        client.timed("undo")
+        assert len(client.objects) == 19_999
+    ann.timed("redo")
+    assert len(ann.objects) == 10_000
+    bob.timed("undo")
+    assert bob.objects == {}
+
+
+def steps_take_bounded_memory():
+    """Each delete holds 24 MB of ink, so only two of them fit."""
+    ann, bob = Client(), Client()
+    for _ in range(3):
+        for _ in range(100):
+            bob.draw((i % 2, int(i == 0)) for i in range(10_000))
+        ann.read_until(bob.revision)
+        ann.run(f"select {ann.revision} 0 0 1 1")
+        ann.run("delete")
+
+    for cuts_it in [False, True]:
+        ann.timed("undo")
+        bob.read_until(ann.revision)
+        if cuts_it:
+            # The largest step, since it holds all the ink both whole and cut.
+            bob.undo_and_redo(*(f"erase {bob.revision} {radius} 0 1" for radius in [0.1, 0.2]))
+            bob.run("undo")
+        assert len(bob.run(f"select {bob.revision} 0 0 1 1").split()) == 101
+        bob.run("delete")
+    ann.run("undo", "error nothing_to_undo")
 
 
 def late_eraser():
@@ -332,6 +411,8 @@ for scenario in [
     full_board,
     full_boundary,
     shredded_stroke,
+    shreds_undone,
+    steps_take_bounded_memory,
     late_eraser,
     no_eraser_is_slow_for_being_late,
     many_pens,
