@@ -6,7 +6,8 @@ import ./deletion { Deletion }
 import ./drags { Drags }
 import ./eraser { Cut }
 import ./erasure { PenTips }
-import ./objects { Object, Trace, record_size }
+import ./objects { Id, Object, Trace, record_size }
+import ./relatives { had_all_of }
 
 // Whatever is off the board is held by at most one action, the one that removed it. That's why
 // nothing can come back twice.
@@ -21,6 +22,20 @@ pub type Action =
 
 // Takes back what's left of it, and returns what that did.
 pub fn Action.take_back(self, edit board: Board, tips: PenTips) -> Action {
+  // Nobody else's work is removed along with mine, or loses the group or the layer that they gave
+  // it.
+  claim if self is :added(traces) {
+    every id: Id {
+      if (old board).objects.get(id) is some(object) and not board.has(id) {
+        any trace in traces { had_all_of(trace, object) }
+      }
+    }
+  }
+
+  claim if self is :arranged(made) {
+    arranging.changes_only_the_held(made, (old board).objects, board.objects)
+  }
+
   match self {
     :added(traces) => :deleted(deletion.delete(edit board, board.remains_of(traces)))
     :deleted(deleted) => {

@@ -7,7 +7,7 @@ import ./ink { Mark }
 import ./objects { Figure, Id, Object, Style, Trace }
 import ./poses { Pose }
 import ./refusal { Refusal }
-import ./relatives { Relatives }
+import ./relatives { Relatives, had_all_of }
 import ./undo { Step, Undo, is_same, leads }
 
 // The most that a board may hold.
@@ -70,6 +70,9 @@ pub type Board {
   claim every id: Id {
     if @objects.has(id) { id < @next_id }
   }
+
+  // So an id is given out once, even if its object is undone.
+  claim every method { @next_id >= old @next_id }
 
   // The edits account for all that has changed since then.
   claim leads(steps_of(@edits), @published, @objects)
@@ -192,6 +195,10 @@ pub fn Board.relatives_of(self, traces: [Trace]) -> Relatives {
 
 // Returns what's left of some traces that don't overlap, from the back to the front.
 pub fn Board.remains_of(self, traces: [Trace]) -> List<Object> {
+  claim every object in result {
+    @objects.get(object.id) == object and any trace in traces { had_all_of(trace, object) }
+  }
+
   related = @relatives_of(traces)
   var remains = traces.flat_map(trace => related.held_by(trace))
   objects.stack(edit remains)
@@ -213,6 +220,7 @@ pub fn Board.new_back_layer(edit self) -> Int {
 // Adds an object in front of all the others.
 pub fn Board.add(edit self, style: Style, take figure: Figure) -> Id {
   proved require is_in_place(@objects, figure)
+  claim if succeeds { result >= old @next_id }
 
   id = @new_id()
   layer = @new_front_layer()

@@ -4,15 +4,18 @@ import ./board { Board }
 import ./objects { Id, Object }
 import ./poses { Pose }
 
-pub type Deletion {
-  pub readonly objects: List<Object>,
-  // of the arrows that were removed, and those that had an end freed
-  pub readonly poses: Map<Id, Pose>,
-}
+// The poses are those of the arrows that were removed, or had an end freed.
+pub type Deletion { pub readonly objects: List<Object>, pub readonly poses: Map<Id, Pose> }
 
 pub fn delete(edit board: Board, take objects: List<Object>) -> Deletion {
   claim every id: Id {
     not board.has(id) or identical(board.objects.get(id), (old board).objects.get(id))
+  }
+
+  claim every id: Id {
+    if (old board).has(id) and not board.has(id) {
+      any object in old objects { object.id == id }
+    }
   }
 
   claim identical(board.moved, (old board).moved)

@@ -17,6 +17,9 @@ pub fn Pose.new(arrow: Arrow, tail_frame: Frame?, head_frame: Frame?) -> Pose {
 // somewhere else.
 pub fn Pose.recall(self, now: Arrow, tail_frame: Frame?, head_frame: Frame?) -> Arrow? {
   claim if result is some(arrow) { arrows.is_in_place(arrow, tail_frame, head_frame) }
+  claim if now == @arrow and tail_frame == @tail_frame and head_frame == @head_frame {
+    result == @arrow
+  }
 
   if not is_back(@arrow.tail, @tail_frame, now.tail, tail_frame) { return none }
   if not is_back(@arrow.head, @head_frame, now.head, head_frame) { return none }

@@ -31,7 +31,17 @@ pub fn Relatives.overlapping(self, trace: Trace) -> [Object] {
 // Returns the objects that lie wholly within a trace. That leaves out a stroke that has been
 // rejoined with other ink.
 pub fn Relatives.held_by(self, trace: Trace) -> List<Object> {
+  claim every object in result { @sorted.has(object) and had_all_of(trace, object) }
+
   @overlapping(trace).filter(object => trace.span.contains(object.trace().span))
+}
+
+// The object is the traced one or a piece of it, and has no ink that the trace didn't.
+pub spec fn had_all_of(trace: Trace, object: Object) -> Bool {
+  object.origin == trace.origin
+    and if object.figure is :ink(piece) {
+      every mark in piece.marks.value { trace.span.first <= mark.at <= trace.span.last }
+    }
 }
 
 fn start_of(trace: Trace) -> (Id, Position) { (trace.origin, trace.span.first) }
