@@ -55,5 +55,7 @@ These were decided here, and are the owner's to overrule.
 - "Unchanged" and "where I left it" compare how a thing is now with how it was left, whatever happened in between.
 - Undoing a run of moves takes each thing back as far as the run moved it, which is less if it was off the board for part of the run.
 - My move counts as moving an arrow's end if the arrow was selected, and that end was free or its box was selected too. If that box has since gone, undo takes the freed end back. Undoing a resize also takes back a selected arrow's end that has since been freed.
+- If a stroke is cut partway through my run of resizes, undo gives its pieces the frames that they had when they were cut.
+- Erased ink returns open only if its pen is still down, even if lifting the pen changed nothing on the board.
 - If somebody changes a piece partway through my run of erases, and the run then cuts it again, that piece counts as a stroke of its own for rejoining.
 - Redoing an erase removes the ink that the undo returned, wherever it is now, and whatever it has been joined to. The pieces get their old ids back only if the stroke is as the undo left it.
