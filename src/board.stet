@@ -296,23 +296,21 @@ pub fn Board.routed(self, arrow: Arrow) -> Arrow {
   arrow.routed(frame_of(@objects, arrow.tail.box), frame_of(@objects, arrow.head.box))
 }
 
-// Returns the pose of each matching arrow that's one of these objects, or is attached to one.
-pub fn Board.poses_touching(self, touched: [Object], matches: fn(Arrow) -> Bool) -> Map<Id, Pose> {
+// Returns the pose of each arrow that's one of these objects, or is attached to one.
+pub fn Board.poses_touching(self, touched: [Object]) -> Map<Id, Pose> {
+  ids = Set.of(touched.map(object => object.id))
+  found = @objects.keys_where((id, object) => {
+    object.figure is :arrow(arrow) and (ids.has(id) or is_on_any(arrow, ids))
+  })
+
+  Map.of(found.sorted(), id => (id, @pose_of(id)))
+}
+
+fn Board.pose_of(self, id: Id) -> Pose {
   require @is_settled()
 
-  var found = Map<Id, Pose>()
-  ids = Set.of(touched.map(object => object.id))
-  for object in @objects_where(object => {
-    object.figure is :arrow(arrow)
-      and matches(arrow)
-      and (ids.has(object.id) or is_on_any(arrow, ids))
-  }) {
-    arrow = object.arrow()
-    found[object.id] =
-      Pose(arrow, frame_of(@objects, arrow.tail.box), frame_of(@objects, arrow.head.box))
-  }
-
-  found
+  arrow = @objects.at(id).arrow()
+  Pose(arrow, frame_of(@objects, arrow.tail.box), frame_of(@objects, arrow.head.box))
 }
 
 // Returns an arrow as it was in a pose, if its boxes and its free ends are where they were then.

@@ -20,7 +20,7 @@ pub fn delete(edit board: Board, take objects: List<Object>) -> Deletion {
 
   claim identical(board.moved, (old board).moved)
 
-  poses = board.poses_touching(objects, _ => true)
+  poses = board.poses_touching(objects)
   for object in objects { board.apply(:remove(object.id)) }
   Deletion { objects, poses }
 }

@@ -21,7 +21,9 @@ type Targets = Map<(Id, Handle), Rect>
 
 // Only an arrow with one free end can be anywhere but where routing would put it back.
 pub fn poses_before(board: Board, dragged: [Object]) -> Map<Id, Pose> {
-  board.poses_touching(dragged, arrow => (arrow.tail.box is none) != (arrow.head.box is none))
+  board.poses_touching(dragged).filter((_, pose) => {
+    (pose.arrow.tail.box is none) != (pose.arrow.head.box is none)
+  })
 }
 
 // Whether a drag has changed any of these objects.

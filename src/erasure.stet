@@ -128,6 +128,7 @@ fn with_pen_work(take cut: Cut, now: Object) -> Cut? {
     try now.piece().drawn_after([Mark { ..tip, at: tip.at + 1 }])
   }
 
+  // allow(slow-guard): it only goes through the marks that are added
   if not added.is_empty() { cut.whole.piece().extend(added) }
   if not now.piece().is_open { cut.whole.piece().finish() }
   cut.left = Frozen.of(cut.left.filter(piece => piece.id != now.id) + [now])
