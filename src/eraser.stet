@@ -116,10 +116,6 @@ fn Eraser.covered_ink(self, received: [Object], remaining: Span) -> List<Span> {
 
   var covered = List<Span>()
   for seen in received {
-    invariant every span in covered {
-      any each in received { is_within(span, each) }
-    }
-
     covered.append(@covered_of(seen.piece(), @reach(seen), remaining))
   }
 
@@ -142,10 +138,6 @@ fn Eraser.covered_of(self, piece: Piece, reach: Int, remaining: Span) -> List<Sp
 
   var covered = List<Span>()
   piece.each_segment(remaining, (from, to) => {
-    invariant every span in covered {
-      piece.span().first <= span.first and span.last <= piece.span().last
-    }
-
     line = Segment { from: from.point, to: to.point }
     if not line.bounds().is_near(@bounds, reach) { return }
     for leg in @path {

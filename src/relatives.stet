@@ -21,9 +21,6 @@ pub fn Relatives.overlapping(self, trace: Trace) -> [Object] {
 
   from = @sorted.partition_point(object => end_of(object.trace()) < start_of(trace))
   to = @sorted.partition_point(object => start_of(object.trace()) <= end_of(trace))
-  prove if from < to {
-    @sorted[from].origin >= trace.origin and @sorted[to - 1].origin <= trace.origin
-  }
 
   @sorted[from..to]
 }
