@@ -1,10 +1,7 @@
 # Notes
 
 ## Open questions
-These were decided here, and are the owner's to overrule.
-- **What's an object's "old frame" if somebody moved it partway through my run of resizes?** It's taken to be the one from before the run, so that undo takes back their move too.
-- **Does a step that's been redone still cover what its undo couldn't reach?** It's taken to. So undoing a stroke for the second time also removes a piece that somebody has brought back meanwhile. A redone delete or erase holds only what the redo removed.
-- **Which part of a stroke gets its id, if the pen went on after its tip was erased?** Both parts have had that id, and undoing the erase normally joins them. If the later part has been changed, the id stays with the part that's on the board, or with the pen while it's down. The other part's ink then returns with new ids, even from a delete.
+None.
 
 ## Rules that must always hold
 1. My eraser never removes ink that I hadn't yet received.
@@ -52,10 +49,13 @@ These were decided here, and are the owner's to overrule.
 - New objects go in front. A stroke takes its place when the pen goes down.
 - A `move`, `resize` or `erase` that changes nothing still carries on a run of its own kind, and ends any other. A refused command ends no run.
 - An undo that had nothing left to take back can be redone, which changes nothing either.
+- A step that's been redone still covers what its undo couldn't reach. So undoing a stroke for the second time also removes a piece that somebody has brought back meanwhile. A redone delete or erase holds only what the redo removed.
 - "Unchanged" and "where I left it" compare how a thing is now with how it was left, whatever happened in between.
 - Undoing a run of moves takes each thing back as far as the run moved it, which is less if it was off the board for part of the run.
 - My move counts as moving an arrow's end if the arrow was selected, and that end was free or its box was selected too. If that box has since gone, undo takes the freed end back. Undoing a resize also takes back a selected arrow's end that has since been freed.
+- If somebody moves an object partway through my run of resizes, its "old frame" is the one from before the run, so undo takes back their move too.
 - If a stroke is cut partway through my run of resizes, undo gives its pieces the frames that they had when they were cut.
 - Erased ink returns open only if its pen is still down, even if lifting the pen changed nothing on the board.
 - If somebody changes a piece partway through my run of erases, and the run then cuts it again, that piece counts as a stroke of its own for rejoining.
+- If a pen goes on after its tip was erased, both parts have had the stroke's id, and undoing the erase normally joins them. If the later part has been changed, the id stays with the part that's on the board, or with the pen while it's down. The other part's ink then returns with new ids, even from a delete.
 - Redoing an erase removes the ink that the undo returned, wherever it is now, and whatever it has been joined to. The pieces get their old ids back only if the stroke is as the undo left it.
