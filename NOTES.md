@@ -1,7 +1,9 @@
 # Notes
 
 ## Open questions
-None.
+These were decided here, and are the owner's to overrule.
+- **Does a stroke's "whole length" include ink that I hadn't received when I wiped it?** It's taken not to, since rule 1 forbids that. What its pen has drawn since stays. If an undo has since rejoined the piece that I touched, only that piece's ink goes.
+- **Does undoing a wipe return a stroke open, if its pen has been lifted since?** Lifting the pen of a wiped stroke changes nothing on the board, so rule 16 could be read that way. It returns finished, as after an `erase`, since no pen would ever finish it.
 
 ## Rules that must always hold
 1. My eraser never removes ink that I hadn't yet received.
@@ -18,12 +20,16 @@ None.
 12. My undo or redo changes only what my step touched, its pieces, and the arrows that follow those boxes.
 13. No ink is ever on the board twice.
 14. A new object never takes an undone one's id.
+15. A wipe never changes a box, an arrow or a stroke that it didn't touch.
+16. If nothing else has changed the board since a run of wipes began, one undo gives exactly the board before it.
 
 ## Other rules
 - "Received" means covered by the SEEN that the client gives. That goes for a user's own ink and moves too, which count once the server has sent them back.
+- `erase` and `wipe` are both erasers. What these notes say of refusing, undoing or redoing an erase goes for a wipe too.
 - An eraser removes only ink, and reaches it under boxes. It never removes a box or an arrow.
-- An eraser takes ink whose middle is within its radius plus half the line's width.
+- An eraser reaches ink whose middle is within its radius plus half the line's width.
 - An eraser takes the ink that it covered on its user's screen, wherever that has since been moved.
+- A wipe covers all of each stroke that it touched on its user's screen, even if the ink that it touched has since been erased.
 - The pieces of a cut stroke are separate objects, which keep its style, layer and group. The piece that has its last point keeps its id.
 - Erasing the tip of a stroke doesn't stop its pen, which goes on from where it is.
 - An erase is refused if all that it would leave is past the board's limits, so what it removes makes room for its cuts. Deleting always works.
@@ -47,7 +53,7 @@ None.
 - An arrow between two boxes goes straight across the part where they face each other, at its own fraction of that part, from the top or the left, to the nearest thousandth of a unit. Boxes that only touch along an edge face each other.
 - Unless the arrow belongs to a side, that fraction is where the midpoint of the drawn line lay along the part on its user's screen, or the nearer end if it lay beyond. It's a half if there was no such part, or it had no length. No move or resize changes it, whichever edges come to face each other.
 - New objects go in front. A stroke takes its place when the pen goes down.
-- A `move`, `resize` or `erase` that changes nothing still carries on a run of its own kind, and ends any other. A refused command ends no run.
+- A `move`, `resize`, `erase` or `wipe` that changes nothing still carries on a run of its own kind, and ends any other. A refused command ends no run.
 - An undo that had nothing left to take back can be redone, which changes nothing either.
 - A step that's been redone still covers what its undo couldn't reach. So undoing a stroke for the second time also removes a piece that somebody has brought back meanwhile. A redone delete or erase holds only what the redo removed.
 - "Unchanged" and "where I left it" compare how a thing is now with how it was left, whatever happened in between.
