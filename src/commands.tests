@@ -49,6 +49,8 @@ test "a whole number of any size is taken or is out of range, wherever a number 
     "arrow 0 000000 1 0 0 # 10",
     "erase # 1 0 0",
     "erase 0 # 0 0",
+    "wipe # 1 0 0",
+    "wipe 0 # 0 0",
     "pick 0 # 0",
     "select 0 0 0 10 #",
     "move # 0",

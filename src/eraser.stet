@@ -15,7 +15,10 @@ import ./view { View }
 // Each of a path's segments may have to be tried against all the ink on the board.
 pub const max_path_points = 64
 
-pub type Eraser { radius: Thickness, path: List<Segment>, bounds: Rect }
+// An erase covers the ink along its path, and a wipe all of each stroke that its path touches.
+pub type Kind = erase | wipe
+
+pub type Eraser { pub readonly kind: Kind, radius: Thickness, path: List<Segment>, bounds: Rect }
 
 // All the ink that was on the board, and that the user didn't have, is still there.
 pub spec fn spares_unreceived(seen: Objects, before: Objects, after: Objects) -> Bool {
@@ -39,7 +42,7 @@ spec fn holds(object: Object?, stroke: Id, at: Int) -> Bool {
 // A stroke, and the pieces that were left of it, from its start to its end.
 pub data Cut { whole: Object, left: Frozen<List<Object>> }
 
-pub fn Eraser.new(radius: Thickness, points: [Point]) -> Eraser {
+pub fn Eraser.new(kind: Kind, radius: Thickness, points: [Point]) -> Eraser {
   require points.size > 0
 
   path = List.filled_by(max(points.size - 1, 1), i => {
@@ -48,23 +51,37 @@ pub fn Eraser.new(radius: Thickness, points: [Point]) -> Eraser {
 
   var bounds = Rect.around(points[0])
   for segment in path { bounds = bounds.union(segment.bounds()) }
-  Eraser { radius, path, bounds }
+  Eraser { kind, radius, path, bounds }
 }
 
 pub fn Eraser.start(self) -> Point { @path[0].from }
 
 pub fn Eraser.end(self) -> Point { @path[@path.size - 1].to }
 
-// Returns the strokes that it may have touched, as the user saw them.
+// Returns the strokes that it may have touched, as the user saw them. For a wipe, they're just
+// those that it did touch.
 pub fn Eraser.strokes_nearby(self, seen: View) -> List<Object> {
   claim every object in result { seen.objects().get(object.id) == object }
 
   seen.objects_where(object => {
-    object.figure is :ink(piece) and piece.frame.is_near(@bounds, @reach(object))
+    object.figure is :ink(piece)
+      and piece.frame.is_near(@bounds, @reach(object))
+      and (@kind is :erase or @touches(piece, @reach(object)))
   })
 }
 
-// `screen` is the whole board that its user saw.
+fn Eraser.touches(self, piece: Piece, reach: Int) -> Bool {
+  var is_touched = false
+  piece.each_segment(piece.span(), (from, to) => {
+    line = Segment { from: from.point, to: to.point }
+    if is_touched or not line.bounds().is_near(@bounds, reach) { return }
+    is_touched = @path.any(leg => line.part_near(leg, reach) is not none)
+  })
+
+  is_touched
+}
+
+// `seen_strokes` come from `strokes_nearby`, and `screen` is the whole board that its user saw.
 pub fn Eraser.erase(
   self,
   edit board: Board,
@@ -116,7 +133,10 @@ fn Eraser.covered_ink(self, received: [Object], remaining: Span) -> List<Span> {
 
   var covered = List<Span>()
   for seen in received {
-    covered.append(@covered_of(seen.piece(), @reach(seen), remaining))
+    match @kind {
+      :erase => covered.append(@covered_of(seen.piece(), @reach(seen), remaining))
+      :wipe => covered.push(seen.piece().span())
+    }
   }
 
   covered.sort_by(span => span.first)

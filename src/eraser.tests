@@ -1,4 +1,6 @@
-import ./helpers { Team, ann, bob }
+import ./board { Limits }
+import ./helpers { Team, ann, bob, two_lines }
+import ./history { History }
 
 test "an eraser cuts a stroke into pieces, which keep its place in the stack" {
   var team = Team()
@@ -100,4 +102,99 @@ test "a path that's too long is refused" {
   var team = Team()
   expect team.say(ann, "erase 0 1{" 0 0".repeat(max_path_points)}") == "ok"
   expect team.say(ann, "erase 0 1{" 0 0".repeat(max_path_points + 1)}") == "error path_too_long"
+}
+
+test "a wipe takes all of a stroke that's within an eraser's reach, and a miss is no step" {
+  var team = Team.with_two_lines()
+  expect team.say(bob, "wipe 4 4 30 44") == "ok" and team.room.revision() == 4
+  expect team.say(bob, "undo") == "error nothing_to_undo"
+  expect team.say(bob, "wipe 4 4 30 46") == "ok"
+  expect team.update_after(4) == "remove 1\nrevision 5\n"
+}
+
+test "a wipe takes a dot, and spares a stroke that only goes around it" {
+  var team = Team()
+  team.run(ann, ["down 000000 2 0 0 100 0 100 100 0 100", "up", "down 000000 2 50 50", "up"])
+  team.run(bob, ["wipe 4 4 10 10 90 90"])
+  expect team.update_after(4) == "remove 2\nrevision 5\n"
+}
+
+test "a wipe reaches ink under a box, and leaves boxes and arrows alone" {
+  var team = Team.with_two_lines()
+  team.run(ann, ["box 000000 1 -10 0 110 100", "arrow 5 000000 1 0 60 100 60"])
+  team.run(bob, ["wipe 6 4 30 0 30 100"])
+  expect team.update_after(6) == "remove 1\nremove 2\nrevision 7\n"
+  expect team.board() == team.board_at(6)[2..]
+}
+
+test "a wipe takes one piece, and not the others or the rest of its group" {
+  var team = Team.with_two_lines()
+  team.run(ann, ["erase 4 4 30 50", "select 5 -1 0 101 100", "group"])
+  team.run(bob, ["wipe 6 4 10 50"])
+  expect team.update_after(6) == "remove 3\nrevision 7\n"
+  expect team.board() == [
+    "stroke 1 1 4 ff0000 2 done 35 50 100 50 35 50 100 50",
+    "stroke 2 2 4 0000ff 2 done 0 80 100 80 0 80 100 80",
+  ]
+}
+
+test "a wiped stroke goes wherever its pieces are, even if the ink that was touched has gone" {
+  var team = Team.with_two_lines()
+  team.run(ann, ["erase 4 4 30 50", "pick 5 10 50", "move 0 200"])
+  team.run(bob, ["wipe 4 {each("4 90", "1 30")} 50"])
+  expect team.board() == two_lines[1..]
+  team.run(bob, ["undo"])
+  expect team.board() == team.board_at(6)
+}
+
+test "a wipe spares what was drawn or moved under it after its user looked" {
+  var team = Team.with_two_lines()
+  team.run(ann, ["pick 4 0 80", "move 0 -30", "down 000000 2 30 50"])
+  team.run(bob, ["wipe 4 4 30 50"])
+  expect team.update_after(6) == "remove 1\nrevision 7\n"
+}
+
+test "a wipe doesn't stop a pen, or take what that has drawn since its user looked" {
+  var team = Team()
+  team.run(ann, ["down ff0000 2 0 50 100 50"])
+  var late = copy team
+
+  team.run(bob, ["wipe 1 4 30 50"])
+  expect team.update_after(1) == "remove 1\nrevision 2\n"
+  team.run(ann, ["draw 100 80"])
+  rest = "stroke 1 1 - ff0000 2 open 100 50 100 80 100 50 100 80"
+  expect team.update_after(2).lines() == [rest, "revision 3"]
+
+  late.run(ann, ["draw 100 80"])
+  late.run(bob, ["wipe 1 4 30 50"])
+  expect late.objects() == team.objects()
+}
+
+test "a late wipe takes only its piece of a rejoined stroke, if there's room for the rest" {
+  has_room = each(true, false)
+  var team = Team.with_two_lines(Limits { objects: if has_room { 5 } else { 4 } })
+  team.run(ann, ["erase 4 4 30 50 30 0 70 0 70 50", "undo"])
+  team.run(ann, ["box 000000 1 0 0 9 9", "box 000000 1 0 0 9 9"])
+  reply = team.say(bob, "wipe 5 4 50 50")
+  if has_room {
+    expect team.update_after(8).lines() == [
+      "stroke 1 1 - ff0000 2 done 65 50 100 50 65 50 100 50",
+      "stroke 7 1 - ff0000 2 done 0 50 35 50 0 50 35 50",
+      "revision 9",
+    ]
+  } else {
+    expect reply == "error board_full" and team.room.revision() == 8
+  }
+}
+
+test "a wipe is refused as an erase is" {
+  var team = Team(History(capacity: 1))
+  expect team.say(ann, "wipe 9 4 0 0") == "error not_sent"
+  expect team.say(ann, "wipe 0 0 0 0") == "error out_of_range"
+  expect team.say(ann, "wipe 0 4{" 0 0".repeat(64)}") == "ok"
+  expect team.say(ann, "wipe 0 4{" 0 0".repeat(65)}") == "error path_too_long"
+  expect team.say(ann, "wipe 0 4") == "error bad_command"
+
+  team.run(ann, ["down 000000 2 0 0", "up"])
+  expect team.say(bob, "wipe 0 4 0 0") == "error too_far_behind"
 }

@@ -1,4 +1,4 @@
-import ./helpers { Team, ann, bob }
+import ./helpers { Team, ann, bob, two_lines }
 
 const line = "stroke 1 1 - ff0000 2 done 0 50 100 50 0 50 100 50"
 
@@ -174,4 +174,58 @@ test "a late eraser cuts a rejoined stroke once, and spares the ink that has ret
   team.run(ann, ["up", "erase 2 4 30 50", "undo"])
   team.run(bob, ["erase 3 4 10 50 70 50"])
   expect team.strokes() == ["1 done 75 50 100 50", "3 done 0 50 5 50", "4 done 25 50 35 50"]
+}
+
+test "a run of wipes is undone and redone as one" {
+  var team = Team.with_two_lines()
+  team.run(bob, ["wipe 4 4 30 40 30 60", "wipe 5 4 30 60 30 90"])
+  expect team.board().is_empty()
+  team.run(bob, ["undo"])
+  expect team.board() == two_lines
+  team.run(bob, ["redo"])
+  expect team.board().is_empty()
+}
+
+test "a run of wipes goes on through a miss, and ends where the eraser jumps" {
+  var team = Team.with_two_lines()
+  has_jumped = each(false, true)
+  team.run(bob, ["wipe 4 4 30 40 30 60", "wipe 4 4 30 60 40 60"])
+  team.run(bob, ["wipe 4 4 {if has_jumped { 41 } else { 40 }} 60 40 90", "undo"])
+  expect team.board() == two_lines.last_items(if has_jumped { 1 } else { 2 })
+}
+
+test "an erase and a wipe never share a run" {
+  var team = Team.with_two_lines()
+  (first, second) = each(("wipe", "erase"), ("erase", "wipe"))
+  team.run(bob, ["{first} 4 4 30 40 30 60", "{second} 5 4 30 60 30 90", "undo"])
+  expect team.board() == team.board_at(5) and team.board().last() == two_lines[1]
+  team.run(bob, ["undo"])
+  expect team.board() == two_lines
+}
+
+test "a miss by one eraser ends the other's run" {
+  var team = Team.with_two_lines()
+  (one, other) = each(("wipe", "erase"), ("erase", "wipe"))
+  team.run(bob, ["{one} 4 4 30 40 30 60", "{other} 5 4 30 60", "{one} 5 4 30 60 30 90", "undo"])
+  expect team.board() == team.board_at(5)
+}
+
+test "a wipe that chases a pen is undone as one" {
+  var team = team_with_a_line()
+  team.run(bob, ["wipe 1 4 30 50"])
+  team.run(ann, ["draw 100 80", "draw 0 80"])
+  team.run(bob, ["wipe 3 4 30 50 100 60"])
+  expect team.strokes() == ["1 open 100 80 0 80"]
+  team.run(bob, ["undo"])
+  expect team.strokes() == ["1 open 0 50 100 50 100 80 0 80"]
+  team.run(bob, ["redo"])
+  expect team.strokes() == ["1 open 100 80 0 80"]
+}
+
+test "a wiped stroke returns finished if its pen has since been lifted" {
+  var team = team_with_a_line()
+  team.run(bob, ["wipe 1 4 30 50"])
+  team.run(ann, ["up"])
+  team.run(bob, ["undo"])
+  expect team.board() == [line]
 }

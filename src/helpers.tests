@@ -77,3 +77,15 @@ pub fn Team.with_diagram() -> Team {
   team.run(ann, ["arrow 2 000000 1 100 20 300 20"])
   team
 }
+
+pub const two_lines: List<Text> = [
+  "stroke 1 1 - ff0000 2 done 0 50 100 50 0 50 100 50",
+  "stroke 2 2 - 0000ff 2 done 0 80 100 80 0 80 100 80",
+]
+
+// Ann has drawn those lines. The revision is 4.
+pub fn Team.with_two_lines(limits: Limits = Limits {}) -> Team {
+  var team = Team(limits: limits)
+  team.run(ann, ["down ff0000 2 0 50 100 50", "up", "down 0000ff 2 0 80 100 80", "up"])
+  team
+}

@@ -2,6 +2,7 @@
 import ./actions { Action }
 import ./board { Board }
 import ./commands { Command }
+import ./eraser { Kind }
 import ./erasure { PenTips }
 import ./geometry { Point }
 import ./refusal { Refusal }
@@ -23,13 +24,13 @@ fn Entry.new(take action: Action) -> Entry {
 data Undone { step: Entry?, undo: Entry }
 
 // Commands that make one step together. The point is where the last erase ended.
-type Run = moves | resizes | erases(Point)
+type Run = moves | resizes | erases(Kind, Point)
 
 fn run_after(command: Command) -> Run? {
   match command {
     :move(_) => :moves
     :resize(_) => :resizes
-    :erase(_, eraser) => :erases(eraser.end())
+    :erase(_, eraser) => :erases(eraser.kind, eraser.end())
     else => none
   }
 }
@@ -38,7 +39,8 @@ fn Run.is_continued_by(self, command: Command) -> Bool {
   match self {
     :moves => command is :move(_)
     :resizes => command is :resize(_)
-    :erases(end) => command is :erase(_, eraser) and eraser.start() == end
+    :erases(kind, end) =>
+      command is :erase(_, eraser) and eraser.kind == kind and eraser.start() == end
   }
 }
 

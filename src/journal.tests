@@ -34,7 +34,7 @@ test "a stroke is one step, placed at its down" {
 test "what I can redo outlasts others' work, and my commands that change nothing" {
   var team = Team()
   team.run(ann, [a_box, a_box, "undo", "pick 3 5 5", "select 3 0 0 50 50"])
-  team.run(ann, ["move 0 0", "resize 0 0 0 0", "ungroup", "erase 3 5 5 5"])
+  team.run(ann, ["move 0 0", "resize 0 0 0 0", "ungroup", "erase 3 5 5 5", "wipe 3 5 5 5"])
   team.run(bob, [a_box, "undo"])
   team.run(ann, ["redo"])
   expect team.objects().map(object => object.id) == [1, 2]
