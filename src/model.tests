@@ -320,10 +320,8 @@ pub fn check_arrows(before: [Object], after: [Object]) {
   }
 }
 
-// Samples all the ink. A bit of it has to go if the user had it and it was under the eraser on
-// their screen, and otherwise has to stay where it is.
-pub fn check_eraser(line: Str, seen: [Object], before: [Object], after: [Object]) {
-  // Boxes and arrows are spared, and a piece keeps its stroke's style, layer and group.
+// Boxes and arrows are spared, and a piece keeps its stroke's style, layer and group.
+fn check_only_cut(before: [Object], after: [Object]) {
   expect after.filter(object => object.figure is not :ink(_))
     == before.filter(object => object.figure is not :ink(_))
   for object in after {
@@ -331,10 +329,20 @@ pub fn check_eraser(line: Str, seen: [Object], before: [Object], after: [Object]
       is_part_of(object, whole) and Object { ..object, id: whole.id, figure: whole.figure } == whole
     })
   }
+}
 
+// Every random stroke is 2 wide.
+fn reach_and_path(line: Str) -> (F64, List<Spot>) {
   numbers = line.words().list()[2..].map(number)
-  reach = numbers[0] + 1.0
   path = List.filled_by(numbers.size / 2, i => (numbers[1 + 2 * i], numbers[2 + 2 * i]))
+  (numbers[0] + 1.0, path)
+}
+
+// Samples all the ink. A bit of it has to go if the user had it and it was under the eraser on
+// their screen, and otherwise has to stay where it is.
+pub fn check_eraser(line: Str, seen: [Object], before: [Object], after: [Object]) {
+  check_only_cut(before, after)
+  (reach, path) = reach_and_path(line)
   for object in before {
     :ink(piece) = object.figure else continue
     for step in 0..=12 {
@@ -352,6 +360,44 @@ pub fn check_eraser(line: Str, seen: [Object], before: [Object], after: [Object]
       if left is some(spot) { expect distance(spot, [place_of(piece, at)]) < 0.01 }
     }
   }
+}
+
+// Ink has to go just if it was part of a stroke that the path touched on the user's screen.
+pub fn check_wipe(line: Str, seen: [Object], before: [Object], after: [Object]) {
+  check_only_cut(before, after)
+  (reach, path) = reach_and_path(line)
+  touched = seen.filter(object => {
+    :ink(piece) = object.figure else return false
+    gap = distance_between(piece.marks.value.map(mark => place_of(piece, mark.at)), path) - reach
+
+    // Rounding decides a stroke that's right at the edge of the reach.
+    if gap.abs() < 0.01 { not shares_ink(after, object) } else { gap < 0.0 }
+  })
+
+  for object in before {
+    if not shares_ink(touched, object) {
+      expect after.has(object)
+      continue
+    }
+
+    // Between the ends of these pieces, all the ink fares alike.
+    related = (touched + before + after).filter(other => other.origin == object.origin)
+    for span in related.map(other => other.piece().span()) {
+      for at in [span.first - 1, span.first, span.last, span.last + 1] {
+        was = locate([object], object.origin, at) else continue
+        left = locate(after, object.origin, at)
+        expect (left is none) == (locate(touched, object.origin, at) is not none)
+        if left is some(spot) { expect distance(spot, [was]) < 0.01 }
+      }
+    }
+  }
+}
+
+fn shares_ink(board: [Object], stroke: Object) -> Bool {
+  board.any(other => {
+    (a, b) = (other.trace().span, stroke.trace().span)
+    other.origin == stroke.origin and a.first <= b.last and b.first <= a.last
+  })
 }
 
 pub type Spot = (F64, F64)
@@ -409,4 +455,24 @@ pub fn distance(spot: Spot, path: [Spot]) -> F64 {
   }
 
   nearest
+}
+
+// Unless two paths cross, they're nearest at a corner of one of them.
+fn distance_between(a: [Spot], b: [Spot]) -> F64 {
+  for i in 1..a.size {
+    for j in 1..b.size {
+      if side(a[i - 1], a[i], b[j - 1]) * side(a[i - 1], a[i], b[j]) < 0.0
+          and side(b[j - 1], b[j], a[i - 1]) * side(b[j - 1], b[j], a[i]) < 0.0 {
+        return 0.0
+      }
+    }
+  }
+
+  distances = a.map(spot => distance(spot, b)) + b.map(spot => distance(spot, a))
+  distances.min() else panic("a path has a point")
+}
+
+// Its sign says which side of a line the spot is on.
+fn side(from: Spot, to: Spot, spot: Spot) -> F64 {
+  (to.0 - from.0) * (spot.1 - from.1) - (to.1 - from.1) * (spot.0 - from.0)
 }

@@ -24,7 +24,9 @@ type Gesture =
   | front
   | back
   | delete
-  | erase_on  // It begins where the last erase ended.
+  | erase_on  // It begins where the last erase or wipe ended.
+  | wipe
+  | wipe_on
   | undo
   | redo
 
@@ -106,6 +108,8 @@ fn Session.random_line(edit self, gesture: Gesture, seen: Int, eraser_at: Str) -
     :arrow => "arrow {seen} 000000 2 {@points(2)}"
     :erase => "erase {seen} {@numbers(1, 1, 15)} {@points(count)}"
     :erase_on => "erase {seen} {@numbers(1, 1, 4)} {eraser_at} {@points(1)}"
+    :wipe => "wipe {seen} {@numbers(1, 1, 8)} {@points(count)}"
+    :wipe_on => "wipe {seen} {@numbers(1, 1, 4)} {eraser_at} {@points(1)}"
     :pick => "pick {seen} {@points(1)}"
     :select => "select {seen} {@points(2)}"
     :select_much => "select {seen} {@numbers(2, -20, 20)} {@numbers(2, 40, 80)}"
@@ -237,6 +241,10 @@ fn Player.check_accepted(
       model.check_eraser(line, seen, before, after)
       @eraser_at = line.words().list().last_items(2).join(" ")
     }
+    :wipe | :wipe_on => {
+      model.check_wipe(line, seen, before, after)
+      @eraser_at = line.words().list().last_items(2).join(" ")
+    }
     :pick => @chosen = model.check_pick(line, reply, seen)
     :select | :select_much => @chosen = model.check_select(line, reply, seen)
     :group => {
@@ -260,7 +268,7 @@ test "the rules hold whatever lagging users do" (
 ) {
   set_time_limit(120s)
   var session = Session(seed, is_history_small, is_board_small)
-  for _ in 0..180 {
+  for _ in 0..200 {
     session.step(session.rng.below(3), Gesture.all[session.rng.below(Gesture.all.size)])
   }
 }
@@ -273,6 +281,8 @@ const phrases: List<List<Gesture>> = [
   [:box, :box, :arrow, :arrow],
   [:erase_on],
   [:erase, :erase_on, :erase_on],
+  [:wipe_on],
+  [:wipe, :wipe_on, :wipe_on],
   [:pick, :delete],
   [:pick, :move],
   [:pick, :resize],
@@ -300,7 +310,7 @@ test "the rules hold for users who undo and redo a great deal" (
   // With only some of the phrases, users are likelier to get in each other's way.
   var chosen: List<List<Gesture>> = [[:up, :undo], [:redo]]
   chosen.append(phrases.filter(_ => session.rng.below(2) == 0))
-  for _ in 0..70 {
+  for _ in 0..78 {
     player = session.rng.below(count)
     for gesture in chosen[session.rng.below(chosen.size)] { session.step(player, gesture) }
   }

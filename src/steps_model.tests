@@ -10,6 +10,8 @@ pub data Change { before: List<Object>, after: List<Object> }
 // `verb` is that of the command that began it.
 data Step { verb: Text, changes: List<Change> }
 
+fn Step.is_erasing(self) -> Bool { @verb is "erase" | "wipe" }
+
 pub type Steps {
   done: List<Step> = [],
   undone: List<(Step, Change)> = [],
@@ -43,7 +45,7 @@ pub fn Steps.check(edit self, line: Str, change: Change, drawn: [Object]) {
     }
 
     undoing.check_taken_back(change)
-    changes: List<Change> = if step.verb is "delete" | "erase" {
+    changes: List<Change> = if step.verb is "delete" | "erase" | "wipe" {
       [change]
     } else {
       step.changes + [undo, change]
@@ -65,7 +67,8 @@ pub fn Steps.check(edit self, line: Str, change: Change, drawn: [Object]) {
 
 fn is_run(earlier: [Text], later: [Text]) -> Bool {
   if earlier.first() != later[0] { return false }
-  later[0] is "move" | "resize" or (later[0] == "erase" and later[3..5] == earlier.last_items(2))
+  later[0] is "move" | "resize"
+    or (later[0] is "erase" | "wipe" and later[3..5] == earlier.last_items(2))
 }
 
 // A box, an arrow, or one position of a stroke's ink.
@@ -122,7 +125,7 @@ fn Step.is_undisturbed(self, board: [Object], drawn: [Object]) -> Bool {
 
 // An adding that has been redone still counts as what it was at first.
 fn Step.comings_and_goings(self) -> [Change] {
-  if @verb == "erase" { @changes } else { @changes[..1] }
+  if @is_erasing() { @changes } else { @changes[..1] }
 }
 
 // Returns the object that this step removed a bit from.
@@ -139,7 +142,7 @@ fn Step.removed(self, bit: Bit) -> Object? {
 // Whether this step brought a bit that's now in this object.
 fn Step.added(self, bit: Bit, object: Object) -> Bool {
   Change { before, after } = @changes[0]
-  if @verb == "erase" {
+  if @is_erasing() {
     return holder(before, bit) is none and holder(after, bit) is not none
   }
 
@@ -167,11 +170,11 @@ fn Step.check_bit(self, bit: Bit, was: Object, now: Object, change: Change) {
   }
 
   expect now == header
-  expect now.id == was.id or @verb == "erase" or change.before.any(other => other.id == was.id)
+  expect now.id == was.id or @is_erasing() or change.before.any(other => other.id == was.id)
 
   if was.figure is :arrow(_) {
     @check_arrow(was, now, change)
-  } else if @verb == "erase" and was.figure is :ink(piece) {
+  } else if @is_erasing() and was.figure is :ink(piece) {
     expect distance(place_of(now.piece(), bit.at), [place_of(piece, bit.at)]) < 0.01
   } else {
     expect corners(now)[..] == @corners_taken_back(was, [0, 1])
