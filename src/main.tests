@@ -93,6 +93,25 @@ test "a pen, an eraser, a move and a latecomer race, and all end with the same b
   })
 }
 
+test "two wipes and a pen race, and the ink that they both touched goes and returns once"
+    with scenarios {
+  with_server(() => {
+    _ = send("ann", "down ff0000 2 0 50 100 50\n")
+    var screen = BoardCopy()
+    screen.receive(receive("dee"))
+    gestures = [("ann", "draw 100 80\n"), ("bob", "wipe 1 4 30 50\n"), ("cy", "wipe 1 4 70 50\n")]
+    _ = simulate(only: [], () => tasks.map(gestures, ((name, line)) => send(name, line)))
+    screen.receive(receive("dee"))
+    expect screen.lines() == ["stroke 1 1 - ff0000 2 open 100 50 100 80 100 50 100 80"]
+
+    // The later wipe found nothing left, so it's no step.
+    replies = ["bob", "cy"].map(name => send(name, "undo\n"))
+    expect replies.count(text => text.lines().has("error nothing_to_undo")) == 1
+    screen.receive(receive("dee"))
+    expect screen.lines() == ["stroke 1 1 - ff0000 2 open 0 50 100 80 0 50 100 50 100 80"]
+  })
+}
+
 test "two users undo their erases of one stroke at once, and all its ink returns once"
     with scenarios {
   with_server(() => {
