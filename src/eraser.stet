@@ -39,6 +39,23 @@ spec fn holds(object: Object?, stroke: Id, at: Int) -> Bool {
     and piece.marks.value[0].at <= at <= piece.marks.value[piece.marks.size - 1].at
 }
 
+// Every object is exactly as it was, unless it had some of the ink of one of these strokes.
+spec fn changes_only(strokes: [Object], before: Objects, after: Objects) -> Bool {
+  every id: Id {
+    if before.get(id) is some(object) and not identical(after.get(id), before.get(id)) {
+      any stroke in strokes { shares_ink(stroke, object) }
+    }
+  }
+}
+
+spec fn shares_ink(a: Object, b: Object) -> Bool {
+  a.origin == b.origin
+    and a.figure is :ink(one)
+    and b.figure is :ink(other)
+    and one.span().first <= other.span().last
+    and other.span().first <= one.span().last
+}
+
 // A stroke, and the pieces that were left of it, from its start to its end.
 pub data Cut { whole: Object, left: Frozen<List<Object>> }
 
@@ -93,15 +110,22 @@ pub fn Eraser.erase(
     spares_unreceived(screen, (old board).objects, board.objects)
   }
 
+  // A wipe never changes a box, an arrow or a stroke that it didn't touch.
+  claim if succeeds and @kind is :wipe {
+    changes_only(seen_strokes, (old board).objects, board.objects)
+  }
+
   spec start = board
   received = Relatives(seen_strokes)
   related = board.relatives_of(seen_strokes.map(Object.trace))
   var met = Set<Id>(), cuts = List<Cut>()
   for seen in seen_strokes {
     invariant has_spared(screen, start, board)
+    invariant if @kind is :wipe { changes_only(seen_strokes, start.objects, board.objects) }
 
     for present in related.overlapping(seen.trace()) {
       invariant has_spared(screen, start, board)
+      invariant if @kind is :wipe { changes_only(seen_strokes, start.objects, board.objects) }
 
       // What the user saw as several pieces may have been rejoined, and has to be cut all at once.
       if not met.add(present.id) { continue }
@@ -129,6 +153,10 @@ fn Eraser.covered_ink(self, received: [Object], remaining: Span) -> List<Span> {
   claim spans.is_in_order(result)
   claim every span in result {
     any seen in received { is_within(span, seen) }
+  }
+
+  claim if @kind is :wipe {
+    every span in result { span.first <= span.last }
   }
 
   var covered = List<Span>()
@@ -196,6 +224,11 @@ pub fn cut(edit board: Board, stroke: Object, covered: [Span]) -> Cut? {
   proved require spans.is_in_order(covered)
   claim if succeeds { leaves_the_rest(old board, board, stroke.id) }
   claim if succeeds { keeps_outside(old board, board, stroke, covered) }
+
+  // A stroke that wasn't covered at all is left alone.
+  claim if every span in covered { spans.misses(span, stroke.trace().span) } {
+    identical(board.objects, (old board).objects)
+  }
 
   // The pieces that are put back have exactly the ink that wasn't covered.
   claim if succeeds and (old board).objects.get(stroke.id) == stroke {

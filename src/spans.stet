@@ -16,6 +16,10 @@ pub spec fn covers(spans: [Span], at: Int) -> Bool {
   any span in spans { span.first <= at <= span.last }
 }
 
+pub spec fn misses(cut: Span, span: Span) -> Bool {
+  cut.first <= cut.last < span.first or span.last < cut.first <= cut.last
+}
+
 pub spec fn is_in_order(spans: [Span]) -> Bool {
   every i in 0..spans.size {
     every j in i..spans.size { spans[i].first <= spans[j].first }
@@ -44,6 +48,9 @@ pub fn Span.without(self, cuts: [Span]) -> List<Span> {
       covers(result, at) == (@first <= at <= @last and not covers(cuts, at))
     }
   }
+
+  // A span that no cut reaches stays in one piece.
+  claim if @first <= @last and every cut in cuts { misses(cut, self) } { result == [self] }
 
   var kept = List<Span>(), next = @first
   for i, cut in cuts {
