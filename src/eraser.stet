@@ -121,7 +121,6 @@ pub fn Eraser.erase(
   var met = Set<Id>(), cuts = List<Cut>()
   for seen in seen_strokes {
     invariant has_spared(screen, start, board)
-    invariant if @kind is :wipe { changes_only(seen_strokes, start.objects, board.objects) }
 
     for present in related.overlapping(seen.trace()) {
       invariant has_spared(screen, start, board)

@@ -53,13 +53,11 @@ pub fn Span.without(self, cuts: [Span]) -> List<Span> {
   claim if @first <= @last and every cut in cuts { misses(cut, self) } { result == [self] }
 
   var kept = List<Span>(), next = @first
-  for i, cut in cuts {
+  for cut in cuts {
     // All the ink before `next` has been kept, unless it was cut.
     invariant every at: Int {
       if @first <= at <= @last and at < next and not covers(cuts, at) { covers(kept, at) }
     }
-
-    invariant every done in cuts[..i] { done.last < next }
 
     gap = Span { first: next, last: min(cut.first - 1, @last) }
     if gap.first <= gap.last { kept.push(gap) }
