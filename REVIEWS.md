@@ -34,3 +34,23 @@ Each was seen, and agrees with README.md and NOTES.md.
 - Eight clients racing 24,000 commands, and one pen with 900 watchers.
 - Odd numbers, colors and spacing, the limits on lines and paths, a line cut off by a disconnect, 5,000 commands sent before a half-close, and a client that stalls in the middle of a line on a busy board.
 - Full boards, erased, wiped, undone and redone. One run of 20,000 wipes, a stroke each, was undone in 0.24 s. Its wipes slowed from under 1 ms to about 12 ms as it grew.
+
+## 2027-01-07, at cd51e04
+No new bug. The code hasn't changed since the review above, so its bug is still open. This one looked at several users' undos together, long drags, slow links and long uptime. A and B are as above.
+
+### For the owner to decide
+Each was seen, and agrees with README.md and NOTES.md.
+- **Somebody's undo can tear a group apart.** A sends `down ff0000 2 0 50 100 50`, `up`, `box 000000 1 0 0 20 20`, `select 3 -1 -1 101 101` and `group`. B sends `erase 4 4 30 50`. A's `pick 5 5 5` takes the box and both pieces. B sends `undo`, which rejoins them. A's `move 0 200` gets `ok` and moves only the box, though the stroke is still in its group.
+- **An arrow can come back loose.** A sends `box 000000 1 0 0 20 20`, `arrow 1 000000 1 100 10 10 10`, `pick 2 60 10` and `delete`. B sends `pick 3 5 5` and `delete`. A undoes, and then B. The board looks as it did, but the head is free, and B's `move 0 100` leaves it behind.
+- **One mistyped line makes a delete permanent.** B deletes A's box, and sends `move 0.0001 0`. A fourth decimal place is `bad_command`, as is an empty line, so B's connection is closed and its steps are lost. Nobody can return the box. A client that prints a float such as `0.30000000000000004` gets the same.
+- **A box drawn around others hides them from arrows and clicks.** A draws boxes `10 10 30 30` and `60 10 80 30`, and then `0 0 100 100`. `arrow 3 000000 1 30 20 60 20` attaches to neither, and `pick` in a small box takes the large one. Nor does an arrow attach from a small box to the large one's side.
+- **Rounding adds up over a live resize,** by up to half a thousandth for each command. A selects boxes `0 0 2000 10` and `2.5 20 3.5 21`. One `resize 0 0 -1500 0` leaves the small box 0.25 wide. Sent as `resize 0 0 -1 0` again and again, the drag squeezes it to 0.001 where 0.5 was due, and the 1,000th gets `too_small`. The worst edge seen was 0.9 units out, after 2,000 commands. Likewise, 9,000 short erases along one long, nearly level segment took its end 0.8 units off its line. Undo was exact.
+- **Dragging a large selection uses up the history.** With 19,000 strokes selected, 18 `move`s were enough for another user's SEEN from before the drag to get `too_far_behind`.
+
+### What was tried
+- About 10,900 random sessions of two to four lagging users, with pens down, who erased, wiped, deleted, undid and redid in any order. Each unit of ink was followed: none was on the board twice, each undo returned exactly what its step removed, and each redo removed only what the undo returned.
+- About 15,500 random sessions in which two or three users' steps of every kind were undone in the reverse of their common order, and then redone. Every board was exact, arrows included.
+- Timeouts in real time: a line typed over 88 s, a pen and a watcher idle for 130 s, and a 24 MB change read for 140 s at 3 to 100 KB a second, once with half a command waiting. All kept their connections. A pen that stopped reading was dropped, and its stroke finished.
+- 1,500,000 commands and 9,000 reconnections, over which memory stayed at about 69 MB.
+- 40 latecomers at once to a board of 950,000 points. They took 6 s in all, and another user's replies at most 22 ms. The slowest erase found took 5 s, which is within what README.md gives.
+- Good commands sent together with a bad or an overlong line, whose replies all arrived before the error. A restart on the same port, and a second server on a port in use.
