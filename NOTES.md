@@ -1,9 +1,7 @@
 # Notes
 
 ## Open questions
-These were decided here, and are the owner's to overrule.
-- **Does a stroke's "whole length" include ink that I hadn't received when I wiped it?** It's taken not to, since rule 1 forbids that. What its pen has drawn since stays. If an undo has since rejoined the piece that I touched, only that piece's ink goes.
-- **Does undoing a wipe return a stroke open, if its pen has been lifted since?** Lifting the pen of a wiped stroke changes nothing on the board, so rule 16 could be read that way. It returns finished, as after an `erase`, since no pen would ever finish it.
+None.
 
 ## Rules that must always hold
 1. My eraser never removes ink that I hadn't yet received.
@@ -29,7 +27,7 @@ These were decided here, and are the owner's to overrule.
 - An eraser removes only ink, and reaches it under boxes. It never removes a box or an arrow.
 - An eraser reaches ink whose middle is within its radius plus half the line's width.
 - An eraser takes the ink that it covered on its user's screen, wherever that has since been moved.
-- A wipe covers all of each stroke that it touched on its user's screen, even if the ink that it touched has since been erased.
+- A wipe covers all of each stroke that it touched on its user's screen, even if the ink that it touched has since been erased. It spares the ink that its user hadn't received.
 - The pieces of a cut stroke are separate objects, which keep its style, layer and group. The piece that has its last point keeps its id.
 - Erasing the tip of a stroke doesn't stop its pen, which goes on from where it is.
 - An erase is refused if all that it would leave is past the board's limits, so what it removes makes room for its cuts. Deleting always works.
@@ -61,7 +59,7 @@ These were decided here, and are the owner's to overrule.
 - My move counts as moving an arrow's end if the arrow was selected, and that end was free or its box was selected too. If that box has since gone, undo takes the freed end back. Undoing a resize also takes back a selected arrow's end that has since been freed.
 - If somebody moves an object partway through my run of resizes, its "old frame" is the one from before the run, so undo takes back their move too.
 - If a stroke is cut partway through my run of resizes, undo gives its pieces the frames that they had when they were cut.
-- Erased ink returns open only if its pen is still down, even if lifting the pen changed nothing on the board.
+- Erased or wiped ink returns open only if its pen is still down, even if lifting the pen changed nothing on the board.
 - If somebody changes a piece partway through my run of erases, and the run then cuts it again, that piece counts as a stroke of its own for rejoining.
 - If a pen goes on after its tip was erased, both parts have had the stroke's id, and undoing the erase normally joins them. If the later part has been changed, the id stays with the part that's on the board, or with the pen while it's down. The other part's ink then returns with new ids, even from a delete.
 - Redoing an erase removes the ink that the undo returned, wherever it is now, and whatever it has been joined to. The pieces get their old ids back only if the stroke is as the undo left it.
