@@ -155,6 +155,20 @@ test "a refusal keeps the connection, and a line that isn't a command closes it"
   })
 }
 
+test "a mistyped line doesn't make a delete permanent" with scenarios {
+  with_server(() => {
+    _ = send("ann", "box 000000 1 0 0 20 20\n")
+    _ = send("bob", "pick 1 5 5\ndelete\n")
+    expect send("bob", "move 0.0001 0\n") == "error bad_command\n"
+    expect send("bob", "\n") == "error bad_command\n"
+    expect send("bob", "undo\n") == "box 1 1 - 000000 1 0 0 20 20\nrevision 3\nok\n"
+
+    join(["cy"])
+    reply = write_bytes("cy", "paint\n", 1s)
+    expect reply.bytes() == "error bad_command\n" and reply.is_closed()
+  })
+}
+
 test "a refused command is sent to nobody, and uses up no id" with scenarios {
   with_server(() => {
     join(["ann", "bob"])
