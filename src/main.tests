@@ -2,6 +2,8 @@
 import tasks
 import server/scenarios { checkpoint, close, send_sigterm, wait, write_bytes }
 import ./client { BoardCopy }
+import ./commands
+import ./helpers { Team, ann }
 
 fn with_server(scenario: fn()) {
   scenarios.run(main, settings: ["--listen", "127.0.0.1:8090"], scenario)
@@ -166,6 +168,59 @@ test "a mistyped line doesn't make a delete permanent" with scenarios {
     join(["cy"])
     reply = write_bytes("cy", "paint\n", 1s)
     expect reply.bytes() == "error bad_command\n" and reply.is_closed()
+  })
+}
+
+// Each line depends on something that the connection holds: its pen, selection, run or steps.
+const session: List<Text> = [
+  "down ff0000 2 0 50",
+  "draw 100 50",
+  "up",
+  "pick 3 10 50",
+  "move 0 5",
+  "move 0 5",
+  "undo",
+  "redo",
+  "erase 7 4 30 0 30 100",
+  "erase 8 4 30 100 70 100 70 0",
+  "undo",
+  "delete",
+  "undo",
+]
+
+type Slip = blank | cut_short(u8) | wrong_byte(u8, u8) | extra_word(Text) | noise(List<u8>)
+
+fn Slip.made_in(self, line: Str) -> List<u8> {
+  var bytes = copy line.bytes
+  match self {
+    :blank => bytes.clear()
+    :cut_short(size) => bytes.truncate(Int(size) % bytes.size)
+    :wrong_byte(at, byte) => bytes[Int(at) % bytes.size] = byte
+    :extra_word(word) => bytes.extend(" {word}")
+    :noise(other) => bytes = other
+  }
+
+  bytes.filter(byte => byte != '\n')
+}
+
+test "once a command has been accepted, a line that's refused costs its user nothing" (slip: Slip)
+    with scenarios {
+  with_server(() => {
+    join(["ann"])
+
+    // These are the answers for a user who makes no slips.
+    var careful = Team()
+    for line in session {
+      seen = careful.room.revision()
+      reply = careful.say(ann, line)
+      expect send("ann", "{line}\n") == "{careful.update_after(seen)}{reply}\n"
+
+      mistyped = slip.made_in(line)
+      _ = commands.parse(mistyped) catch refusal {
+        answer = write_bytes("ann", concat([mistyped, "\n"]), 1s)
+        expect answer.bytes() == "error {refusal.name}\n" and not answer.is_closed()
+      }
+    }
   })
 }
 
