@@ -33,6 +33,7 @@ None.
 - An erase is refused if all that it would leave is past the board's limits, so what it removes makes room for its cuts. Deleting always works.
 - A stroke whose pen disconnects stays on the board, finished.
 - A client that reads nothing for 60 seconds, while the server is waiting to send to it, is disconnected. So is one that stops for 60 seconds in the middle of a line, and that part of a line is ignored.
+- Once a connection has had a command accepted, a malformed line is like any other refusal, so its steps, run, selection and pen all last. A command that was refused doesn't count as accepted.
 - A full server turns newcomers away. Nobody loses their place to one, even if they only watch.
 - A stroke that the user saw still being drawn can be erased, but not selected.
 - Boxes are solid, so a click anywhere in one picks it. A click or an arrow's end may miss a line or a box by 3 units, plus half the line's width.

@@ -147,7 +147,8 @@ test "a stroke whose pen has disconnected returns finished, and that pen's steps
   })
 }
 
-test "a refusal keeps the connection, and a line that isn't a command closes it" with scenarios {
+test "until a command has been accepted, only a line that isn't a command closes the connection"
+    with scenarios {
   with_server(() => {
     join(["ann"])
     expect send("ann", "box 000000 1 0 0 0.5 10\n") == "error too_small\n"
@@ -245,7 +246,7 @@ test "a client can't say that it saw more than it has been sent" with scenarios 
 
 test "a line that's too long closes the connection" with scenarios {
   with_server(() => {
-    join(["ann"])
+    _ = send("ann", each("", "box 000000 1 0 0 10 10\n"))
     reply = write_bytes("ann", "box 000000 1 0 0 10 10{" ".repeat(20_000)}\n", 1s)
     expect reply.bytes() == "error bad_command\n" and reply.is_closed()
   })

@@ -1,6 +1,6 @@
 // Why a command was refused. The client is sent the case's name.
 pub type Refusal =
-  | bad_command   // The line isn't a command. The connection is then closed.
+  | bad_command   // The line isn't a command.
   | out_of_range  // A number is outside its range, or something would leave the board.
   | too_small     // A new box or a selection would be under one unit across, or a box flat.
   | pen_is_up

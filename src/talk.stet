@@ -40,7 +40,7 @@ pub fn handle_connection(edit connection: listener.Connection) {
 
   // A client may only watch. TCP keepalive drops a dead one.
   connection.idle_timeout = forever
-  var sent = send_update(edit connection, none)
+  var sent = send_update(edit connection, none), has_been_accepted = false
   loop {
     sent = catch_up(edit connection, sent)
     connection.mark_idle()
@@ -50,10 +50,12 @@ pub fn handle_connection(edit connection: listener.Connection) {
     ids = run_line(member.user, line, sent) catch refusal {
       connection.send(messages.error_line(refusal))
 
-      // The client may be speaking some other protocol.
-      if refusal is :bad_command { return }
+      // Until it has had a command accepted, the client may be speaking some other protocol.
+      if refusal is :bad_command and not has_been_accepted { return }
       continue
     }
+
+    has_been_accepted = true
 
     // The reply comes after the change that it's about.
     sent = catch_up(edit connection, sent)
