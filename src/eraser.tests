@@ -98,6 +98,37 @@ test "rubbing along a line leaves no crumbs, and doesn't bend the rest" {
   expect 309.0 < x < 310.0 and (y - x / 100.0).abs() < 0.1
 }
 
+test "an erase that only touches the ends of pieces doesn't stop them from rejoining" {
+  var team = Team()
+  team.run(ann, ["down ff0000 2 0 50 100 50", "up", "erase 2 4 30 50"])
+  team.run(bob, ["erase 3 2 32 50", "erase 3 4 30 50"])
+  expect team.room.revision() == 3
+  team.run(ann, ["undo"])
+  expect team.room.revision() == 4 and team.board() == two_lines[..1]
+}
+
+test "an erase that touches the end of a stroke, or grazes it, doesn't empty what I can redo" {
+  var team = Team()
+  team.run(ann, ["down ff0000 2 0 50 100 50", "up", "box 000000 1 0 0 20 20", "undo"])
+  team.run(ann, ["erase 4 4 -5 50", "erase 4 4 30 45", "redo"])
+  expect team.update_after(4) == "box 2 2 - 000000 1 0 0 20 20\nrevision 5\n"
+  team.run(ann, ["erase 5 4 30 46"])
+  expect team.update_after(5).lines() == [
+    "stroke 1 1 - ff0000 2 done 33 50 100 50 33 50 100 50",
+    "stroke 3 1 - ff0000 2 done 0 50 27 50 0 50 27 50",
+    "revision 6",
+  ]
+}
+
+test "repeating an erase changes nothing, though the ends that it left were rounded" {
+  var team = Team()
+  team.run(ann, ["down ff0000 2 0 0 100 37", "up", "erase 2 4 50 20"])
+  team.run(bob, ["erase 3 4 50 20"])
+  expect team.room.revision() == 3
+  team.run(ann, ["undo"])
+  expect team.board() == team.board_at(2)
+}
+
 test "a path that's too long is refused" {
   var team = Team()
   expect team.say(ann, "erase 0 1{" 0 0".repeat(max_path_points)}") == "ok"
