@@ -1,6 +1,9 @@
+import math { pi, tau }
+import random
 import ./board { Limits }
 import ./helpers { Team, ann, bob, two_lines }
 import ./history { History }
+import ./model { Spot }
 
 test "an eraser cuts a stroke into pieces, which keep its place in the stack" {
   var team = Team()
@@ -127,6 +130,58 @@ test "repeating an erase changes nothing, though the ends that it left were roun
   expect team.room.revision() == 3
   team.run(ann, ["undo"])
   expect team.board() == team.board_at(2)
+}
+
+// Returns a spot on a line or at the very edge of `reach` from it, give or take some thousandths.
+fn spot_beside(edit rng: random.Rng, from: Spot, to: Spot, reach: F64) -> Spot {
+  along = [0.0, 1.0, rng.float(), rng.float()][rng.below(4)]
+  turn = [pi / 2.0, pi / 2.0, pi / 2.0, 0.0, pi, tau * rng.float()][rng.below(6)]
+  angle = (to.1 - from.1).atan2(to.0 - from.0) + turn
+  away = [0.0, reach, reach, reach + 0.004 * (rng.float() - 0.5)][rng.below(4)]
+  (
+    from.0 + along * (to.0 - from.0) + away * angle.cos(),
+    from.1 + along * (to.1 - from.1) + away * angle.sin(),
+  )
+}
+
+fn words_for(spots: [Spot]) -> Text {
+  spots.map(((x, y)) => "{x.to_fixed(3)} {y.to_fixed(3)}").join(" ")
+}
+
+test "an erase is a step only if it takes some length, and repeating it changes nothing" (
+  seed: u32,
+) {
+  var rng = random.new(seed), team = Team()
+  grid = [0.001, 0.137, 10.0, 40_000.0][rng.below(4)]
+  var stroke = List<Spot>()
+  for _ in 0..rng.between(1, 4) {
+    stroke.push((grid * F64(rng.below(9)), grid * F64(rng.below(9))))
+  }
+
+  team.run(ann, ["down 000000 2 {words_for(stroke)}", "up"])
+
+  for _ in 0..8 {
+    radius = [0.001, 4.0, 999.0][rng.below(3)]
+    var path = List<Spot>()
+    for _ in 0..rng.between(1, 4) {
+      i = rng.below(stroke.size)
+      path.push(spot_beside(edit rng, stroke[i], stroke[min(i + 1, stroke.size - 1)], radius + 1.0))
+    }
+
+    (seen, before) = (team.room.revision(), team.objects())
+    line = "erase {seen} {radius} {words_for(path)}"
+    team.run(bob, ["pick {seen} 0 0", line])
+    (erased, after) = (team.room.revision(), team.objects())
+    model.check_eraser(line, before, before, after)
+    expect (erased > seen) == (after != before)
+
+    team.run(ann, ["erase {erased} {radius} {words_for(path)}"])
+    expect team.room.revision() == erased
+  }
+
+  // Bob's steps are just those revisions.
+  for _ in 2..team.room.revision() { team.run(bob, ["undo"]) }
+  expect team.board() == team.board_at(2) and team.say(bob, "undo") == "error nothing_to_undo"
 }
 
 test "a path that's too long is refused" {

@@ -329,6 +329,36 @@ fn check_only_cut(before: [Object], after: [Object]) {
       is_part_of(object, whole) and Object { ..object, id: whole.id, figure: whole.figure } == whole
     })
   }
+
+  check_gaps(before, after)
+}
+
+// A stroke that has changed has lost some ink, and each cut shows, since it has taken some length.
+pub fn check_gaps(before: [Object], after: [Object]) {
+  for whole in before {
+    pieces = left_of([whole], after).sorted_by(piece => piece.trace().span.first)
+    if pieces.is_empty() or pieces == [whole] { continue }
+
+    // Each gap is from an even one of these to the next.
+    spans = pieces.map(piece => piece.trace().span)
+    all = whole.trace().span
+    ends = [all.first] + spans.flat_map(span => [span.first, span.last]) + [all.last]
+    expect spans != [all]
+    for i in 0..ends.size by 2 {
+      expect ends[i] == ends[i + 1] or has_length(whole.piece(), ends[i], ends[i + 1])
+    }
+  }
+}
+
+// Whether the ink between two positions is in more than one place, to the nearest thousandth.
+fn has_length(piece: Piece, first: Int, last: Int) -> Bool {
+  between = piece.marks.value.map(mark => mark.at).filter(at => first < at < last)
+  spots = ([first, last] + between).map(at => {
+    (x, y) = place_of(piece, at)
+    ((1000.0 * x + 0.5).floor(), (1000.0 * y + 0.5).floor())
+  })
+
+  spots.any(spot => spot != spots[0])
 }
 
 // Every random stroke is 2 wide.
