@@ -20,12 +20,14 @@ None.
 14. A new object never takes an undone one's id.
 15. A wipe never changes a box, an arrow or a stroke that it didn't touch.
 16. If nothing else has changed the board since a run of wipes began, one undo gives exactly the board before it.
+17. An erase that removes no ink makes no revision and no step.
 
 ## Other rules
 - "Received" means covered by the SEEN that the client gives. That goes for a user's own ink and moves too, which count once the server has sent them back.
 - `erase` and `wipe` are both erasers. What these notes say of refusing, undoing or redoing an erase goes for a wipe too.
 - An eraser removes only ink, and reaches it under boxes. It never removes a box or an arrow.
 - An eraser reaches ink whose middle is within its radius plus half the line's width.
+- Whether a cut would leave a gap is judged on the stroke as it is now, to the nearest thousandth of a unit. A late wipe and a redone erase make no cut without a gap either. So a dot stays if its pen has since made it the start of a line.
 - An eraser takes the ink that it covered on its user's screen, wherever that has since been moved.
 - A wipe covers all of each stroke that it touched on its user's screen, even if the ink that it touched has since been erased. It spares the ink that its user hadn't received.
 - The pieces of a cut stroke are separate objects, which keep its style, layer and group. The piece that has its last point keeps its id.

@@ -15,6 +15,10 @@ import ./view { View }
 // Each of a path's segments may have to be tried against all the ink on the board.
 pub const max_path_points = 64
 
+// A cut's ends are rounded to a thousandth of a unit, which can bring what's left of a stroke up to
+// 0.71 of that into the eraser's reach. So an erase has to reach this far into a piece to cut it.
+const rounding_margin = 1
+
 // An erase covers the ink along its path, and a wipe all of each stroke that its path touches.
 pub type Kind = erase | wipe
 
@@ -128,7 +132,8 @@ pub fn Eraser.erase(
 
       // What the user saw as several pieces may have been rejoined, and has to be cut all at once.
       if not met.add(present.id) { continue }
-      covered = @covered_ink(received.overlapping(present.trace()), present.piece().span())
+      reached = @covered_ink(received.overlapping(present.trace()), present.piece().span())
+      covered = visible_cuts(present.piece(), reached)
 
       // All that these cuts can reach was on the user's screen.
       prove every at: Int {
@@ -183,18 +188,19 @@ fn Eraser.covered_of(self, piece: Piece, reach: Int, remaining: Span) -> List<Sp
     piece.span().first <= span.first and span.last <= piece.span().last
   }
 
-  var covered = List<Span>()
+  var covered = List<Span>(), is_past_margin = not piece.has_cut_end()
   piece.each_segment(remaining, (from, to) => {
     line = Segment { from: from.point, to: to.point }
     if not line.bounds().is_near(@bounds, reach) { return }
     for leg in @path {
       if line.part_near(leg, reach) is some(part) {
         add_span(edit covered, positions(from, to, part))
+        is_past_margin = is_past_margin or line.part_near(leg, reach - rounding_margin) is not none
       }
     }
   })
 
-  covered
+  if is_past_margin { covered } else { [] }
 }
 
 // Joins a span to the last one if they touch, which keeps the list short where the eraser runs
@@ -211,10 +217,31 @@ fn add_span(edit covered: List<Span>, span: Span) {
 
 fn positions(from: Mark, to: Mark, part: Stretch) -> Span {
   length = to.at - from.at
+  first = from.at + (part.start * F64(length)).round().to_int_clamped(0, length)
+  last = from.at + (part.end * F64(length)).round().to_int_clamped(0, length)
+
+  // A mark that was left all by itself would have no cut end, and so no margin.
   Span {
-    first: from.at + (part.start * F64(length)).round().to_int_clamped(0, length),
-    last: from.at + (part.end * F64(length)).round().to_int_clamped(0, length),
+    first: if first == from.at + 1 { from.at } else { first },
+    last: if last == to.at - 1 { to.at } else { last },
   }
+}
+
+// Returns the covered stretches of a piece that would leave a gap. Even a dot does, if it's all
+// that there is.
+pub fn visible_cuts(piece: Piece, covered: [Span]) -> List<Span> {
+  claim spans.is_in_order(result)
+  claim every span in result {
+    piece.span().first <= span.first <= span.last <= piece.span().last
+  }
+
+  claim every at: Int {
+    if spans.covers(result, at) { spans.covers(covered, at) }
+  }
+
+  whole = piece.span()
+  stretches = whole.without(whole.without(covered))
+  stretches.filter(span => span == whole or piece.has_length(span))
 }
 
 // The piece that has the stroke's last point keeps its id, so that a pen can go on adding to it.

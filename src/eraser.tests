@@ -132,6 +132,51 @@ test "repeating an erase changes nothing, though the ends that it left were roun
   expect team.board() == team.board_at(2)
 }
 
+test "an eraser takes a dot at the very edge of its reach, and a line that runs along that edge" {
+  var team = Team()
+  team.run(ann, ["down 000000 2 {each("0 0", "0 0 0 0", "0 0 0 -50")}", "up"])
+  team.run(bob, ["erase 2 4 5 0 5 -50"])
+  expect team.board().is_empty()
+}
+
+test "a point that's right at the edge of the reach isn't left for a repeat to take" {
+  var team = Team()
+  team.run(ann, ["down 000000 2 {each("0 0.007 0.008 0.006", "0.008 0.006 0 0.007")}", "up"])
+  team.run(bob, ["erase 2 999 0.008 1000.006", "erase 3 999 0.008 1000.006"])
+  expect team.room.revision() == 3
+}
+
+test "the finest eraser cuts the finest line, and then its pieces" {
+  var team = Team()
+  team.run(ann, ["down 000000 0.001 0 0 100 0", "up", "erase 2 0.001 30 0"])
+  team.run(ann, ["erase 3 0.001 60 -7 80 7"])
+  expect team.objects().map(piece => (piece.bounds().left, piece.bounds().right))
+    == [(70_002, 100_000), (0, 29_999), (30_001, 69_998)]
+}
+
+test "an erase that reaches a thousandth of a unit into a piece takes that" {
+  var team = Team()
+  team.run(ann, ["down ff0000 2 0 50 100 50", "up", "erase 2 4 30 50", "erase 3 4 30.001 50"])
+  expect team.update_after(3).lines()
+    == ["stroke 1 1 - ff0000 2 done 35.001 50 100 50 35.001 50 100 50", "revision 4"]
+}
+
+test "a late eraser leaves a dot that has become the start of a line" {
+  var team = Team()
+  team.run(ann, ["down 000000 2 5 5", "draw 50 5"])
+  team.run(bob, ["{each("erase", "wipe")} 1 4 5 5"])
+  expect team.room.revision() == 2 and team.say(bob, "undo") == "error nothing_to_undo"
+}
+
+test "neither a late erase nor a redo cuts ink that has since been shrunk to nothing" {
+  var team = Team()
+  team.run(ann, ["down 000000 2 0 0 100000 0", "up"])
+  team.run(bob, ["erase 2 4 20 0", "undo"])
+  team.run(ann, ["pick 2 0 0", "resize 0 0 -99999 0"])
+  team.run(bob, [each("erase 2 4 70 0", "redo")])
+  expect team.room.revision() == 5
+}
+
 // Returns a spot on a line or at the very edge of `reach` from it, give or take some thousandths.
 fn spot_beside(edit rng: random.Rng, from: Spot, to: Spot, reach: F64) -> Spot {
   along = [0.0, 1.0, rng.float(), rng.float()][rng.below(4)]

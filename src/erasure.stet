@@ -54,9 +54,8 @@ pub fn cut_again(edit board: Board, mended: [Cut]) -> List<Cut> {
 
   for id, ink in covered {
     stroke = board.at(id)
-    if eraser.cut(edit board, stroke, ink.sorted_by(span => span.first)) is some(cut) {
-      cuts.push(cut)
-    }
+    visible = eraser.visible_cuts(stroke.piece(), ink.sorted_by(span => span.first))
+    if eraser.cut(edit board, stroke, visible) is some(cut) { cuts.push(cut) }
   }
 
   cuts

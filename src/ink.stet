@@ -1,6 +1,6 @@
 // The ink of pen strokes.
 import ./geometry { Point, Rect, Transform }
-import ./spans { Position, Span }
+import ./spans { Position, Span, segment_length }
 import ./sweep { Segment }
 
 pub data Mark { at: Position, point: Point }
@@ -68,6 +68,21 @@ pub fn Piece.slice(self, span: Span) -> Piece {
   }
 
   Piece(marks, is_open: @is_open and span.last == @span().last)
+}
+
+// Whether a part of this piece is more than a dot, where it now is on the board.
+pub fn Piece.has_length(self, span: Span) -> Bool {
+  start = @mark_at(span.first).point
+  for i in @count_before(span.first + 1)..@count_before(span.last) {
+    if @placed_mark(i).point != start { return true }
+  }
+
+  @mark_at(span.last).point != start
+}
+
+// Whether it ends between two of its pen's points, where a cut has had to round.
+pub fn Piece.has_cut_end(self) -> Bool {
+  @span().first % segment_length != 0 or @span().last % segment_length != 0
 }
 
 // Returns a mark, with its point where it now is on the board.

@@ -361,6 +361,24 @@ fn has_length(piece: Piece, first: Int, last: Int) -> Bool {
   spots.any(spot => spot != spots[0])
 }
 
+// Whether an eraser has to leave a stroke's ink between two positions, as its cut wouldn't show.
+pub fn would_leave_no_gap(stroke: Object, first: Int, last: Int) -> Bool {
+  all = stroke.piece().span()
+  (from, to) = (max(first, all.first), min(last, all.last))
+  (from, to) != (all.first, all.last) and not has_length(stroke.piece(), from, to)
+}
+
+// Whether a stroke has changed since the user saw it, and what they had of its segments around a
+// position has no length now.
+fn is_late_for(seen: [Object], stroke: Object, at: Int) -> Bool {
+  had = piece_with(seen, stroke.origin, at) else return false
+  marks = stroke.piece().marks.value
+  first = marks.last_where(mark => mark.at < at)?.at else at
+  last = marks.first_where(mark => mark.at > at)?.at else at
+  not seen.has(stroke)
+    and would_leave_no_gap(stroke, max(first, had.span().first), min(last, had.span().last))
+}
+
 // Every random stroke is 2 wide.
 fn reach_and_path(line: Str) -> (F64, List<Spot>) {
   numbers = line.words().list()[2..].map(number)
@@ -369,7 +387,7 @@ fn reach_and_path(line: Str) -> (F64, List<Spot>) {
 }
 
 // Samples all the ink. A bit of it has to go if the user had it and it was under the eraser on
-// their screen, and otherwise has to stay where it is.
+// their screen, unless it has no length, and otherwise has to stay where it is.
 pub fn check_eraser(line: Str, seen: [Object], before: [Object], after: [Object]) {
   check_only_cut(before, after)
   (reach, path) = reach_and_path(line)
@@ -386,13 +404,14 @@ pub fn check_eraser(line: Str, seen: [Object], before: [Object], after: [Object]
       if gap.abs() < 0.01 { continue }
 
       left = locate(after, object.origin, at)
-      expect (left is none) == (gap < 0.0)
+      if left is none or not is_late_for(seen, object, at) { expect (left is none) == (gap < 0.0) }
       if left is some(spot) { expect distance(spot, [place_of(piece, at)]) < 0.01 }
     }
   }
 }
 
-// Ink has to go just if it was part of a stroke that the path touched on the user's screen.
+// Ink has to go just if it was part of a stroke that the path touched on the user's screen, and
+// taking that leaves a gap.
 pub fn check_wipe(line: Str, seen: [Object], before: [Object], after: [Object]) {
   check_only_cut(before, after)
   (reach, path) = reach_and_path(line)
@@ -416,7 +435,9 @@ pub fn check_wipe(line: Str, seen: [Object], before: [Object], after: [Object]) 
       for at in [span.first - 1, span.first, span.last, span.last + 1] {
         was = locate([object], object.origin, at) else continue
         left = locate(after, object.origin, at)
-        expect (left is none) == (locate(touched, object.origin, at) is not none)
+        is_taken = piece_with(touched, object.origin, at) is some(piece)
+          and not would_leave_no_gap(object, piece.span().first, piece.span().last)
+        expect (left is none) == is_taken
         if left is some(spot) { expect distance(spot, [was]) < 0.01 }
       }
     }
@@ -435,11 +456,15 @@ pub type Spot = (F64, F64)
 fn spot_of(point: Point) -> Spot { (F64(point.x) / 1000.0, F64(point.y) / 1000.0) }
 
 fn locate(board: [Object], stroke: Id, at: Int) -> Spot? {
+  place_of(try piece_with(board, stroke, at), at)
+}
+
+fn piece_with(board: [Object], stroke: Id, at: Int) -> Piece? {
   for object in board {
     if object.origin == stroke
         and object.figure is :ink(piece)
         and piece.span().first <= at <= piece.span().last {
-      return place_of(piece, at)
+      return piece
     }
   }
 

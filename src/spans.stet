@@ -34,6 +34,8 @@ pub fn Span.without(self, cuts: [Span]) -> List<Span> {
     if @first <= at <= @last and not covers(cuts, at) { covers(result, at) }
   }
 
+  claim is_in_order(result)
+
   // No ink appears, and none that was cut is left.
   claim every span in result { @first <= span.first <= span.last <= @last }
   claim if is_in_order(cuts) {

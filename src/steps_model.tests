@@ -2,7 +2,7 @@
 // whole board before and after each of its commands, and everything is worked out from those.
 import ./arrows { End }
 import ./geometry { Point }
-import ./model { corners, distance, is_part_of, place_of }
+import ./model { corners, distance, is_part_of, place_of, would_leave_no_gap }
 import ./objects { Id, Object }
 
 pub data Change { before: List<Object>, after: List<Object> }
@@ -139,11 +139,19 @@ fn Step.removed(self, bit: Bit) -> Object? {
   none
 }
 
-// Whether this step brought a bit that's now in this object.
+// Whether this step brought a bit that's now in this object, and can take it away again.
 fn Step.added(self, bit: Bit, object: Object) -> Bool {
   Change { before, after } = @changes[0]
   if @is_erasing() {
-    return holder(before, bit) is none and holder(after, bit) is not none
+    if holder(before, bit) is not none { return false }
+    var returned = (holder(after, bit) else return false).trace().span
+    for other in bits_of(before).filter(other => other.origin == bit.origin) {
+      if other.at < bit.at { returned.first = max(returned.first, other.at + 1) }
+      if other.at > bit.at { returned.last = min(returned.last, other.at - 1) }
+    }
+
+    // The pieces of a stroke that's as the undo left it come back exactly.
+    return after.has(object) or not would_leave_no_gap(object, returned.first, returned.last)
   }
 
   after.any(new => {
