@@ -167,10 +167,26 @@ test "each free end gets its old point back by itself" {
   expect team.board() == ["arrow 1 1 - 000000 1 0 0 - 16 16 -"]
 }
 
-test "a box that was moved partway through a run of resizes gets its frame from before the run" {
-  var team = Team.with_diagram()
-  team.run(ann, ["pick 3 350 50", "resize 0 0 10 0"])
-  team.run(bob, ["pick 3 350 50", "move 0 10"])
+test "undoing a run of resizes keeps a move that somebody made partway through it" {
+  var team = Team()
+  team.run(ann, ["box 000000 1 0 0 20 20", "pick 1 5 5"])
+  team.run(bob, ["pick 1 5 5"])
+  team.run(ann, ["resize 0 0 10 0"])
+  team.run(bob, ["move 100 0"])
   team.run(ann, ["resize 0 0 10 0", "undo"])
-  expect team.board() == diagram
+  expect team.update_after(4) == "frame 1 100 0 130 20\nrevision 5\n"
+  team.run(bob, ["undo"])
+  expect team.update_after(5) == "frame 1 0 0 30 20\nrevision 6\n"
+
+  // The run was still one step.
+  team.run(ann, ["undo"])
+  expect team.board().is_empty()
+}
+
+test "only a free end that somebody moved partway through a run of resizes keeps their move" {
+  var team = Team()
+  team.run(ann, ["arrow 0 000000 1 0 0 10 10", "pick 1 5 5", "resize -5 -5 5 5"])
+  team.run(bob, ["pick 1 5 5", "resize 0 0 1 1"])
+  team.run(ann, ["resize -5 -5 5 5", "undo"])
+  expect team.board() == ["arrow 1 1 - 000000 1 0 0 - 16 16 -"]
 }
