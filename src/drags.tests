@@ -190,3 +190,35 @@ test "only a free end that somebody moved partway through a run of resizes keeps
   team.run(ann, ["resize -5 -5 5 5", "undo"])
   expect team.board() == ["arrow 1 1 - 000000 1 0 0 - 16 16 -"]
 }
+
+type Thing = box | stroke | arrow
+type Nudge = Int where 0 <= it <= 2
+
+// Bob's moves all go one way, so nothing ever comes back to where it was before one of them.
+type Turn = resize([Nudge; 4]) | move(Thing) | undo_and_redo
+
+test "undoing my resizes never takes anything back to before somebody else's move" (
+  turns: List<Turn>,
+) {
+  var team = Team()
+  team.run(ann, ["box 000000 1 0 0 20 20", "down 000000 1 40 0 60 20", "up"])
+  team.run(ann, ["arrow 0 000000 1 80 0 100 20", "select 4 0 0 100 20", "resize -1 -1 1 1"])
+
+  // Where each thing has been since Bob last moved it.
+  var places = team.room.view(4).objects_where(_ => true).map(object => Set.of([object.bounds()]))
+  for turn in turns {
+    for i, object in team.objects() { places[i].add(object.bounds()) }
+    match turn {
+      :resize(by) => team.run(ann, ["resize {-by[0]} {-by[1]} {by[2]} {by[3]}"])
+      :undo_and_redo => team.run(ann, ["undo", "redo"])
+      :move(thing) => {
+        team.run(bob, ["pick 4 {10 + 40 * Int(thing)} 10", "move 0 100"])
+        places[Int(thing)] = Set.of([team.objects()[Int(thing)].bounds()])
+      }
+    }
+
+    var undone = copy team
+    undone.run(ann, ["undo"])
+    for i, object in undone.objects() { expect places[i].has(object.bounds()) }
+  }
+}

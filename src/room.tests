@@ -141,6 +141,7 @@ fn Session.step(edit self, player: Int, gesture: Gesture) {
   }
 
   before = @objects()
+  selected = model.left_of(@players[player].chosen, before)
   line = @random_line(gesture, seen, @players[player].eraser_at)
   reply = @team.say(@players[player].user, line)
   after = @record_board()
@@ -148,7 +149,8 @@ fn Session.step(edit self, player: Int, gesture: Gesture) {
   if reply.starts_with("ok") {
     expect @twin.say(@players[player].user, line) == reply
     drawn = @players.filter_map(each => each.stroke)
-    @players[player].steps.check(line, Change { before, after }, drawn)
+    change = Change { before, after, selected: if gesture is :resize { selected } else { [] } }
+    @players[player].steps.check(line, change, drawn)
   } else {
     expect after == before
   }
@@ -163,7 +165,6 @@ fn Session.step(edit self, player: Int, gesture: Gesture) {
     model.check_arrows(before, after)
   }
 
-  selected = model.left_of(@players[player].chosen, before)
   if gesture.needs_selection() and selected.is_empty() {
     expect reply == "error nothing_selected"
   } else if gesture is :move | :resize {

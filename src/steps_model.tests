@@ -5,7 +5,8 @@ import ./geometry { Point }
 import ./model { corners, distance, is_part_of, place_of, would_leave_no_gap }
 import ./objects { Id, Object }
 
-pub data Change { before: List<Object>, after: List<Object> }
+// `selected` is what a resize found, and is empty for any other command.
+pub data Change { before: List<Object>, after: List<Object>, selected: List<Object> }
 
 // `verb` is that of the command that began it.
 data Step { verb: Text, changes: List<Change> }
@@ -141,7 +142,7 @@ fn Step.removed(self, bit: Bit) -> Object? {
 
 // Whether this step brought a bit that's now in this object, and can take it away again.
 fn Step.added(self, bit: Bit, object: Object) -> Bool {
-  Change { before, after } = @changes[0]
+  Change { before, after, .. } = @changes[0]
   if @is_erasing() {
     if holder(before, bit) is not none { return false }
     var returned = (holder(after, bit) else return false).trace().span
@@ -202,12 +203,26 @@ fn Step.corners_taken_back(self, object: Object, which: [Int]) -> List<Point> {
     }
   }
 
-  uncut = dragged.filter(((from, _)) => from.trace() == object.trace())
-  if @verb == "resize" and uncut.last() is some((_, left)) and some_corners(left, which) == points {
-    return some_corners(uncut[0].0, which)
+  if @verb == "resize" and @resizing_of(object, which) is some((first, left)) and left == points {
+    return first
   }
 
   points
+}
+
+// Where some corners of an uncut object were before these resizes, and where they left them. One
+// that finds them somewhere else begins afresh.
+fn Step.resizing_of(self, object: Object, which: [Int]) -> (List<Point>, List<Point>)? {
+  var resizing: (List<Point>, List<Point>)? = none
+  for change in @changes {
+    from = change.before.first_where(other => other.trace() == object.trace()) else continue
+    to = change.after.first_where(other => other.trace() == object.trace()) else continue
+    (found, left) = (some_corners(from, which), some_corners(to, which))
+    if found == left and not change.selected.has(from) { continue }
+    resizing = (if resizing is some((first, last)) and last == found { first } else { found }, left)
+  }
+
+  resizing
 }
 
 fn some_corners(object: Object, which: [Int]) -> List<Point> { which.map(i => corners(object)[i]) }
