@@ -21,6 +21,7 @@ None.
 15. A wipe never changes a box, an arrow or a stroke that it didn't touch.
 16. If nothing else has changed the board since a run of wipes began, one undo gives exactly the board before it.
 17. An erase that removes no ink makes no revision and no step.
+18. Undoing my resizes never takes back somebody else's move.
 
 ## Other rules
 - "Received" means covered by the SEEN that the client gives. That goes for a user's own ink and moves too, which count once the server has sent them back.
@@ -60,8 +61,8 @@ None.
 - "Unchanged" and "where I left it" compare how a thing is now with how it was left, whatever happened in between.
 - Undoing a run of moves takes each thing back as far as the run moved it, which is less if it was off the board for part of the run.
 - My move counts as moving an arrow's end if the arrow was selected, and that end was free or its box was selected too. If that box has since gone, undo takes the freed end back. Undoing a resize also takes back a selected arrow's end that has since been freed.
-- If somebody moves an object partway through my run of resizes, its "old frame" is the one from before the run, so undo takes back their move too.
-- If a stroke is cut partway through my run of resizes, undo gives its pieces the frames that they had when they were cut.
+- A resize finds all that's selected, even what it doesn't change. So after somebody's move, even `resize 0 0 0 0` gives the run a new "old frame".
+- If a stroke is cut partway through my run of resizes, undo gives its pieces the frames that the run first found them with, or the ones that it found after somebody moved them.
 - Erased or wiped ink returns open only if its pen is still down, even if lifting the pen changed nothing on the board.
 - If somebody changes a piece partway through my run of erases, and the run then cuts it again, that piece counts as a stroke of its own for rejoining.
 - If a pen goes on after its tip was erased, both parts have had the stroke's id, and undoing the erase normally joins them. If the later part has been changed, the id stays with the part that's on the board, or with the pen while it's down. The other part's ink then returns with new ids, even from a delete.

@@ -70,6 +70,23 @@ pub fn Drags.add(edit self, later: Drags) {
   }
 }
 
+// Returns a run of resizes without whatever has now been found other than where it left it, since
+// that could only go back by losing somebody else's work. It's none if there's no such thing.
+pub fn Drags.without_disturbed(self, found: [Object]) -> Drags? {
+  var disturbed = Set<Grip>()
+  for object in found {
+    for handle in handles_of(object) {
+      grip = Grip { trace: object.trace(), handle }
+      if @travels.get(grip) is some(travel) and travel.to != place_of(object, handle) {
+        disturbed.add(grip)
+      }
+    }
+  }
+
+  if disturbed.is_empty() { return none }
+  Drags { travels: @travels.filter((grip, _) => not disturbed.has(grip)), poses: @poses }
+}
+
 // What's left goes back as far as it was moved, from wherever it is now.
 pub fn Drags.move_back(self, edit board: Board) -> Drags {
   var distances = Map<(Id, Handle), (Int, Int)>()

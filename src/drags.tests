@@ -191,6 +191,16 @@ test "only a free end that somebody moved partway through a run of resizes keeps
   expect team.board() == ["arrow 1 1 - 000000 1 0 0 - 16 16 -"]
 }
 
+test "a resize finds a box even if it doesn't change it" {
+  var team = Team()
+  team.run(ann, ["box 000000 1 0 0 20 20", "pick 1 5 5", "resize 0 0 10 0"])
+  team.run(bob, ["pick 1 5 5", "move 100 0"])
+  team.run(ann, ["resize 0 0 0 0"])
+  team.run(bob, ["undo"])
+  team.run(ann, ["undo"])
+  expect team.board() == ["box 1 1 - 000000 1 0 0 30 20"]
+}
+
 type Thing = box | stroke | arrow
 type Nudge = Int where 0 <= it <= 2
 

@@ -5,6 +5,7 @@ import ./commands { Command }
 import ./eraser { Kind }
 import ./erasure { PenTips }
 import ./geometry { Point }
+import ./objects { Object }
 import ./refusal { Refusal }
 
 const max_steps = 100
@@ -79,6 +80,15 @@ pub fn Journal.record(edit self, command: Command, take action: Action?) {
   if @done.size == max_steps { @done.remove(0) }
   @done.push(Entry(made))
   @make_room()
+}
+
+// Takes account of where a resize has found these objects, whether or not it goes on to change
+// them.
+pub fn Journal.begin_resize(edit self, found: [Object]) {
+  if @run is not some(:resizes) { return }
+  edit step = @done[@done.size - 1]
+  :resized(made) = step.action.value else panic("a run has one kind of action")
+  if made.without_disturbed(found) is some(rest) { step = Entry(:resized(rest)) }
 }
 
 pub fn Journal.undo(edit self, edit board: Board, tips: PenTips) {

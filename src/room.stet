@@ -210,10 +210,15 @@ fn carry_out(
     }
     :pick(seen, point) => return user.select(selection.at_point(history.view(board, seen), point))
     :select(seen, area) => return user.select(selection.inside(history.view(board, seen), area))
-    :move(drag) => if user.selection.drag(edit board, drag) is some(made) {
+    :move(drag) => {
+      found = user.selection.objects(board)
+      made = selection.drag(edit board, found, drag) else return Outcome {}
       return Outcome { action: :moved(made) }
     }
-    :resize(drag) => if user.selection.drag(edit board, drag) is some(made) {
+    :resize(drag) => {
+      found = user.selection.objects(board)
+      user.journal.begin_resize(found)
+      made = selection.drag(edit board, found, drag) else return Outcome {}
       return Outcome { action: :resized(made) }
     }
     :group => {

@@ -63,7 +63,7 @@ fn with_groups(seen: View, hits: [Object]) -> List<Object> {
 fn can_select(object: Object) -> Bool { not (object.figure is :ink(piece) and piece.is_open) }
 
 // Returns the selected objects as they are now, from the back to the front.
-fn Selection.objects(self, board: Board) -> List<Object> {
+pub fn Selection.objects(self, board: Board) -> List<Object> {
   remaining = board.remains_of(@traces.value)
   if remaining.is_empty() { fail Refusal.nothing_selected }
   remaining
@@ -93,14 +93,13 @@ pub fn Selection.delete(self, edit board: Board) -> Deletion {
   deletion.delete(edit board, @objects(board))
 }
 
-// Drags the edges of the selection's bounds. A drag is relative, so it adds to what others have
-// done meanwhile. Returns none if it changed nothing.
-pub fn Selection.drag(self, edit board: Board, drag: Drag) -> Drags? {
-  selected = @objects(board)
+// Drags the edges of the bounds of a selection's objects. A drag is relative, so it adds to what
+// others have done meanwhile. Returns none if it changed nothing.
+pub fn drag(edit board: Board, selected: [Object], edges: Drag) -> Drags? {
   var bounds = selected[0].bounds()
   for object in selected { bounds = bounds.union(object.bounds()) }
 
-  transform = Transform { from: bounds, to: bounds.dragged(drag) }
+  transform = Transform { from: bounds, to: bounds.dragged(edges) }
   poses = drags.poses_before(board, selected)
   for object in selected {
     if object.figure is :arrow(_) { continue }
