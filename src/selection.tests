@@ -214,3 +214,37 @@ test "a click goes by the order that the user saw" {
   expect team.say(bob, "pick 2 5 5") == "ok 2"
   expect team.say(bob, "pick 3 5 5") == "ok 1"
 }
+
+const a_line: [Str] = ["down ff0000 2 0 50 100 50", "up"]
+
+// Ann selects, and Bob does some things that she hasn't seen, in either order.
+fn Team.race(edit self, selecting: Str, unseen: [Str]) -> Text {
+  is_late = each(false, true)
+  if is_late { @run(bob, unseen) }
+  reply = @say(ann, selecting)
+  if not is_late { @run(bob, unseen) }
+  reply
+}
+
+test "somebody's undo doesn't tear my group apart" {
+  var team = Team()
+  team.run(ann, a_line + ["box 000000 1 0 0 20 20", "select 3 -1 -1 101 101", "group"])
+  team.run(bob, ["erase 4 4 30 50"])
+  expect team.race("pick 5 5 5", ["undo"]) == "ok 1 4 2"
+  team.run(ann, ["move 0 200"])
+  expect team.update_after(6) == "frame 1 0 250 100 250\nframe 2 0 200 20 220\nrevision 7\n"
+}
+
+test "a selection holds a rejoined stroke only if it had every piece that was on the screen" {
+  var team = Team()
+  team.run(ann, a_line)
+  x = each(30, 100)
+  team.run(bob, ["erase 2 4 {x} 50"])
+  expect team.race("pick 3 10 50", ["undo"]) == "ok 2"
+  if x == 30 {
+    expect team.say(ann, "move 0 200") == "error nothing_selected"
+  } else {
+    team.run(ann, ["move 0 200"])
+    expect team.update_after(4) == "frame 1 0 250 100 250\nrevision 5\n"
+  }
+}
