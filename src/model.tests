@@ -160,6 +160,31 @@ pub fn check_up(stroke: Object?, before: [Object], after: [Object]) {
   }
 }
 
+// The strokes that have ink from the earlier board, and more besides.
+pub fn grown(before: [Object], after: [Object]) -> List<Object> {
+  after.filter(object => {
+    shares_ink(before, object) and not before.any(whole => is_part_of(object, whole))
+  })
+}
+
+// What a selection holds now. `shown` has each board up to the one that its user saw, and `since`
+// the strokes that have grown after that.
+pub fn held(
+  chosen: [Object],
+  shown: [List<Object>],
+  since: [Object],
+  now: [Object],
+) -> List<Object> {
+  rejoined = since.filter(stroke => {
+    pieces = shown[shown.size - 1].filter(object => shares_ink([object], stroke))
+    not pieces.is_empty()
+      and pieces.all(piece => chosen.has(piece))
+      and shown.any(board => locate(board, stroke.origin, stroke.trace().span.last) is not none)
+  })
+
+  left_of(chosen + rejoined, now).filter(is_finished)
+}
+
 // What's left of the objects that a user chose, including the pieces that they've been cut into.
 pub fn left_of(chosen: [Object], board: [Object]) -> List<Object> {
   board.filter(object => chosen.any(whole => is_part_of(object, whole)))

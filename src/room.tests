@@ -38,6 +38,7 @@ type Player {
   user: UserId,
   screen: BoardCopy = BoardCopy(),
   chosen: List<Object> = [],  // what they last selected, as they saw it
+  chosen_at: Int = 0,         // the revision that they saw then
   stroke: Object? = none,     // what they're drawing, as their pen last left it
   eraser_at: Text = "0 0",
   steps: Steps = Steps(),
@@ -49,6 +50,7 @@ type Session {
   limits: Limits,
   players: List<Player> = [],
   boards: List<List<Object>> = [[]],  // the objects that there were at each revision
+  grown: List<List<Object>> = [[]],   // the strokes that each revision made longer
   rng: random.Rng,
 }
 
@@ -78,9 +80,19 @@ fn Session.objects(self) -> List<Object> { @team.room.board.objects_where(_ => t
 // Returns the board, which can have changed only if there's a new revision.
 fn Session.record_board(edit self) -> List<Object> {
   now = @objects()
-  if @team.room.revision() == @boards.size { @boards.push(now) }
+  if @team.room.revision() == @boards.size {
+    @grown.push(model.grown(@boards[@boards.size - 1], now))
+    @boards.push(now)
+  }
+
   expect now == @boards[@team.room.revision()]
   now
+}
+
+fn Session.held_by(self, player: Player) -> List<Object> {
+  unseen = player.chosen_at + 1
+  since = @grown[unseen..].flat_map(strokes => strokes)
+  model.held(player.chosen, @boards[..unseen], since, @objects())
 }
 
 // Delivers some of what a player has yet to receive.
@@ -141,15 +153,15 @@ fn Session.step(edit self, player: Int, gesture: Gesture) {
   }
 
   before = @objects()
-  selected = model.left_of(@players[player].chosen, before)
+  selected = if gesture.needs_selection() { @held_by(@players[player]) } else { [] }
   line = @random_line(gesture, seen, @players[player].eraser_at)
   reply = @team.say(@players[player].user, line)
   after = @record_board()
+  change = Change { before, after, selected }
 
   if reply.starts_with("ok") {
     expect @twin.say(@players[player].user, line) == reply
     drawn = @players.filter_map(each => each.stroke)
-    change = Change { before, after, selected: if gesture is :resize { selected } else { [] } }
     @players[player].steps.check(line, change, drawn)
   } else {
     expect after == before
@@ -172,7 +184,8 @@ fn Session.step(edit self, player: Int, gesture: Gesture) {
   } else if reply.starts_with("error") {
     expect @has_reason(reply, @players[player], gesture, line, seen)
   } else {
-    @players[player].check_accepted(gesture, line, reply, @boards[seen], before, after)
+    @players[player].check_accepted(gesture, line, reply, @boards[seen], change)
+    if gesture is :pick | :select | :select_much { @players[player].chosen_at = seen }
   }
 
   // A stroke is open just while its pen can add to it.
@@ -218,10 +231,9 @@ fn Player.check_accepted(
   line: Str,
   reply: Str,
   seen: [Object],
-  before: [Object],
-  after: [Object],
+  change: Change,
 ) {
-  selected = model.left_of(@chosen, before)
+  Change { before, after, selected } = change
   match gesture {
     :down => {
       expect @stroke is none
@@ -314,5 +326,26 @@ test "the rules hold for users who undo and redo a great deal" (
   for _ in 0..78 {
     player = session.rng.below(count)
     for gesture in chosen[session.rng.below(chosen.size)] { session.step(player, gesture) }
+  }
+}
+
+test "the rules hold for a user who selects while others cut and rejoin strokes" (seed: u32) {
+  set_time_limit(120s)
+  var session = Session(seed, is_history_small: false, is_board_small: false)
+
+  // One player draws, one erases and one selects.
+  parts: List<List<Gesture>> = [
+    [:down, :draw, :up],
+    [:erase, :erase_on, :undo, :undo, :redo],
+    [:pick, :select_much, :select_much, :front, :undo],
+  ]
+
+  for _ in 0..150 {
+    player = session.rng.below(3)
+    session.step(player, parts[player][session.rng.below(parts[player].size)])
+
+    // This shows what the selection holds, and leaves the strokes able to rejoin.
+    var probe = copy session
+    probe.step(2, :delete)
   }
 }

@@ -5,7 +5,7 @@ import ./geometry { Point }
 import ./model { corners, distance, is_part_of, place_of, would_leave_no_gap }
 import ./objects { Id, Object }
 
-// `selected` is what a resize found, and is empty for any other command.
+// `selected` is what the command found in its user's selection, if it acts on that.
 pub data Change { before: List<Object>, after: List<Object>, selected: List<Object> }
 
 // `verb` is that of the command that began it.
