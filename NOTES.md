@@ -5,7 +5,7 @@ None.
 
 ## Rules that must always hold
 1. My eraser never removes ink that I hadn't yet received.
-2. My gesture touches what I saw under it, and nothing that has arrived there since.
+2. My gesture touches what I saw under it, and nothing that has arrived there since. A rejoined stroke that my selection holds counts as the thing that I saw.
 3. An attached arrow always ends on its box, and takes a shortest way between boxes that don't overlap.
 4. Deleting a box moves neither end of any arrow.
 5. We all see the same board, stacked in the same order, however late we joined and whoever is still drawing.
@@ -41,7 +41,8 @@ None.
 - A stroke that the user saw still being drawn can be erased, but not selected.
 - Boxes are solid, so a click anywhere in one picks it. A click or an arrow's end may miss a line or a box by 3 units, plus half the line's width.
 - A selection belongs to one connection and locks nothing. Two users' moves of one object add up.
-- A selection follows its strokes when they're cut, and doesn't gain what's grouped with it later. It holds what an undo or a redo brings back, if it had all of that.
+- A selection follows its strokes when they're cut, and doesn't gain what's grouped with it later. It holds what an undo or a redo brings back, if it had all of that, so it doesn't gain erased ink that returns without rejoining.
+- A selection follows a rejoined stroke that it holds into all its later pieces, even one whose ink was all off its user's screen. If a stroke is kept out only by being open when it rejoins, the selection holds that ink once it's in a finished piece with no newer ink.
 - A drag that changes nothing isn't moving. So `move 0 0`, or a resize that leaves a box's frame and an arrow's ends exactly as they were, doesn't send an end that a deletion has left to its nearest edge.
 - Groups don't nest. Grouping members of several groups merges them.
 - A resize can't flip a selection, doesn't change line widths, and can't give width to a selection that has none, which goes where its left edge is dragged. The same goes for height and the top edge.

@@ -71,6 +71,12 @@ pub fn Action.redone(take self, undo: Action, redo: Action) -> Action {
   self
 }
 
+// The strokes that it has put back together from their pieces.
+pub fn Action.rejoined(self) -> List<Trace> {
+  :mended(cuts) = self else return []
+  cuts.filter_map(cut => if cut.left.is_empty() { none } else { cut.whole.trace() })
+}
+
 // Whether it holds what it removed, and so can be taken back only once.
 pub fn Action.is_removal(self) -> Bool { self is :deleted(_) | :erased(_) }
 

@@ -4,7 +4,7 @@
 import shared_state { Table, Visitor }
 import ./board { Board, Edit, Objects, steps_of }
 import ./messages
-import ./objects { Id, record_size }
+import ./objects { Id, Trace, record_size }
 import ./refusal { Refusal }
 import ./undo { Step, is_same, leads, reached }
 import ./view { Rewind, View }
@@ -17,7 +17,12 @@ const change_overhead = 128
 // The number of changes that have been made to the board.
 pub type Revision = Size
 
-data Change { text: Frozen<Text>, steps: Frozen<List<Step>>, size: Size }
+// How a change made strokes longer, which a selection that arrives late has to know.
+pub type InkNews =
+  | drawn(Trace)                   // A pen has begun on this ink.
+  | rejoined(Frozen<List<Trace>>)  // An undo has put these strokes back together.
+
+data Change { text: Frozen<Text>, steps: Frozen<List<Step>>, news: InkNews?, size: Size }
 
 // The lines of one or more whole changes, and the revision that they lead to.
 pub data Batch { text: Frozen<Text>, revision: Revision }
@@ -44,7 +49,7 @@ pub fn History.new(capacity: Size = default_capacity) -> History { History { cap
 pub fn History.visit_tables(edit self, edit visitor: Visitor) { @changes.visit(edit visitor) }
 
 // Adds a change. Its events make one revision, which a client shows all at once.
-pub fn History.record(edit self, edits: [Edit], after: ProofOnly<Objects>) {
+pub fn History.record(edit self, edits: [Edit], take news: InkNews?, after: ProofOnly<Objects>) {
   proved require leads(steps_of(edits), @boards[@revision], after) and board.has_right_ids(after)
 
   // A copy that had the last revision is stacked as the board is, once it has these events.
@@ -58,7 +63,7 @@ pub fn History.record(edit self, edits: [Edit], after: ProofOnly<Objects>) {
   steps = edits.map(each => each.step)
   size = change_overhead + text.size + edits.sum(memory_to_undo)
   while @size + size > @capacity and @oldest < @revision { @forget_oldest() }
-  @changes.put(@revision, Change { text: Frozen.of(text), steps: Frozen.of(steps), size })
+  @changes.put(@revision, Change { text: Frozen.of(text), steps: Frozen.of(steps), news, size })
   @size += size
   @revision += 1
   @boards = proof_only(@boards + [after])
@@ -103,6 +108,17 @@ pub fn History.view(self, present: Board, seen: Revision) -> View {
   }
 
   View(present, rewind)
+}
+
+pub fn History.news_after(self, seen: Revision) -> List<InkNews> {
+  require @reaches_back_to(seen)
+
+  var all = List<InkNews>()
+  for revision in seen..@revision {
+    if @changes.at(revision).news is some(news) { all.push(news) }
+  }
+
+  all
 }
 
 // Returns as many of the changes after `sent` as fit in `max_size` bytes. A change that's larger

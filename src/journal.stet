@@ -5,7 +5,7 @@ import ./commands { Command }
 import ./eraser { Kind }
 import ./erasure { PenTips }
 import ./geometry { Point }
-import ./objects { Object }
+import ./objects { Object, Trace }
 import ./refusal { Refusal }
 
 const max_steps = 100
@@ -91,11 +91,13 @@ pub fn Journal.begin_resize(edit self, found: [Object]) {
   if made.without_disturbed(found) is some(rest) { step = Entry(:resized(rest)) }
 }
 
-pub fn Journal.undo(edit self, edit board: Board, tips: PenTips) {
+// Returns the strokes that have been rejoined.
+pub fn Journal.undo(edit self, edit board: Board, tips: PenTips) -> List<Trace> {
   step = @done.pop() else fail Refusal.nothing_to_undo
   undo = Entry(step.action.take_back(edit board, tips))
   @undone.push(Undone { step: if step.action.is_removal() { none } else { step }, undo })
   @make_room()
+  undo.action.rejoined()
 }
 
 pub fn Journal.redo(edit self, edit board: Board, tips: PenTips) {

@@ -120,7 +120,7 @@ test "what can be redone takes memory too" {
   // An undone step holds its dot, and so takes more room than two that are done.
   for expected in [(1, 1), (0, 1)] {
     _ = dots.finish_change()
-    journal.undo(edit dots, Map())
+    _ = journal.undo(edit dots, Map())
     expect (journal.done.size, journal.undone.size) == expected
   }
 }

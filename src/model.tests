@@ -182,7 +182,17 @@ pub fn held(
       and shown.any(board => locate(board, stroke.origin, stroke.trace().span.last) is not none)
   })
 
-  left_of(chosen + rejoined, now).filter(is_finished)
+  now.filter(object => is_finished(object) and is_covered_by(chosen + rejoined, object))
+}
+
+// A piece may have been cut across several of these, if they overlap.
+fn is_covered_by(wholes: [Object], object: Object) -> Bool {
+  span = object.trace().span
+  spans = wholes.filter(whole => whole.origin == object.origin).map(whole => whole.trace().span)
+  spans.any(each => each.first <= span.first <= each.last) and spans.all(each => {
+    not (span.first <= each.last < span.last)
+      or spans.any(next => next.first <= each.last < next.last)
+  })
 }
 
 // What's left of the objects that a user chose, including the pieces that they've been cut into.

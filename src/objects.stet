@@ -2,7 +2,7 @@
 import ./arrows { Arrow }
 import ./geometry { Frame, Point, Rect, Thickness, unit }
 import ./ink { Piece }
-import ./spans { Span }
+import ./spans { Position, Span }
 
 // How far a pointer may miss, since a thin line is hard to hit.
 const pointer_margin = 3 * unit
@@ -35,6 +35,16 @@ pub data Trace { origin: Id, span: Span }
 pub fn Trace.all_of(origin: Id) -> Trace {
   Trace { origin, span: Span { first: 0, last: Int.max_value() } }
 }
+
+// Stands for all that a pen will go on to draw, once it has got this far.
+pub fn Trace.after(origin: Id, tip: Position) -> Trace {
+  Trace { origin, span: Span { first: tip + 1, last: Int.max_value() } }
+}
+
+// These are for sorting and searching traces.
+pub fn Trace.start(self) -> (Id, Position) { (@origin, @span.first) }
+
+pub fn Trace.end(self) -> (Id, Position) { (@origin, @span.last) }
 
 pub fn Object.trace(self) -> Trace {
   span = if @figure is :ink(piece) { piece.span() } else { Span { first: 0, last: 0 } }

@@ -1,6 +1,5 @@
 // Finds what has become of a trace, among objects that may have been cut or rejoined since.
 import ./objects { Id, Object, Trace }
-import ./spans { Position }
 
 // Some of one board's objects. The pieces of a stroke never overlap, so they're in the order of
 // their ends as well as their starts.
@@ -12,15 +11,15 @@ pub type Relatives { pub readonly sorted: List<Object> }
 pub fn Relatives.new(objects: [Object]) -> Relatives {
   claim every object in result.sorted { objects.has(object) }
 
-  Relatives { sorted: objects.sorted_by(object => start_of(object.trace())) }
+  Relatives { sorted: objects.sorted_by(object => object.trace().start()) }
 }
 
 // Returns the objects that have any of a trace.
 pub fn Relatives.overlapping(self, trace: Trace) -> [Object] {
   claim every object in result { @sorted.has(object) and object.origin == trace.origin }
 
-  from = @sorted.partition_point(object => end_of(object.trace()) < start_of(trace))
-  to = @sorted.partition_point(object => start_of(object.trace()) <= end_of(trace))
+  from = @sorted.partition_point(object => object.trace().end() < trace.start())
+  to = @sorted.partition_point(object => object.trace().start() <= trace.end())
 
   @sorted[from..to]
 }
@@ -40,7 +39,3 @@ pub spec fn had_all_of(trace: Trace, object: Object) -> Bool {
       every mark in piece.marks.value { trace.span.first <= mark.at <= trace.span.last }
     }
 }
-
-fn start_of(trace: Trace) -> (Id, Position) { (trace.origin, trace.span.first) }
-
-fn end_of(trace: Trace) -> (Id, Position) { (trace.origin, trace.span.last) }

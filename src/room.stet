@@ -9,7 +9,7 @@ import ./commands { Command }
 import ./eraser { spares_unreceived }
 import ./erasure { PenTips }
 import ./geometry { unit }
-import ./history { Batch, History, Revision }
+import ./history { Batch, History, InkNews, Revision }
 import ./journal { Journal }
 import ./objects { Id, Object, Trace }
 import ./pen { Pen }
@@ -30,7 +30,7 @@ data User {
 }
 
 // The ids for a command's reply, and what it did, if that's a step or a part of one.
-data Outcome { ids: List<Id> = [], action: Action? = none }
+data Outcome { ids: List<Id> = [], action: Action? = none, news: InkNews? = none }
 
 fn added(id: Id) -> Outcome { Outcome { ids: [id], action: :added([Trace.all_of(id)]) } }
 
@@ -39,8 +39,8 @@ fn arranged(take made: List<Reassignment>) -> Outcome {
 }
 
 // The reply has the ids that the objects had when the user saw them.
-fn User.select(edit self, chosen: [Object]) -> Outcome {
-  @selection = Selection.of(chosen)
+fn User.select(edit self, chosen: [Object], seen: View, news: [InkNews], tips: PenTips) -> Outcome {
+  @selection = Selection.of(chosen, seen, news, tips)
   Outcome { ids: chosen.map(object => object.id) }
 }
 
@@ -81,7 +81,7 @@ pub fn Room.leave(edit self, id: UserId) {
   }
 
   @users.remove(id)
-  @publish_change()
+  @publish_change(none)
 }
 
 pub fn Room.revision(self) -> Revision { @history.revision }
@@ -140,13 +140,22 @@ pub fn Room.run(edit self, user: UserId, command: Command) -> List<Id> fails Ref
     }
   }
 
-  tips: PenTips = if command is :undo | :redo { @pen_tips() } else { Map() }
+  needs_tips = command is :pick(_, _) | :select(_, _) | :undo | :redo
+  tips: PenTips = if needs_tips { @pen_tips() } else { Map() }
   edit sender = @users.at_to_edit(user)
-  Outcome { ids, action } = carry_out(edit @board, @history, tips, edit sender, command)
+  Outcome { ids, action, news } = carry_out(edit @board, @history, tips, edit sender, command)
   sender.journal.record(command, action)
   if not @board.is_within_limits() { fail Refusal.board_full }
-  @publish_change()
+  if news is some(:rejoined(strokes)) { @add_to_selections(strokes.value) }
+  @publish_change(news)
   ids
+}
+
+fn Room.add_to_selections(edit self, rejoined: [Trace]) {
+  for id in @users.keys() {
+    wider = @users.at(id).selection.with_rejoined(rejoined) else continue
+    @users.at_to_edit(id).selection = wider
+  }
 }
 
 fn Room.pen_tips(self) -> PenTips {
@@ -158,9 +167,9 @@ fn Room.pen_tips(self) -> PenTips {
   tips
 }
 
-fn Room.publish_change(edit self) {
+fn Room.publish_change(edit self, take news: InkNews?) {
   edits = @board.finish_change()
-  if not edits.is_empty() { @history.record(edits, proof_only(@board.objects)) }
+  if not edits.is_empty() { @history.record(edits, news, proof_only(@board.objects)) }
 }
 
 fn carry_out(
@@ -189,7 +198,9 @@ fn carry_out(
     }
     :draw(points) => {
       edit held = user.pen else fail Refusal.pen_is_up
+      ink = Trace.after(held.stroke, held.tip.at)
       held.draw(edit board, points)
+      return Outcome { news: :drawn(ink) }
     }
     :up => {
       held = user.pen.take() else fail Refusal.pen_is_up
@@ -208,8 +219,14 @@ fn carry_out(
       cuts = eraser.erase(edit board, strokes, proof_only(history.boards[seen]))
       if not cuts.is_empty() { return Outcome { action: :erased(cuts) } }
     }
-    :pick(seen, point) => return user.select(selection.at_point(history.view(board, seen), point))
-    :select(seen, area) => return user.select(selection.inside(history.view(board, seen), area))
+    :pick(seen, point) => {
+      view = history.view(board, seen)
+      return user.select(selection.at_point(view, point), view, history.news_after(seen), tips)
+    }
+    :select(seen, area) => {
+      view = history.view(board, seen)
+      return user.select(selection.inside(view, area), view, history.news_after(seen), tips)
+    }
     :move(drag) => {
       found = user.selection.objects(board)
       made = selection.drag(edit board, found, drag) else return Outcome {}
@@ -230,7 +247,10 @@ fn carry_out(
     :back => return arranged(user.selection.send_to_back(edit board))
     :delete => return Outcome { action: :deleted(user.selection.delete(edit board)) }
     :undo | :redo if user.pen is not none => fail Refusal.pen_is_down
-    :undo => user.journal.undo(edit board, tips)
+    :undo => {
+      rejoined = user.journal.undo(edit board, tips)
+      if not rejoined.is_empty() { return Outcome { news: :rejoined(Frozen.of(rejoined)) } }
+    }
     :redo => user.journal.redo(edit board, tips)
   }
 

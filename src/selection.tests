@@ -248,3 +248,42 @@ test "a selection holds a rejoined stroke only if it had every piece that was on
     expect team.update_after(4) == "frame 1 0 250 100 250\nrevision 5\n"
   }
 }
+
+test "a selection follows a rejoined stroke into pieces that its user saw nothing of" {
+  var team = Team()
+  team.run(ann, a_line)
+  team.run(bob, ["erase 2 4 50 50 100 50"])
+  _ = team.race("pick 3 10 50", ["undo", "erase 4 4 70 50"])
+  team.run(ann, ["move 0 200"])
+  expect team.update_after(5) == "frame 1 75 250 100 250\nframe 3 0 250 65 250\nrevision 6\n"
+}
+
+test "a selection doesn't hold ink that returns without rejoining" {
+  var team = Team()
+  team.run(ann, a_line)
+  team.run(bob, ["erase 2 4 30 50"])
+  team.run(ann, ["pick 3 10 50", "front"])
+  _ = team.race("select 4 0 0 100 100", ["undo"])
+  team.run(ann, ["delete"])
+  expect team.board() == ["stroke 3 1 - ff0000 2 done 25 50 35 50 25 50 35 50"]
+}
+
+test "a selection holds a rejoined stroke once it's finished, unless its pen went on after SEEN" {
+  var team = Team()
+  cy = team.room.join()
+  team.run(bob, ["down ff0000 2 0 50 100 50"])
+  team.run(cy, ["erase 1 4 100 50"])
+
+  // Ann's pick of the piece that she saw can arrive at any point in this.
+  has_drawn = each(false, true)
+  var events: List<(Int, Str)> = [(cy, "undo")]
+  if has_drawn { events.insert(each(0, 1), (bob, "draw 100 80")) }
+  picked_after = each(0..=events.size)
+  for (user, line) in events[..picked_after] { team.run(user, [line]) }
+  expect team.say(ann, "pick 2 10 50") == "ok 2"
+  for (user, line) in events[picked_after..] { team.run(user, [line]) }
+
+  expect team.say(ann, "delete") == "error nothing_selected"
+  team.run(bob, ["up"])
+  expect team.say(ann, "delete") == if has_drawn { "error nothing_selected" } else { "ok" }
+}
