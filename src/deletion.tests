@@ -83,3 +83,39 @@ test "a redone delete holds only what the redo removed" {
   team.run(ann, ["redo", "undo"])
   expect team.board() == before
 }
+
+// Ann has drawn a box, and an arrow whose head is on it. The revision is 2.
+fn team_with_an_arrow() -> Team {
+  var team = Team()
+  team.run(ann, ["box 000000 1 0 0 20 20", "arrow 1 000000 1 100 10 10 10"])
+  team
+}
+
+test "an arrow attaches again, whichever of it and its box is deleted or returned first" {
+  var team = team_with_an_arrow()
+  if each(true, false) {
+    team.run(ann, ["pick 2 60 10", "delete"])
+    team.run(bob, ["pick 3 5 5", "delete"])
+  } else {
+    team.run(bob, ["pick 2 5 5", "delete"])
+    team.run(ann, ["pick 3 60 10", "delete"])
+  }
+
+  for user in each([ann, bob], [bob, ann]) { team.run(user, ["undo"]) }
+  expect team.board()[1] == "arrow 2 2 - 000000 1 100 10 - 20 10 1"
+  team.run(bob, ["move 0 100"])
+  expect team.board()[1] == "arrow 2 2 - 000000 1 100 10 - 20 100 1"
+}
+
+test "an arrow that's moved before its box returns stays free, even once it's put back" {
+  var team = team_with_an_arrow()
+  team.run(ann, ["pick 2 60 10", "delete"])
+  team.run(bob, ["pick 3 5 5", "delete"])
+  team.run(ann, ["undo", "move 0 30"])
+  team.run(bob, ["undo"])
+  expect team.board()[1] == "arrow 2 2 - 000000 1 100 40 - 20 40 -"
+
+  team.run(ann, ["undo"])
+  team.run(each(ann, bob), ["delete", "undo"])
+  expect team.board()[1] == "arrow 2 2 - 000000 1 100 10 - 20 10 -"
+}
