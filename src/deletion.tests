@@ -119,3 +119,36 @@ test "an arrow that's moved before its box returns stays free, even once it's pu
   team.run(each(ann, bob), ["delete", "undo"])
   expect team.board()[1] == "arrow 2 2 - 000000 1 100 10 - 20 10 -"
 }
+
+type Part = outer | inner | arrow
+
+test "a diagram is exactly as it was once all its parts are back, in whatever order" (
+  toggles: List<Part>,
+  has_inner_box: Bool,
+) {
+  var team = Team()
+  team.run(ann, ["box 000000 1 0 0 400 400", "box 000000 1 20 100 120 200"])
+  team.run(ann, ["arrow 2 000000 1 120 130 400 130"])
+
+  // This leaves the head on the right, though the left is nearer to its free tail.
+  if not has_inner_box { team.run(ann, ["pick 3 50 150", "delete"]) }
+  before = team.objects()
+
+  // Each part has a user who deletes and returns it.
+  users = [team.room.join(), team.room.join(), team.room.join()]
+  for i, spot in ["300 300", "50 150", "250 130"] { team.run(users[i], ["pick 3 {spot}"]) }
+  var gone = List<Part>()
+  for part in toggles {
+    if gone.has(part) {
+      team.run(users[Int(part)], ["undo"])
+      gone.retain(other => other != part)
+    } else if has_inner_box or part is not :inner {
+      team.run(users[Int(part)], ["delete"])
+      gone.push(part)
+    }
+
+    var restored = copy team
+    for each in gone { restored.run(users[Int(each)], ["undo"]) }
+    expect restored.objects() == before
+  }
+}

@@ -1,7 +1,7 @@
 // What each gesture should do, written plainly from README.md and NOTES.md. It reads the fields of
 // the server's objects, and leaves the server's geometry alone. A board is a list of objects, from
 // the back to the front.
-import ./arrows { Arrow }
+import ./arrows { Arrow, End }
 import ./board { Limits }
 import ./client { number }
 import ./geometry { Point }
@@ -334,6 +334,28 @@ pub fn check_ends_on_boxes(after: [Object]) {
       expect frame.left <= end.point.x <= frame.right and frame.top <= end.point.y <= frame.bottom
       expect [frame.left, frame.right].has(end.point.x)
         or [frame.top, frame.bottom].has(end.point.y)
+    }
+  }
+}
+
+// An arrow's end as it was when it was last on the board, and when it was last attached. That's
+// none once it has been free with its box there.
+pub data EndRecord { latest: End, attached: End? }
+
+// An end is attached just if its box is there, and it has been nowhere else with that box there.
+pub fn check_attachments(edit records: Map<(Id, Int), EndRecord>, now: [Object]) {
+  for object in now {
+    :arrow(arrow) = object.figure else continue
+    for i, end in [arrow.tail, arrow.head] {
+      edit record = records.get_or_insert((object.id, i), EndRecord { latest: end, attached: end })
+      if record.attached is some(left) and now.any(box => box.id == left.box) {
+        expect end.box == if record.latest.point == left.point { left.box } else { none }
+        record.attached = if end.box is none { none } else { end }
+      } else {
+        expect end.box is none
+      }
+
+      record.latest = end
     }
   }
 }

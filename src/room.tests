@@ -51,6 +51,7 @@ type Session {
   players: List<Player> = [],
   boards: List<List<Object>> = [[]],  // the objects that there were at each revision
   grown: List<List<Object>> = [[]],   // the strokes that each revision made longer
+  ends: Map<(Id, Int), model.EndRecord> = Map(),
   rng: random.Rng,
 }
 
@@ -82,6 +83,7 @@ fn Session.record_board(edit self) -> List<Object> {
   now = @objects()
   if @team.room.revision() == @boards.size {
     @grown.push(model.grown(@boards[@boards.size - 1], now))
+    model.check_attachments(edit @ends, now)
     @boards.push(now)
   }
 
@@ -347,5 +349,19 @@ test "the rules hold for a user who selects while others cut and rejoin strokes"
     // This shows what the selection holds, and leaves the strokes able to rejoin.
     var probe = copy session
     probe.step(2, :delete)
+  }
+}
+
+test "the rules hold for users who remove and return boxes and their arrows" (seed: u32) {
+  set_time_limit(120s)
+  var session = Session(seed, is_history_small: false, is_board_small: false)
+  for gesture in [Gesture.box, :arrow] {
+    for _ in 0..4 { session.step(session.rng.below(3), gesture) }
+  }
+
+  choices: List<List<Gesture>> = [[:pick, :delete], [:pick, :move], [:undo], [:undo], [:redo]]
+  for _ in 0..100 {
+    player = session.rng.below(3)
+    for gesture in choices[session.rng.below(choices.size)] { session.step(player, gesture) }
   }
 }

@@ -182,7 +182,7 @@ fn Step.check_bit(self, bit: Bit, was: Object, now: Object, change: Change) {
   expect now.id == was.id or @is_erasing() or change.before.any(other => other.id == was.id)
 
   if was.figure is :arrow(_) {
-    @check_arrow(was, now, change)
+    @check_arrow(was, now)
   } else if @is_erasing() and was.figure is :ink(piece) {
     expect distance(place_of(now.piece(), bit.at), [place_of(piece, bit.at)]) < 0.01
   } else {
@@ -231,31 +231,22 @@ fn ends(object: Object) -> [End; 2] { [object.arrow().tail, object.arrow().head]
 
 fn find(board: [Object], id: Id?) -> Object? { board.first_where(object => object.id == id) }
 
-fn Step.check_arrow(self, was: Object, now: Object, change: Change) {
+// `model.check_attachments` says what each end is attached to.
+fn Step.check_arrow(self, was: Object, now: Object) {
   expect now.arrow().place == was.arrow().place and now.arrow().boundary == was.arrow().boundary
 
   versions = @versions(was)
-  for i, end in ends(was) {
-    var box = find(change.after, end.box)?.id
-    if find(@changes[0].before, was.id) is some(earlier)
-        and ends(earlier)[i].box is some(id)
-        and @removed(Bit { origin: id, at: 0 }) is not none
-        and ends(earlier)[i].point == end.point {
-      box = id
-    }
-
-    expect ends(now)[i].box == box
-
+  for i, end in ends(now) {
     // drags.tests has the ends that were attached when they were dragged, and have since been
     // freed.
     was_free = versions.all(((from, _)) => ends(from)[i].box is none)
-    if box is none and (was_free or @verb is not "move" | "resize") {
-      expect [ends(now)[i].point] == @corners_taken_back(was, [i])
+    if end.box is none and (was_free or @verb is not "move" | "resize") {
+      expect [end.point] == @corners_taken_back(was, [i])
     }
   }
 
   // An arrow that the step had nothing to do with stays exactly as it is.
-  own_ids = [some(was.id), ends(was)[0].box, ends(was)[1].box]
+  own_ids = [some(was.id)] + [was, now].flat_map(arrow => ends(arrow).map(end => end.box))
   if @changes.all(each => own_ids.all(id => find(each.before, id) == find(each.after, id))) {
     expect now == was
   }
