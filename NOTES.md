@@ -15,7 +15,7 @@ None.
 9. Every box has some width and some height.
 10. An arrow that I draw between a box and one side of the box around it ends on that side whenever that box surrounds the other.
 11. If nothing else has changed the board since my step began, undo gives exactly the board before it, and redo exactly the board after. So do several in a row.
-12. My undo or redo changes only what my step touched, its pieces, and the arrows that follow those boxes.
+12. My undo or redo changes only what my step touched, its pieces, and the arrows that follow those boxes or attach to them again.
 13. No ink is ever on the board twice.
 14. A new object never takes an undone one's id.
 15. A wipe never changes a box, an arrow or a stroke that it didn't touch.
@@ -47,7 +47,7 @@ None.
 - Groups don't nest. Grouping members of several groups merges them.
 - A resize can't flip a selection, doesn't change line widths, and can't give width to a selection that has none, which goes where its left edge is dragged. The same goes for height and the top edge.
 - A selection's bounds include its arrows' attached ends. A move or a resize that would take those bounds off the board is refused, even if such an end wouldn't have moved.
-- An arrow attaches to the frontmost box under each end, unless that's the same box for both. If that box has since been deleted, the end stays free where it was drawn.
+- An arrow attaches to the frontmost box under each end, unless that's the same box for both. If that box has since been deleted, the end stays free where it was drawn, even if the box returns.
 - If the box under one end wholly contained the other end's box on the user's screen (shared edges count), that end attaches only if it was drawn on the outer box's outline, which it may miss on either side by the usual margin. Otherwise it's free, where it was drawn. For this, each of two boxes with the same frame is the outer one.
 - An arrow that attaches to a box and the box around it belongs to the outer box's side that was nearest to where that end was drawn. Ties go to left, right, top and bottom, in that order, and a point that's diagonally outside a corner is equally near both its sides. If the frames were the same, the head's box is the outer one.
 - Such an arrow's fraction is where the midpoint of the drawn line lay along the same side of the inner box, from the top or the left, or the nearer end if it lay beyond. No move or resize changes its side or its fraction.

@@ -84,7 +84,7 @@ pub fn Action.is_removal(self) -> Bool { self is :deleted(_) | :erased(_) }
 pub fn Action.memory(self) -> Size {
   match self {
     :added(traces) => record_size * traces.size
-    :deleted(deleted) => deleted.objects.sum(Object.memory) + record_size * deleted.poses.size
+    :deleted(deleted) => deleted.objects.sum(Object.memory) + record_size * deleted.ties.size
     :erased(cuts) | :mended(cuts) =>
       cuts.sum(cut => cut.whole.memory() + cut.left.sum(Object.memory))
     :arranged(made) => record_size * made.size

@@ -8,6 +8,7 @@ import ./objects { Figure, Id, Object, Style, Trace }
 import ./poses { Pose }
 import ./refusal { Refusal }
 import ./relatives { Relatives, had_all_of }
+import ./ties { Ties }
 import ./undo { Step, Undo, is_same, leads }
 
 // The most that a board may hold.
@@ -58,6 +59,7 @@ pub type Objects = Table<Id, Object>
 pub type Board {
   limits: Limits,
   pub readonly objects: Objects = Table(),
+  pub ties: Table<Id, Ties> = Table(),  // of its arrows, to boxes that are off the board
   point_count: Size = 0,
   pub readonly next_id: Id = 1,
   front_layer: Int = 0,
@@ -140,7 +142,10 @@ pub spec fn has_stayed(before: Object?, after: Object?) -> Bool {
 
 pub fn Board.new(limits: Limits) -> Board { Board { limits } }
 
-pub fn Board.visit_tables(edit self, edit visitor: Visitor) { @objects.visit(edit visitor) }
+pub fn Board.visit_tables(edit self, edit visitor: Visitor) {
+  @objects.visit(edit visitor)
+  @ties.visit(edit visitor)
+}
 
 // Whether it's between two changes.
 pub fn Board.is_settled(self) -> Bool {

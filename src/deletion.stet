@@ -1,11 +1,10 @@
 // Removes objects from the board, in a way that can be taken back.
-import ./arrows { Arrow, End }
 import ./board { Board }
 import ./objects { Id, Object }
-import ./poses { Pose }
+import ./ties { Ties }
 
-// The poses are those of the arrows that were removed, or had an end freed.
-pub type Deletion { pub readonly objects: List<Object>, pub readonly poses: Map<Id, Pose> }
+// An arrow takes its ties with it when it's removed.
+pub type Deletion { pub readonly objects: List<Object>, pub readonly ties: Map<Id, Ties> }
 
 pub fn delete(edit board: Board, take objects: List<Object>) -> Deletion {
   claim every id: Id {
@@ -22,7 +21,19 @@ pub fn delete(edit board: Board, take objects: List<Object>) -> Deletion {
 
   poses = board.poses_touching(objects)
   for object in objects { board.apply(:remove(object.id)) }
-  Deletion { objects, poses }
+
+  var taken = Map<Id, Ties>()
+  for id, pose in poses {
+    ties = (board.ties.get(id) else Ties()).with_pose(pose)
+    if board.has(id) {
+      keep_waiting(edit board, id, ties)
+    } else {
+      board.ties.remove(id)
+      taken[id] = ties
+    }
+  }
+
+  Deletion { objects, ties: taken }
 }
 
 pub fn Deletion.take_back(self, edit board: Board) {
@@ -34,28 +45,26 @@ pub fn Deletion.take_back(self, edit board: Board) {
     board.apply(:put(Object { ..object, id }))
   }
 
-  // An arrow that's on the board at this point wasn't removed.
-  returned = Set.of(@objects.map(object => object.id))
-  for id, pose in @poses {
-    object = board.objects.get(id) else continue
-    now = object.arrow()
-    tail = reattached(now.tail, pose.arrow.tail, returned)
-    head = reattached(now.head, pose.arrow.head, returned)
-    arrow = Arrow { ..now, tail, head }
-    if arrow != now { board.set_arrow(object, put_back(board, pose, arrow)) }
+  // These are the arrows that were on the board already.
+  for id in board.ties.keys_where((_, ties) => ties.has_any_box(board)).sorted() {
+    object = board.at(id)
+    ties = copy board.ties.at(id)
+    arrow = ties.reattach(board, object.arrow())
+    if arrow != object.arrow() { board.set_arrow(object, ties.put_back(board, arrow)) }
+    keep_waiting(edit board, id, ties)
   }
 
   for object in @objects {
-    :arrow(arrow) = object.figure else continue
-    pose = @poses.get(object.id) else panic("a removed arrow has a pose")
-    board.apply(:put(Object { ..object, figure: :arrow(put_back(board, pose, arrow)) }))
+    :arrow(removed) = object.figure else continue
+    ties = @ties.get(object.id) else panic("a removed arrow has ties")
+    arrow = ties.put_back(board, ties.reattach(board, removed))
+    board.apply(:put(Object { ..object, figure: :arrow(arrow) }))
+    keep_waiting(edit board, object.id, ties)
   }
 }
 
-fn put_back(board: Board, pose: Pose, arrow: Arrow) -> Arrow {
-  board.recalled(pose, arrow) else board.routed(arrow)
-}
-
-fn reattached(now: End, was: End, returned: Set<Id>) -> End {
-  if was.box is some(box) and returned.has(box) and now.point == was.point { was } else { now }
+// An end that's free while both its arrow and its box are on the board is free for good.
+fn keep_waiting(edit board: Board, arrow: Id, ties: Ties) {
+  waiting = ties.waiting(board)
+  if waiting.is_empty() { board.ties.remove(arrow) } else { board.ties.put(arrow, waiting) }
 }

@@ -152,3 +152,22 @@ test "a diagram is exactly as it was once all its parts are back, in whatever or
     expect restored.objects() == before
   }
 }
+
+test "an end that was moved and put back attaches again, if it never met its box meanwhile" {
+  var team = team_with_an_arrow()
+  team.run(bob, ["pick 2 5 5", "delete"])
+  team.run(ann, ["pick 3 60 10", "move 0 30", "delete"])
+  team.run(bob, ["undo", "move 200 0", "delete"])
+  team.run(ann, ["undo", "undo"])
+  team.run(bob, ["undo"])
+  expect team.board()[1] == "arrow 2 2 - 000000 1 100 10 - 200 10 1"
+}
+
+test "an arrow attaches again when it and its box were removed by undoing them" {
+  var team = Team()
+  team.run(bob, ["box 000000 1 0 0 20 20"])
+  team.run(ann, ["arrow 1 000000 1 100 10 10 10"])
+  for user in each([ann, bob], [bob, ann]) { team.run(user, ["undo"]) }
+  for user in each([ann, bob], [bob, ann]) { team.run(user, ["redo"]) }
+  expect team.board() == team.board_at(2)
+}
