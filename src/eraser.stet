@@ -140,6 +140,12 @@ pub fn Eraser.erase(
         if spans.covers(covered, at) { has_ink(screen, present.origin, at) }
       }
 
+      // Only a stroke that the user saw some of is cut.
+      prove if covered.first() is some(span) {
+        spans.covers(reached, span.first)
+          and any stroke in seen_strokes { shares_ink(stroke, present) }
+      }
+
       spec before = board
       if cut(edit board, present, covered) is some(made) { cuts.push(made) }
       proof cut_spares(screen, start, before, board, present, covered)
