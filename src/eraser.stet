@@ -247,7 +247,15 @@ pub fn visible_cuts(piece: Piece, covered: [Span]) -> List<Span> {
 
   whole = piece.span()
   stretches = whole.without(whole.without(covered))
-  stretches.filter(span => span == whole or piece.has_length(span))
+  if stretches == [whole] { return stretches }
+
+  var visible = List<Span>()
+  has_length = piece.have_length(stretches)
+  for i, span in stretches {
+    if has_length[i] { visible.push(span) }
+  }
+
+  visible
 }
 
 // The piece that has the stroke's last point keeps its id, so that a pen can go on adding to it.

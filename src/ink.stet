@@ -5,6 +5,11 @@ import ./sweep { Segment }
 
 pub data Mark { at: Position, point: Point }
 
+// Returns the point at a position that's between this mark and the next.
+fn Mark.toward(self, next: Mark, at: Position) -> Point {
+  @point.toward(next.point, at - @at, next.at - @at)
+}
+
 // An unbroken part of a stroke, which runs straight from each mark to the next. Moving or
 // resizing it changes only its frame, so that costs the same for any length and loses no detail.
 pub type Piece {
@@ -70,14 +75,21 @@ pub fn Piece.slice(self, span: Span) -> Piece {
   Piece(marks, is_open: @is_open and span.last == @span().last)
 }
 
-// Whether a part of this piece is more than a dot, where it now is on the board.
-pub fn Piece.has_length(self, span: Span) -> Bool {
-  start = @mark_at(span.first).point
-  for i in @count_before(span.first + 1)..@count_before(span.last) {
-    if @placed_mark(i).point != start { return true }
-  }
+// Says of each of some parts of this piece whether it's more than a dot, where it now is on the
+// board. They have to be in order and apart, since there may be dozens on every segment.
+pub fn Piece.have_length(self, parts: [Span]) -> List<Bool> {
+  var answers = List.filled(parts.size, false), i = 0
+  if parts.is_empty() { return answers }
+  @each_segment(Span { first: parts[0].first, last: parts[parts.size - 1].last }, (from, to) => {
+    while i < parts.size and parts[i].first < to.at {
+      (first, last) = (max(parts[i].first, from.at), min(parts[i].last, to.at))
+      answers[i] = answers[i] or from.toward(to, first) != from.toward(to, last)
+      if parts[i].last > to.at { break }
+      i += 1
+    }
+  })
 
-  @mark_at(span.last).point != start
+  answers
 }
 
 // Whether it ends between two of its pen's points, where a cut has had to round.
@@ -98,8 +110,7 @@ fn Piece.mark_at(self, at: Position) -> Mark {
   next = @placed_mark(index)
   if next.at == at { return next }
 
-  previous = @placed_mark(index - 1)
-  Mark { at, point: previous.point.toward(next.point, at - previous.at, next.at - previous.at) }
+  Mark { at, point: @placed_mark(index - 1).toward(next, at) }
 }
 
 // Calls `visit` with the two ends of each segment that has ink in `span`. A dot is one segment with
