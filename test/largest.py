@@ -95,6 +95,17 @@ def full_boundary():
     check_arrows(999995, 1)
     ann.undo_and_redo("delete")
     check_arrows(999995, "-")
+    ann.run("undo")
+
+    # Ann deletes and returns the outer box, and Bob all the arrows, each in the same order.
+    bob = Client()
+    bob.run(f"select {bob.revision} -899990 -1 1000000 1000000")
+    for order in [ann, bob], [bob, ann]:
+        for command in ["delete", "undo"]:
+            for client in order:
+                client.timed(command)
+        ann.read_until(bob.revision)
+        check_arrows(999995, 1)
 
 
 def shredded_stroke():
@@ -107,6 +118,28 @@ def shredded_stroke():
     ann.timed(f"erase {whole} 300 500 -10 500 10010")
     ann.timed(f"pick {whole} 0 0")
     ann.timed("move 5 5")
+
+
+def shreds_selected():
+    """Ann cuts two strokes into 20,000 pieces, and Bob selects them before or after she undoes."""
+    ann, bob = Client(), Client()
+    for _ in range(2):
+        ann.draw((1000 * (i % 2), i) for i in range(10_000))
+    ann.run(f"erase {ann.revision} 1 500 -10 501 10010")
+    shredded = ann.revision
+    ann.timed(f"erase {shredded} 1 500 -10 501 10010")
+    assert ann.revision == shredded
+
+    bob.read_until(shredded)
+    select = (bob, f"select {shredded} 0 0 1000 10000")
+    for order in [select, (ann, "undo")], [(ann, "undo"), select]:
+        for client, command in order:
+            client.timed(command)
+        assert len(ann.objects) == 2
+        bob.timed("delete")
+        assert bob.objects == {}
+        bob.run("undo")
+        ann.run("redo")
 
 
 def shreds_undone():
@@ -172,6 +205,17 @@ def late_eraser():
     scrub = " ".join(f"{200 + i * 9} {-10 if i % 2 else 10010}" for i in range(64))
     bob.timed(f"erase {whole} 0.01 {scrub}")
     assert bob.revision == ann.revision and bob.objects == ann.objects
+
+
+def grazing_eraser():
+    """The path touches each of 300,000 segments in 32 places, and takes no length from any."""
+    ann = Client()
+    for _ in range(30):
+        ann.draw((1000 * (i % 2), 0) for i in range(10_000))
+    revision = ann.revision
+    comb = " ".join(f"{10 + i * 15} {1.005 if i % 2 else 50}" for i in range(64))
+    ann.timed(f"erase {revision} 1 {comb}")
+    assert ann.revision == revision
 
 
 def no_eraser_is_slow_for_being_late():
@@ -284,9 +328,11 @@ for scenario in [
     full_board,
     full_boundary,
     shredded_stroke,
+    shreds_selected,
     shreds_undone,
     steps_take_bounded_memory,
     late_eraser,
+    grazing_eraser,
     no_eraser_is_slow_for_being_late,
     many_pens,
     slow_reader,
