@@ -1,7 +1,9 @@
 # Notes
 
 ## Open questions
-None.
+These were decided here, and are the owner's to overrule.
+- **Does a resize "find" an object that it doesn't change?** It's taken to find all that's selected. So after somebody's move, even `resize 0 0 0 0` gives the run a new "old frame".
+- **Does "no cut without a gap" go for a late wipe and a redone erase too?** It's taken to, since the harm is the same. So a dot that I wipe stays if its pen has since made it the start of a line.
 
 ## Rules that must always hold
 1. My eraser never removes ink that I hadn't yet received.
@@ -28,7 +30,7 @@ None.
 - `erase` and `wipe` are both erasers. What these notes say of refusing, undoing or redoing an erase goes for a wipe too.
 - An eraser removes only ink, and reaches it under boxes. It never removes a box or an arrow.
 - An eraser reaches ink whose middle is within its radius plus half the line's width.
-- Whether a cut would leave a gap is judged on the stroke as it is now, to the nearest thousandth of a unit. A late wipe and a redone erase make no cut without a gap either. So a dot stays if its pen has since made it the start of a line.
+- Whether a cut would leave a gap is judged on the stroke as it is now, to the nearest thousandth of a unit.
 - An eraser takes the ink that it covered on its user's screen, wherever that has since been moved.
 - A wipe covers all of each stroke that it touched on its user's screen, even if the ink that it touched has since been erased. It spares the ink that its user hadn't received.
 - The pieces of a cut stroke are separate objects, which keep its style, layer and group. The piece that has its last point keeps its id.
@@ -62,7 +64,6 @@ None.
 - "Unchanged" and "where I left it" compare how a thing is now with how it was left, whatever happened in between.
 - Undoing a run of moves takes each thing back as far as the run moved it, which is less if it was off the board for part of the run.
 - My move counts as moving an arrow's end if the arrow was selected, and that end was free or its box was selected too. If that box has since gone, undo takes the freed end back. Undoing a resize also takes back a selected arrow's end that has since been freed.
-- A resize finds all that's selected, even what it doesn't change. So after somebody's move, even `resize 0 0 0 0` gives the run a new "old frame".
 - If a stroke is cut partway through my run of resizes, undo gives its pieces the frames that the run first found them with, or the ones that it found after somebody moved them.
 - Erased or wiped ink returns open only if its pen is still down, even if lifting the pen changed nothing on the board.
 - If somebody changes a piece partway through my run of erases, and the run then cuts it again, that piece counts as a stroke of its own for rejoining.
