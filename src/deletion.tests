@@ -120,6 +120,18 @@ test "an arrow that's moved before its box returns stays free, even once it's pu
   expect team.board()[1] == "arrow 2 2 - 000000 1 100 10 - 20 10 -"
 }
 
+test "an end that's drawn on a box that has since been deleted stays free when that returns" {
+  var team = Team()
+  team.run(ann, ["box 000000 1 0 0 20 20"])
+  team.run(bob, ["pick 1 5 5", "delete"])
+  team.run(ann, ["arrow 1 000000 1 100 10 10 10"])
+  expect team.update_after(2) == "arrow 2 2 - 000000 1 100 10 - 10 10 -\nrevision 3\n"
+  team.run(bob, ["undo"])
+  expect team.update_after(3) == "box 1 1 - 000000 1 0 0 20 20\nrevision 4\n"
+  team.run(bob, ["move 0 100"])
+  expect team.update_after(4) == "frame 1 0 100 20 120\nrevision 5\n"
+}
+
 type Part = outer | inner | arrow
 
 test "a diagram is exactly as it was once all its parts are back, in whatever order" (

@@ -159,6 +159,24 @@ test "a stroke that has been cut since it was resized stays, even if its frame i
   expect team.room.revision() == 4
 }
 
+test "the pieces of a stroke that's cut during a run of resizes go back to where it found them" {
+  var team = Team()
+  team.run(ann, ["down ff0000 2 0 50 100 50", "up", "pick 2 5 50", "resize 0 0 100 0"])
+  team.run(bob, ["erase 3 4 60 50"])
+  team.run(ann, ["resize 0 0 200 0", "undo"])
+  expect team.update_after(5) == "frame 1 65 50 200 50\nframe 2 0 50 55 50\nrevision 6\n"
+}
+
+test "undoing a resize takes back a selected arrow's end that has since been freed" {
+  var team = Team()
+  team.run(ann, ["box 000000 1 0 0 20 20", "arrow 1 000000 1 100 10 10 10"])
+  team.run(ann, ["select 2 -1 -1 101 21", "resize 0 0 100 0"])
+  team.run(bob, ["pick 3 5 5", "delete"])
+  expect team.board() == ["arrow 2 2 - 000000 1 200 10 - 40 10 -"]
+  team.run(ann, ["undo"])
+  expect team.update_after(4) == "arrow 2 2 - 000000 1 100 10 - 20 10 -\nrevision 5\n"
+}
+
 test "each free end gets its old point back by itself" {
   var team = Team()
   team.run(ann, ["arrow 0 000000 1 0 0 10 10", "pick 1 5 5", "resize -5 -5 5 5"])

@@ -158,6 +158,17 @@ test "until a command has been accepted, only a line that isn't a command closes
   })
 }
 
+test "a pick that finds nothing counts as accepted, and spaces and a carriage return are ignored"
+    with scenarios {
+  with_server(() => {
+    join(["ann", "bob"])
+    expect send("ann", "pick 0 5 5\n") == "ok\n"
+    expect send("ann", "paint\n") == "error bad_command\n"
+    expect send("ann", "  box  000000 1   0 0 20  20  \r\n")
+      == "box 1 1 - 000000 1 0 0 20 20\nrevision 1\nok 1\n"
+  })
+}
+
 test "a mistyped line doesn't make a delete permanent" with scenarios {
   with_server(() => {
     _ = send("ann", "box 000000 1 0 0 20 20\n")
@@ -282,6 +293,22 @@ test "a client that reads again within 60 seconds stays, and misses nothing" wit
 
     wait(5m)
     expect send("bob", "up\n") == "done 1\nrevision 26\nok\n"
+  })
+}
+
+test "a client that stops for 60 seconds in a line is disconnected, and that part is ignored"
+    with scenarios {
+  with_server(() => {
+    join(["ann", "bob"])
+    _ = send("ann", "down ff0000 2 0 50 100 50\n")
+    _ = receive("bob")
+    expect send("ann", "draw 100 8") == ""
+    wait(57s)
+    expect receive("bob") == ""
+
+    wait(2s)
+    expect receive("bob") == "done 1\nrevision 2\n"
+    expect write_bytes("ann", "", 1s).is_closed()
   })
 }
 

@@ -96,6 +96,22 @@ test "a drag that would leave the board or flatten the selection is refused" {
   team.run(ann, ["move 999970 0", "resize -1999970 -1000000 0 999990"])
 }
 
+test "a selection with no height goes where its top edge is dragged" {
+  var team = Team()
+  team.run(ann, ["down ff0000 2 0 50 100 50", "up", "pick 2 5 50", "resize 0 -10 0 0"])
+  expect team.update_after(2) == "frame 1 0 40 100 40\nrevision 3\n"
+  expect team.say(ann, "resize 0 10 0 0") == "error too_small"
+}
+
+test "a selection's bounds can't leave the board, even at an attached end that wouldn't move" {
+  var team = Team()
+  team.run(ann, ["box 000000 1 999980 0 1000000 20", "arrow 1 000000 1 999900 10 999990 10"])
+  team.run(ann, ["pick 2 999940 10"])
+  expect team.say(ann, "move 21 0") == "error out_of_range"
+  team.run(ann, ["move 20 0"])
+  expect team.update_after(2) == "arrow 2 2 - 000000 1 999920 10 - 999980 10 1\nrevision 3\n"
+}
+
 test "a resize that would flatten a small box in a large selection is refused" {
   var team = Team()
   team.run(ann, ["box 000000 1 0 0 2 2", "box 000000 1 4000 4000 5000 5000"])
