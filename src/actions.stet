@@ -5,7 +5,7 @@ import ./board { Board }
 import ./deletion { Deletion }
 import ./drags { Drags }
 import ./eraser { Cut }
-import ./erasure { PenTips }
+import ./mending { PenTips }
 import ./objects { Id, Object, Trace, record_size }
 import ./relatives { had_all_of }
 
@@ -42,8 +42,8 @@ pub fn Action.take_back(self, edit board: Board, tips: PenTips) -> Action {
       deleted.take_back(edit board)
       :added(deleted.objects.map(Object.trace))
     }
-    :erased(cuts) => :mended(erasure.mend(edit board, cuts, tips))
-    :mended(cuts) => :erased(erasure.cut_again(edit board, cuts))
+    :erased(cuts) => :mended(mending.mend(edit board, cuts, tips))
+    :mended(cuts) => :erased(mending.cut_again(edit board, cuts))
     :arranged(made) => :arranged(arranging.take_back(edit board, made))
     :moved(made) => :moved(made.move_back(edit board))
     :resized(made) => :resized(made.resize_back(edit board))
@@ -55,7 +55,7 @@ pub fn Action.add(edit self, next: Action) {
   match edit self {
     :moved(made) if next is :moved(later) => made.add(later)
     :resized(made) if next is :resized(later) => made.add(later)
-    :erased(cuts) if next is :erased(later) => erasure.extend(edit cuts, later)
+    :erased(cuts) if next is :erased(later) => mending.extend(edit cuts, later)
     else => panic("a run has one kind of action")
   }
 }

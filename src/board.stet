@@ -9,7 +9,7 @@ import ./poses { Pose }
 import ./refusal { Refusal }
 import ./relatives { Relatives, had_all_of }
 import ./ties { Ties }
-import ./undo { Step, Undo, is_same, leads }
+import ./reversals { Reversal, Previous, is_same, leads }
 
 // The most that a board may hold.
 pub data Limits { objects: Size = 20_000, points: Size = 1_000_000 }
@@ -30,9 +30,9 @@ pub fn Event.id(self) -> Id {
   }
 }
 
-pub data Edit { event: Event, step: Step }
+pub data Edit { event: Event, reversal: Reversal }
 
-pub spec fn steps_of(edits: [Edit]) -> [Step] { edits.map(made => made.step) }
+pub spec fn reversals_of(edits: [Edit]) -> [Reversal] { edits.map(made => made.reversal) }
 
 // A copy of one board that's sent these edits then has the objects of the other, on the same
 // layers.
@@ -77,7 +77,7 @@ pub type Board {
   claim every method { @next_id >= old @next_id }
 
   // The edits account for all that has changed since then.
-  claim leads(steps_of(@edits), @published, @objects)
+  claim leads(reversals_of(@edits), @published, @objects)
   claim restacks(@edits, @published, @objects)
 
   // An arrow can be off its box only partway through a change to a box.
@@ -261,10 +261,10 @@ fn Board.perform(edit self, take event: Event) {
 
   spec before = @objects
   earlier_frame = frame_of(@objects, event.id())
-  undo: Undo = if event is :ink(id, _) {
-    :shorten(points_in(@objects, id))
+  previous: Previous = if event is :ink(id, _) {
+    :mark_count(points_in(@objects, id))
   } else {
-    :restore(@objects.get(event.id()))
+    :version(@objects.get(event.id()))
   }
 
   @point_count -= points_in(@objects, event.id())
@@ -286,7 +286,7 @@ fn Board.perform(edit self, take event: Event) {
 
   @edits.push(Edit {
     event,
-    step: Step(event.id(), undo, proof_only(before), proof_only(@objects)),
+    reversal: Reversal(event.id(), previous, proof_only(before), proof_only(@objects)),
   })
 }
 
@@ -361,7 +361,7 @@ pub fn Board.finish_change(edit self) -> List<Edit> {
     every id: Id { has_stayed((old @objects).get(id), @objects.get(id)) }
   }
 
-  claim leads(steps_of(result), old @published, @objects) and is_same(@published, @objects)
+  claim leads(reversals_of(result), old @published, @objects) and is_same(@published, @objects)
   claim restacks(result, old @published, @objects)
 
   @follow_boxes()
@@ -376,7 +376,7 @@ pub fn Board.follow_boxes(edit self) {
 }
 
 fn has_changed_a_box(edits: [Edit]) -> Bool {
-  edits.any(made => made.step.undo is :restore(some(Object { figure: :box(_), .. })))
+  edits.any(made => made.reversal.previous is :version(some(Object { figure: :box(_), .. })))
 }
 
 fn Board.route_arrows(edit self) {

@@ -1,17 +1,17 @@
 // The board's recent changes. Every client reads them from here at its own pace, so all get the
-// same lines in the same order, and a slow one holds up nobody. Undoing them gives the board as a
-// client saw it.
+// same lines in the same order, and a slow one holds up nobody. Reversing them gives the board as
+// a client saw it.
 import shared_state { Table, Visitor }
-import ./board { Board, Edit, Objects, steps_of }
+import ./board { Board, Edit, Objects, reversals_of }
 import ./messages
 import ./objects { Id, Trace, record_size }
 import ./refusal { Refusal }
-import ./undo { Step, is_same, leads, reached }
+import ./reversals { Reversal, is_same, leads, reached }
 import ./view { Rewind, View }
 
 const default_capacity = 64 << 20
 
-// About how many bytes of memory a change takes, besides its lines and its steps.
+// About how many bytes of memory a change takes, besides its lines and its reversals.
 const change_overhead = 128
 
 // The number of changes that have been made to the board.
@@ -22,7 +22,7 @@ pub type InkNews =
   | drawn(Trace)                   // A pen has begun on this ink.
   | rejoined(Frozen<List<Trace>>)  // An undo has put these strokes back together.
 
-data Change { text: Frozen<Text>, steps: Frozen<List<Step>>, news: InkNews?, size: Size }
+data Change { text: Frozen<Text>, reversals: Frozen<List<Reversal>>, news: InkNews?, size: Size }
 
 // The lines of one or more whole changes, and the revision that they lead to.
 pub data Batch { text: Frozen<Text>, revision: Revision }
@@ -39,7 +39,7 @@ pub type History {
   claim every objects in @boards { board.has_right_ids(objects) }
   claim every revision in @oldest..@revision {
     @changes.get(revision) is some(change)
-      and leads(change.steps.value, @boards[revision], @boards[revision + 1])
+      and leads(change.reversals.value, @boards[revision], @boards[revision + 1])
   }
   claim every id: Id { @boards[0].get(id) is none }
 
@@ -50,7 +50,8 @@ pub fn History.visit_tables(edit self, edit visitor: Visitor) { @changes.visit(e
 
 // Adds a change. Its events make one revision, which a client shows all at once.
 pub fn History.record(edit self, edits: [Edit], take news: InkNews?, after: ProofOnly<Objects>) {
-  proved require leads(steps_of(edits), @boards[@revision], after) and board.has_right_ids(after)
+  proved require leads(reversals_of(edits), @boards[@revision], after)
+    and board.has_right_ids(after)
 
   // A copy that had the last revision is stacked as the board is, once it has these events.
   proved require board.restacks(edits, @boards[@revision], after)
@@ -60,10 +61,16 @@ pub fn History.record(edit self, edits: [Edit], take news: InkNews?, after: Proo
   for each in edits { text.add(messages.event_line(each.event)) }
   text.add(messages.revision_line(@revision + 1))
 
-  steps = edits.map(each => each.step)
-  size = change_overhead + text.size + edits.sum(memory_to_undo)
+  reversals = edits.map(each => each.reversal)
+  size = change_overhead + text.size + edits.sum(memory_to_reverse)
   while @size + size > @capacity and @oldest < @revision { @forget_oldest() }
-  @changes.put(@revision, Change { text: Frozen.of(text), steps: Frozen.of(steps), news, size })
+  @changes.put(@revision, Change {
+    text: Frozen.of(text),
+    reversals: Frozen.of(reversals),
+    news,
+    size,
+  })
+
   @size += size
   @revision += 1
   @boards = proof_only(@boards + [after])
@@ -76,8 +83,8 @@ fn History.forget_oldest(edit self) {
 }
 
 // After most events, the earlier version shares its marks with the one on the board.
-fn memory_to_undo(made: Edit) -> Size {
-  if made.event is :put(_) | :remove(_) and made.step.undo is :restore(some(version)) {
+fn memory_to_reverse(made: Edit) -> Size {
+  if made.event is :put(_) | :remove(_) and made.reversal.previous is :version(some(version)) {
     return version.memory()
   }
 
@@ -99,11 +106,11 @@ pub fn History.view(self, present: Board, seen: Revision) -> View {
   for revision in seen..@revision {
     invariant is_same(rewind.later, @boards[revision])
 
-    steps = @changes.at(revision).steps.value
-    for i, step in steps {
-      invariant is_same(rewind.later, reached(steps, @boards[revision], i))
+    reversals = @changes.at(revision).reversals.value
+    for i, reversal in reversals {
+      invariant is_same(rewind.later, reached(reversals, @boards[revision], i))
 
-      rewind.add(step)
+      rewind.add(reversal)
     }
   }
 

@@ -3,7 +3,7 @@ import ./actions { Action }
 import ./board { Board }
 import ./commands { Command }
 import ./eraser { Kind }
-import ./erasure { PenTips }
+import ./mending { PenTips }
 import ./geometry { Point }
 import ./objects { Object, Trace }
 import ./refusal { Refusal }
@@ -13,18 +13,19 @@ const max_steps = 100
 // Deleting a full board takes about half of this, and cutting every stroke of one takes most of it.
 const default_capacity = 64 << 20
 
-// It's frozen since every command copies its user's journal.
-data Entry { action: Frozen<Action>, size: Size }
+// What one `undo` or `redo` takes back. It's frozen since every command copies its user's journal.
+data Step { action: Frozen<Action>, size: Size }
 
-fn Entry.new(take action: Action) -> Entry {
+fn Step.new(take action: Action) -> Step {
   size = action.memory()
-  Entry { action: Frozen.of(action), size }
+  Step { action: Frozen.of(action), size }
 }
 
 // `step` is none if it was a removal, which the undo has used up.
-data Undone { step: Entry?, undo: Entry }
+data Undone { step: Step?, undo: Step }
 
-// Commands that make one step together. The point is where the last erase ended.
+// Commands that make one step together: moves, resizes, erases or wipes. The point is where the
+// last erase or wipe ended.
 type Run = moves | resizes | erases(Kind, Point)
 
 fn run_after(command: Command) -> Run? {
@@ -47,7 +48,7 @@ fn Run.is_continued_by(self, command: Command) -> Bool {
 
 // Each list ends with its latest.
 pub type Journal {
-  done: List<Entry> = [],
+  done: List<Step> = [],
   undone: List<Undone> = [],
   run: Run? = none,  // that of the latest step, until it ends
   capacity: Size,
@@ -68,7 +69,7 @@ pub fn Journal.record(edit self, command: Command, take action: Action?) {
     step.add(made)
 
     // A run could grow for ever, so one that no longer fits begins a new step.
-    longer = Entry(step)
+    longer = Step(step)
     if longer.size <= @capacity {
       @done[@done.size - 1] = longer
       @make_room()
@@ -78,7 +79,7 @@ pub fn Journal.record(edit self, command: Command, take action: Action?) {
 
   @undone.clear()
   if @done.size == max_steps { @done.remove(0) }
-  @done.push(Entry(made))
+  @done.push(Step(made))
   @make_room()
 }
 
@@ -88,13 +89,13 @@ pub fn Journal.begin_resize(edit self, found: [Object]) {
   if @run is not some(:resizes) { return }
   edit step = @done[@done.size - 1]
   :resized(made) = step.action.value else panic("a run has one kind of action")
-  if made.without_disturbed(found) is some(rest) { step = Entry(:resized(rest)) }
+  if made.without_disturbed(found) is some(rest) { step = Step(:resized(rest)) }
 }
 
 // Returns the strokes that have been rejoined.
 pub fn Journal.undo(edit self, edit board: Board, tips: PenTips) -> List<Trace> {
   step = @done.pop() else fail Refusal.nothing_to_undo
-  undo = Entry(step.action.take_back(edit board, tips))
+  undo = Step(step.action.take_back(edit board, tips))
   @undone.push(Undone { step: if step.action.is_removal() { none } else { step }, undo })
   @make_room()
   undo.action.rejoined()
@@ -107,7 +108,7 @@ pub fn Journal.redo(edit self, edit board: Board, tips: PenTips) {
     redone = first.action.value.redone(undo.action.value, redone)
   }
 
-  @done.push(Entry(redone))
+  @done.push(Step(redone))
   @make_room()
 }
 

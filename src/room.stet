@@ -7,7 +7,7 @@ import ./arrows { Arrow }
 import ./board { Board, Limits }
 import ./commands { Command }
 import ./eraser { spares_unreceived }
-import ./erasure { PenTips }
+import ./mending { PenTips }
 import ./geometry { unit }
 import ./history { Batch, History, InkNews, Revision }
 import ./journal { Journal }
@@ -15,7 +15,7 @@ import ./objects { Id, Object, Trace }
 import ./pen { Pen }
 import ./refusal { Refusal }
 import ./selection { Selection }
-import ./undo { is_same }
+import ./reversals { is_same }
 import ./view { View }
 
 pub shared port Shared = SharedState<Room>

@@ -4,7 +4,7 @@ import ./arranging { Reassignment, assign }
 import ./board { Board, Objects }
 import ./deletion { Deletion }
 import ./drags { Drags }
-import ./erasure { PenTips }
+import ./mending { PenTips }
 import ./geometry { Drag, Frame, Point, Rect, Transform }
 import ./history { InkNews }
 import ./objects { Id, Object, Trace }

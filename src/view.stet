@@ -3,7 +3,7 @@
 import ./board { Board, Objects }
 import ./ink
 import ./objects { Id, Object }
-import ./undo { Step, is_same, is_start_of }
+import ./reversals { Reversal, is_same, is_start_of }
 
 // How to get back to an earlier board from a later one.
 pub type Rewind {
@@ -32,14 +32,14 @@ pub fn Rewind.new(earlier: ProofOnly<Objects>) -> Rewind {
 }
 
 // Takes account of the next edit.
-pub fn Rewind.add(edit self, step: Step) {
-  proved require is_same(@later, step.before)
+pub fn Rewind.add(edit self, reversal: Reversal) {
+  proved require is_same(@later, reversal.before)
 
-  @later = step.after
-  if @versions.has(step.id) { return }
-  match step.undo {
-    :restore(version) => @versions[step.id] = version
-    :shorten(count) => if not @mark_counts.has(step.id) { @mark_counts[step.id] = count }
+  @later = reversal.after
+  if @versions.has(reversal.id) { return }
+  match reversal.previous {
+    :version(version) => @versions[reversal.id] = version
+    :mark_count(count) => if not @mark_counts.has(reversal.id) { @mark_counts[reversal.id] = count }
   }
 }
 
