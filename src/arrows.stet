@@ -12,11 +12,11 @@ pub data End { point: Point, box: Id? }
 
 // For an arrow that was drawn between a box and the box around it, which end is on the outer one,
 // and the side that it belongs to.
-pub type Boundary = tail(Side) | head(Side)
+pub type OuterSide = tail(Side) | head(Side)
 
-// `place` is where it crosses the part where its boxes face each other, or where it meets the inner
-// box's side. That and `boundary` are set when the arrow is drawn, and never change.
-pub data Arrow { tail: End, head: End, place: Fraction = halfway, boundary: Boundary? = none }
+// `fraction` is how far along it crosses the part where its boxes face each other, or meets the
+// inner box's side. That and `side` are set when the arrow is drawn, and never change.
+pub data Arrow { tail: End, head: End, fraction: Fraction = halfway, side: OuterSide? = none }
 
 // Attaches each end of a line to the box that its user saw there. The result has to be routed.
 pub fn Arrow.drawn_on(seen: View, line: Segment) -> Arrow {
@@ -78,26 +78,34 @@ fn hits_outline(box: Object, point: Point) -> Bool {
   Rect.around(nearest_on_outline(box.bounds(), point)).is_near(Rect.around(point), box.reach())
 }
 
-// Returns an arrow between two boxes with the side and the place that it was drawn at. If they have
-// the same frame, the head's box is the outer one.
+// Returns an arrow between two boxes with the side and the fraction that it was drawn at. If they
+// have the same frame, the head's box is the outer one.
 fn Arrow.measured(self, tail_frame: Frame, head_frame: Frame) -> Arrow {
   line = @segment()
   if head_frame.contains(tail_frame) {
     side = Side.nearest(head_frame, line.to)
-    return Arrow { ..self, boundary: :head(side), place: place_along(side.line(tail_frame), line) }
+    return Arrow {
+      ..self,
+      side: :head(side),
+      fraction: fraction_along(side.line(tail_frame), line),
+    }
   }
 
   if tail_frame.contains(head_frame) {
     side = Side.nearest(tail_frame, line.from)
-    return Arrow { ..self, boundary: :tail(side), place: place_along(side.line(head_frame), line) }
+    return Arrow {
+      ..self,
+      side: :tail(side),
+      fraction: fraction_along(side.line(head_frame), line),
+    }
   }
 
   facing = facing_part(tail_frame, head_frame) else return self
-  Arrow { ..self, place: place_along(facing, line) }
+  Arrow { ..self, fraction: fraction_along(facing, line) }
 }
 
 // Where a line's midpoint lies along a part that runs across or down, or the nearer end.
-fn place_along(part: Segment, line: Segment) -> Fraction {
+fn fraction_along(part: Segment, line: Segment) -> Fraction {
   Segment { from, to } = part
 
   // These are doubled, since a midpoint may fall between two thousandths.
@@ -159,7 +167,7 @@ pub fn Arrow.routed(self, tail_frame: Frame?, head_frame: Frame?) -> Arrow {
 
   claim is_in_place(result, tail_frame, head_frame)
 
-  if tail_frame is some(a) and head_frame is some(b) and @across_to_boundary(a, b) is some(line) {
+  if tail_frame is some(a) and head_frame is some(b) and @across_to_side(a, b) is some(line) {
     return Arrow {
       ..self,
       tail: End { ..@tail, point: line.from },
@@ -169,7 +177,7 @@ pub fn Arrow.routed(self, tail_frame: Frame?, head_frame: Frame?) -> Arrow {
 
   // With a box at both ends, the head first gets a point that faces the tail's box.
   aim = if tail_frame is some(from) and head_frame is some(to) {
-    nearest_on_outline(to, crossing(from, to, @place))
+    nearest_on_outline(to, crossing(from, to, @fraction))
   } else {
     @head.point
   }
@@ -180,15 +188,15 @@ pub fn Arrow.routed(self, tail_frame: Frame?, head_frame: Frame?) -> Arrow {
 
 // Its way between the same side of both boxes. It's none unless the box that it was drawn to as the
 // outer one is around the other.
-fn Arrow.across_to_boundary(self, tail_frame: Rect, head_frame: Rect) -> Segment? {
-  (side, outer, inner) = match try @boundary {
+fn Arrow.across_to_side(self, tail_frame: Rect, head_frame: Rect) -> Segment? {
+  (side, outer, inner) = match try @side {
     :tail(side) => (side, tail_frame, head_frame)
     :head(side) => (side, head_frame, tail_frame)
   }
 
   if not outer.contains(inner) { return none }
   Segment { from, to } = side.line(inner)
-  through = from.toward(to, @place.part, @place.whole)
+  through = from.toward(to, @fraction.part, @fraction.whole)
   Segment {
     from: side.point_facing(tail_frame, through),
     to: side.point_facing(head_frame, through),
@@ -220,7 +228,7 @@ pub spec fn is_in_place(arrow: Arrow, tail_frame: Rect?, head_frame: Rect?) -> B
 spec fn side_to_keep(arrow: Arrow, tail_frame: Rect?, head_frame: Rect?) -> Side? {
   a = tail_frame else return none
   b = head_frame else return none
-  match arrow.boundary {
+  match arrow.side {
     some(:tail(side)) if a.contains(b) => side
     some(:head(side)) if b.contains(a) => side
     else => none
@@ -275,11 +283,11 @@ fn End.facing(self, target: Point, frame: Rect?) -> End {
 }
 
 // A point that an arrow between two boxes is routed through.
-fn crossing(a: Rect, b: Rect, place: Fraction) -> Point {
-  claim is_at(result, a, b, place.part, place.whole)
+fn crossing(a: Rect, b: Rect, fraction: Fraction) -> Point {
+  claim is_at(result, a, b, fraction.part, fraction.whole)
 
   facing = facing_part(a, b) else return midway(a, b)
-  facing.from.toward(facing.to, place.part, place.whole)
+  facing.from.toward(facing.to, fraction.part, fraction.whole)
 }
 
 // The part where two boxes face each other, as a line midway between them that starts at its top or
@@ -325,7 +333,7 @@ fn nearest_on_outline(frame: Rect, target: Point) -> Point {
 
 // Wherever an arrow's boxes have gone, it crosses the part where they face each other as far along
 // as it was drawn. `keeps_its_side` covers one that was drawn between a box and the box around it.
-pub proof fn keeps_its_place(
+pub proof fn keeps_its_fraction(
   line: Segment,
   tail_box: Object,
   head_box: Object,
@@ -344,13 +352,13 @@ pub proof fn keeps_its_place(
 
   arrow = Arrow.drawn(line, tail_box, head_box)
   (part, whole) = how_far_along(line, tail_box.bounds(), head_box.bounds()) else (1, 2)
-  prove arrow.place.part == min(max(part, 0), whole) and arrow.place.whole == whole
+  prove arrow.fraction.part == min(max(part, 0), whole) and arrow.fraction.whole == whole
   ends_are_level_with_crossing(arrow, a, b)
 }
 
 proof fn ends_are_level_with_crossing(arrow: Arrow, a: Frame, b: Frame) {
   spec routed = arrow.routed(a, b)
-  spec through = crossing(a, b, arrow.place)
+  spec through = crossing(a, b, arrow.fraction)
   claim if are_apart(a, b) and max(a.left, b.left) < min(a.right, b.right) {
     routed.tail.point.x == through.x and routed.head.point.x == through.x
   }
@@ -360,9 +368,9 @@ proof fn ends_are_level_with_crossing(arrow: Arrow, a: Frame, b: Frame) {
   }
 }
 
-// Both ends are at that place, or at the nearer end of the part if the place is beyond it.
-spec fn crosses_at(arrow: Arrow, a: Rect, b: Rect, place: (Int, Int)) -> Bool {
-  (offset, length) = place
+// Both ends are at that fraction of the part, or at its nearer end if the fraction is beyond it.
+spec fn crosses_at(arrow: Arrow, a: Rect, b: Rect, fraction: (Int, Int)) -> Bool {
+  (offset, length) = fraction
   part = min(max(offset, 0), length)
   is_at(arrow.tail.point, a, b, part, length) and is_at(arrow.head.point, a, b, part, length)
 }
@@ -419,46 +427,48 @@ pub proof fn keeps_its_side(
   }
 
   prove if is_attached and seen_b.contains(seen_a) and is_nearest_side(seen_b, side, line.to) {
-    drawn.boundary == :head(side) and is_place(drawn.place, how_far_along_side(line, seen_a, side))
+    drawn.side == :head(side)
+      and is_fraction(drawn.fraction, how_far_along_side(line, seen_a, side))
   }
 
   prove if is_attached
       and seen_a.contains(seen_b)
       and seen_a != seen_b
       and is_nearest_side(seen_a, side, line.from) {
-    drawn.boundary == :tail(side) and is_place(drawn.place, how_far_along_side(line, seen_b, side))
+    drawn.side == :tail(side)
+      and is_fraction(drawn.fraction, how_far_along_side(line, seen_b, side))
   }
 
   is_routed_to_its_side(drawn, side, a, b)
   ends_are_level_with_crossing(drawn, a, b)
 }
 
-spec fn is_place(place: Fraction, along: (Int, Int)) -> Bool {
-  place.part == min(max(along.0, 0), along.1) and place.whole == along.1
+spec fn is_fraction(fraction: Fraction, along: (Int, Int)) -> Bool {
+  fraction.part == min(max(along.0, 0), along.1) and fraction.whole == along.1
 }
 
 proof fn is_routed_to_its_side(arrow: Arrow, side: Side, a: Frame, b: Frame) {
-  spec place = (arrow.place.part, arrow.place.whole)
-  claim if arrow.boundary == :head(side) and b.contains(a) {
-    goes_across(arrow.routed(a, b), a, b, side, a, place)
+  spec fraction = (arrow.fraction.part, arrow.fraction.whole)
+  claim if arrow.side == :head(side) and b.contains(a) {
+    goes_across(arrow.routed(a, b), a, b, side, a, fraction)
   }
 
-  claim if arrow.boundary == :tail(side) and a.contains(b) {
-    goes_across(arrow.routed(a, b), a, b, side, b, place)
+  claim if arrow.side == :tail(side) and a.contains(b) {
+    goes_across(arrow.routed(a, b), a, b, side, b, fraction)
   }
 }
 
-// It's at that place along the inner box's side, or at the nearer end if the place is beyond it, to
-// the nearest thousandth of a unit.
+// It's at that fraction along the inner box's side, or at the nearer end if the fraction is beyond
+// it, to the nearest thousandth of a unit.
 spec fn goes_across(
   arrow: Arrow,
   a: Rect,
   b: Rect,
   side: Side,
   inner: Rect,
-  place: (Int, Int),
+  fraction: (Int, Int),
 ) -> Bool {
-  (part, whole) = (min(max(place.0, 0), place.1), place.1)
+  (part, whole) = (min(max(fraction.0, 0), fraction.1), fraction.1)
   (offset, length) = how_far_along_side(arrow.segment(), inner, side)
   joins_sides(arrow, a, b, side) and (offset * whole - length * part).abs() <= whole
 }

@@ -252,7 +252,7 @@ fn team_with_facing_boxes() -> Team {
   team
 }
 
-test "a request and its reply keep their own places, wherever their boxes go" {
+test "a request and its reply keep their own fractions, wherever their boxes go" {
   var team = team_with_facing_boxes()
   team.run(ann, ["arrow 2 000000 1 100 20 300 20", "arrow 3 000000 1 300 80 100 80"])
   as_drawn = team.board()
@@ -275,7 +275,7 @@ test "a request and its reply keep their own places, wherever their boxes go" {
   expect team.board()[3] == "arrow 4 4 - 000000 1 80 300 2 80 100 1"
 }
 
-test "an arrow's place is measured on the boxes as its user saw them" {
+test "an arrow's fraction is measured on the boxes as its user saw them" {
   var team = team_with_facing_boxes()
   team.run(bob, ["pick 2 350 50", "move 0 50"])
   team.run(ann, ["arrow 2 000000 1 50 10 350 30"])
@@ -300,7 +300,7 @@ test "an arrow that's drawn between boxes that don't face each other takes the m
   expect team.board()[2] == "arrow 3 3 - 000000 1 100 50 1 300 50 2"
 }
 
-test "an arrow's place is still right when tiny boxes are stretched across the board" {
+test "an arrow's fraction is still right when tiny boxes are stretched across the board" {
   var team = Team()
   team.run(ann, ["box 000000 1 0 0 1 3", "box 000000 1 10 0 11 3", "arrow 2 000000 1 1 1 10 1.001"])
   team.run(ann, ["select 3 0 0 11 3", "resize 0 -1000000 0 999997"])
@@ -416,7 +416,7 @@ test "among boxes that overlap, an arrow moves only when one of its own boxes do
   }
 }
 
-// What an arrow's place is measured along. It runs down if the arrow goes from side to side.
+// What an arrow's fraction is measured along. It runs down if the arrow goes from side to side.
 data Part { runs_down: Bool, low: F64, high: F64 }
 
 fn Part.facing(a: Rect, b: Rect) -> Part? {
@@ -439,7 +439,7 @@ fn Part.fraction_at(self, point: Point) -> F64 {
   (F64(if @runs_down { point.y } else { point.x }) - @low) / (@high - @low)
 }
 
-fn Part.place_of(self, from: Point, to: Point) -> F64 {
+fn Part.fraction_of(self, from: Point, to: Point) -> F64 {
   ((@fraction_at(from) + @fraction_at(to)) / 2.0).clamp(0.0, 1.0)
 }
 
@@ -488,7 +488,7 @@ fn check_through_drags(as_drawn: [Rect], width: Int, line: [Point; 2], later: [R
     Part.facing(as_drawn[0], as_drawn[1])
   }
 
-  fraction = drawn_along?.place_of(line[0], line[1]) else 0.5
+  fraction = drawn_along?.fraction_of(line[0], line[1]) else 0.5
 
   // The last two turns put the boxes back.
   var frames = copy as_drawn
@@ -517,7 +517,7 @@ fn check_through_drags(as_drawn: [Rect], width: Int, line: [Point; 2], later: [R
   expect team.arrow(3) == first
 }
 
-test "an arrow keeps the place where it was drawn, through any moves and resizes" (seed: u32) {
+test "an arrow keeps the fraction where it was drawn, through any moves and resizes" (seed: u32) {
   var rng = random.new(seed)
   step = [10_001, 777_777, 250_000_000][rng.below(3)]
   as_drawn = [random_frame(edit rng, step), random_frame(edit rng, step)]

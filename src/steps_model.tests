@@ -233,7 +233,7 @@ fn find(board: [Object], id: Id?) -> Object? { board.first_where(object => objec
 
 // `model.check_attachments` says what each end is attached to.
 fn Step.check_arrow(self, was: Object, now: Object) {
-  expect now.arrow().place == was.arrow().place and now.arrow().boundary == was.arrow().boundary
+  expect now.arrow().fraction == was.arrow().fraction and now.arrow().side == was.arrow().side
 
   versions = @versions(was)
   for i, end in ends(now) {

@@ -72,7 +72,7 @@ def full_board():
     assert Client().objects == {}
 
 
-def full_boundary():
+def full_outer_box():
     """A full board of small boxes, each with an arrow to the right side of the box around them."""
     ann, count = Client(), 9_999
     ann.run("box 000000 1 -1000000 -1000000 1000000 1000000")
@@ -326,7 +326,7 @@ def full_server():
 
 for scenario in [
     full_board,
-    full_boundary,
+    full_outer_box,
     shredded_stroke,
     shreds_selected,
     shreds_undone,
