@@ -1,20 +1,24 @@
-// The state that all connections share, and what each command does to it. A command edits a draft,
+// The state that all connections share, and how a command is run on it. A command edits a draft,
 // which is dropped if the command is refused or panics, so it never has to undo anything.
+part room_commands
+
 import shared_state { SharedState, Table, Visitor }
 import ./actions { Action }
 import ./arranging { Reassignment }
 import ./arrows { Arrow }
 import ./board { Board, Limits }
 import ./commands { Command }
-import ./eraser { spares_unreceived }
+import ./drags { Drags }
+import ./eraser { Eraser, spares_unreceived }
 import ./mending { PenTips }
-import ./geometry { unit }
+import ./geometry { Drag, Point, Rect, unit }
 import ./history { Batch, History, InkNews, Revision }
 import ./journal { Journal }
-import ./objects { Id, Object, Trace }
+import ./objects { Id, Object, Style, Trace }
 import ./pen { Pen }
 import ./refusal { Refusal }
-import ./selection { Selection }
+import ./selection { Selection, Target }
+import ./sweep { Segment }
 import ./reversals { is_same }
 import ./view { View }
 
@@ -27,21 +31,6 @@ data User {
   pen: Pen? = none,
   selection: Selection = Selection.empty(),
   journal: Journal = Journal(),
-}
-
-// The ids for a command's reply, and what it did, if that's a step or a part of one.
-data Outcome { ids: List<Id> = [], action: Action? = none, news: InkNews? = none }
-
-fn added(id: Id) -> Outcome { Outcome { ids: [id], action: :added([Trace.all_of(id)]) } }
-
-fn arranged(take made: List<Reassignment>) -> Outcome {
-  Outcome { action: if made.is_empty() { none } else { :arranged(made) } }
-}
-
-// The reply has the ids that the objects had when the user saw them.
-fn User.select(edit self, chosen: [Object], seen: View, news: [InkNews], tips: PenTips) -> Outcome {
-  @selection = Selection.of(chosen, seen, news, tips)
-  Outcome { ids: chosen.map(object => object.id) }
 }
 
 pub type Room {
@@ -140,11 +129,8 @@ pub fn Room.run(edit self, user: UserId, command: Command) -> List<Id> fails Ref
     }
   }
 
-  needs_tips = command is :pick(_, _) | :select(_, _) | :undo | :redo
-  tips: PenTips = if needs_tips { @pen_tips() } else { Map() }
-  edit sender = @users.at_to_edit(user)
-  Outcome { ids, action, news } = carry_out(edit @board, @history, tips, edit sender, command)
-  sender.journal.record(command, action)
+  Outcome { ids, action, news } = @carry_out(user, command)
+  @users.at_to_edit(user).journal.record(command, action)
   if not @board.is_within_limits() { fail Refusal.board_full }
   if news is some(:rejoined(strokes)) { @add_to_selections(strokes.value) }
   @publish_change(news)
@@ -158,101 +144,7 @@ fn Room.add_to_selections(edit self, rejoined: [Trace]) {
   }
 }
 
-fn Room.pen_tips(self) -> PenTips {
-  var tips: PenTips = Map()
-  @users.each((_, user) => {
-    if user.pen is some(held) { tips[held.stroke] = held.tip.at }
-  })
-
-  tips
-}
-
 fn Room.publish_change(edit self, take news: InkNews?) {
   edits = @board.finish_change()
   if not edits.is_empty() { @history.record(edits, news, proof_only(@board.objects)) }
-}
-
-fn carry_out(
-  edit board: Board,
-  history: History,
-  tips: PenTips,
-  edit user: User,
-  command: Command,
-) -> Outcome {
-  proved require is_same(history.boards[history.revision], board.objects)
-  claim if succeeds and command is :erase(seen, _) {
-    seen <= history.revision
-      and spares_unreceived(history.boards[seen], (old board).objects, board.objects)
-  }
-
-  claim if succeeds and command is :pick(seen, _) | :select(seen, _) {
-    seen <= history.revision and every id in result.ids { history.boards[seen].has(id) }
-  }
-
-  match command {
-    :down(style, points) => {
-      if user.pen is not none { fail Refusal.pen_is_down }
-      held = pen.down(edit board, style, points)
-      user.pen = held
-      return added(held.stroke)
-    }
-    :draw(points) => {
-      edit held = user.pen else fail Refusal.pen_is_up
-      ink = Trace.after(held.stroke, held.tip.at)
-      held.draw(edit board, points)
-      return Outcome { news: :drawn(ink) }
-    }
-    :up => {
-      held = user.pen.take() else fail Refusal.pen_is_up
-      held.up(edit board)
-    }
-    :box(style, frame) => {
-      if frame.width() < unit or frame.height() < unit { fail Refusal.too_small }
-      return added(board.add(style, :box(frame)))
-    }
-    :arrow(seen, style, line) => {
-      arrow = board.routed(Arrow.drawn_on(history.view(board, seen), line))
-      return added(board.add(style, :arrow(arrow)))
-    }
-    :erase(seen, eraser) => {
-      strokes = eraser.strokes_nearby(history.view(board, seen))
-      cuts = eraser.erase(edit board, strokes, proof_only(history.boards[seen]))
-      if not cuts.is_empty() { return Outcome { action: :erased(cuts) } }
-    }
-    :pick(seen, point) => {
-      view = history.view(board, seen)
-      return user.select(selection.at_point(view, point), view, history.news_after(seen), tips)
-    }
-    :select(seen, area) => {
-      view = history.view(board, seen)
-      return user.select(selection.inside(view, area), view, history.news_after(seen), tips)
-    }
-    :move(drag) => {
-      found = user.selection.objects(board)
-      made = selection.drag(edit board, found, drag) else return Outcome {}
-      return Outcome { action: :moved(made) }
-    }
-    :resize(drag) => {
-      found = user.selection.objects(board)
-      user.journal.begin_resize(found)
-      made = selection.drag(edit board, found, drag) else return Outcome {}
-      return Outcome { action: :resized(made) }
-    }
-    :group => {
-      group = board.new_id()
-      return Outcome { ..arranged(user.selection.set_group(edit board, group)), ids: [group] }
-    }
-    :ungroup => return arranged(user.selection.set_group(edit board, none))
-    :front => return arranged(user.selection.bring_to_front(edit board))
-    :back => return arranged(user.selection.send_to_back(edit board))
-    :delete => return Outcome { action: :deleted(user.selection.delete(edit board)) }
-    :undo | :redo if user.pen is not none => fail Refusal.pen_is_down
-    :undo => {
-      rejoined = user.journal.undo(edit board, tips)
-      if not rejoined.is_empty() { return Outcome { news: :rejoined(Frozen.of(rejoined)) } }
-    }
-    :redo => user.journal.redo(edit board, tips)
-  }
-
-  Outcome {}
 }

@@ -56,8 +56,19 @@ pub fn Selection.with_rejoined(self, strokes: [Trace]) -> Selection? {
   Selection { ..self, held: Traces(@held.sorted.value + gained) }
 }
 
+// Where a user has pointed, with a `pick` or a `select`.
+pub type Target = point(Point) | area(Rect)
+
+// Returns what that chooses on the board that they saw.
+pub fn Target.objects(self, seen: View) -> List<Object> {
+  match self {
+    :point(point) => at_point(seen, point)
+    :area(area) => inside(seen, area)
+  }
+}
+
 // Returns what's wholly inside an area.
-pub fn inside(seen: View, area: Rect) -> List<Object> {
+fn inside(seen: View, area: Rect) -> List<Object> {
   claim every object: Object {
     result.has(object) == is_selected_by(area, seen.objects(), object)
   }
@@ -81,7 +92,7 @@ spec fn goes_with(hit: Object, object: Object) -> Bool {
 }
 
 // Returns the frontmost object at a point.
-pub fn at_point(seen: View, point: Point) -> List<Object> {
+fn at_point(seen: View, point: Point) -> List<Object> {
   hits = seen.objects_where(object => can_select(object) and object.is_under(point))
   with_groups(seen, hits.last_items(1))
 }
