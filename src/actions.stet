@@ -60,6 +60,13 @@ pub fn Action.add(edit self, next: Action) {
   }
 }
 
+// Returns a run without the objects that it has now found somewhere else, or none if it keeps all
+// that it has. Only resizes go back to exact places, and so could undo somebody else's move.
+pub fn Action.without_disturbed(self, found: [Object]) -> Action? {
+  :resized(made) = self else return none
+  :resized(try made.without_disturbed(found))
+}
+
 // Returns a step as it stands once it has been undone and redone. It still covers whatever the undo
 // couldn't reach.
 pub fn Action.redone(take self, undo: Action, redo: Action) -> Action {

@@ -59,9 +59,11 @@ pub type Journal {
 pub fn Journal.new(capacity: Size = default_capacity) -> Journal { Journal { capacity } }
 
 // Takes account of an accepted command. `action` is none if that adds nothing to any step.
-pub fn Journal.record(edit self, command: Command, take action: Action?) {
+// `found` has what a drag took hold of, whether or not it went on to change that.
+pub fn Journal.record(edit self, command: Command, take action: Action?, found: [Object] = []) {
   is_in_run = @run is some(run) and run.is_continued_by(command)
   @run = if is_in_run or action is not none { run_after(command) } else { none }
+  if is_in_run { @trim_run(found) }
   made = action else return
 
   if is_in_run {
@@ -83,13 +85,11 @@ pub fn Journal.record(edit self, command: Command, take action: Action?) {
   @make_room()
 }
 
-// Takes account of where a resize has found these objects, whether or not it goes on to change
-// them.
-pub fn Journal.begin_resize(edit self, found: [Object]) {
-  if @run is not some(:resizes) { return }
+// Drops from the latest step whatever it could no longer take back, now that its run has found
+// these objects where they are.
+fn Journal.trim_run(edit self, found: [Object]) {
   edit step = @done[@done.size - 1]
-  :resized(made) = step.action.value else panic("a run has one kind of action")
-  if made.without_disturbed(found) is some(rest) { step = Step(:resized(rest)) }
+  if step.action.without_disturbed(found) is some(rest) { step = Step(rest) }
 }
 
 // Returns the strokes that have been rejoined.

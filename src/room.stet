@@ -129,8 +129,8 @@ pub fn Room.run(edit self, user: UserId, command: Command) -> List<Id> fails Ref
     }
   }
 
-  Outcome { ids, action, news } = @carry_out(user, command)
-  @users.at_to_edit(user).journal.record(command, action)
+  Outcome { ids, action, found, news } = @carry_out(user, command)
+  @users.at_to_edit(user).journal.record(command, action, found)
   if not @board.is_within_limits() { fail Refusal.board_full }
   if news is some(:rejoined(strokes)) { @add_to_selections(strokes.value) }
   @publish_change(news)

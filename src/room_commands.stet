@@ -1,8 +1,12 @@
 // What each command does to the room.
 part of room
 
-// The ids for a command's reply, and what it did, if that's a step or a part of one.
-data Outcome { ids: List<Id> = [], action: Action? = none, news: InkNews? = none }
+data Outcome {
+  ids: List<Id> = [],        // for the reply
+  action: Action? = none,    // what it did, if that's a step or a part of one
+  found: List<Object> = [],  // what a drag took hold of, where that was before it
+  news: InkNews? = none,
+}
 
 fn added(id: Id) -> Outcome { Outcome { ids: [id], action: :added([Trace.all_of(id)]) } }
 
@@ -31,11 +35,7 @@ fn Room.carry_out(edit self, user: UserId, command: Command) -> Outcome {
     :pick(seen, point) => @select(user, seen, :point(point))
     :select(seen, area) => @select(user, seen, :area(area))
     :move(edges) => @drag(user, edges, made => :moved(made))
-    :resize(edges) => {
-      found = @users.at(user).selection.objects(@board)
-      @users.at_to_edit(user).journal.begin_resize(found)
-      @drag(user, edges, made => :resized(made))
-    }
+    :resize(edges) => @drag(user, edges, made => :resized(made))
     :group => @group(user)
     :ungroup => arranged(@users.at(user).selection.set_group(edit @board, none))
     :front => arranged(@users.at(user).selection.bring_to_front(edit @board))
@@ -101,8 +101,8 @@ fn Room.select(edit self, user: UserId, seen: Revision, target: Target) -> Outco
 // A move and a resize differ only in how they're undone, and so in their action.
 fn Room.drag(edit self, user: UserId, edges: Drag, as_action: fn(take Drags) -> Action) -> Outcome {
   found = @users.at(user).selection.objects(@board)
-  made = selection.drag(edit @board, found, edges) else return Outcome {}
-  Outcome { action: as_action(made) }
+  made = selection.drag(edit @board, found, edges) else return Outcome { found }
+  Outcome { action: as_action(made), found }
 }
 
 fn Room.group(edit self, user: UserId) -> Outcome {
