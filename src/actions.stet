@@ -5,8 +5,9 @@ import ./board { Board }
 import ./deletion { Deletion }
 import ./drags { Drags }
 import ./eraser { Cut }
-import ./mending { PenTips }
+import ./mending
 import ./objects { Id, Object, Trace, record_size }
+import ./pen { PenTips }
 import ./relatives { had_all_of }
 
 // Whatever is off the board is held by at most one action, the one that removed it. That's why

@@ -8,8 +8,8 @@ import ./objects { Figure, Id, Object, Style, Trace }
 import ./poses { Pose }
 import ./refusal { Refusal }
 import ./relatives { Relatives, had_all_of }
-import ./ties { Ties }
 import ./reversals { Reversal, Previous, is_same, leads }
+import ./ties { Ties }
 
 // The most that a board may hold.
 pub data Limits { objects: Size = 20_000, points: Size = 1_000_000 }

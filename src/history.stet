@@ -3,8 +3,9 @@
 // a client saw it.
 import shared_state { Table, Visitor }
 import ./board { Board, Edit, Objects, reversals_of }
+import ./choices { Growth }
 import ./messages
-import ./objects { Id, Trace, record_size }
+import ./objects { Id, record_size }
 import ./refusal { Refusal }
 import ./reversals { Reversal, is_same, leads, reached }
 import ./view { Rewind, View }
@@ -17,12 +18,7 @@ const change_overhead = 128
 // The number of changes that have been made to the board.
 pub type Revision = Size
 
-// How a change made strokes longer, which a selection that arrives late has to know.
-pub type InkNews =
-  | drawn(Trace)                   // A pen has begun on this ink.
-  | rejoined(Frozen<List<Trace>>)  // An undo has put these strokes back together.
-
-data Change { text: Frozen<Text>, reversals: Frozen<List<Reversal>>, news: InkNews?, size: Size }
+data Change { text: Frozen<Text>, reversals: Frozen<List<Reversal>>, growth: Growth?, size: Size }
 
 // The lines of one or more whole changes, and the revision that they lead to.
 pub data Batch { text: Frozen<Text>, revision: Revision }
@@ -49,7 +45,7 @@ pub fn History.new(capacity: Size = default_capacity) -> History { History { cap
 pub fn History.visit_tables(edit self, edit visitor: Visitor) { @changes.visit(edit visitor) }
 
 // Adds a change. Its events make one revision, which a client shows all at once.
-pub fn History.record(edit self, edits: [Edit], take news: InkNews?, after: ProofOnly<Objects>) {
+pub fn History.record(edit self, edits: [Edit], take growth: Growth?, after: ProofOnly<Objects>) {
   proved require leads(reversals_of(edits), @boards[@revision], after)
     and board.has_right_ids(after)
 
@@ -67,7 +63,7 @@ pub fn History.record(edit self, edits: [Edit], take news: InkNews?, after: Proo
   @changes.put(@revision, Change {
     text: Frozen.of(text),
     reversals: Frozen.of(reversals),
-    news,
+    growth,
     size,
   })
 
@@ -117,12 +113,12 @@ pub fn History.view(self, present: Board, seen: Revision) -> View {
   View(present, rewind)
 }
 
-pub fn History.news_after(self, seen: Revision) -> List<InkNews> {
+pub fn History.growth_after(self, seen: Revision) -> List<Growth> {
   require @reaches_back_to(seen)
 
-  var all = List<InkNews>()
+  var all = List<Growth>()
   for revision in seen..@revision {
-    if @changes.at(revision).news is some(news) { all.push(news) }
+    if @changes.at(revision).growth is some(growth) { all.push(growth) }
   }
 
   all

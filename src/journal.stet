@@ -3,9 +3,9 @@ import ./actions { Action }
 import ./board { Board }
 import ./commands { Command }
 import ./eraser { Kind }
-import ./mending { PenTips }
 import ./geometry { Point }
 import ./objects { Object, Trace }
+import ./pen { PenTips }
 import ./refusal { Refusal }
 
 const max_steps = 100

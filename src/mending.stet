@@ -3,10 +3,8 @@ import ./board { Board }
 import ./eraser { Cut }
 import ./ink { Mark }
 import ./objects { Id, Object, Trace }
-import ./spans { Position, Span }
-
-// How far each pen that's down has got, by its stroke's id.
-pub type PenTips = Map<Id, Position>
+import ./pen { PenTips }
+import ./spans { Span }
 
 // Returns the erased ink to the board, and gives the cuts that would remove it again.
 pub fn mend(edit board: Board, cuts: [Cut], tips: PenTips) -> List<Cut> {

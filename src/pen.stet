@@ -4,11 +4,14 @@ import ./geometry { Point }
 import ./ink { Mark, Piece }
 import ./objects { Figure, Id, Object, Style }
 import ./refusal { Refusal }
-import ./spans { segment_length }
+import ./spans { Position, segment_length }
 
 const max_stroke_points = 10_000
 
 pub type Pen { pub readonly stroke: Id, layer: Int, style: Style, pub readonly tip: Mark }
+
+// How far each pen that's down has got, by its stroke's id.
+pub type PenTips = Map<Id, Position>
 
 pub fn down(edit board: Board, style: Style, points: [Point]) -> Pen {
   marks = marks_from(0, points)

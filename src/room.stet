@@ -7,19 +7,19 @@ import ./actions { Action }
 import ./arranging { Reassignment }
 import ./arrows { Arrow }
 import ./board { Board, Limits }
+import ./choices { Choice, Growth }
 import ./commands { Command }
 import ./drags { Drags }
 import ./eraser { Eraser, spares_unreceived }
-import ./mending { PenTips }
 import ./geometry { Drag, Point, Rect, unit }
-import ./history { Batch, History, InkNews, Revision }
+import ./history { Batch, History, Revision }
 import ./journal { Journal }
 import ./objects { Id, Object, Style, Trace }
-import ./pen { Pen }
+import ./pen { Pen, PenTips }
 import ./refusal { Refusal }
+import ./reversals { is_same }
 import ./selection { Selection, Target }
 import ./sweep { Segment }
-import ./reversals { is_same }
 import ./view { View }
 
 pub shared port Shared = SharedState<Room>
@@ -129,22 +129,22 @@ pub fn Room.run(edit self, user: UserId, command: Command) -> List<Id> fails Ref
     }
   }
 
-  Outcome { ids, action, found, news } = @carry_out(user, command)
+  Outcome { ids, action, found, growth } = @carry_out(user, command)
   @users.at_to_edit(user).journal.record(command, action, found)
   if not @board.is_within_limits() { fail Refusal.board_full }
-  if news is some(:rejoined(strokes)) { @add_to_selections(strokes.value) }
-  @publish_change(news)
+  if growth is some(:rejoined(strokes)) { @offer_to_selections(strokes.value) }
+  @publish_change(growth)
   ids
 }
 
-fn Room.add_to_selections(edit self, rejoined: [Trace]) {
+fn Room.offer_to_selections(edit self, rejoined: [Trace]) {
   for id in @users.keys() {
     wider = @users.at(id).selection.with_rejoined(rejoined) else continue
     @users.at_to_edit(id).selection = wider
   }
 }
 
-fn Room.publish_change(edit self, take news: InkNews?) {
+fn Room.publish_change(edit self, take growth: Growth?) {
   edits = @board.finish_change()
-  if not edits.is_empty() { @history.record(edits, news, proof_only(@board.objects)) }
+  if not edits.is_empty() { @history.record(edits, growth, proof_only(@board.objects)) }
 }

@@ -5,7 +5,7 @@ data Outcome {
   ids: List<Id> = [],        // for the reply
   action: Action? = none,    // what it did, if that's a step or a part of one
   found: List<Object> = [],  // what a drag took hold of, where that was before it
-  news: InkNews? = none,
+  growth: Growth? = none,    // for selections, as choices.stet explains
 }
 
 fn added(id: Id) -> Outcome { Outcome { ids: [id], action: :added([Trace.all_of(id)]) } }
@@ -58,7 +58,7 @@ fn Room.draw(edit self, user: UserId, points: [Point]) -> Outcome {
   edit held = @users.at_to_edit(user).pen else fail Refusal.pen_is_up
   ink = Trace.after(held.stroke, held.tip.at)
   held.draw(edit @board, points)
-  Outcome { news: :drawn(ink) }
+  Outcome { growth: :drawn(ink) }
 }
 
 fn Room.lift_pen(edit self, user: UserId) -> Outcome {
@@ -93,8 +93,9 @@ fn Room.select(edit self, user: UserId, seen: Revision, target: Target) -> Outco
 
   view = @history.view(@board, seen)
   chosen = target.objects(view)
-  selected = Selection.of(chosen, view, @history.news_after(seen), @pen_tips())
-  @users.at_to_edit(user).selection = selected
+  since = @history.growth_after(seen)
+  choice = Choice(chosen, view, since, @pen_tips())
+  @users.at_to_edit(user).selection = Selection.of(choice, choices.rejoined_in(since))
   Outcome { ids: chosen.map(object => object.id) }
 }
 
@@ -113,7 +114,7 @@ fn Room.group(edit self, user: UserId) -> Outcome {
 fn Room.undo(edit self, user: UserId) -> Outcome {
   tips = @pen_tips()
   rejoined = @users.at_to_edit(user).journal.undo(edit @board, tips)
-  Outcome { news: if rejoined.is_empty() { none } else { :rejoined(Frozen.of(rejoined)) } }
+  Outcome { growth: if rejoined.is_empty() { none } else { :rejoined(Frozen.of(rejoined)) } }
 }
 
 fn Room.redo(edit self, user: UserId) -> Outcome {

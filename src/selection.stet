@@ -2,56 +2,29 @@
 // follow act on whatever is left of it.
 import ./arranging { Reassignment, assign }
 import ./board { Board, Objects }
+import ./choices { Choice }
 import ./deletion { Deletion }
 import ./drags { Drags }
-import ./mending { PenTips }
 import ./geometry { Drag, Frame, Point, Rect, Transform }
-import ./history { InkNews }
 import ./objects { Id, Object, Trace }
 import ./refusal { Refusal }
 import ./traces { Traces }
 import ./view { View }
 
-pub type Selection {
-  chosen: Traces = Traces([]),
+// `held` is what was chosen, and the rejoined strokes that the choice extends to.
+pub type Selection { choice: Choice, held: Traces }
 
-  // Their other pieces on the user's screen, and the ink that pens had yet to draw.
-  left_out: Traces = Traces([]),
+pub fn Selection.empty() -> Selection { Selection.of(Choice.empty(), []) }
 
-  // What was chosen, and the rejoined strokes that count as that.
-  held: Traces = Traces([]),
-}
-
-pub fn Selection.empty() -> Selection { Selection {} }
-
-// `news` is of the changes since the board that the user saw.
-pub fn Selection.of(chosen: [Object], seen: View, news: [InkNews], tips: PenTips) -> Selection {
-  var left_out = other_pieces(seen, chosen).map(Object.trace), rejoined = List<Trace>()
-  left_out.append(tips.map((stroke, tip) => Trace.after(stroke, tip)))
-  for each in news {
-    match each {
-      :drawn(ink) => left_out.push(ink)
-      :rejoined(strokes) => rejoined.extend(strokes.value)
-    }
-  }
-
-  traces = Traces(chosen.map(Object.trace))
-  as_seen = Selection { chosen: traces, left_out: Traces(left_out), held: traces }
+// `rejoined` has the strokes that have been put back together since the board that the user saw.
+pub fn Selection.of(take choice: Choice, rejoined: [Trace]) -> Selection {
+  as_seen = Selection { held: choice.chosen, choice }
   as_seen.with_rejoined(rejoined) else as_seen
-}
-
-// Returns the pieces that weren't chosen, of the strokes that had one chosen.
-fn other_pieces(seen: View, chosen: [Object]) -> List<Object> {
-  pieces = chosen.filter(object => object.figure is :ink(_))
-  if pieces.is_empty() { return [] }
-  (ids, origins) =
-    (Set.of(pieces.map(piece => piece.id)), Set.of(pieces.map(piece => piece.origin)))
-  seen.objects_where(object => origins.has(object.origin) and not ids.has(object.id))
 }
 
 // Returns the selection once these strokes have been rejoined, or none if it holds none of them.
 pub fn Selection.with_rejoined(self, strokes: [Trace]) -> Selection? {
-  gained = strokes.filter(stroke => @chosen.overlaps(stroke) and not @left_out.overlaps(stroke))
+  gained = strokes.filter(stroke => @choice.extends_to(stroke))
   if gained.is_empty() { return none }
   Selection { ..self, held: Traces(@held.sorted.value + gained) }
 }
