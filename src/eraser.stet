@@ -4,20 +4,16 @@
 part eraser_proof
 
 import ./board { Board, Objects }
+import ./gaps { Contact, Coverage }
 import ./geometry { Point, Rect, Thickness }
-import ./ink { Mark, Piece }
 import ./objects { Id, Object }
 import ./relatives { Relatives }
 import ./spans { Span }
-import ./sweep { Segment, Stretch }
+import ./sweep { Segment }
 import ./view { View }
 
 // Each of a path's segments may have to be tried against all the ink on the board.
 pub const max_path_points = 64
-
-// A cut's ends are rounded to a thousandth of a unit, which can bring what's left of a stroke up to
-// 0.71 of that into the eraser's reach. So an erase has to reach this far into a piece to cut it.
-const rounding_margin = 1
 
 // An erase covers the ink along its path, and a wipe all of each stroke that its path touches.
 pub type Kind = erase | wipe
@@ -87,19 +83,37 @@ pub fn Eraser.strokes_nearby(self, seen: View) -> List<Object> {
   seen.objects_where(object => {
     object.figure is :ink(piece)
       and piece.frame.is_near(@bounds, @reach(object))
-      and (@kind is :erase or @touches(piece, @reach(object)))
+      and (@kind is :erase or @touches(object))
   })
 }
 
-fn Eraser.touches(self, piece: Piece, reach: Int) -> Bool {
+fn Eraser.touches(self, stroke: Object) -> Bool {
   var is_touched = false
-  piece.each_segment(piece.span(), (from, to) => {
-    line = Segment { from: from.point, to: to.point }
-    if is_touched or not line.bounds().is_near(@bounds, reach) { return }
-    is_touched = @path.any(leg => line.part_near(leg, reach) is not none)
+  @each_contact(stroke, stroke.piece().span(), _ => {
+    is_touched = true
+    :stop
   })
 
   is_touched
+}
+
+type Search = go_on | stop
+
+// Calls `visit` wherever its path meets a segment that has ink in `span`, until that says to stop.
+fn Eraser.each_contact(self, stroke: Object, span: Span, visit: fn(Contact) -> Search) {
+  reach = @reach(stroke)
+  var has_stopped = false
+  stroke.piece().each_segment(span, (from, to) => {
+    line = Segment { from: from.point, to: to.point }
+    if has_stopped or not line.bounds().is_near(@bounds, reach) { return }
+    for leg in @path {
+      part = line.part_near(leg, reach) else continue
+      if visit(Contact { from, to, part, leg, reach }) is :stop {
+        has_stopped = true
+        return
+      }
+    }
+  })
 }
 
 // `seen_strokes` come from `strokes_nearby`, and `screen` is the whole board that its user saw.
@@ -132,8 +146,7 @@ pub fn Eraser.erase(
 
       // What the user saw as several pieces may have been rejoined, and has to be cut all at once.
       if not met.add(present.id) { continue }
-      reached = @covered_ink(received.overlapping(present.trace()), present.piece().span())
-      covered = visible_cuts(present.piece(), reached)
+      covered = @covered_ink(received.overlapping(present.trace()), present.piece().span())
 
       // All that these cuts can reach was on the user's screen.
       prove every at: Int {
@@ -141,9 +154,10 @@ pub fn Eraser.erase(
       }
 
       // Only a stroke that the user saw some of is cut.
-      prove if covered.first() is some(span) {
-        spans.covers(reached, span.first)
-          and any stroke in seen_strokes { shares_ink(stroke, present) }
+      prove every at: Int {
+        if spans.covers(covered, at) and holds(present, present.origin, at) {
+          any stroke in seen_strokes { shares_ink(stroke, present) }
+        }
       }
 
       spec before = board
@@ -172,7 +186,7 @@ fn Eraser.covered_ink(self, received: [Object], remaining: Span) -> List<Span> {
   var covered = List<Span>()
   for seen in received {
     match @kind {
-      :erase => covered.append(@covered_of(seen.piece(), @reach(seen), remaining))
+      :erase => covered.append(@covered_of(seen, remaining))
       :wipe => covered.push(seen.piece().span())
     }
   }
@@ -189,78 +203,34 @@ spec fn is_within(span: Span, object: Object) -> Bool {
 
 // It looks only at the segments that have ink in `remaining`, so what has already gone takes no
 // time.
-fn Eraser.covered_of(self, piece: Piece, reach: Int, remaining: Span) -> List<Span> {
-  claim every span in result {
-    piece.span().first <= span.first and span.last <= piece.span().last
-  }
+fn Eraser.covered_of(self, stroke: Object, remaining: Span) -> List<Span> {
+  claim every span in result { is_within(span, stroke) }
 
-  var covered = List<Span>(), is_past_margin = not piece.has_cut_end()
-  piece.each_segment(remaining, (from, to) => {
-    line = Segment { from: from.point, to: to.point }
-    if not line.bounds().is_near(@bounds, reach) { return }
-    for leg in @path {
-      if line.part_near(leg, reach) is some(part) {
-        add_span(edit covered, positions(from, to, part))
-        is_past_margin = is_past_margin or line.part_near(leg, reach - rounding_margin) is not none
-      }
-    }
+  var coverage = Coverage(stroke.piece())
+  @each_contact(stroke, remaining, contact => {
+    coverage.add(contact)
+    :go_on
   })
 
-  if is_past_margin { covered } else { [] }
+  coverage.covered()
 }
 
-// Joins a span to the last one if they touch, which keeps the list short where the eraser runs
-// along a stroke.
-fn add_span(edit covered: List<Span>, span: Span) {
-  if edit covered.get(covered.size - 1) is some(previous)
-      and span.first <= previous.last + 1
-      and previous.first <= span.last + 1 {
-    previous = Span { first: min(previous.first, span.first), last: max(previous.last, span.last) }
-  } else {
-    covered.push(span)
-  }
-}
-
-fn positions(from: Mark, to: Mark, part: Stretch) -> Span {
-  length = to.at - from.at
-  first = from.at + (part.start * F64(length)).round().to_int_clamped(0, length)
-  last = from.at + (part.end * F64(length)).round().to_int_clamped(0, length)
-
-  // A mark that was left all by itself would have no cut end, and so no margin.
-  Span {
-    first: if first == from.at + 1 { from.at } else { first },
-    last: if last == to.at - 1 { to.at } else { last },
-  }
-}
-
-// Returns the covered stretches of a piece that would leave a gap. Even a dot does, if it's all
-// that there is.
-pub fn visible_cuts(piece: Piece, covered: [Span]) -> List<Span> {
-  claim spans.is_in_order(result)
-  claim every span in result {
-    piece.span().first <= span.first <= span.last <= piece.span().last
+// Cuts out of a stroke those of the covered stretches that would leave a gap. Returns none if there
+// are none.
+pub fn cut(edit board: Board, stroke: Object, covered: [Span]) -> Cut? {
+  proved require spans.is_in_order(covered)
+  claim if succeeds { leaves_the_rest(old board, board, stroke.id) }
+  claim if succeeds { keeps_outside(old board, board, stroke, covered) }
+  claim identical(board.objects, (old board).objects) or any at: Int {
+    spans.covers(covered, at) and holds(stroke, stroke.origin, at)
   }
 
-  claim every at: Int {
-    if spans.covers(result, at) { spans.covers(covered, at) }
-  }
-
-  whole = piece.span()
-  stretches = whole.without(whole.without(covered))
-  if stretches == [whole] { return stretches }
-
-  var visible = List<Span>()
-  has_length = piece.have_length(stretches)
-  for i, span in stretches {
-    if has_length[i] { visible.push(span) }
-  }
-
-  visible
+  cut_exactly(edit board, stroke, gaps.among(stroke.piece(), covered))
 }
 
 // The piece that has the stroke's last point keeps its id, so that a pen can go on adding to it.
 // Returns none if none of the stroke was covered.
-pub fn cut(edit board: Board, stroke: Object, covered: [Span]) -> Cut? {
+fn cut_exactly(edit board: Board, stroke: Object, covered: [Span]) -> Cut? {
   proved require spans.is_in_order(covered)
   claim if succeeds { leaves_the_rest(old board, board, stroke.id) }
   claim if succeeds { keeps_outside(old board, board, stroke, covered) }

@@ -51,9 +51,8 @@ pub fn cut_again(edit board: Board, mended: [Cut]) -> List<Cut> {
   }
 
   for id, ink in covered {
-    stroke = board.at(id)
-    visible = eraser.visible_cuts(stroke.piece(), ink.sorted_by(span => span.first))
-    if eraser.cut(edit board, stroke, visible) is some(cut) { cuts.push(cut) }
+    in_order = ink.sorted_by(span => span.first)
+    if eraser.cut(edit board, board.at(id), in_order) is some(cut) { cuts.push(cut) }
   }
 
   cuts

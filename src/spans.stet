@@ -69,3 +69,10 @@ pub fn Span.without(self, cuts: [Span]) -> List<Span> {
   if next <= @last { kept.push(Span { first: next, last: @last }) }
   kept
 }
+
+// Returns the parts of this span that are in any of the others, in order, with those that touch or
+// overlap joined. The others have to be in the order of their starts.
+pub fn Span.parts_in(self, others: [Span]) -> List<Span> {
+  outside = @without(others)
+  @without(outside)
+}
