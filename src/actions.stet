@@ -15,7 +15,7 @@ import ./relatives { had_all_of }
 pub type Action =
   | added(List<Trace>)
   | deleted(Deletion)
-  | erased(List<Cut>)
+  | erased(List<Cut>)  // by erases or by wipes
   | mended(List<Cut>)
   | arranged(List<Reassignment>)
   | moved(Drags)

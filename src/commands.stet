@@ -1,5 +1,5 @@
 // What clients send. A command is one line of words, and README.md lists them.
-import ./eraser { Eraser, Kind, max_path_points }
+import ./eraser { Eraser, max_path_points }
 import ./geometry { Coordinate, Drag, Offset, Point, Rect, Thickness }
 import ./history { Revision }
 import ./objects { Color, Style }
@@ -14,7 +14,8 @@ pub type Command =
   | up
   | box(Style, Rect)
   | arrow(Revision, Style, Segment)
-  | erase(Revision, Eraser)  // A `wipe` is one too, with that kind of eraser.
+  | erase(Revision, Eraser)
+  | wipe(Revision, Eraser)
   | pick(Revision, Point)
   | select(Revision, Rect)
   | move(Drag)
@@ -30,7 +31,8 @@ pub type Command =
 // The revision that a gesture was made on, if it depends on one.
 pub fn Command.seen(self) -> Revision? {
   match self {
-    :arrow(seen, _, _) | :erase(seen, _) | :pick(seen, _) | :select(seen, _) => seen
+    :arrow(seen, _, _) | :erase(seen, _) | :wipe(seen, _) | :pick(seen, _) | :select(seen, _) =>
+      seen
     :down(_, _)
       | :draw(_)
       | :up
@@ -60,10 +62,8 @@ pub fn parse(line: [u8]) -> Command fails Refusal {
       drawn = Segment { from: parse_point(x1, y1), to: parse_point(x2, y2) }
       :arrow(parse_revision(seen), parse_style(color, width), drawn)
     }
-    ["erase", seen, radius, ..] =>
-      :erase(parse_revision(seen), parse_eraser(:erase, radius, words[3..]))
-    ["wipe", seen, radius, ..] =>
-      :erase(parse_revision(seen), parse_eraser(:wipe, radius, words[3..]))
+    ["erase", seen, radius, ..] => :erase(parse_revision(seen), parse_eraser(radius, words[3..]))
+    ["wipe", seen, radius, ..] => :wipe(parse_revision(seen), parse_eraser(radius, words[3..]))
     ["pick", seen, x, y] => :pick(parse_revision(seen), parse_point(x, y))
     ["select", seen, x1, y1, x2, y2] => :select(parse_revision(seen), parse_rect(x1, y1, x2, y2))
     ["move", dx, dy] => :move(parse_drag(dx, dy, dx, dy))
@@ -90,10 +90,10 @@ fn parse_style(color: Str, width: Str) -> Style {
   Style { color: Color(rgb), width: parse_thickness(width) }
 }
 
-fn parse_eraser(kind: Kind, radius: Str, path: [Str]) -> Eraser {
+fn parse_eraser(radius: Str, path: [Str]) -> Eraser {
   points = parse_points(path)
   if points.size > max_path_points { fail Refusal.path_too_long }
-  Eraser(kind, parse_thickness(radius), points)
+  Eraser(parse_thickness(radius), points)
 }
 
 fn parse_drag(left: Str, top: Str, right: Str, bottom: Str) -> Drag {

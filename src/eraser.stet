@@ -15,10 +15,7 @@ import ./view { View }
 // Each of a path's segments may have to be tried against all the ink on the board.
 pub const max_path_points = 64
 
-// An erase covers the ink along its path, and a wipe all of each stroke that its path touches.
-pub type Kind = erase | wipe
-
-pub type Eraser { pub readonly kind: Kind, radius: Thickness, path: List<Segment>, bounds: Rect }
+pub type Eraser { radius: Thickness, path: List<Segment>, bounds: Rect }
 
 // All the ink that was on the board, and that the user didn't have, is still there.
 pub spec fn spares_unreceived(seen: Objects, before: Objects, after: Objects) -> Bool {
@@ -59,7 +56,7 @@ spec fn shares_ink(a: Object, b: Object) -> Bool {
 // A stroke, and the pieces that were left of it, from its start to its end.
 pub data Cut { whole: Object, left: Frozen<List<Object>> }
 
-pub fn Eraser.new(kind: Kind, radius: Thickness, points: [Point]) -> Eraser {
+pub fn Eraser.new(radius: Thickness, points: [Point]) -> Eraser {
   require points.size > 0
 
   path = List.filled_by(max(points.size - 1, 1), i => {
@@ -68,23 +65,29 @@ pub fn Eraser.new(kind: Kind, radius: Thickness, points: [Point]) -> Eraser {
 
   var bounds = Rect.around(points[0])
   for segment in path { bounds = bounds.union(segment.bounds()) }
-  Eraser { kind, radius, path, bounds }
+  Eraser { radius, path, bounds }
 }
 
 pub fn Eraser.start(self) -> Point { @path[0].from }
 
 pub fn Eraser.end(self) -> Point { @path[@path.size - 1].to }
 
-// Returns the strokes that it may have touched, as the user saw them. For a wipe, they're just
-// those that it did touch.
+// Returns the strokes that its path may have touched, as the user saw them.
 pub fn Eraser.strokes_nearby(self, seen: View) -> List<Object> {
   claim every object in result { seen.objects().get(object.id) == object }
 
-  seen.objects_where(object => {
-    object.figure is :ink(piece)
-      and piece.frame.is_near(@bounds, @reach(object))
-      and (@kind is :erase or @touches(object))
-  })
+  seen.objects_where(object => @is_near_stroke(object))
+}
+
+// Returns just those that it did touch.
+pub fn Eraser.strokes_touched(self, seen: View) -> List<Object> {
+  claim every object in result { seen.objects().get(object.id) == object }
+
+  seen.objects_where(object => @is_near_stroke(object) and @touches(object))
+}
+
+fn Eraser.is_near_stroke(self, object: Object) -> Bool {
+  object.figure is :ink(piece) and piece.frame.is_near(@bounds, @reach(object))
 }
 
 fn Eraser.touches(self, stroke: Object) -> Bool {
@@ -116,20 +119,50 @@ fn Eraser.each_contact(self, stroke: Object, span: Span, visit: fn(Contact) -> S
   })
 }
 
-// `seen_strokes` come from `strokes_nearby`, and `screen` is the whole board that its user saw.
+// Takes the ink along its path. `screen` is the whole board that its user saw.
 pub fn Eraser.erase(
   self,
   edit board: Board,
+  nearby: [Object],
+  screen: ProofOnly<Objects>,
+) -> List<Cut> {
+  proved require every object in nearby { screen.get(object.id) == object }
+  claim if succeeds {
+    spares_unreceived(screen, (old board).objects, board.objects)
+  }
+
+  cut_as_seen(edit board, nearby, screen, :along(self))
+}
+
+// Takes all that the user saw of each stroke.
+pub fn wipe(edit board: Board, touched: [Object], screen: ProofOnly<Objects>) -> List<Cut> {
+  proved require every object in touched { screen.get(object.id) == object }
+  claim if succeeds {
+    spares_unreceived(screen, (old board).objects, board.objects)
+  }
+
+  // A wipe never changes a box, an arrow or a stroke that it didn't touch.
+  claim if succeeds { changes_only(touched, (old board).objects, board.objects) }
+
+  cut_as_seen(edit board, touched, screen, :whole)
+}
+
+// How much is taken of each stroke on a user's screen.
+type Bite = along(Eraser) | whole
+
+// Cuts whatever has become of those strokes.
+fn cut_as_seen(
+  edit board: Board,
   seen_strokes: [Object],
   screen: ProofOnly<Objects>,
+  bite: Bite,
 ) -> List<Cut> {
   proved require every object in seen_strokes { screen.get(object.id) == object }
   claim if succeeds {
     spares_unreceived(screen, (old board).objects, board.objects)
   }
 
-  // A wipe never changes a box, an arrow or a stroke that it didn't touch.
-  claim if succeeds and @kind is :wipe {
+  claim if succeeds {
     changes_only(seen_strokes, (old board).objects, board.objects)
   }
 
@@ -142,11 +175,11 @@ pub fn Eraser.erase(
 
     for present in related.overlapping(seen.trace()) {
       invariant has_spared(screen, start, board)
-      invariant if @kind is :wipe { changes_only(seen_strokes, start.objects, board.objects) }
+      invariant changes_only(seen_strokes, start.objects, board.objects)
 
       // What the user saw as several pieces may have been rejoined, and has to be cut all at once.
       if not met.add(present.id) { continue }
-      covered = @covered_ink(received.overlapping(present.trace()), present.piece().span())
+      covered = bite.covered_ink(received.overlapping(present.trace()), present.piece().span())
 
       // All that these cuts can reach was on the user's screen.
       prove every at: Int {
@@ -172,22 +205,18 @@ pub fn Eraser.erase(
 // Half of a line's width is added, so that the round end of what's left stays clear of the eraser.
 fn Eraser.reach(self, stroke: Object) -> Int { @radius + stroke.style.width / 2 }
 
-// Returns what it covered of some pieces of one stroke.
-fn Eraser.covered_ink(self, received: [Object], remaining: Span) -> List<Span> {
+// Returns what it takes of some pieces of one stroke. It needn't look outside `remaining`.
+fn Bite.covered_ink(self, received: [Object], remaining: Span) -> List<Span> {
   claim spans.is_in_order(result)
   claim every span in result {
     any seen in received { is_within(span, seen) }
   }
 
-  claim if @kind is :wipe {
-    every span in result { span.first <= span.last }
-  }
-
   var covered = List<Span>()
   for seen in received {
-    match @kind {
-      :erase => covered.append(@covered_of(seen, remaining))
-      :wipe => covered.push(seen.piece().span())
+    match self {
+      :along(eraser) => covered.append(eraser.covered_of(seen, remaining))
+      :whole => covered.push(seen.piece().span())
     }
   }
 

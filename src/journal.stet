@@ -2,7 +2,6 @@
 import ./actions { Action }
 import ./board { Board }
 import ./commands { Command }
-import ./eraser { Kind }
 import ./geometry { Point }
 import ./objects { Object, Trace }
 import ./pen { PenTips }
@@ -24,15 +23,15 @@ fn Step.new(take action: Action) -> Step {
 // `step` is none if it was a removal, which the undo has used up.
 data Undone { step: Step?, undo: Step }
 
-// Commands that make one step together: moves, resizes, erases or wipes. The point is where the
-// last erase or wipe ended.
-type Run = moves | resizes | erases(Kind, Point)
+// Commands that make one step together. The point is where the last erase or wipe ended.
+type Run = moves | resizes | erases(Point) | wipes(Point)
 
 fn run_after(command: Command) -> Run? {
   match command {
     :move(_) => :moves
     :resize(_) => :resizes
-    :erase(_, eraser) => :erases(eraser.kind, eraser.end())
+    :erase(_, eraser) => :erases(eraser.end())
+    :wipe(_, eraser) => :wipes(eraser.end())
     else => none
   }
 }
@@ -41,8 +40,8 @@ fn Run.is_continued_by(self, command: Command) -> Bool {
   match self {
     :moves => command is :move(_)
     :resizes => command is :resize(_)
-    :erases(kind, end) =>
-      command is :erase(_, eraser) and eraser.kind == kind and eraser.start() == end
+    :erases(end) => command is :erase(_, eraser) and eraser.start() == end
+    :wipes(end) => command is :wipe(_, eraser) and eraser.start() == end
   }
 }
 

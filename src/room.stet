@@ -10,7 +10,7 @@ import ./board { Board, Limits }
 import ./choices { Choice, Growth }
 import ./commands { Command }
 import ./drags { Drags }
-import ./eraser { Eraser, spares_unreceived }
+import ./eraser { Cut, Eraser, spares_unreceived }
 import ./geometry { Drag, Point, Rect, unit }
 import ./history { Batch, History, Revision }
 import ./journal { Journal }
@@ -103,7 +103,7 @@ pub fn Room.run(edit self, user: UserId, command: Command) -> List<Id> fails Ref
   claim if succeeds { board.has_arrows_in_place(@board.objects) }
 
   // An eraser removes no ink that wasn't on the board at the revision that its user saw.
-  claim if succeeds and command is :erase(seen, _) {
+  claim if succeeds and command is :erase(seen, _) | :wipe(seen, _) {
     seen <= old @history.revision
       and spares_unreceived((old @history).boards[seen], (old @board).objects, @board.objects)
   }

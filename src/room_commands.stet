@@ -10,13 +10,17 @@ data Outcome {
 
 fn added(id: Id) -> Outcome { Outcome { ids: [id], action: :added([Trace.all_of(id)]) } }
 
+fn erased(take made: List<Cut>) -> Outcome {
+  Outcome { action: if made.is_empty() { none } else { :erased(made) } }
+}
+
 fn arranged(take made: List<Reassignment>) -> Outcome {
   Outcome { action: if made.is_empty() { none } else { :arranged(made) } }
 }
 
 fn Room.carry_out(edit self, user: UserId, command: Command) -> Outcome {
   proved require is_same(@history.boards[@history.revision], @board.objects)
-  claim if succeeds and command is :erase(seen, _) {
+  claim if succeeds and command is :erase(seen, _) | :wipe(seen, _) {
     seen <= @history.revision
       and spares_unreceived(@history.boards[seen], (old @board).objects, @board.objects)
   }
@@ -32,6 +36,7 @@ fn Room.carry_out(edit self, user: UserId, command: Command) -> Outcome {
     :box(style, frame) => @add_box(style, frame)
     :arrow(seen, style, line) => @add_arrow(seen, style, line)
     :erase(seen, eraser) => @erase(seen, eraser)
+    :wipe(seen, eraser) => @wipe(seen, eraser)
     :pick(seen, point) => @select(user, seen, :point(point))
     :select(seen, area) => @select(user, seen, :area(area))
     :move(edges) => @drag(user, edges, made => :moved(made))
@@ -79,12 +84,18 @@ fn Room.add_arrow(edit self, seen: Revision, style: Style, line: Segment) -> Out
   added(@board.add(style, :arrow(arrow)))
 }
 
-fn Room.erase(edit self, seen: Revision, eraser: Eraser) -> Outcome {
+fn Room.erase(edit self, seen: Revision, tool: Eraser) -> Outcome {
   proved require is_same(@history.boards[@history.revision], @board.objects)
 
-  strokes = eraser.strokes_nearby(@history.view(@board, seen))
-  cuts = eraser.erase(edit @board, strokes, proof_only(@history.boards[seen]))
-  Outcome { action: if cuts.is_empty() { none } else { :erased(cuts) } }
+  nearby = tool.strokes_nearby(@history.view(@board, seen))
+  erased(tool.erase(edit @board, nearby, proof_only(@history.boards[seen])))
+}
+
+fn Room.wipe(edit self, seen: Revision, tool: Eraser) -> Outcome {
+  proved require is_same(@history.boards[@history.revision], @board.objects)
+
+  touched = tool.strokes_touched(@history.view(@board, seen))
+  erased(eraser.wipe(edit @board, touched, proof_only(@history.boards[seen])))
 }
 
 // The reply has the ids that the objects had when the user saw them.
