@@ -2,9 +2,9 @@
 // action, so undo and redo follow the same rules.
 import ./arranging { Reassignment }
 import ./board { Board }
+import ./cutting { Cut }
 import ./deletion { Deletion }
 import ./drags { Drags }
-import ./eraser { Cut }
 import ./mending
 import ./objects { Id, Object, Trace, record_size }
 import ./pen { PenTips }

@@ -1,5 +1,5 @@
 import ./board { Limits }
-import ./eraser { Cut }
+import ./cutting { Cut }
 import ./helpers { Team, ann, bob }
 import ./history { History }
 import ./objects { Object, Trace, record_size }

@@ -1,6 +1,6 @@
 // How an eraser's cuts are mended by an undo, and made again by a redo.
 import ./board { Board }
-import ./eraser { Cut }
+import ./cutting { Cut }
 import ./ink { Mark }
 import ./objects { Id, Object, Trace }
 import ./pen { PenTips }
@@ -52,7 +52,7 @@ pub fn cut_again(edit board: Board, mended: [Cut]) -> List<Cut> {
 
   for id, ink in covered {
     in_order = ink.sorted_by(span => span.first)
-    if eraser.cut(edit board, board.at(id), in_order) is some(cut) { cuts.push(cut) }
+    if cutting.cut(edit board, board.at(id), in_order) is some(cut) { cuts.push(cut) }
   }
 
   cuts

@@ -9,8 +9,9 @@ import ./arrows { Arrow }
 import ./board { Board, Limits }
 import ./choices { Choice, Growth }
 import ./commands { Command }
+import ./cutting { Cut, spares_unreceived }
 import ./drags { Drags }
-import ./eraser { Cut, Eraser, spares_unreceived }
+import ./eraser { Eraser }
 import ./geometry { Drag, Point, Rect, unit }
 import ./history { Batch, History, Revision }
 import ./journal { Journal }

@@ -84,18 +84,18 @@ fn Room.add_arrow(edit self, seen: Revision, style: Style, line: Segment) -> Out
   added(@board.add(style, :arrow(arrow)))
 }
 
-fn Room.erase(edit self, seen: Revision, tool: Eraser) -> Outcome {
+fn Room.erase(edit self, seen: Revision, eraser: Eraser) -> Outcome {
   proved require is_same(@history.boards[@history.revision], @board.objects)
 
-  nearby = tool.strokes_nearby(@history.view(@board, seen))
-  erased(tool.erase(edit @board, nearby, proof_only(@history.boards[seen])))
+  nearby = eraser.strokes_nearby(@history.view(@board, seen))
+  erased(cutting.erase(edit @board, eraser, nearby, proof_only(@history.boards[seen])))
 }
 
-fn Room.wipe(edit self, seen: Revision, tool: Eraser) -> Outcome {
+fn Room.wipe(edit self, seen: Revision, eraser: Eraser) -> Outcome {
   proved require is_same(@history.boards[@history.revision], @board.objects)
 
-  touched = tool.strokes_touched(@history.view(@board, seen))
-  erased(eraser.wipe(edit @board, touched, proof_only(@history.boards[seen])))
+  touched = eraser.strokes_touched(@history.view(@board, seen))
+  erased(cutting.wipe(edit @board, touched, proof_only(@history.boards[seen])))
 }
 
 // The reply has the ids that the objects had when the user saw them.

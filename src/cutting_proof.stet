@@ -1,5 +1,5 @@
 // Why an eraser's cuts, made one after another, spare all that its user hadn't received.
-part of eraser
+part of cutting
 
 // Each bit of ink that the user didn't have is under the id that it began with, or in a new piece.
 spec fn has_spared(screen: Objects, start: Board, now: Board) -> Bool {
