@@ -1,5 +1,6 @@
-// The board as it is now. Every edit is an Event that goes through `perform`, which also keeps it
-// to be sent, so the board can't change without its clients being told.
+// The board as it is now. Every edit of an object is an Event that goes through `perform`, which
+// also keeps it to be sent, so nothing that clients see can change without their being told. The
+// board also keeps its arrows' ties, which they never see.
 import shared_state { Table, Visitor }
 import ./arrows { Arrow, End }
 import ./geometry { Frame, Rect }
@@ -59,7 +60,7 @@ pub type Objects = Table<Id, Object>
 pub type Board {
   limits: Limits,
   pub readonly objects: Objects = Table(),
-  pub ties: Table<Id, Ties> = Table(),  // of its arrows, to boxes that are off the board
+  ties: Table<Id, Ties> = Table(),  // of its arrows, to boxes that are off the board
   point_count: Size = 0,
   pub readonly next_id: Id = 1,
   front_layer: Int = 0,
@@ -323,6 +324,28 @@ pub fn Board.recalled(self, pose: Pose, now: Arrow) -> Arrow? {
   claim if result is some(arrow) { is_in_place(@objects, :arrow(arrow)) }
 
   pose.recall(now, frame_of(@objects, now.tail.box), frame_of(@objects, now.head.box))
+}
+
+// Keeps the ties of an arrow that's on the board, to those boxes that are off it. Any other tie has
+// had its chance, so an end that's free while its arrow and its box are both here is free for good.
+pub fn Board.keep_ties(edit self, arrow: Id, ties: Ties) {
+  require @has(arrow) and not @ties.has(arrow)
+
+  waiting = ties.waiting(self)
+  if not waiting.is_empty() { @ties.put(arrow, waiting) }
+}
+
+// Gives up the ties that it has kept for an arrow.
+pub fn Board.take_ties(edit self, arrow: Id) -> Ties {
+  if not @ties.has(arrow) { return Ties() }
+  kept = copy @ties.at(arrow)
+  @ties.remove(arrow)
+  kept
+}
+
+// Returns the arrows that have a tie to a box that has just come back.
+pub fn Board.arrows_to_retie(self) -> List<Id> {
+  @ties.keys_where((_, ties) => ties.has_any_box(self)).sorted()
 }
 
 // An arrow is routed only if one of its boxes has moved, since routing could move an end that was

@@ -3,7 +3,7 @@ import ./board { Board }
 import ./objects { Id, Object }
 import ./ties { Ties }
 
-// An arrow takes its ties with it when it's removed.
+// `ties` has those of each arrow among the objects.
 pub type Deletion { pub readonly objects: List<Object>, pub readonly ties: Map<Id, Ties> }
 
 pub fn delete(edit board: Board, take objects: List<Object>) -> Deletion {
@@ -22,15 +22,11 @@ pub fn delete(edit board: Board, take objects: List<Object>) -> Deletion {
   poses = board.poses_touching(objects)
   for object in objects { board.apply(:remove(object.id)) }
 
+  // An arrow's ties are kept wherever the arrow is, so a removed one's are forgotten with its step.
   var taken = Map<Id, Ties>()
   for id, pose in poses {
-    ties = (board.ties.get(id) else Ties()).with_pose(pose)
-    if board.has(id) {
-      keep_waiting(edit board, id, ties)
-    } else {
-      board.ties.remove(id)
-      taken[id] = ties
-    }
+    ties = board.take_ties(id).with_pose(pose)
+    if board.has(id) { board.keep_ties(id, ties) } else { taken[id] = ties }
   }
 
   Deletion { objects, ties: taken }
@@ -45,26 +41,24 @@ pub fn Deletion.take_back(self, edit board: Board) {
     board.apply(:put(Object { ..object, id }))
   }
 
-  // These are the arrows that were on the board already.
-  for id in board.ties.keys_where((_, ties) => ties.has_any_box(board)).sorted() {
-    object = board.at(id)
-    ties = copy board.ties.at(id)
-    arrow = ties.reattach(board, object.arrow())
-    if arrow != object.arrow() { board.set_arrow(object, ties.put_back(board, arrow)) }
-    keep_waiting(edit board, id, ties)
+  for id in board.arrows_to_retie() {
+    ties = board.take_ties(id)
+    retie(edit board, board.at(id), ties)
   }
 
   for object in @objects {
-    :arrow(removed) = object.figure else continue
-    ties = @ties.get(object.id) else panic("a removed arrow has ties")
-    arrow = ties.put_back(board, ties.reattach(board, removed))
-    board.apply(:put(Object { ..object, figure: :arrow(arrow) }))
-    keep_waiting(edit board, object.id, ties)
+    if object.figure is not :arrow(_) { continue }
+    retie(edit board, object, @ties.get(object.id) else panic("a removed arrow has ties"))
   }
 }
 
-// An end that's free while both its arrow and its box are on the board is free for good.
-fn keep_waiting(edit board: Board, arrow: Id, ties: Ties) {
-  waiting = ties.waiting(board)
-  if waiting.is_empty() { board.ties.remove(arrow) } else { board.ties.put(arrow, waiting) }
+// Attaches again each end that can be, and puts the arrow on the board. One that's there already
+// isn't touched unless an end attaches.
+fn retie(edit board: Board, object: Object, ties: Ties) {
+  arrow = ties.reattach(board, object.arrow())
+  if not board.has(object.id) or arrow != object.arrow() {
+    board.apply(:put(Object { ..object, figure: :arrow(ties.put_back(board, arrow)) }))
+  }
+
+  board.keep_ties(object.id, ties)
 }

@@ -1,5 +1,6 @@
 // What an arrow's ends were attached to, which is kept while the arrow or its box is off the board.
-// Clients aren't sent it, so it's no part of the arrow.
+// Clients aren't sent it, so it's no part of the arrow. The board keeps the ties of its own arrows,
+// and a Deletion those of the arrows that it removed.
 import ./arrows { Arrow, End }
 import ./board { Board }
 import ./poses { Pose }
@@ -44,10 +45,22 @@ pub fn Ties.reattach(self, board: Board, arrow: Arrow) -> Arrow {
 
 // Returns an arrow exactly as it was when it was attached, or routes it if something has moved.
 pub fn Ties.put_back(self, board: Board, arrow: Arrow) -> Arrow {
-  // If both ends are attached, either pose is the same as routing.
-  tie = if has_box(board, arrow.tail) { @tail } else { @head }
-  if tie is some(pose) and board.recalled(pose.value, arrow) is some(exact) { return exact }
+  if @lone_end_pose(board, arrow) is some(pose)
+      and board.recalled(pose.value, arrow) is some(exact) {
+    return exact
+  }
+
   board.routed(arrow)
+}
+
+// If just one end is on a box, a deletion may have left it away from its nearest edge, and only
+// that end's pose says where. Routing puts back any other arrow exactly.
+fn Ties.lone_end_pose(self, board: Board, arrow: Arrow) -> Frozen<Pose>? {
+  match (has_box(board, arrow.tail), has_box(board, arrow.head)) {
+    (true, false) => @tail
+    (false, true) => @head
+    else => none
+  }
 }
 
 fn reattached(board: Board, now: End, left: End?) -> End {
