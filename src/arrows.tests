@@ -246,14 +246,8 @@ test "an arrow has no side if its user didn't see one box around the other" {
   expect team.board()[2] == "arrow 3 3 - 000000 1 100 450 2 0 450 1"
 }
 
-fn team_with_facing_boxes() -> Team {
-  var team = Team()
-  team.run(ann, ["box 000000 1 0 0 100 100", "box 000000 1 300 0 400 100"])
-  team
-}
-
 test "a request and its reply keep their own fractions, wherever their boxes go" {
-  var team = team_with_facing_boxes()
+  var team = Team.with_facing_boxes()
   team.run(ann, ["arrow 2 000000 1 100 20 300 20", "arrow 3 000000 1 300 80 100 80"])
   as_drawn = team.board()
   expect as_drawn[2] == "arrow 3 3 - 000000 1 100 20 1 300 20 2"
@@ -276,7 +270,7 @@ test "a request and its reply keep their own fractions, wherever their boxes go"
 }
 
 test "an arrow's fraction is measured on the boxes as its user saw them" {
-  var team = team_with_facing_boxes()
+  var team = Team.with_facing_boxes()
   team.run(bob, ["pick 2 350 50", "move 0 50"])
   team.run(ann, ["arrow 2 000000 1 50 10 350 30"])
   expect team.board()[2] == "arrow 3 3 - 000000 1 100 60 1 300 60 2"
@@ -320,11 +314,7 @@ fn Team.draw_arrow(edit self, seen: Int, from: Point, to: Point) {
   @run(ann, ["arrow {seen} 000000 1 {in_units([from.x, from.y, to.x, to.y])}"])
 }
 
-fn Team.arrow(self, id: Id) -> Arrow {
-  object = @room.view(@room.revision()).objects_where(each => each.id == id)[0]
-  :arrow(arrow) = object.figure else panic("the object is an arrow")
-  arrow
-}
+fn Team.arrow(self, id: Id) -> Arrow { @room.board.at(id).arrow() }
 
 test "an end in the box around the other's attaches only on the outline that its user saw" (
   seed: u32,

@@ -160,8 +160,8 @@ test "a stroke that has been cut since it was resized stays, even if its frame i
 }
 
 test "the pieces of a stroke that's cut during a run of resizes go back to where it found them" {
-  var team = Team()
-  team.run(ann, ["down ff0000 2 0 50 100 50", "up", "pick 2 5 50", "resize 0 0 100 0"])
+  var team = Team.with_line()
+  team.run(ann, ["pick 2 5 50", "resize 0 0 100 0"])
   team.run(bob, ["erase 3 4 60 50"])
   team.run(ann, ["resize 0 0 200 0", "undo"])
   expect team.update_after(5) == "frame 1 65 50 200 50\nframe 2 0 50 55 50\nrevision 6\n"

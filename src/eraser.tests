@@ -1,7 +1,7 @@
 import math { pi, tau }
 import random
 import ./board { Limits }
-import ./helpers { Team, ann, bob, two_lines }
+import ./helpers { Team, ann, blue_line, bob, red_line }
 import ./history { History }
 import ./model { Spot }
 
@@ -102,17 +102,17 @@ test "rubbing along a line leaves no crumbs, and doesn't bend the rest" {
 }
 
 test "an erase that only touches the ends of pieces doesn't stop them from rejoining" {
-  var team = Team()
-  team.run(ann, ["down ff0000 2 0 50 100 50", "up", "erase 2 4 30 50"])
+  var team = Team.with_line()
+  team.run(ann, ["erase 2 4 30 50"])
   team.run(bob, ["erase 3 2 32 50", "erase 3 4 30 50"])
   expect team.room.revision() == 3
   team.run(ann, ["undo"])
-  expect team.room.revision() == 4 and team.board() == two_lines[..1]
+  expect team.room.revision() == 4 and team.board() == [red_line]
 }
 
 test "an erase that touches the end of a stroke, or grazes it, doesn't empty what I can redo" {
-  var team = Team()
-  team.run(ann, ["down ff0000 2 0 50 100 50", "up", "box 000000 1 0 0 20 20", "undo"])
+  var team = Team.with_line()
+  team.run(ann, ["box 000000 1 0 0 20 20", "undo"])
   team.run(ann, ["erase 4 4 -5 50", "erase 4 4 30 45", "redo"])
   expect team.update_after(4) == "box 2 2 - 000000 1 0 0 20 20\nrevision 5\n"
   team.run(ann, ["erase 5 4 30 46"])
@@ -155,8 +155,8 @@ test "the finest eraser cuts the finest line, and then its pieces" {
 }
 
 test "an erase that reaches a thousandth of a unit into a piece takes that" {
-  var team = Team()
-  team.run(ann, ["down ff0000 2 0 50 100 50", "up", "erase 2 4 30 50", "erase 3 4 30.001 50"])
+  var team = Team.with_line()
+  team.run(ann, ["erase 2 4 30 50", "erase 3 4 30.001 50"])
   expect team.update_after(3).lines()
     == ["stroke 1 1 - ff0000 2 done 35.001 50 100 50 35.001 50 100 50", "revision 4"]
 }
@@ -273,7 +273,7 @@ test "a wiped stroke goes wherever its pieces are, even if the ink that was touc
   var team = Team.with_two_lines()
   team.run(ann, ["erase 4 4 30 50", "pick 5 10 50", "move 0 200"])
   team.run(bob, ["wipe 4 {each("4 90", "1 30")} 50"])
-  expect team.board() == two_lines[1..]
+  expect team.board() == [blue_line]
   team.run(bob, ["undo"])
   expect team.board() == team.board_at(6)
 }
@@ -286,8 +286,7 @@ test "a wipe spares what was drawn or moved under it after its user looked" {
 }
 
 test "a wipe doesn't stop a pen, or take what that has drawn since its user looked" {
-  var team = Team()
-  team.run(ann, ["down ff0000 2 0 50 100 50"])
+  var team = Team.with_open_line()
   var late = copy team
 
   team.run(bob, ["wipe 1 4 30 50"])

@@ -1,6 +1,6 @@
 import ./board { Limits }
 import ./cutting { Cut }
-import ./helpers { Team, ann, bob }
+import ./helpers { Team, ann, begin_red_line, bob, red_line }
 import ./history { History }
 import ./objects { Object, Trace, record_size }
 
@@ -9,7 +9,7 @@ const a_box = "box 000000 1 0 0 20 20"
 test "undo takes back my own stroke, redo returns it, and a new step empties what I can redo" {
   var team = Team()
   expect team.say(ann, "undo") == "error nothing_to_undo"
-  team.run(ann, ["down ff0000 2 0 50 100 50"])
+  team.run(ann, [begin_red_line])
   expect team.say(ann, each("undo", "redo")) == "error pen_is_down"
   team.run(ann, ["up"])
   team.run(bob, [a_box])
@@ -17,7 +17,7 @@ test "undo takes back my own stroke, redo returns it, and a new step empties wha
   expect team.say(ann, "undo") == "ok"
   expect team.update_after(3) == "remove 1\nrevision 4\n"
   expect team.say(ann, "redo") == "ok"
-  expect team.update_after(4) == "stroke 1 1 - ff0000 2 done 0 50 100 50 0 50 100 50\nrevision 5\n"
+  expect team.update_after(4) == "{red_line}\nrevision 5\n"
 
   team.run(ann, ["undo"])
   expect team.say(ann, "box 000000 1 30 0 50 20") == "ok 3"

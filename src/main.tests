@@ -3,7 +3,7 @@ import tasks
 import server/scenarios { checkpoint, close, send_sigterm, wait, write_bytes }
 import ./client { BoardCopy }
 import ./commands
-import ./helpers { Team, ann }
+import ./helpers { Team, ann, begin_red_line, red_line }
 
 fn with_server(scenario: fn()) {
   scenarios.run(main, settings: ["--listen", "127.0.0.1:8090"], scenario)
@@ -98,7 +98,7 @@ test "a pen, an eraser, a move and a latecomer race, and all end with the same b
 test "two wipes and a pen race, and the ink that they both touched goes and returns once"
     with scenarios {
   with_server(() => {
-    _ = send("ann", "down ff0000 2 0 50 100 50\n")
+    _ = send("ann", "{begin_red_line}\n")
     var screen = BoardCopy()
     screen.receive(receive("dee"))
     gestures = [("ann", "draw 100 80\n"), ("bob", "wipe 1 4 30 50\n"), ("cy", "wipe 1 4 70 50\n")]
@@ -117,7 +117,7 @@ test "two wipes and a pen race, and the ink that they both touched goes and retu
 test "two users undo their erases of one stroke at once, and all its ink returns once"
     with scenarios {
   with_server(() => {
-    _ = send("ann", "down ff0000 2 0 50 100 50\nup\nerase 2 4 30 50\n")
+    _ = send("ann", "{begin_red_line}\nup\nerase 2 4 30 50\n")
     _ = send("bob", "erase 3 4 70 50\n")
     var screen = BoardCopy()
     screen.receive(receive("cy"))
@@ -126,7 +126,7 @@ test "two users undo their erases of one stroke at once, and all its ink returns
 
     // The stroke is whole only if the later erase was undone first.
     screen.receive(receive("cy"))
-    expect screen.lines() == ["stroke 1 1 - ff0000 2 done 0 50 100 50 0 50 100 50"]
+    expect screen.lines() == [red_line]
       or screen.lines() == [
         "stroke 1 1 - ff0000 2 done 35 50 100 50 35 50 100 50",
         "stroke 2 1 - ff0000 2 done 0 50 25 50 0 50 25 50",
@@ -138,12 +138,11 @@ test "two users undo their erases of one stroke at once, and all its ink returns
 test "a stroke whose pen has disconnected returns finished, and that pen's steps are gone"
     with scenarios {
   with_server(() => {
-    _ = send("ann", "down ff0000 2 0 50 100 50\n")
+    _ = send("ann", "{begin_red_line}\n")
     _ = send("bob", "erase 1 500 0 0\n")
     close("ann")
     expect send("ann again", "undo\n") == "board\nrevision 2\nerror nothing_to_undo\n"
-    expect send("bob", "undo\n")
-      == "stroke 1 1 - ff0000 2 done 0 50 100 50 0 50 100 50\nrevision 3\nok\n"
+    expect send("bob", "undo\n") == "{red_line}\nrevision 3\nok\n"
   })
 }
 
@@ -300,7 +299,7 @@ test "a client that stops for 60 seconds in a line is disconnected, and that par
     with scenarios {
   with_server(() => {
     join(["ann", "bob"])
-    _ = send("ann", "down ff0000 2 0 50 100 50\n")
+    _ = send("ann", "{begin_red_line}\n")
     _ = receive("bob")
     expect send("ann", "draw 100 8") == ""
     wait(57s)

@@ -1,24 +1,7 @@
-import ./helpers { Team, ann, bob, two_lines }
-
-const line = "stroke 1 1 - ff0000 2 done 0 50 100 50 0 50 100 50"
-
-// Ann's pen is still down, and the revision is 1.
-fn team_with_a_line() -> Team {
-  var team = Team()
-  team.run(ann, ["down ff0000 2 0 50 100 50"])
-  team
-}
-
-// The id, the state and the points of each stroke.
-fn Team.strokes(self) -> List<Text> {
-  @board().map(text => {
-    words = text.words().list()
-    "{words[1]} {words[6]} {words[11..].join(" ")}"
-  })
-}
+import ./helpers { Team, ann, blue_line, bob, red_line }
 
 test "a run of erases is undone as one, and the stroke keeps what its pen has added" {
-  var team = team_with_a_line()
+  var team = Team.with_open_line()
   team.run(bob, ["erase 1 4 30 0 30 100", "erase 2 4 30 100 70 100 70 0"])
   team.run(ann, ["draw 100 80"])
   team.run(bob, ["undo"])
@@ -33,11 +16,11 @@ test "a run of erases is undone as one, and the stroke keeps what its pen has ad
 }
 
 test "pieces rejoin only if they're unchanged, and a selection of one doesn't get the stroke" {
-  var team = team_with_a_line()
-  team.run(ann, ["up", "erase 2 4 30 0 30 100"])
+  var team = Team.with_line()
+  team.run(ann, ["erase 2 4 30 0 30 100"])
   expect team.say(bob, "pick 3 10 50") == "ok 2"
   team.run(ann, ["undo"])
-  expect team.update_after(3).lines() == ["remove 2", line, "revision 4"]
+  expect team.update_after(3).lines() == ["remove 2", red_line, "revision 4"]
   expect team.say(bob, "delete") == "error nothing_selected"
 
   team.run(ann, ["redo"])
@@ -51,38 +34,38 @@ test "pieces rejoin only if they're unchanged, and a selection of one doesn't ge
 }
 
 test "a selection or a step that had all of a stroke holds it once it's rejoined" {
-  var team = team_with_a_line()
-  team.run(ann, ["up", "pick 2 0 50", "group"])
+  var team = Team.with_line()
+  team.run(ann, ["pick 2 0 50", "group"])
   team.run(bob, ["erase 2 4 30 50", "undo"])
   team.run(ann, ["undo"])
-  expect team.board() == [line]
+  expect team.board() == [red_line]
   team.run(ann, [each("delete", "undo")])
   expect team.board().is_empty()
 }
 
 test "a step that had only the pieces doesn't hold the rejoined stroke" {
-  var team = team_with_a_line()
-  team.run(ann, ["up", "erase 2 4 30 50"])
+  var team = Team.with_line()
+  team.run(ann, ["erase 2 4 30 50"])
   team.run(bob, ["select 3 0 0 100 100"])
   team.run(bob, [each("delete", "move 0 5", "resize 0 0 5 0", "group", "front"), "undo"])
   team.run(ann, ["undo"])
   team.run(bob, ["redo"])
-  expect team.board() == [line] and team.room.revision() == 6
+  expect team.board() == [red_line] and team.room.revision() == 6
 }
 
 test "a run of erases goes on through a miss, and ends where the eraser jumps" {
-  var team = team_with_a_line()
+  var team = Team.with_open_line()
   team.run(bob, ["erase 1 4 30 0 30 100", "erase 1 4 30 100 50 100", "erase 1 4 50 100 50 0"])
   before = team.board()
   team.run(bob, ["erase 1 4 60 0 70 0", "erase 1 4 70 0 70 100", "undo"])
   expect team.board() == before
   team.run(bob, ["undo"])
-  expect team.strokes() == ["1 open 0 50 100 50"]
+  expect team.columns([:id, :state, :points]) == ["1 open 0 50 100 50"]
 }
 
 test "if one piece has changed, all of a run's ink returns in new pieces, with its layer and group" {
-  var team = team_with_a_line()
-  team.run(ann, ["up", "pick 2 0 50", "group"])
+  var team = Team.with_line()
+  team.run(ann, ["pick 2 0 50", "group"])
   team.run(bob, ["erase 3 4 30 50", "erase 3 4 30 50 40 50", "erase 3 4 40 50 40 0 70 0 70 50"])
   team.run(ann, ["erase 3 4 0 50", "ungroup", "front"])
   team.run(bob, ["undo"])
@@ -94,17 +77,17 @@ test "if one piece has changed, all of a run's ink returns in new pieces, with i
 }
 
 test "a piece that was moved partway through a run isn't pulled back into its stroke" {
-  var team = team_with_a_line()
-  team.run(ann, ["up"])
+  var team = Team.with_line()
   team.run(bob, ["erase 2 4 30 0 30 100"])
   team.run(ann, ["pick 3 90 50", "move 0 10"])
   team.run(bob, ["erase 4 4 30 100 70 100 70 0", "undo"])
-  expect team.strokes() == ["1 done 35 50 100 50", "2 done 0 50 25 50", "4 done 25 50 35 50"]
+  expect team.columns([:id, :state, :points])
+    == ["1 done 35 50 100 50", "2 done 0 50 25 50", "4 done 25 50 35 50"]
   expect team.board()[0] == team.board_at(4)[0]
 }
 
 test "a stroke whose tip was erased rejoins with whatever its pen has done" {
-  var team = team_with_a_line(), untouched = team_with_a_line()
+  var team = Team.with_open_line(), untouched = Team.with_open_line()
   team.run(bob, ["erase 1 {each(4, 500)} 100 50"])
   work = ["draw 100 80", "draw 0 80", "up"][each(0, 2)..]
   undone_after = each(0..=work.size)
@@ -117,63 +100,63 @@ test "a stroke whose tip was erased rejoins with whatever its pen has done" {
 }
 
 test "an eraser that chases a pen is undone as one" {
-  var team = team_with_a_line()
+  var team = Team.with_open_line()
   team.run(bob, ["erase 1 4 100 50"])
   team.run(ann, ["draw 100 80"])
   team.run(bob, ["erase 2 4 100 50 100 80"])
   team.run(ann, ["draw 0 80"])
   team.run(bob, ["undo"])
-  expect team.strokes() == ["1 open 0 50 100 50 100 80 0 80"]
+  expect team.columns([:id, :state, :points]) == ["1 open 0 50 100 50 100 80 0 80"]
 }
 
 test "a pen keeps its id if the ink that it went on to draw has been erased too" {
-  var team = team_with_a_line()
+  var team = Team.with_open_line()
   team.run(bob, ["erase 1 500 0 0"])
   team.run(ann, ["draw 100 80", "erase 3 500 0 0"])
   team.run(bob, ["undo"])
   team.run(ann, ["draw 0 80"])
-  expect team.strokes() == ["1 open 100 80 0 80", "2 done 0 50 100 50"]
+  expect team.columns([:id, :state, :points]) == ["1 open 100 80 0 80", "2 done 0 50 100 50"]
 }
 
 test "of two parts that have had a stroke's id, the second to return gets a new one" {
-  var team = team_with_a_line()
+  var team = Team.with_open_line()
   team.run(bob, ["erase 1 500 0 0"])
   team.run(ann, ["draw 100 80", "up", "pick 4 100 80", each("delete", "erase 4 500 0 0")])
   team.run(bob, ["undo"])
   team.run(ann, ["undo"])
-  expect team.strokes() == ["1 done 0 50 100 50", "2 done 100 50 100 80"]
+  expect team.columns([:id, :state, :points]) == ["1 done 0 50 100 50", "2 done 100 50 100 80"]
 }
 
 test "ink returns once, when a stroke is undone by one user and its erase by another" {
-  var team = team_with_a_line()
-  team.run(ann, ["up"])
+  var team = Team.with_line()
   team.run(bob, ["erase 2 4 30 50"])
   team.run(ann, ["undo"])
   team.run(bob, ["undo"])
-  expect team.strokes() == ["3 done 25 50 35 50"]
+  expect team.columns([:id, :state, :points]) == ["3 done 25 50 35 50"]
   team.run(ann, ["redo"])
-  expect team.strokes() == ["1 done 35 50 100 50", "2 done 0 50 25 50", "3 done 25 50 35 50"]
+  expect team.columns([:id, :state, :points])
+    == ["1 done 35 50 100 50", "2 done 0 50 25 50", "3 done 25 50 35 50"]
   team.run(ann, ["undo"])
   expect team.board().is_empty()
 }
 
 test "a redone erase finds its ink wherever it is, and holds only what was left of it" {
-  var team = team_with_a_line()
-  team.run(ann, ["up"])
+  var team = Team.with_line()
   team.run(bob, ["erase 2 4 30 50", "undo"])
   team.run(ann, ["erase 2 4 35 50", "pick 2 0 50", "move 0 10"])
   before = team.board()
   team.run(bob, ["redo"])
-  expect team.strokes() == ["1 done 40 50 100 50", "4 done 0 60 25 60"]
+  expect team.columns([:id, :state, :points]) == ["1 done 40 50 100 50", "4 done 0 60 25 60"]
   team.run(bob, ["undo"])
   expect team.board() == before
 }
 
 test "a late eraser cuts a rejoined stroke once, and spares the ink that has returned" {
-  var team = team_with_a_line()
-  team.run(ann, ["up", "erase 2 4 30 50", "undo"])
+  var team = Team.with_line()
+  team.run(ann, ["erase 2 4 30 50", "undo"])
   team.run(bob, ["erase 3 4 10 50 70 50"])
-  expect team.strokes() == ["1 done 75 50 100 50", "3 done 0 50 5 50", "4 done 25 50 35 50"]
+  expect team.columns([:id, :state, :points])
+    == ["1 done 75 50 100 50", "3 done 0 50 5 50", "4 done 25 50 35 50"]
 }
 
 test "a run of wipes is undone and redone as one" {
@@ -181,7 +164,7 @@ test "a run of wipes is undone and redone as one" {
   team.run(bob, ["wipe 4 4 30 40 30 60", "wipe 5 4 30 60 30 90"])
   expect team.board().is_empty()
   team.run(bob, ["undo"])
-  expect team.board() == two_lines
+  expect team.board() == [red_line, blue_line]
   team.run(bob, ["redo"])
   expect team.board().is_empty()
 }
@@ -191,16 +174,16 @@ test "a run of wipes goes on through a miss, and ends where the eraser jumps" {
   has_jumped = each(false, true)
   team.run(bob, ["wipe 4 4 30 40 30 60", "wipe 4 4 30 60 40 60"])
   team.run(bob, ["wipe 4 4 {if has_jumped { 41 } else { 40 }} 60 40 90", "undo"])
-  expect team.board() == two_lines.last_items(if has_jumped { 1 } else { 2 })
+  expect team.board() == [red_line, blue_line].last_items(if has_jumped { 1 } else { 2 })
 }
 
 test "an erase and a wipe never share a run" {
   var team = Team.with_two_lines()
   (first, second) = each(("wipe", "erase"), ("erase", "wipe"))
   team.run(bob, ["{first} 4 4 30 40 30 60", "{second} 5 4 30 60 30 90", "undo"])
-  expect team.board() == team.board_at(5) and team.board().last() == two_lines[1]
+  expect team.board() == team.board_at(5) and team.board().last() == blue_line
   team.run(bob, ["undo"])
-  expect team.board() == two_lines
+  expect team.board() == [red_line, blue_line]
 }
 
 test "a miss by one eraser ends the other's run" {
@@ -211,21 +194,21 @@ test "a miss by one eraser ends the other's run" {
 }
 
 test "a wipe that chases a pen is undone as one" {
-  var team = team_with_a_line()
+  var team = Team.with_open_line()
   team.run(bob, ["wipe 1 4 30 50"])
   team.run(ann, ["draw 100 80", "draw 0 80"])
   team.run(bob, ["wipe 3 4 30 50 100 60"])
-  expect team.strokes() == ["1 open 100 80 0 80"]
+  expect team.columns([:id, :state, :points]) == ["1 open 100 80 0 80"]
   team.run(bob, ["undo"])
-  expect team.strokes() == ["1 open 0 50 100 50 100 80 0 80"]
+  expect team.columns([:id, :state, :points]) == ["1 open 0 50 100 50 100 80 0 80"]
   team.run(bob, ["redo"])
-  expect team.strokes() == ["1 open 100 80 0 80"]
+  expect team.columns([:id, :state, :points]) == ["1 open 100 80 0 80"]
 }
 
 test "a wiped stroke returns finished if its pen has since been lifted" {
-  var team = team_with_a_line()
+  var team = Team.with_open_line()
   team.run(bob, ["wipe 1 4 30 50"])
   team.run(ann, ["up"])
   team.run(bob, ["undo"])
-  expect team.board() == [line]
+  expect team.board() == [red_line]
 }

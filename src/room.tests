@@ -146,52 +146,89 @@ fn Session.reconnect(edit self, player: Int) {
   @catch_up(player)
 }
 
-fn Session.step(edit self, player: Int, gesture: Gesture) {
+// A gesture that a player has made, and what came of it.
+data Turn { player: Int, gesture: Gesture, seen: Int, line: Text, reply: Text, change: Change }
+
+fn Turn.was_accepted(self) -> Bool { @reply.starts_with("ok") }
+
+fn Session.play(edit self, player: Int, gesture: Gesture) {
   if @rng.below(40) == 0 { @reconnect(player) }
   if @rng.below(2) == 0 { @catch_up(player) }
   seen = @players[player].screen.revision else panic("a player has received the board")
-  if @team.room.history.reaches_back_to(seen) {
-    expect @team.room.view(seen).objects_where(_ => true) == @boards[seen]
-  }
+  @check_view(seen)
 
+  turn = @make_gesture(player, gesture, seen)
+  @check_twin(turn)
+  @check_steps(turn)
+  @check_board(turn)
+  @check_reply(turn)
+  @check_open_strokes(turn.change.after)
+}
+
+fn Session.make_gesture(edit self, player: Int, gesture: Gesture, seen: Int) -> Turn {
   before = @objects()
   selected = if gesture.needs_selection() { @held_by(@players[player]) } else { [] }
   line = @random_line(gesture, seen, @players[player].eraser_at)
   reply = @team.say(@players[player].user, line)
   after = @record_board()
-  change = Change { before, after, selected }
+  Turn { player, gesture, seen, line, reply, change: Change { before, after, selected } }
+}
 
-  if reply.starts_with("ok") {
-    expect @twin.say(@players[player].user, line) == reply
-    drawn = @players.filter_map(each => each.stroke)
-    @players[player].steps.check(line, change, drawn)
-  } else {
-    expect after == before
+fn Session.check_view(self, seen: Int) {
+  if @team.room.history.reaches_back_to(seen) {
+    expect @team.room.view(seen).objects_where(_ => true) == @boards[seen]
+  }
+}
+
+fn Session.check_twin(edit self, turn: Turn) {
+  if turn.was_accepted() {
+    expect @twin.say(@players[turn.player].user, turn.line) == turn.reply
   }
 
-  expect @twin.room.board.objects_where(_ => true) == after
+  expect @twin.room.board.objects_where(_ => true) == turn.change.after
   expect @twin.room.revision() == @team.room.revision()
+}
+
+// A refused command changes nothing, and the model of steps judges any other.
+fn Session.check_steps(edit self, turn: Turn) {
+  if turn.was_accepted() {
+    drawn = @players.filter_map(each => each.stroke)
+    @players[turn.player].steps.check(turn.line, turn.change, drawn)
+  } else {
+    expect turn.change.after == turn.change.before
+  }
+}
+
+// These hold after any command.
+fn Session.check_board(self, turn: Turn) {
+  Change { before, after, .. } = turn.change
   expect model.fits(after, @limits)
   steps_model.check_no_ink_twice(after)
-  if gesture is :undo | :redo {
+  if turn.gesture is :undo | :redo {
     model.check_ends_on_boxes(after)
   } else {
     model.check_arrows(before, after)
   }
+}
 
-  if gesture.needs_selection() and selected.is_empty() {
+// The gesture did what it should, or was refused for a true reason.
+fn Session.check_reply(edit self, turn: Turn) {
+  Turn { player, gesture, seen, line, reply, change } = turn
+  if gesture.needs_selection() and change.selected.is_empty() {
     expect reply == "error nothing_selected"
   } else if gesture is :move | :resize {
-    model.check_drag(line, reply, selected, before, after)
+    model.check_drag(line, reply, change.selected, change.before, change.after)
   } else if reply.starts_with("error") {
     expect @has_reason(reply, @players[player], gesture, line, seen)
   } else {
     @players[player].check_accepted(gesture, line, reply, @boards[seen], change)
     if gesture is :pick | :select | :select_much { @players[player].chosen_at = seen }
   }
+}
 
-  // A stroke is open just while its pen can add to it.
-  for object in after {
+// A stroke is open just while its pen can add to it.
+fn Session.check_open_strokes(self, now: [Object]) {
+  for object in now {
     :ink(piece) = object.figure else continue
     expect piece.is_open == @players.any(each => each.stroke?.id == object.id)
   }
@@ -284,7 +321,7 @@ test "the rules hold whatever lagging users do" (
   set_time_limit(120s)
   var session = Session(seed, is_history_small, is_board_small)
   for _ in 0..200 {
-    session.step(session.rng.below(3), Gesture.all[session.rng.below(Gesture.all.size)])
+    session.play(session.rng.below(3), Gesture.all[session.rng.below(Gesture.all.size)])
   }
 }
 
@@ -327,7 +364,7 @@ test "the rules hold for users who undo and redo a great deal" (
   chosen.append(phrases.filter(_ => session.rng.below(2) == 0))
   for _ in 0..78 {
     player = session.rng.below(count)
-    for gesture in chosen[session.rng.below(chosen.size)] { session.step(player, gesture) }
+    for gesture in chosen[session.rng.below(chosen.size)] { session.play(player, gesture) }
   }
 }
 
@@ -344,11 +381,11 @@ test "the rules hold for a user who selects while others cut and rejoin strokes"
 
   for _ in 0..150 {
     player = session.rng.below(3)
-    session.step(player, parts[player][session.rng.below(parts[player].size)])
+    session.play(player, parts[player][session.rng.below(parts[player].size)])
 
     // This shows what the selection holds, and leaves the strokes able to rejoin.
     var probe = copy session
-    probe.step(2, :delete)
+    probe.play(2, :delete)
   }
 }
 
@@ -356,12 +393,12 @@ test "the rules hold for users who remove and return boxes and their arrows" (se
   set_time_limit(120s)
   var session = Session(seed, is_history_small: false, is_board_small: false)
   for gesture in [Gesture.box, :arrow] {
-    for _ in 0..4 { session.step(session.rng.below(3), gesture) }
+    for _ in 0..4 { session.play(session.rng.below(3), gesture) }
   }
 
   choices: List<List<Gesture>> = [[:pick, :delete], [:pick, :move], [:undo], [:undo], [:redo]]
   for _ in 0..100 {
     player = session.rng.below(3)
-    for gesture in choices[session.rng.below(choices.size)] { session.step(player, gesture) }
+    for gesture in choices[session.rng.below(choices.size)] { session.play(player, gesture) }
   }
 }

@@ -1,5 +1,5 @@
 import random
-import ./helpers { Team, ann, bob }
+import ./helpers { Team, ann, begin_red_line, bob }
 import ./history { History }
 import ./model
 
@@ -97,8 +97,8 @@ test "a drag that would leave the board or flatten the selection is refused" {
 }
 
 test "a selection with no height goes where its top edge is dragged" {
-  var team = Team()
-  team.run(ann, ["down ff0000 2 0 50 100 50", "up", "pick 2 5 50", "resize 0 -10 0 0"])
+  var team = Team.with_line()
+  team.run(ann, ["pick 2 5 50", "resize 0 -10 0 0"])
   expect team.update_after(2) == "frame 1 0 40 100 40\nrevision 3\n"
   expect team.say(ann, "resize 0 10 0 0") == "error too_small"
 }
@@ -210,18 +210,16 @@ test "the pieces of a stroke stay in its group" {
   expect team.say(bob, "pick 4 0 0") == "ok 1 3"
 }
 
-fn Team.stacking_order(self) -> Text { @board().map(line => "{line.words().list()[1]}").join(" ") }
-
 test "a selection keeps its own order when it goes to the front or the back" {
   var team = team_with_a_group()
   team.run(bob, ["pick 4 5 5", "front"])
-  expect team.stacking_order() == "3 1 2"
+  expect team.columns([:id]) == ["3", "1", "2"]
 
   team.run(ann, ["box 000000 1 0 0 10 10"])
-  expect team.stacking_order() == "3 1 2 5"
+  expect team.columns([:id]) == ["3", "1", "2", "5"]
 
   team.run(bob, ["back"])
-  expect team.stacking_order() == "1 2 3 5"
+  expect team.columns([:id]) == ["1", "2", "3", "5"]
 }
 
 test "a click goes by the order that the user saw" {
@@ -230,8 +228,6 @@ test "a click goes by the order that the user saw" {
   expect team.say(bob, "pick 2 5 5") == "ok 2"
   expect team.say(bob, "pick 3 5 5") == "ok 1"
 }
-
-const a_line: [Str] = ["down ff0000 2 0 50 100 50", "up"]
 
 // Ann selects, and Bob does some things that she hasn't seen, in either order.
 fn Team.race(edit self, selecting: Str, unseen: [Str]) -> Text {
@@ -243,8 +239,8 @@ fn Team.race(edit self, selecting: Str, unseen: [Str]) -> Text {
 }
 
 test "somebody's undo doesn't tear my group apart" {
-  var team = Team()
-  team.run(ann, a_line + ["box 000000 1 0 0 20 20", "select 3 -1 -1 101 101", "group"])
+  var team = Team.with_line()
+  team.run(ann, ["box 000000 1 0 0 20 20", "select 3 -1 -1 101 101", "group"])
   team.run(bob, ["erase 4 4 30 50"])
   expect team.race("pick 5 5 5", ["undo"]) == "ok 1 4 2"
   team.run(ann, ["move 0 200"])
@@ -252,8 +248,7 @@ test "somebody's undo doesn't tear my group apart" {
 }
 
 test "a selection holds a rejoined stroke only if it had every piece that was on the screen" {
-  var team = Team()
-  team.run(ann, a_line)
+  var team = Team.with_line()
   x = each(30, 100)
   team.run(bob, ["erase 2 4 {x} 50"])
   expect team.race("pick 3 10 50", ["undo"]) == "ok 2"
@@ -266,8 +261,7 @@ test "a selection holds a rejoined stroke only if it had every piece that was on
 }
 
 test "a selection follows a rejoined stroke into pieces that its user saw nothing of" {
-  var team = Team()
-  team.run(ann, a_line)
+  var team = Team.with_line()
   team.run(bob, ["erase 2 4 50 50 100 50"])
   _ = team.race("pick 3 10 50", ["undo", "erase 4 4 70 50"])
   team.run(ann, ["move 0 200"])
@@ -275,8 +269,7 @@ test "a selection follows a rejoined stroke into pieces that its user saw nothin
 }
 
 test "a selection doesn't hold ink that returns without rejoining" {
-  var team = Team()
-  team.run(ann, a_line)
+  var team = Team.with_line()
   team.run(bob, ["erase 2 4 30 50"])
   team.run(ann, ["pick 3 10 50", "front"])
   _ = team.race("select 4 0 0 100 100", ["undo"])
@@ -287,7 +280,7 @@ test "a selection doesn't hold ink that returns without rejoining" {
 test "a selection holds a rejoined stroke once it's finished, unless its pen went on after SEEN" {
   var team = Team()
   cy = team.room.join()
-  team.run(bob, ["down ff0000 2 0 50 100 50"])
+  team.run(bob, [begin_red_line])
   team.run(cy, ["erase 1 4 100 50"])
 
   // Ann's pick of the piece that she saw can arrive at any point in this.

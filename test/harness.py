@@ -30,6 +30,20 @@ def server(max_files=None):
         process.kill()
 
 
+def run_each(*scenarios):
+    """Gives each scenario a fresh server."""
+    for scenario in scenarios:
+        with server():
+            began = time.monotonic()
+            scenario()
+            print(f"{time.monotonic() - began:6.3f} s  all of {scenario.__name__}")
+
+
+def zigzag(size, y=lambda i: i):
+    """The points of a stroke that goes back and forth between x = 0 and x = 1000."""
+    return [(1000 * (i % 2), y(i)) for i in range(size)]
+
+
 class Client:
     """Keeps a copy of the board, and a digest of the lines since the last `board` line."""
 

@@ -1,11 +1,9 @@
 #!/usr/bin/env python3
-"""Runs the built server with a full board, and with many clients on real sockets."""
+"""Runs the built server with a full board, and with the largest erases and steps."""
 import time
 from concurrent.futures import ThreadPoolExecutor
 
-from harness import Client, server
-
-FEW_FILES = 100  # A server that may open only this many is soon full.
+from harness import Client, run_each, zigzag
 
 
 def full_board():
@@ -110,7 +108,7 @@ def full_outer_box():
 
 def shredded_stroke():
     ann = Client()
-    ann.draw((1000 * (i % 2), i) for i in range(10_000))
+    ann.draw(zigzag(10_000))
     whole = ann.revision
     ann.undo_and_redo(f"erase {whole} 1 500 -10 500 10010")
     assert len(Client().objects) == 10_000
@@ -124,7 +122,7 @@ def shreds_selected():
     """Ann cuts two strokes into 20,000 pieces, and Bob selects them before or after she undoes."""
     ann, bob = Client(), Client()
     for _ in range(2):
-        ann.draw((1000 * (i % 2), i) for i in range(10_000))
+        ann.draw(zigzag(10_000))
     ann.run(f"erase {ann.revision} 1 500 -10 501 10010")
     shredded = ann.revision
     ann.timed(f"erase {shredded} 1 500 -10 501 10010")
@@ -145,7 +143,7 @@ def shreds_selected():
 def shreds_undone():
     """Ann cuts a stroke into 10,000 pieces, and takes that back around Bob's work."""
     ann, bob = Client(), Client()
-    bob.draw((1000 * (i % 2), i) for i in range(10_000))
+    bob.draw(zigzag(10_000))
     ann.read_until(bob.revision)
     ann.run(f"erase {ann.revision} 1 500 -10 500 10010")
     shredded = ann.revision
@@ -198,7 +196,7 @@ def steps_take_bounded_memory():
 def late_eraser():
     """Bob scrubs where Ann has just cut a stroke into 10,000 pieces, which he hasn't seen yet."""
     ann, bob = Client(), Client()
-    ann.draw((1000 * (i % 2), i) for i in range(10_000))
+    ann.draw(zigzag(10_000))
     whole = ann.revision
     bob.read_until(whole)
     ann.run(f"erase {whole} 400 500 -10 500 10010")
@@ -211,7 +209,7 @@ def grazing_eraser():
     """The path touches each of 300,000 segments in 32 places, and takes no length from any."""
     ann = Client()
     for _ in range(30):
-        ann.draw((1000 * (i % 2), 0) for i in range(10_000))
+        ann.draw(zigzag(10_000, y=lambda _: 0))
     revision = ann.revision
     comb = " ".join(f"{10 + i * 15} {1.005 if i % 2 else 50}" for i in range(64))
     ann.timed(f"erase {revision} 1 {comb}")
@@ -227,7 +225,7 @@ def no_eraser_is_slow_for_being_late():
 
     def zigzags(count, size):
         for _ in range(count):
-            ann.draw([(1000 * (i % 2), i * 9_000 // size) for i in range(size - 1)] + [(5000, 9000)])
+            ann.draw(zigzag(size - 1, y=lambda i: i * 9_000 // size) + [(5000, 9000)])
         return ann.revision
 
     def seconds_for(command):
@@ -264,67 +262,7 @@ def no_eraser_is_slow_for_being_late():
         clear()
 
 
-def many_pens():
-    count, points = 100, 100
-    clients = [Client() for _ in range(count)]
-
-    def draw(client):
-        client.run("down 000000 1 0 0")
-        for i in range(points):
-            client.run(f"draw {i} {i}")
-        client.run("up")
-        client.read_until(count * (points + 2))
-
-    with ThreadPoolExecutor(count) as pool:
-        list(pool.map(draw, clients))
-    assert len({client.digest.digest() for client in clients}) == 1
-
-
-def slow_reader():
-    """A client that never catches up with a busy board still has its commands carried out."""
-    ann, bob = Client(), Client()
-    for i in range(2_000):
-        ann.run(f"box 000000 1 {i} 0 {i + 10} 10")
-    ann.run(f"select {ann.revision} 0 0 5000 10")
-
-    def move_while_bob_reads_half():
-        ann.run("move 1 0")
-        for _ in range(1_000):
-            bob.read()
-
-    for _ in range(300):
-        move_while_bob_reads_half()
-    bob.socket.sendall(b"box 000000 1 0 0 10 10\n")
-    for _ in range(1_000):
-        move_while_bob_reads_half()
-        if len(ann.objects) == 2_001:
-            return
-    raise AssertionError("the slow client's box never appeared")
-
-
-def full_server():
-    """The newcomer is turned away, and those who only watch keep their places."""
-    watchers = []
-    try:
-        for _ in range(FEW_FILES):
-            watchers.append(Client())
-        raise AssertionError("nobody was turned away")
-    except ConnectionRefusedError as refusal:
-        assert str(refusal) == "error server_full"
-
-    ann = watchers.pop()
-    ann.run("box 000000 1 0 0 10 10")
-    for watcher in watchers:
-        assert watcher.read() is None and len(watcher.objects) == 1
-
-    # Once Ann's stroke has been finished for her, her place is free.
-    ann.run("down 000000 1 0 0")
-    ann.close()
-    watchers[0].read_until(3)
-    assert len(Client().objects) == 2
-
-
-for scenario in [
+run_each(
     full_board,
     full_outer_box,
     shredded_stroke,
@@ -334,13 +272,4 @@ for scenario in [
     late_eraser,
     grazing_eraser,
     no_eraser_is_slow_for_being_late,
-    many_pens,
-    slow_reader,
-]:
-    with server():
-        began = time.monotonic()
-        scenario()
-        print(f"{time.monotonic() - began:6.3f} s  all of {scenario.__name__}")
-
-with server(max_files=FEW_FILES):
-    full_server()
+)

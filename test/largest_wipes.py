@@ -1,10 +1,6 @@
 #!/usr/bin/env python3
 """Runs the largest wipes through the built server."""
-from harness import Client, server
-
-
-def zigzag(size):
-    return ((1000 * (i % 2), i) for i in range(size))
+from harness import Client, run_each, zigzag
 
 
 def all_the_points():
@@ -48,6 +44,4 @@ def all_the_objects():
     assert len(bob.objects) == 10_000
 
 
-for scenario in [all_the_points, all_the_objects]:
-    with server():
-        scenario()
+run_each(all_the_points, all_the_objects)
