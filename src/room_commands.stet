@@ -29,6 +29,13 @@ fn Room.carry_out(edit self, user: UserId, command: Command) -> Outcome {
     seen <= @history.revision and every id in result.ids { @history.boards[seen].has(id) }
   }
 
+  // A delete only removes objects, and leaves their arrows to the end of the change.
+  claim if succeeds and command is :delete {
+    identical(@board.moved, (old @board).moved) and every id: Id {
+      not @board.has(id) or identical(@board.objects.get(id), (old @board).objects.get(id))
+    }
+  }
+
   match command {
     :down(style, points) => @put_pen_down(user, style, points)
     :draw(points) => @draw(user, points)
